@@ -1,0 +1,22 @@
+# Notes
+
+## Open questions about the spec
+- **What is a deadline measured in?** Packets. Packet n is due when packet n + delay arrives, so a
+  sender that wants a deadline in milliseconds has to send at a steady rate.
+- **Does "wrong data is never delivered" cover an attacker?** It's taken to cover accidents: loss,
+  damage, duplicates, reordering and packets from another stream. Those are caught by checksums,
+  which anyone can forge, so a hostile link needs authentication around these packets.
+- **Is an intact packet handed over after its deadline?** No. It has been reported missing by then,
+  and an old force reading would do the driver more harm than good.
+- **How large may the settings be?** The spec gives no limit. The format holds each in 16 bits, as a
+  datagram holds its size, so the delay and the payload's size stop at 65,535.
+
+## Rules that must always hold
+1. I'm never given wrong data: a payload is byte for byte what was sent under its number.
+2. If a burst is no longer than I chose, and has the clean gap on either side, I get every packet of
+   it by that packet's deadline.
+3. A packet that arrives intact and in time is handed to me at once, whatever is lost around it.
+4. I hear about each packet exactly once, and by its deadline: it's intact, repaired or missing.
+5. A packet is only reported missing if what had arrived by its deadline couldn't rebuild it.
+6. Neither end's memory grows, however long the stream or the outage.
+7. Nothing that comes off the link crashes the receiver, and a packet that it refuses changes nothing.
