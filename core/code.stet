@@ -1,0 +1,106 @@
+// The shape of the code: how a payload is cut into symbols, and which symbols each parity covers.
+//
+// A payload is padded into a frame, and the frame is cut into `rows` symbols. A codeword runs along
+// a diagonal. It takes symbol 0 of packet d, symbol 1 of packet d + 1 and so on, and its parity
+// symbol j travels in packet d + span + j. So a lost packet costs each codeword at most one symbol.
+//
+// Parity symbol j is the XOR of the rows that have a 1 in column j of a binary matrix. That matrix
+// is a rectangle that's cut into squares as in Euclid's algorithm, with 1s down each square's
+// diagonal. With 5 rows and a burst of 3:
+//
+//     1 . .     This is Martinian and Sundberg's streaming code, with Hollmann and Tolhuizen's
+//     . 1 .     matrix. Its parity is burst / delay of the data, which is the least that any code
+//     . . 1     can use, and it needs no arithmetic but XOR.
+//     1 . 1
+//     . 1 1
+//
+// A square's diagonal runs the same way as the codewords do, so all of its symbols come from one
+// earlier frame, where they lie side by side. Each square is therefore one XOR of a run of bytes,
+// which is called a tap.
+
+// The format has 16 bits for each setting.
+pub const max_setting = 65_535
+
+// What a frame adds to its payload: a checksum, and a byte that marks the payload's end.
+pub const frame_overhead = 5
+
+// A number of packets or of symbols.
+pub type Count = Int where 1 <= it <= max_setting
+pub type PayloadSize = Int where 0 <= it <= max_setting
+type SymbolSize = Int where 1 <= it <= max_setting + frame_overhead
+
+pub type BadSettings = burst_out_of_range | delay_out_of_range | payload_out_of_range
+
+BadSettings is Shown {
+  fn text(self) -> Text {
+    match self {
+      :burst_out_of_range => "the burst must be from 1 to {max_setting} packets"
+      :delay_out_of_range => "the delay must be from the burst's length to {max_setting} packets"
+      :payload_out_of_range => "max_payload must be from 0 to {max_setting} bytes"
+    }
+  }
+}
+
+// The settings that both ends of a stream have to share.
+pub type Code {
+  pub readonly burst: Count,
+  pub readonly delay: Count,
+  pub readonly max_payload: PayloadSize,
+  internal readonly symbol_size: SymbolSize,
+  internal readonly rows: Count,
+} where burst <= delay and rows <= delay and max_payload + frame_overhead <= rows * symbol_size
+
+// Makes a code that repairs any `burst` losses in a row within `delay` packets, for payloads of up
+// to `max_payload` bytes.
+pub fn Code.new(burst: Int, delay: Int, max_payload: Int) -> Code fails BadSettings {
+  claim succeeds == (1 <= burst <= delay <= 65_535 and 0 <= max_payload <= 65_535)
+  claim if succeeds {
+    result.burst == burst and result.delay == delay and result.max_payload == max_payload
+  }
+
+  if not (1 <= burst <= max_setting) { fail :burst_out_of_range }
+  if not (burst <= delay <= max_setting) { fail :delay_out_of_range }
+  if not (0 <= max_payload <= max_setting) { fail :payload_out_of_range }
+
+  // Symbols are whole bytes, so fewer than `delay` of them may cover the frame. Leaving out the
+  // rest costs nothing, and brings repairs sooner.
+  needed = max_payload + frame_overhead
+  symbol_size = needed.ceil_div(delay)
+  Code { burst, delay, max_payload, symbol_size, rows: needed.ceil_div(symbol_size) }
+}
+
+// How many packets have to arrive between one burst and the next.
+pub fn Code.clean_gap(self) -> Count {
+  claim @burst <= result <= @delay
+
+  @span()
+}
+
+// How many packets back the parity reaches.
+internal fn Code.span(self) -> Count { max(@burst, @rows) }
+
+// How many parity symbols a packet has.
+internal fn Code.columns(self) -> Count { min(@burst, @rows) }
+
+internal fn Code.frame_size(self) -> Size { @rows * @symbol_size }
+
+// How many bytes of parity each packet carries.
+pub fn Code.parity_size(self) -> Size { @columns() * @symbol_size }
+
+// One square of the matrix. A packet's parity symbols from `column` on cover the symbols from `row`
+// on of the frame that was sent `lag` packets earlier.
+pub data Tap { lag: Count, row: u16, column: u16, size: Count }
+
+// The first tap covers every column.
+internal fn Code.taps(self) -> List<Tap> {
+  var taps = List<Tap>(), row = 0, column = 0
+  while row < @rows and column < @columns() {
+    height = @rows - row
+    width = @columns() - column
+    size = min(height, width)
+    taps.push(Tap { lag: @span() + column - row, row: u16(row), column: u16(column), size })
+    if height >= width { row += size } else { column += size }
+  }
+
+  taps
+}
