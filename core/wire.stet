@@ -1,0 +1,106 @@
+// The bytes of a packet, and of the frame that parity is computed over. Numbers are big-endian.
+//
+// A packet:
+//
+//   8 bytes   its sequence number, which starts at 0
+//   any size  its payload, up to max_payload bytes
+//   fixed     its parity, which is code.parity_size() bytes
+//   4 bytes   the CRC-32C of the stream's identity, and then of all the bytes above
+//
+// The identity is the stream's id in 4 bytes, and then burst, delay and max_payload in 2 each. It
+// isn't sent, but a receiver with a different one finds the checksum wrong.
+//
+// A frame is never sent either, since each end makes it from the packet:
+//
+//   4 bytes   the packet's CRC as it stood at the end of the payload
+//   any size  the payload
+//   1 byte    0x80, and then zeros to fill the frame
+//
+// So a rebuilt frame gives its payload's size, and can be checked before it's handed over.
+import crc
+
+import ./code { Code, frame_overhead }
+
+const header_size = 8
+const checksum_size = 4
+const end_marker: u8 = 0x80
+
+// At a billion packets a second, these would last for 146 years.
+pub type Sequence = Int where 0 <= it < 1 << 62
+
+// The checksum of a stream's identity, from which each of its packets' checksums goes on.
+pub fn identity(code: Code, stream_id: u32) -> u32 {
+  var bytes = [u8(0); 10]
+  bytes.store_be32(0, stream_id)
+  bytes.store_be16(4, u16(code.burst))
+  bytes.store_be16(6, u16(code.delay))
+  bytes.store_be16(8, u16(code.max_payload))
+  crc.crc32c(0, bytes)
+}
+
+// How many bytes longer a packet is than its payload.
+pub fn overhead(code: Code) -> Size { header_size + code.parity_size() + checksum_size }
+
+// What a packet holds. `check` is the checksum that goes in its frame.
+pub data Packet { sequence: Sequence, payload: [u8], parity: [u8], check: u32 }
+
+// Fills `packet`, and returns the checksum that goes in its frame.
+pub fn write_packet(
+  edit packet: [u8],
+  identity: u32,
+  sequence: Sequence,
+  payload: [u8],
+  parity: [u8],
+) -> u32 {
+  require packet.size == header_size + payload.size + parity.size + checksum_size
+
+  parity_at = header_size + payload.size
+  checksum_at = parity_at + parity.size
+  packet.store_be64(0, u64(sequence))
+  packet[header_size..parity_at].copy_from(payload)
+  packet[parity_at..checksum_at].copy_from(parity)
+  check = crc.crc32c(identity, packet[..parity_at])
+  packet.store_be32(checksum_at, crc.crc32c(check, parity))
+  check
+}
+
+// Returns none unless the bytes are an undamaged packet of the stream that has this identity.
+pub fn read_packet(bytes: [u8], code: Code, identity: u32) -> Packet? {
+  from bytes
+
+  claim never panics
+  claim if result is some(packet) {
+    packet.payload.size <= code.max_payload and packet.parity.size == code.parity_size()
+  }
+
+  payload_size = bytes.size - overhead(code)
+  if not (0 <= payload_size <= code.max_payload) { return none }
+  parity_at = header_size + payload_size
+  checksum_at = bytes.size - checksum_size
+  parity = bytes[parity_at..checksum_at]
+  check = crc.crc32c(identity, bytes[..parity_at])
+  if crc.crc32c(check, parity) != bytes.load_be32(checksum_at) { return none }
+  sequence = try Sequence.of(bytes.load_be64(0))
+  Packet { sequence, payload: bytes[header_size..parity_at], parity, check }
+}
+
+pub fn write_frame(edit frame: [u8], check: u32, payload: [u8]) {
+  require payload.size + frame_overhead <= frame.size
+
+  marker_at = checksum_size + payload.size
+  frame.store_be32(0, check)
+  frame[checksum_size..marker_at].copy_from(payload)
+  frame[marker_at] = end_marker
+  frame[marker_at + 1..].fill(0)
+}
+
+// Returns the payload in a rebuilt frame, or none if the frame isn't this packet's.
+pub fn read_frame(frame: [u8], identity: u32, sequence: Sequence) -> [u8]? {
+  claim never panics
+
+  marker_at = try frame.find_last_where(byte => byte != 0)
+  if marker_at < checksum_size or frame[marker_at] != end_marker { return none }
+  payload = frame[checksum_size..marker_at]
+  check = crc.crc32c(crc.crc32c(identity, u64(sequence).be_bytes()), payload)
+  if check == frame.load_be32(0) { payload } else { none }
+}
