@@ -3,10 +3,14 @@
 pub module
 
 import ./core/code
-
-pub type PayloadSize = code.PayloadSize
-
-pub type Count = code.Count
+import ./core/sender
+import ./core/wire
 
 pub type Code = code.Code
 pub type BadSettings = code.BadSettings
+pub type Count = code.Count
+pub type PayloadSize = code.PayloadSize
+pub type Sequence = wire.Sequence
+
+pub type Sender = sender.Sender
+pub type TooLarge = sender.TooLarge

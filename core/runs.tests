@@ -1,0 +1,16 @@
+test ring_size {
+  1  => 1
+  2  => 2
+  3  => 4
+  16 => 16
+  17 => 32
+}
+
+test "xor_into agrees with a byte at a time, at every small size" {
+  size = each(0..70)
+  source = List.filled_by(size, i => u8.wrap(i * 37 + 1))
+  var target = List.filled_by(size, i => u8.wrap(i * 101 + 7))
+  expected = List.filled_by(size, i => target[i] ^ source[i])
+  xor_into(edit target, source)
+  expect target == expected
+}

@@ -1,0 +1,58 @@
+// A slow and obvious version of the code, a symbol at a time. It calls nothing in the package, and
+// knows nothing of taps or rings.
+import crc
+
+pub data Settings { burst: Int, delay: Int, max_payload: Int, stream_id: u32 = 7 }
+
+pub fn Settings.symbol_size(self) -> Int { (@max_payload + 5).ceil_div(@delay) }
+pub fn Settings.rows(self) -> Int { (@max_payload + 5).ceil_div(@symbol_size()) }
+pub fn Settings.columns(self) -> Int { min(@burst, @rows()) }
+pub fn Settings.span(self) -> Int { max(@burst, @rows()) }
+
+// Hollmann and Tolhuizen's matrix: an identity matrix above, or to the left of, a smaller one of
+// the same kind.
+pub fn has_one(rows: Int, columns: Int, row: Int, column: Int) -> Bool {
+  if row < columns and column < rows { return row == column }
+  if rows > columns {
+    return has_one(rows - columns, columns, row - columns, column)
+  }
+
+  has_one(rows, columns - rows, row, column - rows)
+}
+
+fn checksum(settings: Settings, bytes: [u8]) -> [u8; 4] {
+  var all = copy settings.stream_id.be_bytes()[..]
+  for n in [settings.burst, settings.delay, settings.max_payload] { all.put_be16(u16(n)) }
+  crc.crc32c(0, all + bytes).be_bytes()
+}
+
+fn frame(settings: Settings, sequence: Int, payload: [u8]) -> List<u8> {
+  check = checksum(settings, concat([u64(sequence).be_bytes(), payload]))
+  var bytes = concat([check, payload, [0x80]])
+  bytes.grow_to(settings.rows() * settings.symbol_size(), 0)
+  bytes
+}
+
+fn parity(settings: Settings, frames: [List<u8>], sequence: Int) -> List<u8> {
+  size = settings.symbol_size()
+  var bytes = List.filled(settings.columns() * size, u8(0))
+  for column in 0..settings.columns() {
+    diagonal = sequence - settings.span() - column
+    for row in 0..settings.rows() {
+      if not has_one(settings.rows(), settings.columns(), row, column) { continue }
+      source = frames.get(diagonal + row) else continue
+      for i in 0..size { bytes[column * size + i] ^= source[row * size + i] }
+    }
+  }
+
+  bytes
+}
+
+// Every packet of a stream.
+pub fn encode(settings: Settings, payloads: [List<u8>]) -> List<List<u8>> {
+  frames = List.filled_by(payloads.size, n => frame(settings, n, payloads[n]))
+  List.filled_by(payloads.size, n => {
+    bytes = concat([u64(n).be_bytes(), payloads[n], parity(settings, frames, n)])
+    concat([bytes, checksum(settings, bytes)])
+  })
+}
