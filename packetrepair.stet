@@ -3,6 +3,7 @@
 pub module
 
 import ./core/code
+import ./core/receiver
 import ./core/sender
 import ./core/wire
 
@@ -14,3 +15,8 @@ pub type Sequence = wire.Sequence
 
 pub type Sender = sender.Sender
 pub type TooLarge = sender.TooLarge
+
+pub type Receiver = receiver.Receiver
+pub type Event = receiver.Event
+pub type Gap = receiver.Gap
+pub type Refusal = receiver.Refusal

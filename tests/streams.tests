@@ -1,5 +1,5 @@
 // Helpers that make streams for the other tests.
-import packetrepair { Code, Sender }
+import packetrepair { Code, Event, Receiver, Sender }
 import random
 
 import ./plain { Settings }
@@ -20,4 +20,39 @@ pub fn random_payloads(settings: Settings, count: Size, seed: Int = 1) -> List<L
 pub fn send_all(settings: Settings, payloads: [List<u8>]) -> List<List<u8>> {
   var sender = Sender.new(code_for(settings), settings.stream_id)
   payloads.map(payload => copy sender.send(payload))
+}
+
+// A stream that has been sent, and a receiver for it. Its methods return the events that they
+// cause, as in "intact 5, missing 0-1", and expect each payload to be the one that was sent.
+pub type Link { pub payloads: List<List<u8>>, pub packets: List<List<u8>>, pub receiver: Receiver }
+
+pub fn Link.new(settings: Settings, count: Size) -> Link {
+  payloads = random_payloads(settings, count)
+  packets = send_all(settings, payloads)
+  Link { payloads, packets, receiver: Receiver.new(code_for(settings), settings.stream_id) }
+}
+
+pub fn Link.deliver(edit self, sequence: Int) -> Text {
+  var events = List<Text>()
+  @receiver.receive(@packets[sequence], event => events.push(describe(event, @payloads)))
+  events.join(", ")
+}
+
+pub fn Link.expire(edit self, now: Int) -> Text {
+  var events = List<Text>()
+  @receiver.expire(now, event => events.push(describe(event, @payloads)))
+  events.join(", ")
+}
+
+pub fn describe(event: Event, payloads: [List<u8>]) -> Text {
+  if event is :intact(sequence, payload) | :repaired(sequence, payload) {
+    expect payload == payloads[sequence]
+  }
+
+  match event {
+    :intact(sequence, _) => "intact {sequence}"
+    :repaired(sequence, _) => "repaired {sequence}"
+    :missing(gap) if gap.count == 1 => "missing {gap.first}"
+    :missing(gap) => "missing {gap.first}-{gap.first + gap.count - 1}"
+  }
 }
