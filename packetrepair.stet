@@ -3,6 +3,7 @@
 pub module
 
 import ./core/code
+import ./core/ledger
 import ./core/receiver
 import ./core/sender
 import ./core/wire
@@ -18,5 +19,5 @@ pub type TooLarge = sender.TooLarge
 
 pub type Receiver = receiver.Receiver
 pub type Event = receiver.Event
-pub type Gap = receiver.Gap
+pub type Gap = ledger.Gap
 pub type Refusal = receiver.Refusal

@@ -1,0 +1,50 @@
+// Keeps track of which packets have had their event, so that each has exactly one.
+import ./runs { ring_size }
+import ./wire { Sequence }
+
+// The packets from `first` on, of which there are `count`. An outage of any length takes one event.
+pub data Gap { first: Sequence, count: Int }
+
+pub type Ledger {
+  // Every packet before this one is past its deadline, and has had its event.
+  first_open: Sequence = 0,
+
+  // No packet from this one on has been handed over.
+  first_unseen: Int = 0,
+
+  // A ring of the numbers that have been handed over, from `first_open` on.
+  handed_over: List<Int>,
+  ring_mask: Size,
+}
+
+// Makes a ledger for packets that are at most `delay` ahead of the first that's still open.
+pub fn Ledger.new(delay: Int) -> Ledger {
+  slots = ring_size(delay + 1)
+  Ledger { handed_over: List.filled(slots, -1), ring_mask: slots - 1 }
+}
+
+pub fn Ledger.is_awaited(self, sequence: Sequence) -> Bool {
+  sequence >= @first_open and @handed_over[sequence & @ring_mask] != sequence
+}
+
+pub fn Ledger.hand_over(edit self, sequence: Sequence) {
+  require @first_open <= sequence <= @first_open + @ring_mask
+
+  @handed_over[sequence & @ring_mask] = sequence
+  @first_unseen = max(@first_unseen, sequence + 1)
+}
+
+// Gives up on every packet before `limit` that's still awaited. The work doesn't grow with the
+// length of an outage.
+pub fn Ledger.close_before(edit self, limit: Int, missing: fn(Gap)) {
+  if limit <= @first_open { return }
+  var first: Sequence = @first_open
+  for sequence in @first_open..min(limit, @first_unseen) {
+    if @is_awaited(sequence) { continue }
+    if first < sequence { missing(Gap { first, count: sequence - first }) }
+    first = sequence + 1
+  }
+
+  if first < limit { missing(Gap { first, count: limit - first }) }
+  @first_open = limit
+}
