@@ -27,6 +27,14 @@ pub fn Ledger.is_awaited(self, sequence: Sequence) -> Bool {
   sequence >= @first_open and @handed_over[sequence & @ring_mask] != sequence
 }
 
+pub fn Ledger.awaits_any_before(self, limit: Sequence) -> Bool {
+  for sequence in @first_open..limit {
+    if @is_awaited(sequence) { return true }
+  }
+
+  false
+}
+
 pub fn Ledger.hand_over(edit self, sequence: Sequence) {
   require @first_open <= sequence <= @first_open + @ring_mask
 

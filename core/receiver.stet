@@ -2,23 +2,32 @@
 import ./code { Code }
 import ./ledger { Gap, Ledger }
 import ./window { Window }
-import ./wire { Sequence }
+import ./wire { Packet, Sequence }
 
 // Each payload of a stream is in exactly one event. Its bytes are only lent to the listener.
 pub type Event = intact(Sequence, [u8]) | repaired(Sequence, [u8]) | missing(Gap)
 
-pub type Refusal = unrecognized
+pub type Refusal = unrecognized | conflicting
 
 Refusal is Shown {
   fn text(self) -> Text {
     match self {
       :unrecognized => "the packet is damaged, or was sent with another stream id or other settings"
+      :conflicting => "the packet disagrees with an earlier one about where the stream ends"
     }
   }
 }
 
 // It's unique because a copy would hand over the same payloads again.
-pub unique type Receiver { code: Code, identity: u32, ledger: Ledger, window: Window }
+pub unique type Receiver {
+  code: Code,
+  identity: u32,
+  ledger: Ledger,
+  window: Window,
+
+  // How many payloads the stream has, once a closing packet has said so.
+  pub readonly length: Sequence? = none,
+}
 
 // The code and the id have to be the ones that the sender was given.
 pub fn Receiver.new(code: Code, stream_id: u32) -> Receiver {
@@ -30,12 +39,14 @@ pub fn Receiver.new(code: Code, stream_id: u32) -> Receiver {
 // any order, or more than once. The listener can't fail, since that would lose the later events.
 pub fn Receiver.receive(edit self, bytes: [u8], listener: fn(Event)) fails Refusal {
   packet = wire.read_packet(bytes, @code, @identity) else fail :unrecognized
+  if not @agrees_on_length(packet) { fail :conflicting }
+  if packet.body is :closing(length) { @length = length }
 
   // The packet that's due now stays open until this one's parity has been tried.
   @expire_before(packet.sequence - @code.delay, listener)
-  if @ledger.is_awaited(packet.sequence) {
+  if packet.body is :payload(payload, _) and @ledger.is_awaited(packet.sequence) {
     @ledger.hand_over(packet.sequence)
-    listener(:intact(packet.sequence, packet.payload))
+    listener(:intact(packet.sequence, payload))
   }
 
   // A frame that fails its check is still awaited, so it's reported missing when it's due.
@@ -57,6 +68,29 @@ pub fn Receiver.expire(edit self, now: Sequence, listener: fn(Event)) {
   @expire_before(now - @code.delay + 1, listener)
 }
 
+// Whether the stream has closed, and every payload in it has had its event.
+pub fn Receiver.is_done(self) -> Bool {
+  @length is some(length) and not @ledger.awaits_any_before(length)
+}
+
+// Stops listening, and reports what's still awaited as missing. If no closing packet has arrived,
+// that only goes as far as the newest packet that did.
+pub fn Receiver.finish(take self, listener: fn(Event)) {
+  @expire_before(@window.newest + 1, listener)
+}
+
+// Only two senders with the same id could disagree.
+fn Receiver.agrees_on_length(self, packet: Packet) -> Bool {
+  match packet.body {
+    :payload(_, _) => if @length is some(length) { packet.sequence < length } else { true }
+    :closing(stated) => if @length is some(length) {
+      stated == length
+    } else {
+      @window.newest < stated
+    }
+  }
+}
+
 fn Receiver.expire_before(edit self, limit: Int, listener: fn(Event)) {
-  @ledger.close_before(limit, gap => listener(:missing(gap)))
+  @ledger.close_before(min(limit, @length else limit), gap => listener(:missing(gap)))
 }

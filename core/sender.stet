@@ -62,19 +62,35 @@ fn Sender.encode(edit self, payload: [u8]) -> Size fails TooLarge {
   @compute_parity()
   size = payload.size + wire.overhead(@code)
   check = wire.write_packet(edit @packet[..size], @identity, @next_sequence, payload, @parity)
-  start = @frame_start(@next_sequence)
-  wire.write_frame(edit @frames[start..start + @code.frame_size()], check, payload)
+  slot = @slot_of(@next_sequence)
+  wire.write_frame(edit @frames.chunk(slot, @code.frame_size()), check, payload)
   @next_sequence += 1
   size
 }
 
-fn Sender.frame_start(self, sequence: Int) -> Size { (sequence & @ring_mask) * @code.frame_size() }
+// Ends the stream, and returns the `clean_gap` closing packets that protect its last payloads. Send
+// them at the usual pace, or one burst could take them all.
+pub fn Sender.finish(take self) -> List<List<u8>> {
+  claim result.size == (old self).code.clean_gap()
+
+  var packets = List<List<u8>>()
+  for position in 0..@code.span() {
+    @compute_parity()
+    packets.push(wire.closing_packet(@identity, @next_sequence, u16(position), @parity))
+    @frames.chunk(@slot_of(@next_sequence), @code.frame_size()).fill(0)
+    @next_sequence += 1
+  }
+
+  packets
+}
+
+fn Sender.slot_of(self, sequence: Int) -> Size { sequence & @ring_mask }
 
 fn Sender.compute_parity(edit self) {
   symbol_size = @code.symbol_size
   @parity.fill(0)
   for tap in @taps {
-    source = @frame_start(@next_sequence - tap.lag) + tap.row * symbol_size
+    source = (@slot_of(@next_sequence - tap.lag) * @code.rows + tap.row) * symbol_size
     target = tap.column * symbol_size
     size = tap.size * symbol_size
     xor_into(edit @parity[target..target + size], @frames[source..source + size])

@@ -81,8 +81,10 @@ pub fn Window.new(code: Code) -> Window {
 // Takes in a packet, and calls `rebuilt` with each other frame that it completes.
 pub fn Window.add(edit self, packet: Packet, rebuilt: fn(Sequence, [u8])) {
   sequence = packet.sequence
-  if sequence > @newest { @advance_to(sequence) }
-  if sequence >= @oldest() { @add_frame(packet, rebuilt) }
+  if sequence > @newest { @advance_to(packet) }
+  if packet.body is :payload(payload, check) and sequence >= @oldest() {
+    @add_frame(sequence, payload, check, rebuilt)
+  }
 
   // Parity only helps earlier packets, and those before an old packet are past their deadlines.
   if sequence > @newest - @code.delay and @covers_unknowns(sequence) {
@@ -94,30 +96,48 @@ fn Window.oldest(self) -> Int { @newest - @ring_mask }
 
 fn Window.slot_of(self, sequence: Int) -> Size { sequence & @ring_mask }
 
-// Makes room for a packet, and marks those that it skipped as unknown.
-fn Window.advance_to(edit self, sequence: Sequence) {
-  for skipped in max(@newest + 1, sequence - @ring_mask)..sequence {
-    slot = @slot_of(skipped)
-    @slots[slot] = Slot { unknowns: u16(@code.rows) }
-    @frames.chunk(slot, @code.frame_size()).fill(0)
-    @is_known.chunk(slot, @code.rows).fill(false)
+// Makes room for a packet, and marks the payloads that it skipped as unknown.
+fn Window.advance_to(edit self, packet: Packet) {
+  sequence = packet.sequence
+  first = max(@newest + 1, sequence - @ring_mask)
+  skipped_until = if packet.body is :closing(end) { end } else { sequence }
+  for skipped in first..skipped_until {
+    @clear(skipped, unknowns: u16(@code.rows))
+    @is_known.chunk(@slot_of(skipped), @code.rows).fill(false)
     @newest_skipped = skipped
   }
 
-  @slots[@slot_of(sequence)] = Slot {}
+  if packet.body is :closing(end) {
+    for closing in max(first, end)..=sequence { @clear(closing, unknowns: 0) }
+  } else {
+    @slots[@slot_of(sequence)] = Slot {}
+  }
+
   @newest = sequence
 }
 
-fn Window.add_frame(edit self, packet: Packet, rebuilt: fn(Sequence, [u8])) {
-  slot = @slot_of(packet.sequence)
-  wire.write_frame(edit @frames.chunk(slot, @code.frame_size()), packet.check, packet.payload)
+fn Window.clear(edit self, sequence: Sequence, unknowns: u16) {
+  slot = @slot_of(sequence)
+  @slots[slot] = Slot { unknowns }
+  @frames.chunk(slot, @code.frame_size()).fill(0)
+}
+
+fn Window.add_frame(
+  edit self,
+  sequence: Sequence,
+  payload: [u8],
+  check: u32,
+  rebuilt: fn(Sequence, [u8]),
+) {
+  slot = @slot_of(sequence)
+  wire.write_frame(edit @frames.chunk(slot, @code.frame_size()), check, payload)
   if @slots[slot].unknowns == 0 { return }
 
   // The packet was overtaken, so equations may be waiting for its symbols.
   for row in 0..@code.rows {
     if @is_known[slot * @code.rows + row] { continue }
-    @substitute(packet.sequence, row)
-    @solve(packet.sequence - row, rebuilt)
+    @substitute(sequence, row)
+    @solve(sequence - row, rebuilt)
   }
 }
 

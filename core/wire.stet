@@ -10,7 +10,11 @@
 // The identity is the stream's id in 4 bytes, and then burst, delay and max_payload in 2 each. It
 // isn't sent, but a receiver with a different one finds the checksum wrong.
 //
-// A frame is never sent either, since each end makes it from the packet:
+// A stream ends with code.clean_gap() closing packets, which carry the last payloads' parity. They
+// set the sequence number's top bit, and in place of a payload have 2 bytes that count the closing
+// packets before them. Their frames are all zeros.
+//
+// A frame isn't sent, since each end makes it from the packet:
 //
 //   4 bytes   the packet's CRC as it stood at the end of the payload
 //   any size  the payload
@@ -22,7 +26,9 @@ import crc
 import ./code { Code, frame_overhead }
 
 const header_size = 8
+const position_size = 2
 const checksum_size = 4
+const closing_flag = u64(1) << 63
 const end_marker: u8 = 0x80
 
 // At a billion packets a second, these would last for 146 years.
@@ -41,8 +47,11 @@ pub fn identity(code: Code, stream_id: u32) -> u32 {
 // How many bytes longer a packet is than its payload.
 pub fn overhead(code: Code) -> Size { header_size + code.parity_size() + checksum_size }
 
-// What a packet holds. `check` is the checksum that goes in its frame.
-pub data Packet { sequence: Sequence, payload: [u8], parity: [u8], check: u32 }
+pub data Packet { sequence: Sequence, body: Body, parity: [u8] }
+
+// A payload comes with the checksum that goes in its frame, and a closing packet with the number of
+// payloads in the stream.
+pub type Body = payload([u8], u32) | closing(Sequence)
 
 // Fills `packet`, and returns the checksum that goes in its frame.
 pub fn write_packet(
@@ -52,12 +61,22 @@ pub fn write_packet(
   payload: [u8],
   parity: [u8],
 ) -> u32 {
-  require packet.size == header_size + payload.size + parity.size + checksum_size
+  write_parts(edit packet, identity, u64(sequence), payload, parity)
+}
 
-  parity_at = header_size + payload.size
+pub fn closing_packet(identity: u32, sequence: Sequence, position: u16, parity: [u8]) -> List<u8> {
+  var packet = List.filled(header_size + position_size + parity.size + checksum_size, u8(0))
+  _ = write_parts(edit packet, identity, closing_flag | u64(sequence), position.be_bytes(), parity)
+  packet
+}
+
+fn write_parts(edit packet: [u8], identity: u32, header: u64, body: [u8], parity: [u8]) -> u32 {
+  require packet.size == header_size + body.size + parity.size + checksum_size
+
+  parity_at = header_size + body.size
   checksum_at = parity_at + parity.size
-  packet.store_be64(0, u64(sequence))
-  packet[header_size..parity_at].copy_from(payload)
+  packet.store_be64(0, header)
+  packet[header_size..parity_at].copy_from(body)
   packet[parity_at..checksum_at].copy_from(parity)
   check = crc.crc32c(identity, packet[..parity_at])
   packet.store_be32(checksum_at, crc.crc32c(check, parity))
@@ -69,19 +88,26 @@ pub fn read_packet(bytes: [u8], code: Code, identity: u32) -> Packet? {
   from bytes
 
   claim never panics
-  claim if result is some(packet) {
-    packet.payload.size <= code.max_payload and packet.parity.size == code.parity_size()
-  }
+  claim if result is some(packet) { packet.parity.size == code.parity_size() }
+  claim if result?.body is some(:payload(payload, _)) { payload.size <= code.max_payload }
 
-  payload_size = bytes.size - overhead(code)
-  if not (0 <= payload_size <= code.max_payload) { return none }
-  parity_at = header_size + payload_size
+  if bytes.size < overhead(code) { return none }
   checksum_at = bytes.size - checksum_size
+  parity_at = checksum_at - code.parity_size()
   parity = bytes[parity_at..checksum_at]
   check = crc.crc32c(identity, bytes[..parity_at])
   if crc.crc32c(check, parity) != bytes.load_be32(checksum_at) { return none }
-  sequence = try Sequence.of(bytes.load_be64(0))
-  Packet { sequence, payload: bytes[header_size..parity_at], parity, check }
+
+  header = bytes.load_be64(0)
+  sequence = try Sequence.of(header & ~closing_flag)
+  body = bytes[header_size..parity_at]
+  if header & closing_flag == 0 {
+    if body.size > code.max_payload { return none }
+    return Packet { sequence, body: :payload(body, check), parity }
+  }
+
+  if body.size != position_size or body.load_be16(0) >= code.span() { return none }
+  Packet { sequence, body: :closing(try Sequence.of(sequence - body.load_be16(0))), parity }
 }
 
 pub fn write_frame(edit frame: [u8], check: u32, payload: [u8]) {

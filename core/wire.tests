@@ -9,6 +9,13 @@ fn written(stream: u32, sequence: Sequence, payload: [u8]) -> List<u8> {
   bytes
 }
 
+fn framed(stream: u32, sequence: Sequence, payload: [u8]) -> [u8; 12] {
+  var bytes = List.filled(payload.size + 16, u8(0)), frame = [u8(0xff); 12]
+  check = write_packet(edit bytes, stream, sequence, payload, [1, 2, 3, 4])
+  write_frame(edit frame, check, payload)
+  frame
+}
+
 test "a packet's layout, worked by hand" {
   unsent: List<u8> = [0, 0, 0, 9, 0, 2, 0, 6, 0, 7]
   sent: List<u8> = [0, 0, 0, 0, 0, 0, 1, 2, 'h', 'i', 1, 2, 3, 4]
@@ -19,18 +26,16 @@ test "a packet's layout, worked by hand" {
 test "a packet and its frame read back" (stream: u32, sequence: Sequence, payload: Payload) {
   bytes = written(stream, sequence, payload)
   packet = try read_packet(bytes, small_code(), stream)
-  expect packet.sequence == sequence and packet.payload == payload and packet.parity == [1, 2, 3, 4]
-
-  var frame = [u8(0xff); 12]
-  write_frame(edit frame, packet.check, payload)
+  frame = framed(stream, sequence, payload)
+  expect packet.sequence == sequence and packet.parity == [1, 2, 3, 4]
+  expect packet.body == :payload(payload, frame.load_be32(0))
   expect try read_frame(frame, stream, sequence) == payload
   expect read_frame(frame, stream, sequence ^ 1) is none
 }
 
 test "a payload that ends like the padding keeps its size" {
   payload: List<u8> = each([], [0], [0x80], [0x80, 0], [0, 0, 0, 0, 0, 0, 0x80])
-  var frame = [u8(0); 12]
-  write_frame(edit frame, (try read_packet(written(1, 5, payload), small_code(), 1)).check, payload)
+  frame = framed(1, 5, payload)
   expect try read_frame(frame, 1, 5) == payload
 }
 
@@ -46,9 +51,8 @@ test "a packet with any bit flipped, or cut short anywhere, is refused" {
 }
 
 test "a frame with any bit flipped, or with no marker, is refused" {
-  var frame = [u8(0); 12]
-  expect read_frame(frame, 1, 5) is none
-  write_frame(edit frame, (try read_packet(written(1, 5, "force"), small_code(), 1)).check, "force")
+  expect read_frame([u8(0); 12], 1, 5) is none
+  frame = framed(1, 5, "force")
   for bit in 0..frame.size * 8 {
     var damaged = copy frame
     damaged[bit / 8] ^= u8(1) << (bit % 8)
@@ -58,6 +62,14 @@ test "a frame with any bit flipped, or with no marker, is refused" {
 
 test "a payload over the limit is refused, even with the right checksum" {
   expect read_packet(written(1, 5, "8 bytes!"), small_code(), 1) is none
+}
+
+test "a closing packet gives the stream's length, unless its position is impossible" {
+  last = closing_packet(1, 20, 5, [1, 2, 3, 4])
+  expect (try read_packet(last, small_code(), 1)).body == :closing(15)
+  expect read_packet(closing_packet(1, 20, 6, [1, 2, 3, 4]), small_code(), 1) is none
+  expect read_packet(closing_packet(1, 4, 5, [1, 2, 3, 4]), small_code(), 1) is none
+  expect read_packet(closing_packet(1, 20, 0, [0, 1, 2, 3, 4]), small_code(), 1) is none
 }
 
 test "the stream's id and each setting change its identity" {

@@ -48,11 +48,17 @@ fn parity(settings: Settings, frames: [List<u8>], sequence: Int) -> List<u8> {
   bytes
 }
 
-// Every packet of a stream.
+// Every packet of a stream, including those that close it.
 pub fn encode(settings: Settings, payloads: [List<u8>]) -> List<List<u8>> {
   frames = List.filled_by(payloads.size, n => frame(settings, n, payloads[n]))
-  List.filled_by(payloads.size, n => {
-    bytes = concat([u64(n).be_bytes(), payloads[n], parity(settings, frames, n)])
+  List.filled_by(payloads.size + settings.span(), n => {
+    start = if n < payloads.size {
+      concat([u64(n).be_bytes(), payloads[n]])
+    } else {
+      concat([(u64(n) + (u64(1) << 63)).be_bytes(), u16(n - payloads.size).be_bytes()])
+    }
+
+    bytes = start + parity(settings, frames, n)
     concat([bytes, checksum(settings, bytes)])
   })
 }

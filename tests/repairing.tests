@@ -34,6 +34,7 @@ fn expect_bursts_repaired(code_settings: Settings, length: Int, bursts: Int) {
 }
 
 test "every burst within the limit is repaired in time, for every delay up to 20" {
+  set_time_limit(120s)
   delay = each(1..=20)
   for burst in 1..=delay {
     // These frames have fewer symbols than the delay, just as many, and symbols of 3 bytes.

@@ -19,7 +19,8 @@ pub fn random_payloads(settings: Settings, count: Size, seed: Int = 1) -> List<L
 
 pub fn send_all(settings: Settings, payloads: [List<u8>]) -> List<List<u8>> {
   var sender = Sender.new(code_for(settings), settings.stream_id)
-  payloads.map(payload => copy sender.send(payload))
+  packets = payloads.map(payload => copy sender.send(payload))
+  packets + sender.finish()
 }
 
 // A stream that has been sent, and a receiver for it. Its methods return the events that they

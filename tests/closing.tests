@@ -1,0 +1,64 @@
+import packetrepair { Refusal }
+
+import ./plain { Settings }
+import ./streams { Link, describe }
+
+const settings = Settings { burst: 2, delay: 4, max_payload: 11 }
+
+fn finish(take link: Link) -> Text {
+  Link { receiver, payloads, .. } = take link
+  var events = List<Text>()
+  receiver.finish(event => events.push(describe(event, payloads)))
+  events.join(", ")
+}
+
+test "a burst anywhere in a short stream is repaired, even at its end" {
+  delay = each(1..=7)
+  for burst in 1..=delay {
+    for count in [0, 1, delay + 2] {
+      for first_lost in 0..count + delay {
+        var link = Link.new(Settings { burst, delay, max_payload: 2 * delay }, count)
+        var events = ""
+        for n in 0..link.packets.size {
+          if not (first_lost <= n < first_lost + burst) { events.add(link.deliver(n)) }
+        }
+
+        expect events.count("intact") + events.count("repaired") == count
+        expect not events.contains("missing") and finish(link) == ""
+      }
+    }
+  }
+}
+
+test "the receiver is done once the last payload is repaired" {
+  var link = Link.new(settings, 3)
+  for n in [0, 1] { _ = link.deliver(n) }
+  expect link.receiver.length is none and not link.receiver.is_done()
+  expect link.deliver(4) == ""
+  expect link.receiver.length == 3 and not link.receiver.is_done()
+  expect link.deliver(6) == "repaired 2"
+  expect link.receiver.is_done()
+  expect link.expire(100) == ""
+}
+
+test "finishing reports what's still awaited" {
+  var closed = Link.new(settings, 3), cut_off = Link.new(settings, 9)
+  expect closed.deliver(3) == "" and finish(closed) == "missing 0-2"
+  expect cut_off.deliver(2) == "intact 2" and finish(cut_off) == "missing 0-1"
+}
+
+test "packets that disagree about the stream's end are refused" {
+  longer = Link.new(settings, 6).packets
+  var link = Link.new(settings, 3)
+  _ = link.deliver(3)
+  for n in [3, 6] {
+    expect link.receiver.receive(longer[n], _ => panic("no event is due")) fails :conflicting
+  }
+
+  var overrun = Link.new(settings, 6)
+  _ = overrun.deliver(3)
+  expect overrun.receiver.receive(link.packets[3], _ => {}) fails :conflicting
+  expect overrun.receiver.length is none
+}
+
+expect "{Refusal.conflicting}".ends_with("where the stream ends")
