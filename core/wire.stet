@@ -61,6 +61,8 @@ pub fn write_packet(
   payload: [u8],
   parity: [u8],
 ) -> u32 {
+  require packet.size == header_size + payload.size + parity.size + checksum_size
+
   write_parts(edit packet, identity, u64(sequence), payload, parity)
 }
 
