@@ -62,3 +62,82 @@ pub fn encode(settings: Settings, payloads: [List<u8>]) -> List<List<u8>> {
     concat([bytes, checksum(settings, bytes)])
   })
 }
+
+pub type Outcome = intact | repaired | missing
+
+// What an ideal receiver would report. It forgets nothing, and uses Gaussian elimination, so it
+// knows every packet that could be rebuilt by any means.
+pub type Ideal {
+  settings: Settings,
+  length: Int,
+  arrived: Set<Int> = Set(),
+  reported: Set<Int> = Set(),
+}
+
+pub fn Ideal.new(settings: Settings, length: Int) -> Ideal { Ideal { settings, length } }
+
+pub fn Ideal.receive(edit self, sequence: Int) -> List<(Int, Outcome)> {
+  @arrived.add(sequence)
+  var outcomes = @expire(sequence - 1)
+  for n in 0..@length {
+    if @reported.has(n) or not (n == sequence or @can_rebuild(n)) { continue }
+    @reported.add(n)
+    outcomes.push((n, if n == sequence { :intact } else { :repaired }))
+  }
+
+  outcomes + @expire(sequence)
+}
+
+pub fn Ideal.expire(edit self, now: Int) -> List<(Int, Outcome)> {
+  var outcomes = List<(Int, Outcome)>()
+  for n in 0..=now - @settings.delay {
+    if @reported.has(n) or (n >= @length and @has_closed()) { continue }
+    @reported.add(n)
+    outcomes.push((n, :missing))
+  }
+
+  outcomes
+}
+
+fn Ideal.has_closed(self) -> Bool { @arrived.any(n => n >= @length) }
+
+fn Ideal.can_rebuild(self, sequence: Int) -> Bool {
+  for row in 0..@settings.rows() {
+    if not is_sum_of(u64(1) << row, @equations(sequence - row)) { return false }
+  }
+
+  true
+}
+
+// The parity that has arrived for one diagonal, each with a bit for every lost row that it covers.
+fn Ideal.equations(self, diagonal: Int) -> List<u64> {
+  var equations = List<u64>()
+  for column in 0..@settings.columns() {
+    if not @arrived.has(diagonal + @settings.span() + column) { continue }
+    var bits = u64(0)
+    for row in 0..@settings.rows() {
+      is_lost = 0 <= diagonal + row < @length and not @arrived.has(diagonal + row)
+      if is_lost and has_one(@settings.rows(), @settings.columns(), row, column) {
+        bits |= u64(1) << row
+      }
+    }
+
+    equations.push(bits)
+  }
+
+  equations
+}
+
+// Whether some of the equations XOR together to give `wanted`.
+fn is_sum_of(wanted: u64, equations: [u64]) -> Bool {
+  var basis = List<u64>()
+  for equation in equations { basis.push(reduced(equation, basis)) }
+  reduced(wanted, basis) == 0
+}
+
+// No vector of the basis has an earlier one's top bit, and this clears each of those bits.
+fn reduced(bits: u64, basis: [u64]) -> u64 {
+  var rest = bits
+  for vector in basis { rest = min(rest, rest ^ vector) }
+  rest
+}
