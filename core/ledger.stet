@@ -5,12 +5,15 @@ import ./wire { Sequence }
 // The packets from `first` on, of which there are `count`. An outage of any length takes one event.
 pub data Gap { first: Sequence, count: Int }
 
+// A place between two packets, which may be after the last that there could be.
+type Boundary = Int where 0 <= it <= 1 << 62
+
 pub type Ledger {
   // Every packet before this one is past its deadline, and has had its event.
-  first_open: Sequence = 0,
+  first_open: Boundary = 0,
 
   // No packet from this one on has been handed over.
-  first_unseen: Int = 0,
+  first_unseen: Boundary = 0,
 
   // A ring of the numbers that have been handed over, from `first_open` on.
   handed_over: List<Int>,
@@ -46,7 +49,7 @@ pub fn Ledger.hand_over(edit self, sequence: Sequence) {
 // length of an outage.
 pub fn Ledger.close_before(edit self, limit: Int, missing: fn(Gap)) {
   if limit <= @first_open { return }
-  var first: Sequence = @first_open
+  var first: Boundary = @first_open
   for sequence in @first_open..min(limit, @first_unseen) {
     if @is_awaited(sequence) { continue }
     if first < sequence { missing(Gap { first, count: sequence - first }) }

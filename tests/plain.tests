@@ -20,7 +20,7 @@ pub fn has_one(rows: Int, columns: Int, row: Int, column: Int) -> Bool {
   has_one(rows, columns - rows, row, column - rows)
 }
 
-fn checksum(settings: Settings, bytes: [u8]) -> [u8; 4] {
+pub fn checksum(settings: Settings, bytes: [u8]) -> [u8; 4] {
   var all = copy settings.stream_id.be_bytes()[..]
   for n in [settings.burst, settings.delay, settings.max_payload] { all.put_be16(u16(n)) }
   crc.crc32c(0, all + bytes).be_bytes()

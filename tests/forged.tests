@@ -1,0 +1,61 @@
+// Packets that no honest sender would make, but whose checksums are right.
+import packetrepair { Event, Receiver }
+import random
+
+import ./plain { Settings, checksum }
+import ./streams { code_for }
+
+const last_sequence = (1 << 62) - 1
+
+fn forge(settings: Settings, header: u64, body: [u8], parity: [u8]) -> List<u8> {
+  bytes = concat([header.be_bytes(), body, parity])
+  concat([bytes, checksum(settings, bytes)])
+}
+
+// Keeps the first and last number of each event.
+fn record(event: Event, edit ranges: List<(Int, Int)>) {
+  expect event is not :repaired(_, _)  // Random parity mustn't pass for a payload.
+  ranges.push(match event {
+    :intact(n, _) | :repaired(n, _) => (n, n)
+    :missing(gap) => (gap.first, gap.first + gap.count - 1)
+  })
+}
+
+test "forged packets cause no panic, and each number still has one event" (seed: u32) {
+  var rng = random.new(seed)
+  delay = 1 + rng.below(9)
+  settings = Settings { burst: 1 + rng.below(delay), delay, max_payload: rng.below(20) }
+  code = code_for(settings)
+  var receiver = Receiver.new(code, settings.stream_id), ranges = List<(Int, Int)>()
+  start = if rng.chance(0.5) { 0 } else { last_sequence - 100 }
+  for step in 0..120 {
+    sequence = u64(start + max(step - rng.below(3 * delay), 0))
+    parity = rng.bytes(code.parity_size())
+    packet = if rng.chance(0.01) {
+      forge(settings, sequence | (u64(1) << 63), u16(rng.below(delay + 1)).be_bytes(), parity)
+    } else {
+      forge(settings, sequence, rng.bytes(rng.below(settings.max_payload + 2)), parity)
+    }
+
+    receiver.receive(packet, event => record(event, edit ranges)) catch _ {}
+  }
+
+  receiver.finish(event => record(event, edit ranges))
+  var next = 0
+  for (first, last) in ranges.sorted() {
+    expect first == next and last >= first
+    next = last + 1
+  }
+}
+
+test "the last sequence number works, and the next is refused" {
+  settings = Settings { burst: 1, delay: 2, max_payload: 1 }
+  var receiver = Receiver.new(code_for(settings), settings.stream_id), ranges = List<(Int, Int)>()
+  beyond = forge(settings, last_sequence + 1, [], [0, 0, 0])
+  expect receiver.receive(beyond, event => record(event, edit ranges)) fails :unrecognized
+
+  last = forge(settings, last_sequence, [], [0, 0, 0])
+  receiver.receive(last, event => record(event, edit ranges))
+  receiver.finish(event => record(event, edit ranges))
+  expect ranges.size == 4 and ranges.has((last_sequence, last_sequence))
+}
