@@ -9,8 +9,8 @@
 // diagonal. With 5 rows and a burst of 3:
 //
 //     1 . .     This is Martinian and Sundberg's streaming code, with Hollmann and Tolhuizen's
-//     . 1 .     matrix. Its parity is burst / delay of the data, which is the least that any code
-//     . . 1     can use, and it needs no arithmetic but XOR.
+//     . 1 .     matrix. It has `burst` parity symbols for every `delay` of data, which is the
+//     . . 1     least that any code can have, and it needs no arithmetic but XOR.
 //     1 . 1
 //     . 1 1
 //
@@ -58,6 +58,11 @@ pub fn Code.new(burst: Int, delay: Int, max_payload: Int) -> Code fails BadSetti
     result.burst == burst and result.delay == delay and result.max_payload == max_payload
   }
 
+  // The parity is burst / delay of the frame, apart from rounding each symbol up to a whole byte.
+  claim if succeeds {
+    result.parity_size() <= burst * (max_payload + 5).ceil_div(delay)
+  }
+
   if not (1 <= burst <= max_setting) { fail :burst_out_of_range }
   if not (burst <= delay <= max_setting) { fail :delay_out_of_range }
   if not (0 <= max_payload <= max_setting) { fail :payload_out_of_range }
@@ -91,10 +96,16 @@ pub fn Code.parity_size(self) -> Size { @columns() * @symbol_size }
 // on of the frame that was sent `lag` packets earlier.
 pub data Tap { lag: Count, row: u16, column: u16, size: Count }
 
-// The first tap covers every column.
 internal fn Code.taps(self) -> List<Tap> {
+  // No parity reaches back further than the clean gap, or outside a frame.
+  claim every tap in result {
+    tap.lag <= @span() and tap.row + tap.size <= @rows and tap.column + tap.size <= @columns()
+  }
+
   var taps = List<Tap>(), row = 0, column = 0
   while row < @rows and column < @columns() {
+    invariant (row == 0 and column == 0) or row >= @columns()
+
     height = @rows - row
     width = @columns() - column
     size = min(height, width)

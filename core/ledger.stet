@@ -19,6 +19,10 @@ pub type Ledger {
   handed_over: List<Int>,
   ring_mask: Size,
 }
+  claim @handed_over.size == @ring_mask + 1 and @handed_over.size.is_power_of_two()
+  claim every sequence in @handed_over {
+    sequence < @first_unseen and sequence <= @first_open + @ring_mask
+  }
 
 // Makes a ledger for packets that are at most `delay` ahead of the first that's still open.
 pub fn Ledger.new(delay: Int) -> Ledger {
@@ -41,6 +45,11 @@ pub fn Ledger.awaits_any_before(self, limit: Sequence) -> Bool {
 pub fn Ledger.hand_over(edit self, sequence: Sequence) {
   require @first_open <= sequence <= @first_open + @ring_mask
 
+  // Reusing a place in the ring never makes an earlier packet awaited again.
+  claim every n: Sequence {
+    @is_awaited(n) == ((old self).is_awaited(n) and n != sequence)
+  }
+
   @handed_over[sequence & @ring_mask] = sequence
   @first_unseen = max(@first_unseen, sequence + 1)
 }
@@ -48,6 +57,8 @@ pub fn Ledger.hand_over(edit self, sequence: Sequence) {
 // Gives up on every packet before `limit` that's still awaited. The work doesn't grow with the
 // length of an outage.
 pub fn Ledger.close_before(edit self, limit: Int, missing: fn(Gap)) {
+  claim every n: Sequence { @is_awaited(n) == ((old self).is_awaited(n) and n >= limit) }
+
   if limit <= @first_open { return }
   var first: Boundary = @first_open
   for sequence in @first_open..min(limit, @first_unseen) {

@@ -38,6 +38,8 @@ pub fn Receiver.new(code: Code, stream_id: u32) -> Receiver {
 // Takes a packet off the link, and tells the listener all that follows from it. Packets may come in
 // any order, or more than once. The listener can't fail, since that would lose the later events.
 pub fn Receiver.receive(edit self, bytes: [u8], listener: fn(Event)) fails Refusal {
+  claim if fails { identical(self, old self) }
+
   packet = wire.read_packet(bytes, @code, @identity) else fail :unrecognized
   if not @agrees_on_length(packet) { fail :conflicting }
   if packet.body is :closing(length) { @length = length }

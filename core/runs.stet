@@ -5,7 +5,7 @@
 pub fn ring_size(count: Int) -> Size {
   require 1 <= count <= 1 << 32
 
-  claim count <= result < 2 * count
+  claim count <= result < 2 * count and result.is_power_of_two()
 
   1 << u64(count - 1).bit_width()
 }
