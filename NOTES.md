@@ -20,3 +20,15 @@
 5. A packet is only reported missing if what had arrived by its deadline couldn't rebuild it.
 6. Neither end's memory grows, however long the stream or the outage.
 7. Nothing that comes off the link crashes the receiver, and a packet that it refuses changes nothing.
+
+## Other rules that a user would notice
+- Events come as soon as they can, so they aren't in order of their numbers.
+- A packet that's rebuilt before it arrives counts as repaired, and its arrival causes no event. Nor
+  does a duplicate, or a packet that's past its deadline.
+- A receiver that joins a stream late reports everything before that as missing, in one gap.
+- Until a closing packet arrives, the receiver can't know where the stream ends, so `expire` may
+  report numbers beyond the end as missing.
+- A packet that contradicts an earlier one about the stream's end is refused as `:conflicting`.
+- If a sender restarts with the same id, the receiver can't tell its intact packets from the old
+  sender's. A payload that's rebuilt from a mix of the two fails its check, and is reported missing.
+- Sequence numbers don't wrap. They stop at 2^62.
