@@ -23,6 +23,7 @@
 // So a rebuilt frame gives its payload's size, and can be checked before it's handed over.
 import crc
 
+import ./checksum { Checksum }
 import ./code { Code, frame_overhead }
 
 const header_size = 8
@@ -80,9 +81,9 @@ fn write_parts(edit packet: [u8], identity: u32, header: u64, body: [u8], parity
   packet.store_be64(0, header)
   packet[header_size..parity_at].copy_from(body)
   packet[parity_at..checksum_at].copy_from(parity)
-  check = crc.crc32c(identity, packet[..parity_at])
-  packet.store_be32(checksum_at, crc.crc32c(check, parity))
-  check
+  check = Checksum.after(identity).plus_word(header.swap_bytes()).plus(body)
+  packet.store_be32(checksum_at, check.plus(parity).value())
+  check.value()
 }
 
 // Returns none unless the bytes are an undamaged packet of the stream that has this identity.
@@ -97,15 +98,15 @@ pub fn read_packet(bytes: [u8], code: Code, identity: u32) -> Packet? {
   checksum_at = bytes.size - checksum_size
   parity_at = checksum_at - code.parity_size()
   parity = bytes[parity_at..checksum_at]
-  check = crc.crc32c(identity, bytes[..parity_at])
-  if crc.crc32c(check, parity) != bytes.load_be32(checksum_at) { return none }
+  check = Checksum.after(identity).plus(bytes[..parity_at])
+  if check.plus(parity).value() != bytes.load_be32(checksum_at) { return none }
 
   header = bytes.load_be64(0)
   sequence = try Sequence.of(header & ~closing_flag)
   body = bytes[header_size..parity_at]
   if header & closing_flag == 0 {
     if body.size > code.max_payload { return none }
-    return Packet { sequence, body: :payload(body, check), parity }
+    return Packet { sequence, body: :payload(body, check.value()), parity }
   }
 
   if body.size != position_size or body.load_be16(0) >= code.span() { return none }
@@ -129,6 +130,6 @@ pub fn read_frame(frame: [u8], identity: u32, sequence: Sequence) -> [u8]? {
   marker_at = try frame.find_last_where(byte => byte != 0)
   if marker_at < checksum_size or frame[marker_at] != end_marker { return none }
   payload = frame[checksum_size..marker_at]
-  check = crc.crc32c(crc.crc32c(identity, u64(sequence).be_bytes()), payload)
-  if check == frame.load_be32(0) { payload } else { none }
+  check = Checksum.after(identity).plus_word(u64(sequence).swap_bytes()).plus(payload)
+  if check.value() == frame.load_be32(0) { payload } else { none }
 }
