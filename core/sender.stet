@@ -1,7 +1,9 @@
 // The end of a stream that adds parity.
-import ./code { Code, Tap }
-import ./runs { ring_size, xor_into }
-import ./wire { Sequence }
+import ./checksum { Checksum }
+import ./code { Code }
+import ./ring { Mix, Ring, Run }
+import ./runs { block_size }
+import ./wire { Sequence, header_size, position_size }
 
 pub data TooLarge { size: Size, max_payload: Size }
 
@@ -15,31 +17,39 @@ TooLarge is Shown {
 pub unique type Sender {
   code: Code,
   identity: u32,
-  taps: List<Tap>,
+  parity: Mix,
+  parity_size: Size,
 
   // The number that the next packet will have.
   pub readonly next_sequence: Sequence,
 
-  // A ring of the latest frames. Those from before the stream began count as zeros.
-  frames: List<u8>,
-  ring_mask: Size,
-  parity: List<u8>,
+  // The latest frames. Those from before the stream began count as zeros.
+  frames: Ring,
   packet: List<u8>,
 }
 
 // The id tells this stream from others that might reach the same receiver. Use a new one each time
 // that a sender starts.
 pub fn Sender.new(code: Code, stream_id: u32) -> Sender {
-  slots = ring_size(code.span())
+  frames = Ring.new(code.span(), code.frame_size())
+  var parity = Mix.new(code.parity_size())
+  symbol_size = code.symbol_size
+  for tap in code.taps() {
+    source = tap.row * symbol_size
+    target = tap.column * symbol_size
+    parity.add(frames, Run { lag: tap.lag, source, target, size: tap.size * symbol_size })
+  }
+
+  // The parity is written in whole blocks.
+  room = max(code.max_payload, position_size) + wire.overhead(code) + block_size
   Sender {
     code,
     identity: wire.identity(code, stream_id),
-    taps: code.taps(),
+    parity,
+    parity_size: code.parity_size(),
     next_sequence: 0,
-    frames: List.filled(slots * code.frame_size(), u8(0)),
-    ring_mask: slots - 1,
-    parity: List.filled(code.parity_size(), u8(0)),
-    packet: List.filled(code.max_payload + wire.overhead(code), u8(0)),
+    frames,
+    packet: List.filled(room, u8(0)),
   }
 }
 
@@ -59,11 +69,10 @@ fn Sender.encode(edit self, payload: [u8]) -> Size fails TooLarge {
     fail TooLarge { size: payload.size, max_payload: @code.max_payload }
   }
 
-  @compute_parity()
-  size = payload.size + wire.overhead(@code)
-  check = wire.write_packet(edit @packet[..size], @identity, @next_sequence, payload, @parity)
-  slot = @slot_of(@next_sequence)
-  wire.write_frame(edit @frames.chunk(slot, @code.frame_size()), check, payload)
+  place = @frames.place(@next_sequence)
+  (size, check) = @write_packet(u64(@next_sequence), payload, place)
+  wire.write_newest_frame(edit @frames.slot(place), check.value(), payload)
+  @frames.commit(place)
   @next_sequence += 1
   size
 }
@@ -75,24 +84,21 @@ pub fn Sender.finish(take self) -> List<List<u8>> {
 
   var packets = List<List<u8>>()
   for position in 0..@code.span() {
-    @compute_parity()
-    packets.push(wire.closing_packet(@identity, @next_sequence, u16(position), @parity))
-    @frames.chunk(@slot_of(@next_sequence), @code.frame_size()).fill(0)
+    place = @frames.place(@next_sequence)
+    (size, _) = @write_packet(wire.closing_header(@next_sequence), u16(position).be_bytes(), place)
+    packets.push(copy @packet[..size])
+    @frames.slot(place).fill(0)
+    @frames.commit(place)
     @next_sequence += 1
   }
 
   packets
 }
 
-fn Sender.slot_of(self, sequence: Int) -> Size { sequence & @ring_mask }
-
-fn Sender.compute_parity(edit self) {
-  symbol_size = @code.symbol_size
-  @parity.fill(0)
-  for tap in @taps {
-    source = (@slot_of(@next_sequence - tap.lag) * @code.rows + tap.row) * symbol_size
-    target = tap.column * symbol_size
-    size = tap.size * symbol_size
-    xor_into(edit @parity[target..target + size], @frames[source..source + size])
-  }
+// Returns the packet's size, and the checksum for its frame.
+inline fn Sender.write_packet(edit self, header: u64, body: [u8], place: Size) -> (Size, Checksum) {
+  parity_at = header_size + body.size
+  check = wire.write_start(edit @packet, @identity, header, body)
+  @frames.mix_into(edit @packet[parity_at..], @parity, place)
+  (wire.write_end(edit @packet, check, parity_at, @parity_size), check)
 }

@@ -21,16 +21,20 @@
 //   1 byte    0x80, and then zeros to fill the frame
 //
 // So a rebuilt frame gives its payload's size, and can be checked before it's handed over.
+import arrays
 import crc
 
 import ./checksum { Checksum }
 import ./code { Code, frame_overhead }
+import ./ring { spill }
+import ./runs { Block, block_size, copy_into, store_block }
 
-const header_size = 8
-const position_size = 2
+pub const header_size = 8
+pub const position_size = 2
 const checksum_size = 4
 const closing_flag = u64(1) << 63
 const end_marker: u8 = 0x80
+const marker_block: Block = arrays.filled_by(k => if k == 0 { end_marker } else { 0 })
 
 // At a billion packets a second, these would last for 146 years.
 pub type Sequence = Int where 0 <= it < 1 << 62
@@ -54,36 +58,26 @@ pub data Packet { sequence: Sequence, body: Body, parity: [u8] }
 // payloads in the stream.
 pub type Body = payload([u8], u32) | closing(Sequence)
 
-// Fills `packet`, and returns the checksum that goes in its frame.
-pub fn write_packet(
-  edit packet: [u8],
-  identity: u32,
-  sequence: Sequence,
-  payload: [u8],
-  parity: [u8],
-) -> u32 {
-  require packet.size == header_size + payload.size + parity.size + checksum_size
-
-  write_parts(edit packet, identity, u64(sequence), payload, parity)
-}
-
-pub fn closing_packet(identity: u32, sequence: Sequence, position: u16, parity: [u8]) -> List<u8> {
-  var packet = List.filled(header_size + position_size + parity.size + checksum_size, u8(0))
-  _ = write_parts(edit packet, identity, closing_flag | u64(sequence), position.be_bytes(), parity)
-  packet
-}
-
-fn write_parts(edit packet: [u8], identity: u32, header: u64, body: [u8], parity: [u8]) -> u32 {
-  require packet.size == header_size + body.size + parity.size + checksum_size
-
-  parity_at = header_size + body.size
-  checksum_at = parity_at + parity.size
+// A packet is written in three steps, so that its parity can be worked out in its place. This is
+// the first, and returns the checksum that goes in the packet's frame.
+pub inline fn write_start(edit packet: [u8], identity: u32, header: u64, body: [u8]) -> Checksum {
   packet.store_be64(0, header)
-  packet[header_size..parity_at].copy_from(body)
-  packet[parity_at..checksum_at].copy_from(parity)
-  check = Checksum.after(identity).plus_word(header.swap_bytes()).plus(body)
-  packet.store_be32(checksum_at, check.plus(parity).value())
-  check.value()
+  copy_into(edit packet[header_size..header_size + body.size], body)
+  Checksum.after(identity).plus_word(header.swap_bytes()).plus(body)
+}
+
+pub fn closing_header(sequence: Sequence) -> u64 { closing_flag | u64(sequence) }
+
+// Ends a packet whose parity has been written, and returns its size.
+pub inline fn write_end(
+  edit packet: [u8],
+  check: Checksum,
+  parity_at: Size,
+  parity_size: Size,
+) -> Size {
+  checksum_at = parity_at + parity_size
+  packet.store_be32(checksum_at, check.plus(packet[parity_at..checksum_at]).value())
+  checksum_at + checksum_size
 }
 
 // Returns none unless the bytes are an undamaged packet of the stream that has this identity.
@@ -121,6 +115,18 @@ pub fn write_frame(edit frame: [u8], check: u32, payload: [u8]) {
   frame[checksum_size..marker_at].copy_from(payload)
   frame[marker_at] = end_marker
   frame[marker_at + 1..].fill(0)
+}
+
+// Does the same to the newest slot of a ring, and may write zeros in the `spill` bytes after it.
+pub inline fn write_newest_frame(edit room: [u8], check: u32, payload: [u8]) {
+  require payload.size + frame_overhead + spill <= room.size
+
+  marker_at = checksum_size + payload.size
+  room.store_be32(0, check)
+  copy_into(edit room[checksum_size..marker_at], payload)
+  store_block(edit room, marker_at, marker_block)
+  store_block(edit room, marker_at + block_size, [0; block_size])
+  if marker_at + spill < room.size - spill { room[marker_at + spill..].fill(0) }
 }
 
 // Returns the payload in a rebuilt frame, or none if the frame isn't this packet's.

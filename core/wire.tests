@@ -3,16 +3,27 @@ type Payload = List<u8> where it.size <= 7
 // Its frames have 12 bytes, and its parity has 4.
 fn small_code() -> Code { Code.new(2, 6, 7) }
 
-fn written(stream: u32, sequence: Sequence, payload: [u8]) -> List<u8> {
-  var bytes = List.filled(payload.size + 16, u8(0))
-  _ = write_packet(edit bytes, stream, sequence, payload, [1, 2, 3, 4])
+fn packet_of(stream: u32, header: u64, body: [u8], parity: [u8]) -> List<u8> {
+  var bytes = List.filled(body.size + parity.size + 12, u8(0))
+  check = write_start(edit bytes, stream, header, body)
+  parity_at = header_size + body.size
+  bytes[parity_at..parity_at + parity.size].copy_from(parity)
+  expect write_end(edit bytes, check, parity_at, parity.size) == bytes.size
   bytes
+}
+
+fn written(stream: u32, sequence: Sequence, payload: [u8]) -> List<u8> {
+  packet_of(stream, u64(sequence), payload, [1, 2, 3, 4])
+}
+
+fn closing_packet(stream: u32, sequence: Sequence, position: u16, parity: [u8]) -> List<u8> {
+  packet_of(stream, closing_header(sequence), position.be_bytes(), parity)
 }
 
 fn framed(stream: u32, sequence: Sequence, payload: [u8]) -> [u8; 12] {
   var bytes = List.filled(payload.size + 16, u8(0)), frame = [u8(0xff); 12]
-  check = write_packet(edit bytes, stream, sequence, payload, [1, 2, 3, 4])
-  write_frame(edit frame, check, payload)
+  check = write_start(edit bytes, stream, u64(sequence), payload)
+  write_frame(edit frame, check.value(), payload)
   frame
 }
 
@@ -76,4 +87,15 @@ test "the stream's id and each setting change its identity" {
   others = [Code.new(3, 6, 7), Code.new(2, 7, 7), Code.new(2, 6, 6)]
   expect others.all(other => identity(other, 9) != identity(small_code(), 9))
   expect identity(small_code(), 8) != identity(small_code(), 9)
+}
+
+test "a frame is the same whichever way it's written" {
+  frame_size = each(5, 21, 68, 69, 70, 200, 300)
+  for size in 0..=frame_size - frame_overhead {
+    payload = List.filled_by(size, i => u8.wrap(i + 1))
+    var exact = List.filled(frame_size, u8(0xff)), room = List.filled(frame_size + spill, u8(0xff))
+    write_frame(edit exact, 7, payload)
+    write_newest_frame(edit room, 7, payload)
+    expect room[..frame_size] == exact
+  }
 }

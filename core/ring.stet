@@ -1,0 +1,82 @@
+// A ring of bytes with a slot for each of the latest packets, and the XORs that are taken over it.
+//
+// Runs of bytes are short and start anywhere, so they're moved a whole block at a time, which is
+// one vector. A load may take in bytes that aren't wanted, and a mask then clears them.
+import hint
+
+import ./runs { Block, block_size, load_block, ring_size, store_block }
+
+// How many bytes after the newest slot may be written over.
+pub const spill = 2 * block_size
+
+// The slots follow one another around a circle of `mask + 1` bytes. What runs past its end is kept
+// both there and at its start, so neither a slot nor a block is ever in two parts.
+pub type Ring { bytes: List<u8>, mask: Size, slot_size: Size }
+  where bytes.size == mask + 1 + slot_size + spill
+
+// The slots start as zeros.
+pub fn Ring.new(slots: Size, slot_size: Size) -> Ring {
+  size = ring_size(slots * slot_size + spill)
+  Ring { bytes: List.filled(size + slot_size + spill, u8(0)), mask: size - 1, slot_size }
+}
+
+// Where a packet's slot starts. The product is meant to wrap, as the circle does.
+pub inline fn Ring.place(self, sequence: Int) -> Size { (sequence *% @slot_size) & @mask }
+
+// The slot at a place, and then the bytes that it may spill into if it's the newest.
+pub inline fn Ring.slot(self, place: Size) -> edit [u8] {
+  @bytes[place..place + @slot_size + spill]
+}
+
+// This has to follow each change to a slot.
+pub inline fn Ring.commit(edit self, place: Size) {
+  if place < block_size or place + @slot_size > @mask {
+    hint.cold_path()
+    @copy_across_end(place)
+  }
+}
+
+fn Ring.copy_across_end(edit self, place: Size) {
+  hint.no_inline()
+  end = @mask + 1
+  if place + @slot_size > end { @bytes.copy_items(end, 0, place + @slot_size - end) }
+  if place < block_size { @bytes.copy32(0, end) }
+}
+
+// `size` bytes from `source` on, in the slot that's `lag` packets back, go into the XOR from
+// `target` on.
+pub data Run { lag: Int, source: Size, target: Size, size: Size }
+
+// The part of a run that lands in one block of the result.
+data Piece { keep: Block, offset: Int }
+
+// An XOR of runs, laid out so that working it out takes no decisions.
+pub type Mix { blocks: List<List<Piece>> }
+
+pub fn Mix.new(size: Size) -> Mix {
+  Mix { blocks: List.filled(size.ceil_div(block_size), List<Piece>()) }
+}
+
+pub fn Mix.add(edit self, ring: Ring, run: Run) {
+  end = run.target + run.size
+  for index in run.target / block_size..end.ceil_div(block_size) {
+    start = index * block_size
+    var keep = [u8(0); block_size]
+    keep[max(run.target - start, 0)..min(end - start, block_size)].fill(0xff)
+    offset = run.source + start - run.target - run.lag * ring.slot_size
+    @blocks[index].push(Piece { keep, offset })
+  }
+}
+
+// Works out a mix for the packet at `place`. It fills whole blocks of `out`.
+pub inline fn Ring.mix_into(self, edit out: [u8], mix: Mix, place: Size) {
+  for index, pieces in mix.blocks {
+    var sum = [u8(0); block_size]
+    for piece in pieces {
+      bytes = load_block(@bytes, (place +% piece.offset) & @mask)
+      for k in 0..block_size { sum[k] ^= bytes[k] & piece.keep[k] }
+    }
+
+    store_block(edit out, index * block_size, sum)
+  }
+}

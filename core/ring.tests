@@ -1,0 +1,37 @@
+import random
+
+test "a mix over a ring agrees with one over the whole stream" (seed: u32) {
+  var rng = random.new(seed)
+  (slots, slot_size, size) = (1 + rng.below(9), 1 + rng.below(100), 1 + rng.below(100))
+  var ring = Ring.new(slots, slot_size), mix = Mix.new(size), runs = List<Run>()
+  for _ in 0..5 {
+    (source, target) = (rng.below(slot_size), rng.below(size))
+    run_size = 1 + rng.below(min(slot_size - source, size - target))
+    run = Run { lag: rng.below(slots), source, target, size: run_size }
+    mix.add(ring, run)
+    runs.push(run)
+  }
+
+  var stream = List<List<u8>>()
+  for sequence in 0..60 {
+    place = ring.place(sequence)
+    ring.slot(place).copy_from(rng.bytes(slot_size + spill))
+    ring.commit(place)
+    stream.push(copy ring.slot(place)[..slot_size])
+
+    // An older slot may change too, if it doesn't spill.
+    older = sequence - rng.below(min(slots, sequence + 1))
+    stream[older] = rng.bytes(slot_size)
+    ring.slot(ring.place(older))[..slot_size].copy_from(stream[older])
+    ring.commit(ring.place(older))
+
+    var expected = List.filled(size, u8(0)), out = List.filled(size + block_size, u8(0xff))
+    for run in runs {
+      slot = stream.get(sequence - run.lag) else continue
+      for i in 0..run.size { expected[run.target + i] ^= slot[run.source + i] }
+    }
+
+    ring.mix_into(edit out, mix, place)
+    expect out[..size] == expected
+  }
+}
