@@ -9,8 +9,8 @@ pub data Gap { first: Sequence, count: Int }
 type Boundary = Int where 0 <= it <= 1 << 62
 
 pub type Ledger {
-  // Every packet before this one is past its deadline, and has had its event.
-  first_open: Boundary = 0,
+  // The oldest packet that's still awaited. Every one before it has had its event.
+  pub readonly first_open: Boundary = 0,
 
   // No packet from this one on has been handed over.
   first_unseen: Boundary = 0,
@@ -34,30 +34,23 @@ pub fn Ledger.is_awaited(self, sequence: Sequence) -> Bool {
   sequence >= @first_open and @handed_over[sequence & @ring_mask] != sequence
 }
 
-pub fn Ledger.awaits_any_before(self, limit: Sequence) -> Bool {
-  for sequence in @first_open..limit {
-    if @is_awaited(sequence) { return true }
-  }
-
-  false
-}
-
-pub fn Ledger.hand_over(edit self, sequence: Sequence) {
+pub inline fn Ledger.hand_over(edit self, sequence: Sequence) {
   require @first_open <= sequence <= @first_open + @ring_mask
 
   // Reusing a place in the ring never makes an earlier packet awaited again.
-  claim every n: Sequence {
+  tested claim every n: Sequence {
     @is_awaited(n) == ((old self).is_awaited(n) and n != sequence)
   }
 
   @handed_over[sequence & @ring_mask] = sequence
   @first_unseen = max(@first_unseen, sequence + 1)
+  if sequence == @first_open { @open_from(sequence + 1) }
 }
 
 // Gives up on every packet before `limit` that's still awaited. The work doesn't grow with the
 // length of an outage.
 pub fn Ledger.close_before(edit self, limit: Int, missing: fn(Gap)) {
-  claim every n: Sequence { @is_awaited(n) == ((old self).is_awaited(n) and n >= limit) }
+  tested claim every n: Sequence { @is_awaited(n) == ((old self).is_awaited(n) and n >= limit) }
 
   if limit <= @first_open { return }
   var first: Boundary = @first_open
@@ -68,5 +61,12 @@ pub fn Ledger.close_before(edit self, limit: Int, missing: fn(Gap)) {
   }
 
   if first < limit { missing(Gap { first, count: limit - first }) }
-  @first_open = limit
+  @open_from(limit)
+}
+
+// Moves `first_open` on to `limit`, and then past any packets that have been handed over.
+inline fn Ledger.open_from(edit self, limit: Boundary) {
+  var first = limit
+  while @handed_over[first & @ring_mask] == first { first += 1 }
+  @first_open = first
 }

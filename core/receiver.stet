@@ -1,4 +1,6 @@
 // The end of a stream that hands over payloads, and reports those that miss their deadlines.
+import hint
+
 import ./code { Code }
 import ./ledger { Gap, Ledger }
 import ./window { Window }
@@ -71,9 +73,7 @@ pub fn Receiver.expire(edit self, now: Sequence, listener: fn(Event)) {
 }
 
 // Whether the stream has closed, and every payload in it has had its event.
-pub fn Receiver.is_done(self) -> Bool {
-  @length is some(length) and not @ledger.awaits_any_before(length)
-}
+pub fn Receiver.is_done(self) -> Bool { @length is some(length) and length <= @ledger.first_open }
 
 // Stops listening, and reports what's still awaited as missing. If no closing packet has arrived,
 // that only goes as far as the newest packet that did.
@@ -93,6 +93,11 @@ fn Receiver.agrees_on_length(self, packet: Packet) -> Bool {
   }
 }
 
-fn Receiver.expire_before(edit self, limit: Int, listener: fn(Event)) {
+inline fn Receiver.expire_before(edit self, limit: Int, listener: fn(Event)) {
+  if limit > @ledger.first_open { @give_up_before(limit, listener) }
+}
+
+fn Receiver.give_up_before(edit self, limit: Int, listener: fn(Event)) {
+  hint.no_inline()
   @ledger.close_before(min(limit, @length else limit), gap => listener(:missing(gap)))
 }
