@@ -3,7 +3,9 @@ import hint
 
 import ./code { Code }
 import ./ledger { Gap, Ledger }
-import ./window { Window }
+import ./eager_window { EagerWindow }
+import ./lazy_window { LazyWindow }
+import ./solver
 import ./wire { Packet, Sequence }
 
 // Each payload of a stream is in exactly one event. Its bytes are only lent to the listener.
@@ -17,6 +19,23 @@ Refusal is Shown {
       :unrecognized => "the packet is damaged, or was sent with another stream id or other settings"
       :conflicting => "the packet disagrees with an earlier one about where the stream ends"
     }
+  }
+}
+
+// Both give the same events. The lazy one is far quicker, but only suits a short delay.
+type Window = lazy(LazyWindow) | eager(EagerWindow)
+
+fn Window.newest(self) -> Int {
+  match self {
+    :lazy(window) => window.newest
+    :eager(window) => window.newest
+  }
+}
+
+inline fn Window.add(edit self, packet: Packet, first_open: Int, rebuilt: fn(Sequence, [u8])) {
+  match edit self {
+    :lazy(window) => window.add(packet, first_open, rebuilt)
+    :eager(window) => window.add(packet, rebuilt)
   }
 }
 
@@ -34,7 +53,13 @@ pub unique type Receiver {
 // The code and the id have to be the ones that the sender was given.
 pub fn Receiver.new(code: Code, stream_id: u32) -> Receiver {
   identity = wire.identity(code, stream_id)
-  Receiver { code, identity, ledger: Ledger.new(code.delay), window: Window.new(code) }
+  window: Window = if code.delay <= solver.max_delay {
+    :lazy(LazyWindow.new(code))
+  } else {
+    :eager(EagerWindow.new(code))
+  }
+
+  Receiver { code, identity, ledger: Ledger.new(code.delay), window }
 }
 
 // Takes a packet off the link, and tells the listener all that follows from it. Packets may come in
@@ -54,7 +79,7 @@ pub fn Receiver.receive(edit self, bytes: [u8], listener: fn(Event)) fails Refus
   }
 
   // A frame that fails its check is still awaited, so it's reported missing when it's due.
-  @window.add(packet, (sequence, frame) => {
+  @window.add(packet, @ledger.first_open, (sequence, frame) => {
     if @ledger.is_awaited(sequence)
         and wire.read_frame(frame, @identity, sequence) is some(payload) {
       @ledger.hand_over(sequence)
@@ -78,7 +103,7 @@ pub fn Receiver.is_done(self) -> Bool { @length is some(length) and length <= @l
 // Stops listening, and reports what's still awaited as missing. If no closing packet has arrived,
 // that only goes as far as the newest packet that did.
 pub fn Receiver.finish(take self, listener: fn(Event)) {
-  @expire_before(@window.newest + 1, listener)
+  @expire_before(@window.newest() + 1, listener)
 }
 
 // Only two senders with the same id could disagree.
@@ -88,7 +113,7 @@ fn Receiver.agrees_on_length(self, packet: Packet) -> Bool {
     :closing(stated) => if @length is some(length) {
       stated == length
     } else {
-      @window.newest < stated
+      @window.newest() < stated
     }
   }
 }

@@ -33,7 +33,7 @@ fn Columns.pop(edit self) -> u16? {
   @items[@count]
 }
 
-pub type Window {
+pub type EagerWindow {
   code: Code,
   taps: List<Tap>,
   columns_of_row: List<List<u16>>,
@@ -55,7 +55,7 @@ pub type Window {
   solvable: Columns,
 }
 
-pub fn Window.new(code: Code) -> Window {
+pub fn EagerWindow.new(code: Code) -> EagerWindow {
   // Parity is useful for `delay` packets, and reaches back another `span`.
   slots = ring_size(code.delay + code.span())
   taps = code.taps()
@@ -64,7 +64,7 @@ pub fn Window.new(code: Code) -> Window {
     for i in 0..tap.size { columns_of_row[tap.row + i].push(u16(tap.column + i)) }
   }
 
-  Window {
+  EagerWindow {
     code,
     taps,
     columns_of_row,
@@ -79,7 +79,7 @@ pub fn Window.new(code: Code) -> Window {
 }
 
 // Takes in a packet, and calls `rebuilt` with each other frame that it completes.
-pub fn Window.add(edit self, packet: Packet, rebuilt: fn(Sequence, [u8])) {
+pub fn EagerWindow.add(edit self, packet: Packet, rebuilt: fn(Sequence, [u8])) {
   sequence = packet.sequence
   if sequence > @newest { @advance_to(packet) }
   if packet.body is :payload(payload, check) and sequence >= @oldest() {
@@ -92,12 +92,12 @@ pub fn Window.add(edit self, packet: Packet, rebuilt: fn(Sequence, [u8])) {
   }
 }
 
-fn Window.oldest(self) -> Int { @newest - @ring_mask }
+fn EagerWindow.oldest(self) -> Int { @newest - @ring_mask }
 
-fn Window.slot_of(self, sequence: Int) -> Size { sequence & @ring_mask }
+fn EagerWindow.slot_of(self, sequence: Int) -> Size { sequence & @ring_mask }
 
 // Makes room for a packet, and marks the payloads that it skipped as unknown.
-fn Window.advance_to(edit self, packet: Packet) {
+fn EagerWindow.advance_to(edit self, packet: Packet) {
   sequence = packet.sequence
   first = max(@newest + 1, sequence - @ring_mask)
   skipped_until = if packet.body is :closing(end) { end } else { sequence }
@@ -116,13 +116,13 @@ fn Window.advance_to(edit self, packet: Packet) {
   @newest = sequence
 }
 
-fn Window.clear(edit self, sequence: Sequence, unknowns: u16) {
+fn EagerWindow.clear(edit self, sequence: Sequence, unknowns: u16) {
   slot = @slot_of(sequence)
   @slots[slot] = Slot { unknowns }
   @frames.chunk(slot, @code.frame_size()).fill(0)
 }
 
-fn Window.add_frame(
+fn EagerWindow.add_frame(
   edit self,
   sequence: Sequence,
   payload: [u8],
@@ -142,13 +142,18 @@ fn Window.add_frame(
 }
 
 // On a clean link, the first test is all that the decoder does with a packet's parity.
-fn Window.covers_unknowns(self, sequence: Sequence) -> Bool {
+fn EagerWindow.covers_unknowns(self, sequence: Sequence) -> Bool {
   @newest_skipped is some(skipped)
     and skipped >= sequence - @code.span()
     and @taps.any(tap => @slots[@slot_of(sequence - tap.lag)].unknowns > 0)
 }
 
-fn Window.add_parity(edit self, sequence: Sequence, parity: [u8], rebuilt: fn(Sequence, [u8])) {
+fn EagerWindow.add_parity(
+  edit self,
+  sequence: Sequence,
+  parity: [u8],
+  rebuilt: fn(Sequence, [u8]),
+) {
   slot = @slot_of(sequence)
   symbol_size = @code.symbol_size
   first_equation = slot * @code.columns()
@@ -181,7 +186,7 @@ fn Window.add_parity(edit self, sequence: Sequence, parity: [u8], rebuilt: fn(Se
 
 // Solves the equations on the stack, and any others that those leave with one unknown. They all
 // belong to the codeword whose first symbol is in packet `diagonal`.
-fn Window.solve(edit self, diagonal: Int, rebuilt: fn(Sequence, [u8])) {
+fn EagerWindow.solve(edit self, diagonal: Int, rebuilt: fn(Sequence, [u8])) {
   symbol_size = @code.symbol_size
   while @solvable.pop() is some(column) {
     index = @slot_of(diagonal + @code.span() + column) * @code.columns() + column
@@ -201,7 +206,7 @@ fn Window.solve(edit self, diagonal: Int, rebuilt: fn(Sequence, [u8])) {
 }
 
 // Marks a symbol that's now in its frame as known, and takes it out of the equations that hold it.
-fn Window.substitute(edit self, sequence: Sequence, row: Size) {
+fn EagerWindow.substitute(edit self, sequence: Sequence, row: Size) {
   symbol_size = @code.symbol_size
   slot = @slot_of(sequence)
   symbol = slot * @code.rows + row
