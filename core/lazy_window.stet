@@ -8,14 +8,16 @@ import hint
 import ./code { Code }
 import ./history { History }
 import ./peeler { Codeword, Peeler }
+import ./plan { Plan }
 import ./ring { Ring }
-import ./runs { copy_into, xor_into }
+import ./runs { block_size, copy_into, xor_into }
 import ./solver { Losses, Solver, each_bit, low_bits, max_delay }
 import ./wire { Packet, Sequence }
 
 pub type LazyWindow {
   code: Code,
   solver: Solver,
+  plan: Plan?,
   peeler: Peeler,
 
   // The highest number that has arrived.
@@ -33,14 +35,16 @@ pub type LazyWindow {
 pub fn LazyWindow.new(code: Code) -> LazyWindow {
   // A frame is wanted for `delay` packets, and its codewords reach back another `rows`.
   slots = Ring.new(code.delay + code.rows, code.parity_size() + code.frame_size())
+  solver = Solver.new(code)
   LazyWindow {
     code,
-    solver: Solver.new(code),
+    plan: Plan.new(code, solver, slots),
+    solver,
     peeler: Peeler.new(code),
     absent: History.new(),
     lost: History.new(),
     slots,
-    rebuilt: List.filled(code.frame_size(), u8(0)),
+    rebuilt: List.filled(code.frame_size().round_up(block_size), u8(0)),
   }
 }
 
@@ -117,7 +121,7 @@ inline fn LazyWindow.repair(
 
   var ready = u64(0)
   each_bit(@lost.bits_from(first) & @arrived_from(first + @code.span()), k => {
-    if @solver.can_rebuild(@losses_around(first + k)) { ready |= u64(1) << k }
+    if @can_rebuild(first + k) { ready |= u64(1) << k }
   })
 
   if ready == 0 { return }
@@ -130,7 +134,7 @@ inline fn LazyWindow.repair(
 
     ready ^= u64(1) << next
     @rebuild(first + next)
-    rebuilt(first + next, @rebuilt)
+    rebuilt(first + next, @rebuilt[..@code.frame_size()])
   }
 }
 
@@ -159,21 +163,28 @@ fn LazyWindow.turns(self, sequence: Sequence, was_lost: Bool, first: Int) -> [u1
   turns
 }
 
+inline fn LazyWindow.can_rebuild(self, sequence: Sequence) -> Bool {
+  losses = @losses_around(sequence)
+  (@plan is some(plan) and plan.suits(losses)) or @solver.can_rebuild(losses)
+}
+
 // Puts a frame that can be rebuilt in `rebuilt`, and in its slot.
 fn LazyWindow.rebuild(edit self, sequence: Sequence) {
   hint.no_inline()
-  @rebuilt.fill(0)
-  @solver.runs(@losses_around(sequence), run => {
-    slot = @slots.slot(@slots.place(sequence - run.lag))
-    xor_into(
-      edit @rebuilt[run.target..run.target + run.size],
-      slot[run.source..run.source + run.size],
-    )
-  })
-
+  losses = @losses_around(sequence)
   place = @slots.place(sequence)
-  start = @code.parity_size()
-  copy_into(edit @slots.slot(place)[start..start + @rebuilt.size], @rebuilt)
+  if @plan is some(plan) and plan.suits(losses) {
+    @slots.mix_into(edit @rebuilt, plan.mix, place)
+  } else {
+    @rebuilt.fill(0)
+    @solver.runs(losses, run => {
+      source = @slots.slot(@slots.place(sequence - run.lag))[run.source..run.source + run.size]
+      xor_into(edit @rebuilt[run.target..run.target + run.size], source)
+    })
+  }
+
+  (start, size) = (@code.parity_size(), @code.frame_size())
+  copy_into(edit @slots.slot(place)[start..start + size], @rebuilt[..size])
   @slots.commit(place)
   @lost.remove(sequence)
 }
