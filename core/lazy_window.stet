@@ -63,6 +63,23 @@ pub fn LazyWindow.add(edit self, packet: Packet, first_open: Int, rebuilt: fn(Se
   }
 }
 
+// Stores the packet after the newest, and leaves it to the caller to `repair`. Its parity only
+// matters while an earlier packet is awaited.
+pub inline fn LazyWindow.add_next(
+  edit self,
+  payload: [u8],
+  check: u32,
+  parity: [u8],
+  keeps_parity: Bool,
+) {
+  @newest += 1
+  place = @slots.place(@newest)
+  edit slot = @slots.slot(place)
+  if keeps_parity { copy_into(edit slot[..parity.size], parity) }
+  wire.write_newest_frame(edit slot[parity.size..], check, payload)
+  @slots.commit(place)
+}
+
 // Stores a packet that's newer than any other, and notes those that it skipped.
 fn LazyWindow.advance_to(edit self, packet: Packet) {
   (first, sequence) = (@newest + 1, packet.sequence)
@@ -108,7 +125,7 @@ inline fn LazyWindow.losses_around(self, sequence: Sequence) -> Losses {
 }
 
 // Rebuilds the frames that packet `sequence` has completed.
-inline fn LazyWindow.repair(
+pub inline fn LazyWindow.repair(
   edit self,
   sequence: Sequence,
   was_lost: Bool,

@@ -47,6 +47,22 @@ pub inline fn Ledger.hand_over(edit self, sequence: Sequence) {
   if sequence == @first_open { @open_from(sequence + 1) }
 }
 
+// Does the same more quickly, for a packet that's newer than any so far.
+pub inline fn Ledger.hand_over_newest(edit self, sequence: Sequence) {
+  require @first_unseen <= sequence and @first_open <= sequence <= @first_open + @ring_mask
+
+  tested claim every n: Sequence {
+    @is_awaited(n) == ((old self).is_awaited(n) and n != sequence)
+  }
+
+  @first_unseen = sequence + 1
+  if sequence == @first_open {
+    @first_open = sequence + 1
+  } else {
+    @handed_over[sequence & @ring_mask] = sequence
+  }
+}
+
 // Gives up on every packet before `limit` that's still awaited. The work doesn't grow with the
 // length of an outage.
 pub fn Ledger.close_before(edit self, limit: Int, missing: fn(Gap)) {

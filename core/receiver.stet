@@ -1,12 +1,12 @@
 // The end of a stream that hands over payloads, and reports those that miss their deadlines.
 import hint
 
-import ./code { Code }
+import ./code { Code, Count }
 import ./ledger { Gap, Ledger }
 import ./eager_window { EagerWindow }
 import ./lazy_window { LazyWindow }
 import ./solver
-import ./wire { Packet, Sequence }
+import ./wire { Packet, Sequence, checksum_size, header_size }
 
 // Each payload of a stream is in exactly one event. Its bytes are only lent to the listener.
 pub type Event = intact(Sequence, [u8]) | repaired(Sequence, [u8]) | missing(Gap)
@@ -42,6 +42,8 @@ inline fn Window.add(edit self, packet: Packet, first_open: Int, rebuilt: fn(Seq
 // It's unique because a copy would hand over the same payloads again.
 pub unique type Receiver {
   code: Code,
+  span: Count,
+  trailer_size: Size,
   identity: u32,
   ledger: Ledger,
   window: Window,
@@ -59,14 +61,59 @@ pub fn Receiver.new(code: Code, stream_id: u32) -> Receiver {
     :eager(EagerWindow.new(code))
   }
 
-  Receiver { code, identity, ledger: Ledger.new(code.delay), window }
+  Receiver {
+    code,
+    span: code.span(),
+    trailer_size: code.parity_size() + checksum_size,
+    identity,
+    ledger: Ledger.new(code.delay),
+    window,
+  }
 }
 
 // Takes a packet off the link, and tells the listener all that follows from it. Packets may come in
 // any order, or more than once. The listener can't fail, since that would lose the later events.
-pub fn Receiver.receive(edit self, bytes: [u8], listener: fn(Event)) fails Refusal {
-  claim if fails { identical(self, old self) }
+pub inline fn Receiver.receive(edit self, bytes: [u8], listener: fn(Event)) fails Refusal {
+  tested claim if fails { identical(self, old self) }
 
+  sequence = @accept_next(bytes) else return @receive_any(bytes, listener)
+  listener(:intact(sequence, bytes[header_size..bytes.size - @trailer_size]))
+  if @ledger.first_open <= sequence - @span { @follow_up(sequence, listener) }
+}
+
+// Most packets are intact, in time and next in order. If this is one, it's stored and counted as
+// handed over, and its number is returned. Otherwise nothing changes.
+fn Receiver.accept_next(edit self, bytes: [u8]) -> Sequence? {
+  hint.no_inline()
+  :lazy(window) = edit @window else return none
+  sequence = try Sequence.of(window.newest + 1)
+  parity_at = bytes.size - @trailer_size
+  if not (header_size <= parity_at <= header_size + @code.max_payload) { return none }
+  if @length is not none or sequence < @ledger.first_open { return none }
+  check = try wire.check_expected(bytes, parity_at, @identity, sequence)
+
+  parity = bytes[parity_at..bytes.size - checksum_size]
+  window.add_next(bytes[header_size..parity_at], check, parity, sequence > @ledger.first_open)
+  @ledger.hand_over_newest(sequence)
+  sequence
+}
+
+// Repairs what it can after `accept_next`, and gives up on what's due.
+fn Receiver.follow_up(edit self, sequence: Sequence, listener: fn(Event)) {
+  hint.no_inline()
+  if edit @window is :lazy(window) {
+    window.repair(sequence, was_lost: false, @ledger.first_open, (lost, frame) => {
+      hand_over_frame(edit @ledger, @identity, lost, frame, listener)
+    })
+  }
+
+  @expire(sequence, listener)
+}
+
+fn Receiver.receive_any(edit self, bytes: [u8], listener: fn(Event)) fails Refusal {
+  tested claim if fails { identical(self, old self) }
+
+  hint.no_inline()
   packet = wire.read_packet(bytes, @code, @identity) else fail :unrecognized
   if not @agrees_on_length(packet) { fail :conflicting }
   if packet.body is :closing(length) { @length = length }
@@ -78,22 +125,31 @@ pub fn Receiver.receive(edit self, bytes: [u8], listener: fn(Event)) fails Refus
     listener(:intact(packet.sequence, payload))
   }
 
-  // A frame that fails its check is still awaited, so it's reported missing when it's due.
   @window.add(packet, @ledger.first_open, (sequence, frame) => {
-    if @ledger.is_awaited(sequence)
-        and wire.read_frame(frame, @identity, sequence) is some(payload) {
-      @ledger.hand_over(sequence)
-      listener(:repaired(sequence, payload))
-    }
+    hand_over_frame(edit @ledger, @identity, sequence, frame, listener)
   })
 
   @expire(packet.sequence, listener)
 }
 
+// A frame that fails its check is still awaited, so it's reported missing when it's due.
+inline fn hand_over_frame(
+  edit ledger: Ledger,
+  identity: u32,
+  sequence: Sequence,
+  frame: [u8],
+  listener: fn(Event),
+) {
+  if ledger.is_awaited(sequence) and wire.read_frame(frame, identity, sequence) is some(payload) {
+    ledger.hand_over(sequence)
+    listener(:repaired(sequence, payload))
+  }
+}
+
 // Says that the time for packet `now` to arrive has passed, which is the deadline of the packet
 // that was sent `delay` before it. Call this from a timer to hear of losses while the link is
 // silent.
-pub fn Receiver.expire(edit self, now: Sequence, listener: fn(Event)) {
+pub inline fn Receiver.expire(edit self, now: Sequence, listener: fn(Event)) {
   @expire_before(now - @code.delay + 1, listener)
 }
 

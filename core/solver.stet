@@ -133,6 +133,7 @@ fn Solver.runs_by_any(self, taps: u64, losses: Losses, offset: Offset, wanted: u
         other = @squares[index]
         (rows, source) = (other.rows_in(columns), carrier - other.lag)
         if rows != 0 and losses.is_lost(source) {
+          // allow(may-not-terminate): it goes where the search did.
           @runs_by_any(other.beside, losses, source, rows, add)
         } else {
           @add_runs(rows, source, @code.columns(), -source, add)

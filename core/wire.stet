@@ -31,7 +31,7 @@ import ./runs { Block, block_size, copy_into, store_block }
 
 pub const header_size = 8
 pub const position_size = 2
-const checksum_size = 4
+pub const checksum_size = 4
 const closing_flag = u64(1) << 63
 const end_marker: u8 = 0x80
 const marker_block: Block = arrays.filled_by(k => if k == 0 { end_marker } else { 0 })
@@ -105,6 +105,26 @@ pub fn read_packet(bytes: [u8], code: Code, identity: u32) -> Packet? {
 
   if body.size != position_size or body.load_be16(0) >= code.span() { return none }
   Packet { sequence, body: :closing(try Sequence.of(sequence - body.load_be16(0))), parity }
+}
+
+// Returns the checksum for its frame if the bytes are an undamaged packet that has this number and
+// a payload. It's `read_packet` for a caller that knows what to expect, and has checked the size.
+pub inline fn check_expected(
+  bytes: [u8],
+  parity_at: Size,
+  identity: u32,
+  sequence: Sequence,
+) -> u32? {
+  require header_size <= parity_at <= bytes.size - checksum_size
+
+  if bytes.load_be64(0) != u64(sequence) { return none }
+  checksum_at = bytes.size - checksum_size
+  check = Checksum.after(identity).plus(bytes[..parity_at])
+  if check.plus(bytes[parity_at..checksum_at]).value() != bytes.load_be32(checksum_at) {
+    return none
+  }
+
+  check.value()
 }
 
 pub fn write_frame(edit frame: [u8], check: u32, payload: [u8]) {
