@@ -2,6 +2,9 @@ test "it agrees with std at every size" {
   for size in 0..long_size + 20 {
     bytes = List.filled_by(size, i => u8.wrap(i * 37 + size))
     expect Checksum.after(99).plus(bytes).value() == crc.crc32c(99, bytes)
+    if size <= max_short {
+      expect Checksum.after(99).plus_short(bytes).value() == crc.crc32c(99, bytes)
+    }
   }
 }
 

@@ -10,7 +10,8 @@ import ./history { History }
 import ./peeler { Codeword, Peeler }
 import ./plan { Plan }
 import ./ring { Ring }
-import ./runs { block_size, copy_into, xor_into }
+import ./runs { block_size, copy_short, max_short, xor_into }
+import ./short_wire
 import ./solver { Losses, Solver, each_bit, low_bits, max_delay }
 import ./wire { Packet, Sequence }
 
@@ -27,7 +28,7 @@ pub type LazyWindow {
   absent: History,
   lost: History,
 
-  // Each packet's parity, and then its frame. Those from before the stream began count as zeros.
+  // Each packet's frame, and then its parity. Those from before the stream began count as zeros.
   slots: Ring,
   rebuilt: List<u8>,
 }
@@ -63,21 +64,18 @@ pub fn LazyWindow.add(edit self, packet: Packet, first_open: Int, rebuilt: fn(Se
   }
 }
 
-// Stores the packet after the newest, and leaves it to the caller to `repair`. Its parity only
-// matters while an earlier packet is awaited.
-pub inline fn LazyWindow.add_next(
-  edit self,
-  payload: [u8],
-  check: u32,
-  parity: [u8],
-  keeps_parity: Bool,
-) {
-  @newest += 1
-  place = @slots.place(@newest)
-  edit slot = @slots.slot(place)
-  if keeps_parity { copy_into(edit slot[..parity.size], parity) }
-  wire.write_newest_frame(edit slot[parity.size..], check, payload)
-  @slots.commit(place)
+// Stores the payload of a short packet that's next in order.
+pub inline fn LazyWindow.add_next(edit self, sequence: Sequence, payload: [u8], check: u32) {
+  require payload.size <= max_short
+
+  @newest = sequence
+  short_wire.write_frame(edit @slots.slot(@slots.place(sequence)), check, payload)
+}
+
+// Stores that packet's parity, and leaves it to the caller to `repair`. Neither is needed unless an
+// earlier packet is awaited.
+pub inline fn LazyWindow.add_parity(edit self, parity: [u8]) {
+  copy_short(edit @slots.slot(@slots.place(@newest))[@code.frame_size()..], parity)
 }
 
 // Stores a packet that's newer than any other, and notes those that it skipped.
@@ -89,25 +87,25 @@ fn LazyWindow.advance_to(edit self, packet: Packet) {
   @newest = sequence
 
   if packet.body is :closing(end) {
-    for closing in max(first, end)..=sequence { @edit_frame(closing, frame => frame.fill(0)) }
+    for closing in max(first, end)..=sequence { @edit_slot(closing, slot => slot.fill(0)) }
   }
 
   @store(packet)
 }
 
 fn LazyWindow.store(edit self, packet: Packet) {
-  place = @slots.place(packet.sequence)
-  copy_into(edit @slots.slot(place)[..packet.parity.size], packet.parity)
-  @slots.commit(place)
-  if packet.body is :payload(payload, check) {
-    @edit_frame(packet.sequence, frame => wire.write_frame(edit frame, check, payload))
-  }
+  frame_size = @code.frame_size()
+  @edit_slot(packet.sequence, slot => {
+    slot[frame_size..frame_size + packet.parity.size].copy_from(packet.parity)
+    if packet.body is :payload(payload, check) {
+      wire.write_frame(edit slot[..frame_size], check, payload)
+    }
+  })
 }
 
-inline fn LazyWindow.edit_frame(edit self, sequence: Sequence, change: fn(edit [u8])) {
+inline fn LazyWindow.edit_slot(edit self, sequence: Sequence, change: fn(edit [u8])) {
   place = @slots.place(sequence)
-  start = @code.parity_size()
-  change(edit @slots.slot(place)[start..start + @code.frame_size()])
+  change(edit @slots.slot(place))
   @slots.commit(place)
 }
 
@@ -191,6 +189,7 @@ fn LazyWindow.rebuild(edit self, sequence: Sequence) {
   losses = @losses_around(sequence)
   place = @slots.place(sequence)
   if @plan is some(plan) and plan.suits(losses) {
+    @slots.join_ends()
     @slots.mix_into(edit @rebuilt, plan.mix, place)
   } else {
     @rebuilt.fill(0)
@@ -200,8 +199,7 @@ fn LazyWindow.rebuild(edit self, sequence: Sequence) {
     })
   }
 
-  (start, size) = (@code.parity_size(), @code.frame_size())
-  copy_into(edit @slots.slot(place)[start..start + size], @rebuilt[..size])
+  @slots.slot(place)[..@code.frame_size()].copy_from(@rebuilt[..@code.frame_size()])
   @slots.commit(place)
   @lost.remove(sequence)
 }

@@ -12,22 +12,19 @@ pub type Ledger {
   // The oldest packet that's still awaited. Every one before it has had its event.
   pub readonly first_open: Boundary = 0,
 
-  // No packet from this one on has been handed over.
-  first_unseen: Boundary = 0,
-
   // A ring of the numbers that have been handed over, from `first_open` on.
   handed_over: List<Int>,
-  ring_mask: Size,
-}
-  claim @handed_over.size == @ring_mask + 1 and @handed_over.size.is_power_of_two()
+  ring_mask: u16,
+} where handed_over.size == Int(ring_mask) + 1
+  claim @handed_over.size.is_power_of_two()
   claim every sequence in @handed_over {
-    sequence < @first_unseen and sequence <= @first_open + @ring_mask
+    sequence < 1 << 62 and sequence - @first_open <= @ring_mask
   }
 
 // Makes a ledger for packets that are at most `delay` ahead of the first that's still open.
 pub fn Ledger.new(delay: Int) -> Ledger {
   slots = ring_size(delay + 1)
-  Ledger { handed_over: List.filled(slots, -1), ring_mask: slots - 1 }
+  Ledger { handed_over: List.filled(slots, -1), ring_mask: u16(slots - 1) }
 }
 
 pub fn Ledger.is_awaited(self, sequence: Sequence) -> Bool {
@@ -35,30 +32,17 @@ pub fn Ledger.is_awaited(self, sequence: Sequence) -> Bool {
 }
 
 pub inline fn Ledger.hand_over(edit self, sequence: Sequence) {
-  require @first_open <= sequence <= @first_open + @ring_mask
+  require @first_open <= sequence
 
   // Reusing a place in the ring never makes an earlier packet awaited again.
   tested claim every n: Sequence {
     @is_awaited(n) == ((old self).is_awaited(n) and n != sequence)
   }
 
-  @handed_over[sequence & @ring_mask] = sequence
-  @first_unseen = max(@first_unseen, sequence + 1)
-  if sequence == @first_open { @open_from(sequence + 1) }
-}
-
-// Does the same more quickly, for a packet that's newer than any so far.
-pub inline fn Ledger.hand_over_newest(edit self, sequence: Sequence) {
-  require @first_unseen <= sequence and @first_open <= sequence <= @first_open + @ring_mask
-
-  tested claim every n: Sequence {
-    @is_awaited(n) == ((old self).is_awaited(n) and n != sequence)
-  }
-
-  @first_unseen = sequence + 1
   if sequence == @first_open {
-    @first_open = sequence + 1
+    @open_from(sequence + 1)
   } else {
+    if sequence - @first_open > @ring_mask { panic("older packets are closed first") }
     @handed_over[sequence & @ring_mask] = sequence
   }
 }
@@ -70,7 +54,7 @@ pub fn Ledger.close_before(edit self, limit: Int, missing: fn(Gap)) {
 
   if limit <= @first_open { return }
   var first: Boundary = @first_open
-  for sequence in @first_open..min(limit, @first_unseen) {
+  for sequence in @first_open..min(limit, @first_open + @handed_over.size) {
     if @is_awaited(sequence) { continue }
     if first < sequence { missing(Gap { first, count: sequence - first }) }
     first = sequence + 1

@@ -27,7 +27,7 @@ pub fn Plan.new(code: Code, solver: Solver, slots: Ring) -> Plan? {
   solver.runs(worst, run => {
     count += 1
     if count <= max_runs { plan.mix.add(slots, run) }
-    if run.source < code.parity_size() {
+    if run.source >= code.frame_size() {
       plan.parity |= u64(1) << -run.lag
     } else if run.lag > 0 {
       plan.frames_before |= u64(1) << (64 - run.lag)

@@ -5,6 +5,8 @@ import ./code { Code, Count }
 import ./ledger { Gap, Ledger }
 import ./eager_window { EagerWindow }
 import ./lazy_window { LazyWindow }
+import ./runs { ShortSize }
+import ./short_wire { Short }
 import ./solver
 import ./wire { Packet, Sequence, checksum_size, header_size }
 
@@ -43,7 +45,7 @@ inline fn Window.add(edit self, packet: Packet, first_open: Int, rebuilt: fn(Seq
 pub unique type Receiver {
   code: Code,
   span: Count,
-  trailer_size: Size,
+  short: Short,
   identity: u32,
   ledger: Ledger,
   window: Window,
@@ -64,7 +66,7 @@ pub fn Receiver.new(code: Code, stream_id: u32) -> Receiver {
   Receiver {
     code,
     span: code.span(),
-    trailer_size: code.parity_size() + checksum_size,
+    short: Short.new(code),
     identity,
     ledger: Ledger.new(code.delay),
     window,
@@ -76,26 +78,45 @@ pub fn Receiver.new(code: Code, stream_id: u32) -> Receiver {
 pub inline fn Receiver.receive(edit self, bytes: [u8], listener: fn(Event)) fails Refusal {
   tested claim if fails { identical(self, old self) }
 
-  sequence = @accept_next(bytes) else return @receive_any(bytes, listener)
-  listener(:intact(sequence, bytes[header_size..bytes.size - @trailer_size]))
-  if @ledger.first_open <= sequence - @span { @follow_up(sequence, listener) }
+  size = bytes.size - (header_size + @short.parity_size + checksum_size)
+  if 0 <= size < @short.limit and @accept_next(bytes, size, @short.parity_size) is some(sequence) {
+    listener(:intact(sequence, bytes[header_size..header_size + size]))
+    if sequence == @ledger.first_open {
+      @ledger.hand_over(sequence)
+    } else {
+      @keep_parity(sequence, bytes[header_size + size..bytes.size - checksum_size])
+      if @ledger.first_open <= sequence - @span { @follow_up(sequence, listener) }
+    }
+  } else {
+    @receive_any(bytes, listener)
+  }
 }
 
 // Most packets are intact, in time and next in order. If this is one, it's stored and counted as
 // handed over, and its number is returned. Otherwise nothing changes.
-fn Receiver.accept_next(edit self, bytes: [u8]) -> Sequence? {
+fn Receiver.accept_next(
+  edit self,
+  bytes: [u8],
+  size: ShortSize,
+  parity_size: ShortSize,
+) -> Sequence? {
+  require bytes.size == header_size + size + parity_size + checksum_size
+
   hint.no_inline()
   :lazy(window) = edit @window else return none
-  sequence = try Sequence.of(window.newest + 1)
-  parity_at = bytes.size - @trailer_size
-  if not (header_size <= parity_at <= header_size + @code.max_payload) { return none }
-  if @length is not none or sequence < @ledger.first_open { return none }
-  check = try wire.check_expected(bytes, parity_at, @identity, sequence)
-
-  parity = bytes[parity_at..bytes.size - checksum_size]
-  window.add_next(bytes[header_size..parity_at], check, parity, sequence > @ledger.first_open)
-  @ledger.hand_over_newest(sequence)
+  header = bytes.load_be64(0)
+  if header >= 1 << 62 { return none }
+  sequence = Int(header)
+  if sequence - 1 != window.newest or sequence < @ledger.first_open { return none }
+  check = try short_wire.check_packet(bytes, size, parity_size, @identity)
+  window.add_next(sequence, bytes[header_size..header_size + size], check)
   sequence
+}
+
+fn Receiver.keep_parity(edit self, sequence: Sequence, parity: [u8]) {
+  hint.no_inline()
+  @ledger.hand_over(sequence)
+  if edit @window is :lazy(window) { window.add_parity(parity) }
 }
 
 // Repairs what it can after `accept_next`, and gives up on what's due.
@@ -116,7 +137,7 @@ fn Receiver.receive_any(edit self, bytes: [u8], listener: fn(Event)) fails Refus
   hint.no_inline()
   packet = wire.read_packet(bytes, @code, @identity) else fail :unrecognized
   if not @agrees_on_length(packet) { fail :conflicting }
-  if packet.body is :closing(length) { @length = length }
+  if packet.body is :closing(length) { (@length, @short.limit) = (length, 0) }
 
   // The packet that's due now stays open until this one's parity has been tried.
   @expire_before(packet.sequence - @code.delay, listener)

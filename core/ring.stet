@@ -2,20 +2,28 @@
 //
 // Runs of bytes are short and start anywhere, so they're moved a whole block at a time, which is
 // one vector. A load may take in bytes that aren't wanted, and a mask then clears them.
-import hint
-
-import ./runs { Block, block_size, load_block, ring_size, store_block }
+import ./code { frame_overhead }
+import ./runs {
+  Block, block_size, load_block, max_short, max_unrolled, ring_size, store_block, unrolled,
+}
 
 // How many bytes after the newest slot may be written over.
-pub const spill = 2 * block_size
+pub const spill = max_short
+
+// A slot has a frame, and perhaps as much parity.
+type SlotSize = Int where frame_overhead <= it <= 1 << 19
+
+// A slot of up to this size is rounded up to a power of two, so that it never crosses the end.
+const max_rounded = 256
 
 // The slots follow one another around a circle of `mask + 1` bytes. What runs past its end is kept
-// both there and at its start, so neither a slot nor a block is ever in two parts.
-pub type Ring { bytes: List<u8>, mask: Size, slot_size: Size }
+// both there and at its start, so a slot is never in two parts.
+pub type Ring { bytes: List<u8>, mask: Size, slot_size: SlotSize }
   where bytes.size == mask + 1 + slot_size + spill
 
 // The slots start as zeros.
-pub fn Ring.new(slots: Size, slot_size: Size) -> Ring {
+pub fn Ring.new(slots: Size, least_size: SlotSize) -> Ring {
+  slot_size = if least_size <= max_rounded { ring_size(least_size) } else { least_size }
   size = ring_size(slots * slot_size + spill)
   Ring { bytes: List.filled(size + slot_size + spill, u8(0)), mask: size - 1, slot_size }
 }
@@ -28,20 +36,15 @@ pub inline fn Ring.slot(self, place: Size) -> edit [u8] {
   @bytes[place..place + @slot_size + spill]
 }
 
-// This has to follow each change to a slot.
-pub inline fn Ring.commit(edit self, place: Size) {
-  if place < block_size or place + @slot_size > @mask {
-    hint.cold_path()
-    @copy_across_end(place)
-  }
-}
-
-fn Ring.copy_across_end(edit self, place: Size) {
-  hint.no_inline()
+// This has to follow each change to a slot, unless it's of a size that's rounded.
+pub fn Ring.commit(edit self, place: Size) {
   end = @mask + 1
   if place + @slot_size > end { @bytes.copy_items(end, 0, place + @slot_size - end) }
-  if place < block_size { @bytes.copy32(0, end) }
 }
+
+// This has to come before a mix in which a run's source is less than its target. Its first block
+// then starts before the slot, so it may cross the end though the slot doesn't.
+pub inline fn Ring.join_ends(edit self) { @bytes.copy32(0, @mask + 1) }
 
 // `size` bytes from `source` on, in the slot that's `lag` packets back, go into the XOR from
 // `target` on.
@@ -71,12 +74,22 @@ pub fn Mix.add(edit self, ring: Ring, run: Run) {
 // Works out a mix for the packet at `place`. It fills whole blocks of `out`.
 pub inline fn Ring.mix_into(self, edit out: [u8], mix: Mix, place: Size) {
   for index, pieces in mix.blocks {
-    var sum = [u8(0); block_size]
-    for piece in pieces {
-      bytes = load_block(@bytes, (place +% piece.offset) & @mask)
-      for k in 0..block_size { sum[k] ^= bytes[k] & piece.keep[k] }
+    sum = if pieces.size <= max_unrolled {
+      unrolled(pieces.size, count => @sum_of(pieces[..count], place))
+    } else {
+      @sum_of(pieces, place)
     }
 
     store_block(edit out, index * block_size, sum)
   }
+}
+
+inline fn Ring.sum_of(self, pieces: [Piece], place: Size) -> Block {
+  var sum = [u8(0); block_size]
+  for piece in pieces {
+    bytes = load_block(@bytes, (place +% piece.offset) & @mask)
+    for k in 0..block_size { sum[k] ^= bytes[k] & piece.keep[k] }
+  }
+
+  sum
 }

@@ -2,9 +2,9 @@ import random
 
 test "a mix over a ring agrees with one over the whole stream" (seed: u32) {
   var rng = random.new(seed)
-  (slots, slot_size, size) = (1 + rng.below(9), 1 + rng.below(100), 1 + rng.below(100))
+  (slots, slot_size, size) = (1 + rng.below(9), 5 + rng.below(400), 1 + rng.below(100))
   var ring = Ring.new(slots, slot_size), mix = Mix.new(size), runs = List<Run>()
-  for _ in 0..5 {
+  for _ in 0..rng.below(20) {
     (source, target) = (rng.below(slot_size), rng.below(size))
     run_size = 1 + rng.below(min(slot_size - source, size - target))
     run = Run { lag: rng.below(slots), source, target, size: run_size }
@@ -15,7 +15,7 @@ test "a mix over a ring agrees with one over the whole stream" (seed: u32) {
   var stream = List<List<u8>>()
   for sequence in 0..60 {
     place = ring.place(sequence)
-    ring.slot(place).copy_from(rng.bytes(slot_size + spill))
+    ring.slot(place).copy_from(rng.bytes(ring.slot(place).size))
     ring.commit(place)
     stream.push(copy ring.slot(place)[..slot_size])
 
@@ -31,6 +31,7 @@ test "a mix over a ring agrees with one over the whole stream" (seed: u32) {
       for i in 0..run.size { expected[run.target + i] ^= slot[run.source + i] }
     }
 
+    ring.join_ends()
     ring.mix_into(edit out, mix, place)
     expect out[..size] == expected
   }

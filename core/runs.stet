@@ -1,4 +1,5 @@
 // Helpers for the short runs of bytes that both ends keep in rings.
+import hint
 
 // The size of a ring that holds at least `count` items. It's a power of two, so that a mask finds a
 // sequence number's place, with no division.
@@ -49,21 +50,56 @@ pub inline fn store_block(edit bytes: [u8], at: Size, block: Block) {
   for k in 0..block_size { bytes[at + k] = block[k] }
 }
 
-// Does what `copy_from` does, but with no call for a run of the usual sizes.
-pub inline fn copy_into(edit target: [u8], source: [u8]) {
-  require source.size == target.size
+pub const max_unrolled = 8
 
-  size = source.size
-  if not (8 <= size <= 256) {
-    target.copy_from(source)
-    return
+// Calls `work` with `count`. Each count gets its own copy of the work, in which it's a constant, so
+// a loop or a copy of that length becomes a few instructions in a row.
+pub inline fn unrolled<T>(count: Size, work: fn(Size) -> T) -> T {
+  require count <= max_unrolled
+
+  match count {
+    0 => work(0)
+    1 => work(1)
+    2 => work(2)
+    3 => work(3)
+    4 => work(4)
+    5 => work(5)
+    6 => work(6)
+    7 => work(7)
+    else => work(8)
+  }
+}
+
+// A short run has at most 8 whole words, and then a tail of up to 7 bytes.
+pub const max_short = 71
+pub type ShortSize = Int where 0 <= it <= max_short
+
+// The bytes after the last whole word, with the first of them lowest.
+pub inline fn load_tail(bytes: [u8]) -> u64 {
+  bits = 8 * (bytes.size & 7)
+  if bits == 0 { return 0 }
+  if bytes.size < 8 {
+    hint.cold_path()
+    return bytes.load_le64_padded()
   }
 
-  var at: Size = 0
-  while at + 8 < size {
-    target.store_le64(at, source.load_le64(at))
-    at += 8
-  }
+  bytes.load_le64(bytes.size - 8) >> (64 - bits)
+}
 
-  target.store_le64(size - 8, source.load_le64(size - 8))
+// Calls `visit` with where each whole word of a short run starts. It's unrolled, so that's a
+// constant.
+pub inline fn each_word(size: ShortSize, visit: fn(Size)) {
+  for k in 0..8 {
+    if size < 8 * k + 8 { return }
+    visit(8 * k)
+  }
+}
+
+// Copies a short run. It goes a whole word at a time, so it may write zeros in the 8 bytes after
+// it.
+pub inline fn copy_short(edit target: [u8], source: [u8]) {
+  require source.size <= max_short and source.size + 8 <= target.size
+
+  each_word(source.size, at => target.store_le64(at, source.load_le64(at)))
+  if source.size & 7 != 0 { target.store_le64(source.size & ~7, load_tail(source)) }
 }

@@ -14,3 +14,11 @@ test "xor_into agrees with a byte at a time, at every small size" {
   xor_into(edit target, source)
   expect target == expected
 }
+
+test "copy_short copies a run of any short size" {
+  size = each(0..=max_short)
+  source = List.filled_by(size, i => u8.wrap(i * 37 + 1))
+  var target = List.filled(size + 8, u8(0xff))
+  copy_short(edit target, source)
+  expect target[..size] == source
+}

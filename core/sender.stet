@@ -1,9 +1,12 @@
 // The end of a stream that adds parity.
+import hint
+
 import ./checksum { Checksum }
 import ./code { Code }
 import ./ring { Mix, Ring, Run }
-import ./runs { block_size }
-import ./wire { Sequence, header_size, position_size }
+import ./runs { block_size, max_short }
+import ./short_wire { Short }
+import ./wire { Sequence, checksum_size, header_size }
 
 pub data TooLarge { size: Size, max_payload: Size }
 
@@ -13,12 +16,15 @@ TooLarge is Shown {
   }
 }
 
+// Room for any short packet, with its parity in whole blocks.
+const short_room = header_size + max_short + 3 * block_size
+
 // It's unique because a copy would send other payloads under the same numbers.
 pub unique type Sender {
   code: Code,
   identity: u32,
   parity: Mix,
-  parity_size: Size,
+  short: Short,
 
   // The number that the next packet will have.
   pub readonly next_sequence: Sequence,
@@ -26,12 +32,12 @@ pub unique type Sender {
   // The latest frames. Those from before the stream began count as zeros.
   frames: Ring,
   packet: List<u8>,
-}
+} where packet.size >= short_room
 
 // The id tells this stream from others that might reach the same receiver. Use a new one each time
 // that a sender starts.
 pub fn Sender.new(code: Code, stream_id: u32) -> Sender {
-  frames = Ring.new(code.span(), code.frame_size())
+  frames = Ring.new(code.span() + 1, code.frame_size())
   var parity = Mix.new(code.parity_size())
   symbol_size = code.symbol_size
   for tap in code.taps() {
@@ -41,12 +47,12 @@ pub fn Sender.new(code: Code, stream_id: u32) -> Sender {
   }
 
   // The parity is written in whole blocks.
-  room = max(code.max_payload, position_size) + wire.overhead(code) + block_size
+  room = max(code.max_payload + wire.overhead(code) + block_size, short_room)
   Sender {
     code,
     identity: wire.identity(code, stream_id),
     parity,
-    parity_size: code.parity_size(),
+    short: Short.new(code),
     next_sequence: 0,
     frames,
     packet: List.filled(room, u8(0)),
@@ -63,15 +69,40 @@ pub fn Sender.send(edit self, payload: [u8]) -> edit [u8] fails TooLarge {
 fn Sender.encode(edit self, payload: [u8]) -> Size fails TooLarge {
   claim never allocates
   claim fails == (payload.size > @code.max_payload)
-  claim if fails { identical(self, old self) } else { @next_sequence == old @next_sequence + 1 }
+  tested claim if fails {
+    identical(self, old self)
+  } else {
+    @next_sequence == old @next_sequence + 1
+  }
 
+  if payload.size < @short.limit { return @encode_short(payload) }
   if payload.size > @code.max_payload {
     fail TooLarge { size: payload.size, max_payload: @code.max_payload }
   }
 
+  @encode_any(payload)
+}
+
+fn Sender.encode_short(edit self, payload: [u8]) -> Size {
+  require payload.size <= max_short
+
+  hint.no_inline()
+  place = @frames.place(@next_sequence)
+  edit frame = @frames.slot(place)
+  check = short_wire.write_start(edit @packet, edit frame, @identity, @next_sequence, payload)
+  parity_at = header_size + payload.size
+  edit rest = @packet[parity_at..parity_at + 3 * block_size]
+  @frames.mix_into(edit rest, @parity, place)
+  rest.store_be32(@short.parity_size, check.plus_short(rest[..@short.parity_size]).value())
+  @next_sequence += 1
+  parity_at + @short.parity_size + checksum_size
+}
+
+fn Sender.encode_any(edit self, payload: [u8]) -> Size {
+  hint.no_inline()
   place = @frames.place(@next_sequence)
   (size, check) = @write_packet(u64(@next_sequence), payload, place)
-  wire.write_newest_frame(edit @frames.slot(place), check.value(), payload)
+  wire.write_frame(edit @frames.slot(place)[..@code.frame_size()], check.value(), payload)
   @frames.commit(place)
   @next_sequence += 1
   size
@@ -96,9 +127,9 @@ pub fn Sender.finish(take self) -> List<List<u8>> {
 }
 
 // Returns the packet's size, and the checksum for its frame.
-inline fn Sender.write_packet(edit self, header: u64, body: [u8], place: Size) -> (Size, Checksum) {
+fn Sender.write_packet(edit self, header: u64, body: [u8], place: Size) -> (Size, Checksum) {
   parity_at = header_size + body.size
   check = wire.write_start(edit @packet, @identity, header, body)
   @frames.mix_into(edit @packet[parity_at..], @parity, place)
-  (wire.write_end(edit @packet, check, parity_at, @parity_size), check)
+  (wire.write_end(edit @packet, check, parity_at, @code.parity_size()), check)
 }

@@ -113,7 +113,7 @@ inline fn Solver.found_by(self, tap: Int, losses: Losses, offset: Offset, wanted
 }
 
 // Calls `add` with runs whose XOR is the lost frame, which has to be one that can be rebuilt. They
-// come from slots that have a packet's parity and then its frame, and lags count back from the lost
+// come from slots that have a packet's frame and then its parity, and lags count back from the lost
 // packet.
 pub fn Solver.runs(self, losses: Losses, add: fn(Run)) {
   @runs_by_any(low_bits(@squares.size), losses, 0, low_bits(@code.rows), add)
@@ -128,7 +128,7 @@ fn Solver.runs_by_any(self, taps: u64, losses: Losses, offset: Offset, wanted: u
       left &= ~found
       carrier = offset + square.lag
       columns = found >> square.shift
-      @add_runs(columns, carrier, 0, square.shift - offset, add)
+      @add_runs(columns, carrier, @code.rows, square.shift - offset, add)
       each_bit(square.stacked, index => {
         other = @squares[index]
         (rows, source) = (other.rows_in(columns), carrier - other.lag)
@@ -136,7 +136,7 @@ fn Solver.runs_by_any(self, taps: u64, losses: Losses, offset: Offset, wanted: u
           // allow(may-not-terminate): it goes where the search did.
           @runs_by_any(other.beside, losses, source, rows, add)
         } else {
-          @add_runs(rows, source, @code.columns(), -source, add)
+          @add_runs(rows, source, 0, -source, add)
         }
       })
     }

@@ -46,12 +46,13 @@ fn expect_runs_rebuild(code: Code, losses: Losses) {
   Solver.new(code).runs(losses, run => {
     for i in 0..run.size / code.symbol_size {
       (row, symbol) = (run.target / code.symbol_size + i, run.source / code.symbol_size + i)
-      if symbol < code.columns() {
-        expect losses.has_arrived(-run.lag) and -run.lag == code.span() + symbol - row
-        for covered in columns[symbol] { sums[row] ^= u64(1) << covered }
+      if symbol >= code.rows {
+        column = symbol - code.rows
+        expect losses.has_arrived(-run.lag) and -run.lag == code.span() + column - row
+        for covered in columns[column] { sums[row] ^= u64(1) << covered }
       } else {
-        expect not losses.is_lost(-run.lag) and symbol - code.columns() == row - run.lag
-        sums[row] ^= u64(1) << (symbol - code.columns())
+        expect not losses.is_lost(-run.lag) and symbol == row - run.lag
+        sums[row] ^= u64(1) << symbol
       }
     }
   })

@@ -21,20 +21,16 @@
 //   1 byte    0x80, and then zeros to fill the frame
 //
 // So a rebuilt frame gives its payload's size, and can be checked before it's handed over.
-import arrays
 import crc
 
 import ./checksum { Checksum }
 import ./code { Code, frame_overhead }
-import ./ring { spill }
-import ./runs { Block, block_size, copy_into, store_block }
 
 pub const header_size = 8
 pub const position_size = 2
 pub const checksum_size = 4
 const closing_flag = u64(1) << 63
-const end_marker: u8 = 0x80
-const marker_block: Block = arrays.filled_by(k => if k == 0 { end_marker } else { 0 })
+pub const end_marker: u8 = 0x80
 
 // At a billion packets a second, these would last for 146 years.
 pub type Sequence = Int where 0 <= it < 1 << 62
@@ -62,7 +58,7 @@ pub type Body = payload([u8], u32) | closing(Sequence)
 // the first, and returns the checksum that goes in the packet's frame.
 pub inline fn write_start(edit packet: [u8], identity: u32, header: u64, body: [u8]) -> Checksum {
   packet.store_be64(0, header)
-  copy_into(edit packet[header_size..header_size + body.size], body)
+  packet[header_size..header_size + body.size].copy_from(body)
   Checksum.after(identity).plus_word(header.swap_bytes()).plus(body)
 }
 
@@ -107,26 +103,6 @@ pub fn read_packet(bytes: [u8], code: Code, identity: u32) -> Packet? {
   Packet { sequence, body: :closing(try Sequence.of(sequence - body.load_be16(0))), parity }
 }
 
-// Returns the checksum for its frame if the bytes are an undamaged packet that has this number and
-// a payload. It's `read_packet` for a caller that knows what to expect, and has checked the size.
-pub inline fn check_expected(
-  bytes: [u8],
-  parity_at: Size,
-  identity: u32,
-  sequence: Sequence,
-) -> u32? {
-  require header_size <= parity_at <= bytes.size - checksum_size
-
-  if bytes.load_be64(0) != u64(sequence) { return none }
-  checksum_at = bytes.size - checksum_size
-  check = Checksum.after(identity).plus(bytes[..parity_at])
-  if check.plus(bytes[parity_at..checksum_at]).value() != bytes.load_be32(checksum_at) {
-    return none
-  }
-
-  check.value()
-}
-
 pub fn write_frame(edit frame: [u8], check: u32, payload: [u8]) {
   require payload.size + frame_overhead <= frame.size
 
@@ -135,18 +111,6 @@ pub fn write_frame(edit frame: [u8], check: u32, payload: [u8]) {
   frame[checksum_size..marker_at].copy_from(payload)
   frame[marker_at] = end_marker
   frame[marker_at + 1..].fill(0)
-}
-
-// Does the same to the newest slot of a ring, and may write zeros in the `spill` bytes after it.
-pub inline fn write_newest_frame(edit room: [u8], check: u32, payload: [u8]) {
-  require payload.size + frame_overhead + spill <= room.size
-
-  marker_at = checksum_size + payload.size
-  room.store_be32(0, check)
-  copy_into(edit room[checksum_size..marker_at], payload)
-  store_block(edit room, marker_at, marker_block)
-  store_block(edit room, marker_at + block_size, [0; block_size])
-  if marker_at + spill < room.size - spill { room[marker_at + spill..].fill(0) }
 }
 
 // Returns the payload in a rebuilt frame, or none if the frame isn't this packet's.

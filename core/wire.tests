@@ -88,14 +88,3 @@ test "the stream's id and each setting change its identity" {
   expect others.all(other => identity(other, 9) != identity(small_code(), 9))
   expect identity(small_code(), 8) != identity(small_code(), 9)
 }
-
-test "a frame is the same whichever way it's written" {
-  frame_size = each(5, 21, 68, 69, 70, 200, 300)
-  for size in 0..=frame_size - frame_overhead {
-    payload = List.filled_by(size, i => u8.wrap(i + 1))
-    var exact = List.filled(frame_size, u8(0xff)), room = List.filled(frame_size + spill, u8(0xff))
-    write_frame(edit exact, 7, payload)
-    write_newest_frame(edit room, 7, payload)
-    expect room[..frame_size] == exact
-  }
-}

@@ -6,7 +6,7 @@ import ./streams { random_payloads, send_all }
 test "the sender agrees with the plain version" {
   delay = each(1..=13)
   for burst in 1..=delay {
-    for max_payload in [0, 8, 47] {
+    for max_payload in [0, 8, 47, 66, 71, 72, 300] {
       settings = Settings { burst, delay, max_payload }
       payloads = random_payloads(settings, 3 * delay)
       expect send_all(settings, payloads) == plain.encode(settings, payloads)

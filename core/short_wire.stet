@@ -1,0 +1,88 @@
+// What wire.stet does, for the packets of a code whose payloads and parity are short runs. Each
+// size gets its own straight line of code, with no loop and no call.
+import ./checksum { Checksum }
+import ./code { Code, frame_overhead }
+import ./runs { ShortSize, load_tail, max_short, unrolled }
+import ./wire { Sequence, checksum_size, end_marker, header_size }
+
+// A short frame is padded to this size, whatever the code's own is.
+pub const frame_room = max_short + frame_overhead
+
+// A payload that's smaller than `limit` makes a short packet. It's 0 for a code that has none.
+pub data Short { limit: Limit, parity_size: ShortSize }
+type Limit = Int where 0 <= it <= max_short + 1
+
+pub fn Short.new(code: Code) -> Short {
+  if code.frame_size() <= frame_room and code.parity_size() <= max_short {
+    Short { limit: code.max_payload + 1, parity_size: code.parity_size() }
+  } else {
+    Short { limit: 0, parity_size: 0 }
+  }
+}
+
+// Writes a packet as far as the end of its payload, and its frame.
+pub inline fn write_start(
+  edit packet: [u8],
+  edit frame: [u8],
+  identity: u32,
+  sequence: Sequence,
+  payload: [u8],
+) -> Checksum {
+  require payload.size <= max_short
+  require packet.size >= header_size + max_short + 1 and frame.size >= frame_room
+
+  packet.store_be64(0, u64(sequence))
+  var check = Checksum.after(identity).plus_word(u64(sequence).swap_bytes())
+  unrolled(payload.size >> 3, words => {
+    check = check.plus_words(payload, words)
+    packet[header_size..header_size + 8 * words].copy_from(payload[..8 * words])
+    write_words(edit frame, payload, words)
+  })
+
+  if payload.size & 7 != 0 {
+    check = check.plus_tail(payload)
+    packet.store_le64(header_size + (payload.size & ~7), load_tail(payload))
+    write_tail(edit frame, payload)
+  }
+
+  frame.store_be32(0, check.value())
+  check
+}
+
+// Returns the checksum for its frame, unless the packet is damaged.
+pub inline fn check_packet(
+  bytes: [u8],
+  size: ShortSize,
+  parity_size: ShortSize,
+  identity: u32,
+) -> u32? {
+  require bytes.size == header_size + size + parity_size + checksum_size
+
+  parity_at = header_size + size
+  checksum_at = parity_at + parity_size
+  start = Checksum.after(identity).plus_word(bytes.load_le64(0))
+  check = start.plus_short(bytes[header_size..parity_at])
+  whole = check.plus_short(bytes[parity_at..checksum_at])
+  if whole.value() == bytes.load_be32(checksum_at) { check.value() } else { none }
+}
+
+pub inline fn write_frame(edit frame: [u8], check: u32, payload: [u8]) {
+  require payload.size <= max_short and frame.size >= frame_room
+
+  frame.store_be32(0, check)
+  unrolled(payload.size >> 3, words => write_words(edit frame, payload, words))
+  if payload.size & 7 != 0 { write_tail(edit frame, payload) }
+}
+
+// Writes the payload's whole words in a frame, and ends it as if there were no more.
+inline fn write_words(edit frame: [u8], payload: [u8], words: Size) {
+  end = checksum_size + 8 * words
+  frame[checksum_size..end].copy_from(payload[..8 * words])
+  frame.store_le64(end, end_marker)
+  frame[end + 8..frame_room].fill(0)
+}
+
+inline fn write_tail(edit frame: [u8], payload: [u8]) {
+  marker = u64(end_marker) << (8 * (payload.size & 7))
+  frame.store_le64(checksum_size + (payload.size & ~7), load_tail(payload) | marker)
+}
