@@ -28,6 +28,9 @@ pub type LazyWindow {
   absent: History,
   lost: History,
 
+  // No frame before this one can be rebuilt unless a packet comes late.
+  first_hopeful: Int = 0,
+
   // Each packet's frame, and then its parity. Those from before the stream began count as zeros.
   slots: Ring,
   rebuilt: List<u8>,
@@ -49,19 +52,43 @@ pub fn LazyWindow.new(code: Code) -> LazyWindow {
   }
 }
 
+// The frames that can be rebuilt, in the order of their events. Each is counted from `first`.
+data Ready { first: Int = 0, offsets: [u8; 64] = [0; 64], count: Size = 0 }
+
 // Takes in a packet, and calls `rebuilt` with each frame from `first_open` on that it completes.
-pub fn LazyWindow.add(edit self, packet: Packet, first_open: Int, rebuilt: fn(Sequence, [u8])) {
+pub inline fn LazyWindow.add(
+  edit self,
+  packet: Packet,
+  first_open: Int,
+  rebuilt: fn(Sequence, [u8]),
+) {
+  was_lost = @lost.has(packet.sequence)
+  if @take_in(packet) { @repair(packet.sequence, was_lost, first_open, rebuilt) }
+}
+
+// Returns false for a packet that has come before, or is too old to matter.
+fn LazyWindow.take_in(edit self, packet: Packet) -> Bool {
+  hint.no_inline()
   sequence = packet.sequence
   if sequence > @newest {
     @advance_to(packet)
-    @repair(sequence, was_lost: false, first_open, rebuilt)
   } else if @absent.has(sequence) and sequence > @newest - @code.delay - @code.rows {
-    was_lost = @lost.has(sequence)
     @absent.remove(sequence)
     @lost.remove(sequence)
-    @store(packet)
-    @repair(sequence, was_lost, first_open, rebuilt)
+    @first_hopeful = 0
+  } else {
+    return false
   }
+
+  frame_size = @code.frame_size()
+  @slots.edit_slot(sequence, slot => {
+    slot[frame_size..frame_size + packet.parity.size].copy_from(packet.parity)
+    if packet.body is :payload(payload, check) {
+      wire.write_frame(edit slot[..frame_size], check, payload)
+    }
+  })
+
+  true
 }
 
 // Stores the payload of a short packet that's next in order.
@@ -78,7 +105,7 @@ pub inline fn LazyWindow.add_parity(edit self, parity: [u8]) {
   copy_short(edit @slots.slot(@slots.place(@newest))[@code.frame_size()..], parity)
 }
 
-// Stores a packet that's newer than any other, and notes those that it skipped.
+// Makes a packet the newest, and notes those that it skipped.
 fn LazyWindow.advance_to(edit self, packet: Packet) {
   (first, sequence) = (@newest + 1, packet.sequence)
   payloads_end = if packet.body is :closing(end) { end } else { sequence }
@@ -87,26 +114,8 @@ fn LazyWindow.advance_to(edit self, packet: Packet) {
   @newest = sequence
 
   if packet.body is :closing(end) {
-    for closing in max(first, end)..=sequence { @edit_slot(closing, slot => slot.fill(0)) }
+    for closing in max(first, end)..=sequence { @slots.edit_slot(closing, slot => slot.fill(0)) }
   }
-
-  @store(packet)
-}
-
-fn LazyWindow.store(edit self, packet: Packet) {
-  frame_size = @code.frame_size()
-  @edit_slot(packet.sequence, slot => {
-    slot[frame_size..frame_size + packet.parity.size].copy_from(packet.parity)
-    if packet.body is :payload(payload, check) {
-      wire.write_frame(edit slot[..frame_size], check, payload)
-    }
-  })
-}
-
-inline fn LazyWindow.edit_slot(edit self, sequence: Sequence, change: fn(edit [u8])) {
-  place = @slots.place(sequence)
-  change(edit @slots.slot(place))
-  @slots.commit(place)
 }
 
 // Bit k says whether packet `first + k` has arrived.
@@ -130,27 +139,52 @@ pub inline fn LazyWindow.repair(
   first_open: Int,
   rebuilt: fn(Sequence, [u8]),
 ) {
-  // Earlier frames are past their deadlines, or share no codeword with the packet.
-  first = max(max(first_open, @newest - @code.delay), sequence - @code.span() - @code.columns() + 1)
-  if first + @code.span() > @newest { return }
+  ready = @find_ready(sequence, was_lost, first_open) else return
+  for offset in ready.offsets[..ready.count] {
+    @rebuild(ready.first + offset)
+    rebuilt(ready.first + offset, @rebuilt_frame())
+  }
+}
 
-  var ready = u64(0)
+fn LazyWindow.find_ready(edit self, sequence: Sequence, was_lost: Bool, first_open: Int) -> Ready? {
+  hint.no_inline()
+
+  // Earlier frames are past their deadlines, or share no codeword with the packet.
+  oldest = max(@newest - @code.delay, sequence - @code.span() - @code.columns() + 1)
+  first = max(max(first_open, @first_hopeful), oldest)
+  if first + @code.span() > @newest { return none }
+
+  var complete = u64(0), is_hopeless = true
   each_bit(@lost.bits_from(first) & @arrived_from(first + @code.span()), k => {
-    if @can_rebuild(first + k) { ready |= u64(1) << k }
+    unfound = @unfound_rows(first + k)
+    if unfound == 0 { complete |= u64(1) << k }
+
+    // Packets that are yet to be sent only share codewords with the frame's lowest rows.
+    rows_to_come = first + k + @code.span() + @code.columns() - 1 - @newest
+    is_hopeless = is_hopeless and unfound.bit_width() > max(rows_to_come, 0)
+    if is_hopeless { @first_hopeful = first + k + 1 }
   })
 
-  if ready == 0 { return }
-  turns = if ready.is_power_of_two() { [u16(0); 64] } else { @turns(sequence, was_lost, first) }
-  while ready != 0 {
-    var next = ready.trailing_zeros()
-    each_bit(ready, k => {
+  if complete == 0 { return none }
+  var ready = Ready { first }
+  if complete.is_power_of_two() {
+    (ready.offsets[0], ready.count) = (u8(complete.trailing_zeros()), 1)
+    return ready
+  }
+
+  turns = @turns(sequence, was_lost, first)
+  while complete != 0 {
+    var next = complete.trailing_zeros()
+    each_bit(complete, k => {
       if turns[k] < turns[next] { next = k }
     })
 
-    ready ^= u64(1) << next
-    @rebuild(first + next)
-    rebuilt(first + next, @rebuilt[..@code.frame_size()])
+    complete ^= u64(1) << next
+    ready.offsets[ready.count] = u8(next)
+    ready.count += 1
   }
+
+  ready
 }
 
 // Counts the symbols that follow from packet `sequence`, and says how far the count had come at the
@@ -178,28 +212,40 @@ fn LazyWindow.turns(self, sequence: Sequence, was_lost: Bool, first: Int) -> [u1
   turns
 }
 
-inline fn LazyWindow.can_rebuild(self, sequence: Sequence) -> Bool {
+inline fn LazyWindow.unfound_rows(self, sequence: Sequence) -> u64 {
   losses = @losses_around(sequence)
-  (@plan is some(plan) and plan.suits(losses)) or @solver.can_rebuild(losses)
+  if @plan is some(plan) and plan.suits(losses) { 0 } else { @solver.unfound_rows(losses) }
 }
 
-// Puts a frame that can be rebuilt in `rebuilt`, and in its slot.
+// The frame that was last rebuilt.
+pub inline fn LazyWindow.rebuilt_frame(self) -> [u8] { @rebuilt[..@code.frame_size()] }
+
+// Rebuilds a lost frame if the plan suits it, and says whether it did.
+pub fn LazyWindow.rebuild_by_plan(edit self, sequence: Sequence) -> Bool {
+  hint.no_inline()
+  plan = @plan else return false
+  if not plan.suits(@losses_around(sequence)) { return false }
+  @slots.join_ends()
+  @slots.mix_into(edit @rebuilt, plan.mix, @slots.place(sequence))
+  @keep_rebuilt(sequence)
+  true
+}
+
+// The frame has to be one that can be rebuilt.
 fn LazyWindow.rebuild(edit self, sequence: Sequence) {
   hint.no_inline()
-  losses = @losses_around(sequence)
-  place = @slots.place(sequence)
-  if @plan is some(plan) and plan.suits(losses) {
-    @slots.join_ends()
-    @slots.mix_into(edit @rebuilt, plan.mix, place)
-  } else {
-    @rebuilt.fill(0)
-    @solver.runs(losses, run => {
-      source = @slots.slot(@slots.place(sequence - run.lag))[run.source..run.source + run.size]
-      xor_into(edit @rebuilt[run.target..run.target + run.size], source)
-    })
-  }
+  if @rebuild_by_plan(sequence) { return }
+  @rebuilt.fill(0)
+  @solver.runs(@losses_around(sequence), run => {
+    source = @slots.slot(@slots.place(sequence - run.lag))[run.source..run.source + run.size]
+    xor_into(edit @rebuilt[run.target..run.target + run.size], source)
+  })
 
-  @slots.slot(place)[..@code.frame_size()].copy_from(@rebuilt[..@code.frame_size()])
-  @slots.commit(place)
+  @keep_rebuilt(sequence)
+}
+
+inline fn LazyWindow.keep_rebuilt(edit self, sequence: Sequence) {
+  size = @code.frame_size()
+  @slots.edit_slot(sequence, slot => slot[..size].copy_from(@rebuilt[..size]))
   @lost.remove(sequence)
 }

@@ -36,7 +36,9 @@ pub fn Plan.new(code: Code, solver: Solver, slots: Ring) -> Plan? {
     }
   })
 
-  if count <= max_runs { plan } else { none }
+  if count > max_runs { return none }
+  plan.mix.merge()
+  plan
 }
 
 // Whether all that the mix reads is there.

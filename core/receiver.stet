@@ -123,9 +123,15 @@ fn Receiver.keep_parity(edit self, sequence: Sequence, parity: [u8]) {
 fn Receiver.follow_up(edit self, sequence: Sequence, listener: fn(Event)) {
   hint.no_inline()
   if edit @window is :lazy(window) {
-    window.repair(sequence, was_lost: false, @ledger.first_open, (lost, frame) => {
-      hand_over_frame(edit @ledger, @identity, lost, frame, listener)
-    })
+    // Usually just one frame's time has come, and it's from an ordinary burst.
+    oldest = @ledger.first_open
+    if oldest == sequence - @span and window.rebuild_by_plan(oldest) {
+      hand_over_frame(edit @ledger, @identity, oldest, window.rebuilt_frame(), listener)
+    } else {
+      window.repair(sequence, was_lost: false, oldest, (lost, frame) => {
+        hand_over_frame(edit @ledger, @identity, lost, frame, listener)
+      })
+    }
   }
 
   @expire(sequence, listener)

@@ -36,9 +36,10 @@ pub inline fn Ring.slot(self, place: Size) -> edit [u8] {
   @bytes[place..place + @slot_size + spill]
 }
 
-// This has to follow each change to a slot, unless it's of a size that's rounded.
-pub fn Ring.commit(edit self, place: Size) {
-  end = @mask + 1
+// Changes a packet's slot. One of a size that's rounded can also be changed through `slot`.
+pub inline fn Ring.edit_slot(edit self, sequence: Int, change: fn(edit [u8])) {
+  (place, end) = (@place(sequence), @mask + 1)
+  change(edit @bytes[place..place + @slot_size])
   if place + @slot_size > end { @bytes.copy_items(end, 0, place + @slot_size - end) }
 }
 
@@ -68,6 +69,23 @@ pub fn Mix.add(edit self, ring: Ring, run: Run) {
     keep[max(run.target - start, 0)..min(end - start, block_size)].fill(0xff)
     offset = run.source + start - run.target - run.lag * ring.slot_size
     @blocks[index].push(Piece { keep, offset })
+  }
+}
+
+// Joins the pieces that load the same bytes.
+pub fn Mix.merge(edit self) {
+  for edit pieces in @blocks {
+    pieces.sort_by(piece => piece.offset)
+    var merged = List<Piece>()
+    for piece in pieces {
+      if edit merged.last() is some(last) and last.offset == piece.offset {
+        for k in 0..block_size { last.keep[k] ^= piece.keep[k] }
+      } else {
+        merged.push(piece)
+      }
+    }
+
+    pieces = merged.filter(piece => piece.keep != [0; block_size])
   }
 }
 

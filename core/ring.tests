@@ -8,22 +8,24 @@ test "a mix over a ring agrees with one over the whole stream" (seed: u32) {
     (source, target) = (rng.below(slot_size), rng.below(size))
     run_size = 1 + rng.below(min(slot_size - source, size - target))
     run = Run { lag: rng.below(slots), source, target, size: run_size }
-    mix.add(ring, run)
-    runs.push(run)
+    for part in [run, Run { ..run, size: 1 + rng.below(run_size) }][..1 + rng.below(2)] {
+      mix.add(ring, part)
+      runs.push(part)
+    }
   }
 
   var stream = List<List<u8>>()
   for sequence in 0..60 {
     place = ring.place(sequence)
     ring.slot(place).copy_from(rng.bytes(ring.slot(place).size))
-    ring.commit(place)
-    stream.push(copy ring.slot(place)[..slot_size])
+    stream.push(rng.bytes(slot_size))
+    ring.edit_slot(sequence, slot => slot[..slot_size].copy_from(stream[sequence]))
 
     // An older slot may change too, if it doesn't spill.
     older = sequence - rng.below(min(slots, sequence + 1))
     stream[older] = rng.bytes(slot_size)
-    ring.slot(ring.place(older))[..slot_size].copy_from(stream[older])
-    ring.commit(ring.place(older))
+    ring.edit_slot(older, slot => slot[..slot_size].copy_from(stream[older]))
+    if sequence == 30 { mix.merge() }
 
     var expected = List.filled(size, u8(0)), out = List.filled(size + block_size, u8(0xff))
     for run in runs {

@@ -100,10 +100,8 @@ fn Sender.encode_short(edit self, payload: [u8]) -> Size {
 
 fn Sender.encode_any(edit self, payload: [u8]) -> Size {
   hint.no_inline()
-  place = @frames.place(@next_sequence)
-  (size, check) = @write_packet(u64(@next_sequence), payload, place)
-  wire.write_frame(edit @frames.slot(place)[..@code.frame_size()], check.value(), payload)
-  @frames.commit(place)
+  (size, check) = @write_packet(u64(@next_sequence), payload)
+  @frames.edit_slot(@next_sequence, frame => wire.write_frame(edit frame, check.value(), payload))
   @next_sequence += 1
   size
 }
@@ -115,11 +113,9 @@ pub fn Sender.finish(take self) -> List<List<u8>> {
 
   var packets = List<List<u8>>()
   for position in 0..@code.span() {
-    place = @frames.place(@next_sequence)
-    (size, _) = @write_packet(wire.closing_header(@next_sequence), u16(position).be_bytes(), place)
+    (size, _) = @write_packet(wire.closing_header(@next_sequence), u16(position).be_bytes())
     packets.push(copy @packet[..size])
-    @frames.slot(place).fill(0)
-    @frames.commit(place)
+    @frames.edit_slot(@next_sequence, frame => frame.fill(0))
     @next_sequence += 1
   }
 
@@ -127,9 +123,9 @@ pub fn Sender.finish(take self) -> List<List<u8>> {
 }
 
 // Returns the packet's size, and the checksum for its frame.
-fn Sender.write_packet(edit self, header: u64, body: [u8], place: Size) -> (Size, Checksum) {
+fn Sender.write_packet(edit self, header: u64, body: [u8]) -> (Size, Checksum) {
   parity_at = header_size + body.size
   check = wire.write_start(edit @packet, @identity, header, body)
-  @frames.mix_into(edit @packet[parity_at..], @parity, place)
+  @frames.mix_into(edit @packet[parity_at..], @parity, @frames.place(@next_sequence))
   (wire.write_end(edit @packet, check, parity_at, @code.parity_size()), check)
 }

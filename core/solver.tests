@@ -67,7 +67,9 @@ test "a frame can be rebuilt just if each of its symbols can, and its runs give 
   for _ in 0..10 {
     losses = random_losses(edit rng)
     is_possible = List.filled_by(code.rows, row => row).all(row => can_find(code, losses, row))
-    expect Solver.new(code).can_rebuild(losses) == is_possible
+    unfound = Solver.new(code).unfound_rows(losses)
+    expect (unfound == 0) == is_possible
+    each_bit(unfound, row => { expect not can_find(code, losses, row) })
     if is_possible { expect_runs_rebuild(code, losses) }
   }
 }
@@ -78,7 +80,7 @@ test "the first frame of the longest burst can be rebuilt by the end of the clea
     code = Code.new(burst, delay, max(delay - 5, 0))
     arrived = (low_bits(code.span()) << 1) & ~low_bits(burst)
     losses = Losses { lost_before: 0, lost_after: low_bits(burst), arrived }
-    expect Solver.new(code).can_rebuild(losses)
+    expect Solver.new(code).unfound_rows(losses) == 0
     expect_runs_rebuild(code, losses)
   }
 }

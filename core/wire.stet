@@ -22,6 +22,7 @@
 //
 // So a rebuilt frame gives its payload's size, and can be checked before it's handed over.
 import crc
+import hint
 
 import ./checksum { Checksum }
 import ./code { Code, frame_overhead }
@@ -117,7 +118,20 @@ pub fn write_frame(edit frame: [u8], check: u32, payload: [u8]) {
 pub fn read_frame(frame: [u8], identity: u32, sequence: Sequence) -> [u8]? {
   claim never panics
 
-  marker_at = try frame.find_last_where(byte => byte != 0)
+  hint.no_inline()
+  var end: Size = frame.size
+  while end >= 8 and frame.load_le64(end - 8) == 0 {
+    invariant end <= frame.size
+
+    end -= 8
+  }
+
+  marker_at = if end >= 8 {
+    end - 1 - frame.load_le64(end - 8).leading_zeros() / 8
+  } else {
+    try frame[..end].find_last_where(byte => byte != 0)
+  }
+
   if marker_at < checksum_size or frame[marker_at] != end_marker { return none }
   payload = frame[checksum_size..marker_at]
   check = Checksum.after(identity).plus_word(u64(sequence).swap_bytes()).plus(payload)
