@@ -9,8 +9,8 @@ import ./code { Code }
 import ./history { History }
 import ./peeler { Codeword, Peeler }
 import ./plan { Plan }
-import ./ring { Ring }
-import ./runs { block_size, copy_short, max_short, xor_into }
+import ./ring { Ring, block_size }
+import ./runs { copy_short, max_short }
 import ./short_wire
 import ./solver { Losses, Solver, each_bit, low_bits, max_delay }
 import ./wire { Packet, Sequence }
@@ -18,7 +18,7 @@ import ./wire { Packet, Sequence }
 pub type LazyWindow {
   code: Code,
   solver: Solver,
-  plan: Plan?,
+  plan: Plan,
   peeler: Peeler,
 
   // The highest number that has arrived.
@@ -63,11 +63,11 @@ pub inline fn LazyWindow.add(
   rebuilt: fn(Sequence, [u8]),
 ) {
   was_lost = @lost.has(packet.sequence)
-  if @take_in(packet) { @repair(packet.sequence, was_lost, first_open, rebuilt) }
+  if @take_in(packet, first_open) { @repair(packet.sequence, was_lost, first_open, rebuilt) }
 }
 
 // Returns false for a packet that has come before, or is too old to matter.
-fn LazyWindow.take_in(edit self, packet: Packet) -> Bool {
+fn LazyWindow.take_in(edit self, packet: Packet, first_open: Int) -> Bool {
   hint.no_inline()
   sequence = packet.sequence
   if sequence > @newest {
@@ -82,7 +82,11 @@ fn LazyWindow.take_in(edit self, packet: Packet) -> Bool {
 
   frame_size = @code.frame_size()
   @slots.edit_slot(sequence, slot => {
-    slot[frame_size..frame_size + packet.parity.size].copy_from(packet.parity)
+    // Parity only helps earlier packets.
+    if first_open < sequence {
+      slot[frame_size..frame_size + packet.parity.size].copy_from(packet.parity)
+    }
+
     if packet.body is :payload(payload, check) {
       wire.write_frame(edit slot[..frame_size], check, payload)
     }
@@ -214,7 +218,7 @@ fn LazyWindow.turns(self, sequence: Sequence, was_lost: Bool, first: Int) -> [u1
 
 inline fn LazyWindow.unfound_rows(self, sequence: Sequence) -> u64 {
   losses = @losses_around(sequence)
-  if @plan is some(plan) and plan.suits(losses) { 0 } else { @solver.unfound_rows(losses) }
+  if @plan.suits(losses) { 0 } else { @solver.unfound_rows(losses) }
 }
 
 // The frame that was last rebuilt.
@@ -223,10 +227,9 @@ pub inline fn LazyWindow.rebuilt_frame(self) -> [u8] { @rebuilt[..@code.frame_si
 // Rebuilds a lost frame if the plan suits it, and says whether it did.
 pub fn LazyWindow.rebuild_by_plan(edit self, sequence: Sequence) -> Bool {
   hint.no_inline()
-  plan = @plan else return false
-  if not plan.suits(@losses_around(sequence)) { return false }
+  if not @plan.suits(@losses_around(sequence)) { return false }
   @slots.join_ends()
-  @slots.mix_into(edit @rebuilt, plan.mix, @slots.place(sequence))
+  @slots.mix_into(edit @rebuilt, @plan.mix, @slots.place(sequence))
   @keep_rebuilt(sequence)
   true
 }
@@ -236,11 +239,8 @@ fn LazyWindow.rebuild(edit self, sequence: Sequence) {
   hint.no_inline()
   if @rebuild_by_plan(sequence) { return }
   @rebuilt.fill(0)
-  @solver.runs(@losses_around(sequence), run => {
-    source = @slots.slot(@slots.place(sequence - run.lag))[run.source..run.source + run.size]
-    xor_into(edit @rebuilt[run.target..run.target + run.size], source)
-  })
-
+  place = @slots.place(sequence)
+  @solver.runs(@losses_around(sequence), run => @slots.xor_run(edit @rebuilt, run, place))
   @keep_rebuilt(sequence)
 }
 

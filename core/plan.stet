@@ -8,13 +8,10 @@ import ./code { Code }
 import ./ring { Mix, Ring }
 import ./solver { Losses, Solver, low_bits }
 
-// A very short burst for its delay needs up to delay^2 runs, which would outweigh the window.
-const max_runs = 256
-
 // The bits are for the frames and the parity that the mix reads, and are laid out as in Losses.
 pub type Plan { pub readonly mix: Mix, frames_before: u64, frames_after: u64, parity: u64 }
 
-pub fn Plan.new(code: Code, solver: Solver, slots: Ring) -> Plan? {
+pub fn Plan.new(code: Code, solver: Solver, slots: Ring) -> Plan {
   burst = low_bits(code.burst)
   worst = Losses {
     lost_before: 0,
@@ -23,10 +20,8 @@ pub fn Plan.new(code: Code, solver: Solver, slots: Ring) -> Plan? {
   }
 
   var plan = Plan { mix: Mix.new(code.frame_size()), frames_before: 0, frames_after: 0, parity: 0 }
-  var count = 0
   solver.runs(worst, run => {
-    count += 1
-    if count <= max_runs { plan.mix.add(slots, run) }
+    plan.mix.merge(slots, run)
     if run.source >= code.frame_size() {
       plan.parity |= u64(1) << -run.lag
     } else if run.lag > 0 {
@@ -36,8 +31,6 @@ pub fn Plan.new(code: Code, solver: Solver, slots: Ring) -> Plan? {
     }
   })
 
-  if count > max_runs { return none }
-  plan.mix.merge()
   plan
 }
 

@@ -85,3 +85,10 @@ test "the windows agree on the load's codes, and on those that fill a word" (see
   (burst, delay, max_payload) = settings[rng.below(settings.size)]
   expect_same_events(edit rng, Code.new(burst, delay, max_payload))
 }
+
+test "the windows agree on payloads that are too long for the quick paths" (seed: u32) {
+  set_time_limit(120s)
+  var rng = random.new(seed)
+  delay = 1 + rng.below(8)
+  expect_same_events(edit rng, Code.new(1 + rng.below(delay), delay, 72 + rng.below(500)))
+}

@@ -1,11 +1,15 @@
 // A ring of bytes with a slot for each of the latest packets, and the XORs that are taken over it.
 //
 // Runs of bytes are short and start anywhere, so they're moved a whole block at a time, which is
-// one vector. A load may take in bytes that aren't wanted, and a mask then clears them.
+// one or two vectors. A load may take in bytes that aren't wanted, and a mask then clears them.
+import hint
+
 import ./code { frame_overhead }
-import ./runs {
-  Block, block_size, load_block, max_short, max_unrolled, ring_size, store_block, unrolled,
-}
+import ./runs { max_short, max_unrolled, ring_size, unrolled, xor_into }
+
+// As many bytes as two vectors hold.
+pub const block_size = 64
+const half_block = block_size / 2
 
 // How many bytes after the newest slot may be written over.
 pub const spill = max_short
@@ -45,69 +49,103 @@ pub inline fn Ring.edit_slot(edit self, sequence: Int, change: fn(edit [u8])) {
 
 // This has to come before a mix in which a run's source is less than its target. Its first block
 // then starts before the slot, so it may cross the end though the slot doesn't.
-pub inline fn Ring.join_ends(edit self) { @bytes.copy32(0, @mask + 1) }
+pub inline fn Ring.join_ends(edit self) {
+  @bytes.copy32(0, @mask + 1)
+  @bytes.copy32(half_block, @mask + 1 + half_block)
+}
 
 // `size` bytes from `source` on, in the slot that's `lag` packets back, go into the XOR from
 // `target` on.
 pub data Run { lag: Int, source: Size, target: Size, size: Size }
 
-// The part of a run that lands in one block of the result.
-data Piece { keep: Block, offset: Int }
+// The part of a run that lands in one block of the result. Its block is loaded from `offset` bytes
+// after the packet's place.
+data Piece { keep: [u8; block_size], offset: Distance }
+type Distance = Int where -(1 << 40) <= it <= 1 << 40
+
+// A run of over this size isn't cut into pieces, since their masks would take as much room again.
+const max_cut = 16 * block_size
 
 // An XOR of runs, laid out so that working it out takes no decisions.
-pub type Mix { blocks: List<List<Piece>> }
+pub type Mix { size: Size, blocks: List<List<Piece>>, long_runs: List<Run> = [] }
 
 pub fn Mix.new(size: Size) -> Mix {
-  Mix { blocks: List.filled(size.ceil_div(block_size), List<Piece>()) }
+  Mix { size, blocks: List.filled(size.ceil_div(block_size), List<Piece>()) }
 }
 
 pub fn Mix.add(edit self, ring: Ring, run: Run) {
+  if run.size > max_cut { return @long_runs.push(run) }
+  ring.each_piece(run, (index, piece) => @blocks[index].push(piece))
+}
+
+// Does the same, but shares a load with an earlier run where it can, which takes a search.
+pub fn Mix.merge(edit self, ring: Ring, run: Run) {
+  if run.size > max_cut { return @long_runs.push(run) }
+  ring.each_piece(run, (index, piece) => {
+    if edit @blocks[index].first_where(other => other.offset == piece.offset) is some(other) {
+      for k in 0..block_size { other.keep[k] ^= piece.keep[k] }
+    } else {
+      @blocks[index].push(piece)
+    }
+  })
+}
+
+inline fn Ring.each_piece(self, run: Run, visit: fn(Int, Piece)) {
   end = run.target + run.size
   for index in run.target / block_size..end.ceil_div(block_size) {
     start = index * block_size
     var keep = [u8(0); block_size]
     keep[max(run.target - start, 0)..min(end - start, block_size)].fill(0xff)
-    offset = run.source + start - run.target - run.lag * ring.slot_size
-    @blocks[index].push(Piece { keep, offset })
+    visit(index, Piece { keep, offset: run.source + start - run.target - run.lag * @slot_size })
   }
 }
 
-// Joins the pieces that load the same bytes.
-pub fn Mix.merge(edit self) {
-  for edit pieces in @blocks {
-    pieces.sort_by(piece => piece.offset)
-    var merged = List<Piece>()
-    for piece in pieces {
-      if edit merged.last() is some(last) and last.offset == piece.offset {
-        for k in 0..block_size { last.keep[k] ^= piece.keep[k] }
-      } else {
-        merged.push(piece)
-      }
-    }
-
-    pieces = merged.filter(piece => piece.keep != [0; block_size])
-  }
+pub fn Ring.xor_run(self, edit out: [u8], run: Run, place: Size) {
+  start = ((place - run.lag * @slot_size) & @mask) + run.source
+  xor_into(edit out[run.target..run.target + run.size], @bytes[start..start + run.size])
 }
 
-// Works out a mix for the packet at `place`. It fills whole blocks of `out`.
-pub inline fn Ring.mix_into(self, edit out: [u8], mix: Mix, place: Size) {
+// Works out a mix for the packet at `place`. It may fill `out` to the end of a block.
+pub fn Ring.mix_into(self, edit out: [u8], mix: Mix, place: Size) {
+  hint.no_inline()
   for index, pieces in mix.blocks {
-    sum = if pieces.size <= max_unrolled {
-      unrolled(pieces.size, count => @sum_of(pieces[..count], place))
+    start = index * block_size
+    if mix.size - start <= half_block {
+      @sum_into<half_block>(edit out[start..], pieces, place)
     } else {
-      @sum_of(pieces, place)
+      @sum_into<block_size>(edit out[start..], pieces, place)
     }
+  }
 
-    store_block(edit out, index * block_size, sum)
+  for run in mix.long_runs { @xor_run(edit out, run, place) }
+}
+
+// Does the same more quickly, for a mix that has just one block.
+pub inline fn Ring.mix_block_into(self, edit out: [u8], mix: Mix, place: Size) {
+  [pieces] = mix.blocks else panic("the mix has one block")
+  if mix.size <= half_block {
+    @sum_unrolled<half_block>(edit out, pieces, place)
+  } else {
+    @sum_unrolled<block_size>(edit out, pieces, place)
   }
 }
 
-inline fn Ring.sum_of(self, pieces: [Piece], place: Size) -> Block {
-  var sum = [u8(0); block_size]
+inline fn Ring.sum_unrolled<width>(self, edit out: [u8], pieces: [Piece], place: Size) {
+  if pieces.size <= max_unrolled {
+    unrolled(pieces.size, count => @sum_into<width>(edit out, pieces[..count], place))
+  } else {
+    @sum_into<width>(edit out, pieces, place)
+  }
+}
+
+inline fn Ring.sum_into<width>(self, edit out: [u8], pieces: [Piece], place: Size) {
+  require width <= out.size
+
+  var sum = [u8(0); width]
   for piece in pieces {
-    bytes = load_block(@bytes, (place +% piece.offset) & @mask)
-    for k in 0..block_size { sum[k] ^= bytes[k] & piece.keep[k] }
+    at = (place + piece.offset) & @mask
+    for k in 0..width { sum[k] ^= @bytes[at + k] & piece.keep[k] }
   }
 
-  sum
+  for k in 0..width { out[k] = sum[k] }
 }

@@ -2,14 +2,15 @@ import random
 
 test "a mix over a ring agrees with one over the whole stream" (seed: u32) {
   var rng = random.new(seed)
-  (slots, slot_size, size) = (1 + rng.below(9), 5 + rng.below(400), 1 + rng.below(100))
+  largest = [100, 400, 3 * max_cut][rng.below(3)]
+  (slots, slot_size, size) = (1 + rng.below(9), 5 + rng.below(largest), 1 + rng.below(largest))
   var ring = Ring.new(slots, slot_size), mix = Mix.new(size), runs = List<Run>()
   for _ in 0..rng.below(20) {
     (source, target) = (rng.below(slot_size), rng.below(size))
     run_size = 1 + rng.below(min(slot_size - source, size - target))
     run = Run { lag: rng.below(slots), source, target, size: run_size }
     for part in [run, Run { ..run, size: 1 + rng.below(run_size) }][..1 + rng.below(2)] {
-      mix.add(ring, part)
+      if rng.chance(0.5) { mix.add(ring, part) } else { mix.merge(ring, part) }
       runs.push(part)
     }
   }
@@ -25,7 +26,6 @@ test "a mix over a ring agrees with one over the whole stream" (seed: u32) {
     older = sequence - rng.below(min(slots, sequence + 1))
     stream[older] = rng.bytes(slot_size)
     ring.edit_slot(older, slot => slot[..slot_size].copy_from(stream[older]))
-    if sequence == 30 { mix.merge() }
 
     var expected = List.filled(size, u8(0)), out = List.filled(size + block_size, u8(0xff))
     for run in runs {
@@ -35,6 +35,10 @@ test "a mix over a ring agrees with one over the whole stream" (seed: u32) {
 
     ring.join_ends()
     ring.mix_into(edit out, mix, place)
+    expect out[..size] == expected
+    if size > block_size { continue }
+    out.fill(0xff)
+    ring.mix_block_into(edit out, mix, place)
     expect out[..size] == expected
   }
 }

@@ -32,24 +32,6 @@ pub inline fn xor_into(edit target: [u8], source: [u8]) {
   }
 }
 
-// As many bytes as one vector holds.
-pub const block_size = 32
-pub type Block = [u8; block_size]
-
-pub inline fn load_block(bytes: [u8], at: Size) -> Block {
-  require at + block_size <= bytes.size
-
-  var block = [u8(0); block_size]
-  for k in 0..block_size { block[k] = bytes[at + k] }
-  block
-}
-
-pub inline fn store_block(edit bytes: [u8], at: Size, block: Block) {
-  require at + block_size <= bytes.size
-
-  for k in 0..block_size { bytes[at + k] = block[k] }
-}
-
 pub const max_unrolled = 8
 
 // Calls `work` with `count`. Each count gets its own copy of the work, in which it's a constant, so

@@ -3,8 +3,8 @@ import hint
 
 import ./checksum { Checksum }
 import ./code { Code }
-import ./ring { Mix, Ring, Run }
-import ./runs { block_size, max_short }
+import ./ring { Mix, Ring, Run, block_size }
+import ./runs { max_short }
 import ./short_wire { Short }
 import ./wire { Sequence, checksum_size, header_size }
 
@@ -16,8 +16,8 @@ TooLarge is Shown {
   }
 }
 
-// Room for any short packet, with its parity in whole blocks.
-const short_room = header_size + max_short + 3 * block_size
+// Room for any short packet, with a whole block for its parity.
+const short_room = header_size + max_short + block_size + checksum_size
 
 // It's unique because a copy would send other payloads under the same numbers.
 pub unique type Sender {
@@ -91,11 +91,12 @@ fn Sender.encode_short(edit self, payload: [u8]) -> Size {
   edit frame = @frames.slot(place)
   check = short_wire.write_start(edit @packet, edit frame, @identity, @next_sequence, payload)
   parity_at = header_size + payload.size
-  edit rest = @packet[parity_at..parity_at + 3 * block_size]
-  @frames.mix_into(edit rest, @parity, place)
-  rest.store_be32(@short.parity_size, check.plus_short(rest[..@short.parity_size]).value())
+  edit rest = @packet[parity_at..parity_at + block_size + checksum_size]
+  @frames.mix_block_into(edit rest, @parity, place)
+  parity_size = @short.parity_size
+  rest.store_be32(parity_size, check.plus_short(rest[..parity_size]).value())
   @next_sequence += 1
-  parity_at + @short.parity_size + checksum_size
+  parity_at + parity_size + checksum_size
 }
 
 fn Sender.encode_any(edit self, payload: [u8]) -> Size {

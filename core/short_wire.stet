@@ -2,6 +2,7 @@
 // size gets its own straight line of code, with no loop and no call.
 import ./checksum { Checksum }
 import ./code { Code, frame_overhead }
+import ./ring { block_size }
 import ./runs { ShortSize, load_tail, max_short, unrolled }
 import ./wire { Sequence, checksum_size, end_marker, header_size }
 
@@ -9,11 +10,12 @@ import ./wire { Sequence, checksum_size, end_marker, header_size }
 pub const frame_room = max_short + frame_overhead
 
 // A payload that's smaller than `limit` makes a short packet. It's 0 for a code that has none.
-pub data Short { limit: Limit, parity_size: ShortSize }
+pub data Short { limit: Limit, parity_size: ParitySize }
+type ParitySize = Int where 0 <= it <= block_size
 type Limit = Int where 0 <= it <= max_short + 1
 
 pub fn Short.new(code: Code) -> Short {
-  if code.frame_size() <= frame_room and code.parity_size() <= max_short {
+  if code.frame_size() <= frame_room and code.parity_size() <= block_size {
     Short { limit: code.max_payload + 1, parity_size: code.parity_size() }
   } else {
     Short { limit: 0, parity_size: 0 }

@@ -60,7 +60,7 @@ pub fn Solver.new(code: Code) -> Solver {
 fn Square.columns(self) -> u64 { @rows >> @shift }
 
 // The tap's rows in some of the columns.
-fn Square.rows_in(self, columns: u64) -> u64 { (columns & @columns()) <<% @shift }
+fn Square.rows_in(self, columns: u64) -> u64 { (columns & @columns()) << @shift }
 
 pub fn low_bits(count: Bit) -> u64 { (u64(1) << count) - 1 }
 
@@ -149,7 +149,7 @@ fn Solver.runs_by_any(self, taps: u64, losses: Losses, offset: Offset, wanted: u
 // `offset`, and goes into row `i + shift` of the lost frame.
 inline fn Solver.add_runs(self, symbols: u64, offset: Int, start: Size, shift: Int, add: fn(Run)) {
   size = @code.symbol_size
-  each_bit(symbols & ~(symbols <<% 1), first => {
+  each_bit(symbols & ~(symbols << 1), first => {
     count = (~(symbols >> first)).trailing_zeros()
     add(Run {
       lag: -offset,
