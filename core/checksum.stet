@@ -30,26 +30,26 @@ pub inline fn Checksum.plus_words(self, bytes: [u8], count: Size) -> Checksum {
   Checksum { register }
 }
 
-// Adds the bytes after the last whole word.
-pub inline fn Checksum.plus_tail(self, bytes: [u8]) -> Checksum {
+// Adds the bytes after the last whole word, which `load` reads.
+pub inline fn Checksum.plus_tail(self, bytes: [u8], load: fn([u8]) -> u64) -> Checksum {
   if bytes.size & 7 == 0 { return self }
   bits = 8 * (bytes.size & 7)
 
   // Zeros leave an empty register as it is, so they can pad the front of a word.
-  padded = (load_tail(bytes) ^ @register) <<% (64 - bits)
+  padded = (load(bytes) ^ @register) <<% (64 - bits)
   Checksum { register: simd.crc32c(0, padded) ^ (@register >> bits) }
 }
 
-pub inline fn Checksum.plus_short(self, bytes: [u8]) -> Checksum {
+pub inline fn Checksum.plus_short(self, bytes: [u8], load: fn([u8]) -> u64) -> Checksum {
   require bytes.size <= max_short
 
   var sum = self
   each_word(bytes.size, at => { sum = sum.plus_word(bytes.load_le64(at)) })
-  sum.plus_tail(bytes)
+  sum.plus_tail(bytes, load)
 }
 
 pub fn Checksum.plus(self, bytes: [u8]) -> Checksum {
   hint.no_inline()
   if bytes.size >= long_size { return Checksum.after(crc.crc32c(@value(), bytes)) }
-  @plus_words(bytes, bytes.size >> 3).plus_tail(bytes)
+  @plus_words(bytes, bytes.size >> 3).plus_tail(bytes, load_tail)
 }

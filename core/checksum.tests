@@ -3,7 +3,7 @@ test "it agrees with std at every size" {
     bytes = List.filled_by(size, i => u8.wrap(i * 37 + size))
     expect Checksum.after(99).plus(bytes).value() == crc.crc32c(99, bytes)
     if size <= max_short {
-      expect Checksum.after(99).plus_short(bytes).value() == crc.crc32c(99, bytes)
+      expect Checksum.after(99).plus_short(bytes, load_tail).value() == crc.crc32c(99, bytes)
     }
   }
 }

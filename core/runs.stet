@@ -68,6 +68,17 @@ pub inline fn load_tail(bytes: [u8]) -> u64 {
   bytes.load_le64(bytes.size - 8) >> (64 - bits)
 }
 
+// Does the same with loads that stay within the last word. One that crosses words has to wait if
+// they were only just stored. This has more branches, so it suits a size that doesn't vary.
+pub inline fn load_tail_in_parts(bytes: [u8]) -> u64 {
+  size = bytes.size
+  var tail = u64(0)
+  if size & 4 != 0 { tail = bytes.load_le32(size & ~7) }
+  if size & 2 != 0 { tail |= u64(bytes.load_le16(size & ~3)) << (8 * (size & 4)) }
+  if size & 1 != 0 { tail |= u64(bytes[size - 1]) << (8 * (size & 6)) }
+  tail
+}
+
 // Calls `visit` with where each whole word of a short run starts. It's unrolled, so that's a
 // constant.
 pub inline fn each_word(size: ShortSize, visit: fn(Size)) {
@@ -83,5 +94,7 @@ pub inline fn copy_short(edit target: [u8], source: [u8]) {
   require source.size <= max_short and source.size + 8 <= target.size
 
   each_word(source.size, at => target.store_le64(at, source.load_le64(at)))
-  if source.size & 7 != 0 { target.store_le64(source.size & ~7, load_tail(source)) }
+  if source.size & 7 != 0 {
+    target.store_le64(source.size & ~7, load_tail_in_parts(source))
+  }
 }

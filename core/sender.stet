@@ -4,7 +4,7 @@ import hint
 import ./checksum { Checksum }
 import ./code { Code }
 import ./ring { Mix, Ring, Run, block_size }
-import ./runs { max_short }
+import ./runs { load_tail_in_parts, max_short }
 import ./short_wire { Short }
 import ./wire { Sequence, checksum_size, header_size }
 
@@ -94,7 +94,7 @@ fn Sender.encode_short(edit self, payload: [u8]) -> Size {
   edit rest = @packet[parity_at..parity_at + block_size + checksum_size]
   @frames.mix_block_into(edit rest, @parity, place)
   parity_size = @short.parity_size
-  rest.store_be32(parity_size, check.plus_short(rest[..parity_size]).value())
+  rest.store_be32(parity_size, check.plus_short(rest[..parity_size], load_tail_in_parts).value())
   @next_sequence += 1
   parity_at + parity_size + checksum_size
 }

@@ -3,7 +3,7 @@
 import ./checksum { Checksum }
 import ./code { Code, frame_overhead }
 import ./ring { block_size }
-import ./runs { ShortSize, load_tail, max_short, unrolled }
+import ./runs { ShortSize, load_tail, load_tail_in_parts, max_short, unrolled }
 import ./wire { Sequence, checksum_size, end_marker, header_size }
 
 // A short frame is padded to this size, whatever the code's own is.
@@ -42,7 +42,7 @@ pub inline fn write_start(
   })
 
   if payload.size & 7 != 0 {
-    check = check.plus_tail(payload)
+    check = check.plus_tail(payload, load_tail)
     packet.store_le64(header_size + (payload.size & ~7), load_tail(payload))
     write_tail(edit frame, payload)
   }
@@ -63,8 +63,8 @@ pub inline fn check_packet(
   parity_at = header_size + size
   checksum_at = parity_at + parity_size
   start = Checksum.after(identity).plus_word(bytes.load_le64(0))
-  check = start.plus_short(bytes[header_size..parity_at])
-  whole = check.plus_short(bytes[parity_at..checksum_at])
+  check = start.plus_short(bytes[header_size..parity_at], load_tail)
+  whole = check.plus_short(bytes[parity_at..checksum_at], load_tail_in_parts)
   if whole.value() == bytes.load_be32(checksum_at) { check.value() } else { none }
 }
 
