@@ -17,6 +17,7 @@ pub type Ledger {
   ring_mask: u16,
 } where handed_over.size == Int(ring_mask) + 1
   claim @handed_over.size.is_power_of_two()
+  claim @handed_over[@first_open & @ring_mask] != @first_open
   claim every sequence in @handed_over {
     sequence < 1 << 62 and sequence - @first_open <= @ring_mask
   }
@@ -35,7 +36,7 @@ pub inline fn Ledger.hand_over(edit self, sequence: Sequence) {
   require @first_open <= sequence
 
   // Reusing a place in the ring never makes an earlier packet awaited again.
-  tested claim every n: Sequence {
+  claim every n: Sequence {
     @is_awaited(n) == ((old self).is_awaited(n) and n != sequence)
   }
 
@@ -50,7 +51,7 @@ pub inline fn Ledger.hand_over(edit self, sequence: Sequence) {
 // Gives up on every packet before `limit` that's still awaited. The work doesn't grow with the
 // length of an outage.
 pub fn Ledger.close_before(edit self, limit: Int, missing: fn(Gap)) {
-  tested claim every n: Sequence { @is_awaited(n) == ((old self).is_awaited(n) and n >= limit) }
+  claim every n: Sequence { @is_awaited(n) == ((old self).is_awaited(n) and n >= limit) }
 
   if limit <= @first_open { return }
   var first: Boundary = @first_open
@@ -66,7 +67,17 @@ pub fn Ledger.close_before(edit self, limit: Int, missing: fn(Gap)) {
 
 // Moves `first_open` on to `limit`, and then past any packets that have been handed over.
 inline fn Ledger.open_from(edit self, limit: Boundary) {
-  var first = limit
-  while @handed_over[first & @ring_mask] == first { first += 1 }
+  proved require limit >= @first_open
+
+  claim every n: Sequence { @is_awaited(n) == ((old self).is_awaited(n) and n >= limit) }
+
+  var first: Boundary = limit
+  while @handed_over[first & @ring_mask] == first {
+    invariant first >= limit
+    invariant every n in limit..first { @handed_over[n & @ring_mask] == n }
+
+    first += 1
+  }
+
   @first_open = first
 }

@@ -76,7 +76,7 @@ pub fn Receiver.new(code: Code, stream_id: u32) -> Receiver {
 // Takes a packet off the link, and tells the listener all that follows from it. Packets may come in
 // any order, or more than once. The listener can't fail, since that would lose the later events.
 pub inline fn Receiver.receive(edit self, bytes: [u8], listener: fn(Event)) fails Refusal {
-  tested claim if fails { identical(self, old self) }
+  claim if fails { identical(self, old self) }
 
   size = bytes.size - (header_size + @short.parity_size + checksum_size)
   if 0 <= size < @short.limit and @accept_next(bytes, size, @short.parity_size) is some(sequence) {
@@ -138,7 +138,7 @@ fn Receiver.follow_up(edit self, sequence: Sequence, listener: fn(Event)) {
 }
 
 fn Receiver.receive_any(edit self, bytes: [u8], listener: fn(Event)) fails Refusal {
-  tested claim if fails { identical(self, old self) }
+  claim if fails { identical(self, old self) }
 
   hint.no_inline()
   packet = wire.read_packet(bytes, @code, @identity) else fail :unrecognized

@@ -32,7 +32,7 @@ pub unique type Sender {
   // The latest frames. Those from before the stream began count as zeros.
   frames: Ring,
   packet: List<u8>,
-} where packet.size >= short_room
+} where packet.size >= short_room and short.limit <= code.max_payload + 1
 
 // The id tells this stream from others that might reach the same receiver. Use a new one each time
 // that a sender starts.
@@ -69,11 +69,7 @@ pub fn Sender.send(edit self, payload: [u8]) -> edit [u8] fails TooLarge {
 fn Sender.encode(edit self, payload: [u8]) -> Size fails TooLarge {
   claim never allocates
   claim fails == (payload.size > @code.max_payload)
-  tested claim if fails {
-    identical(self, old self)
-  } else {
-    @next_sequence == old @next_sequence + 1
-  }
+  claim if fails { identical(self, old self) } else { @next_sequence == old @next_sequence + 1 }
 
   if payload.size < @short.limit { return @encode_short(payload) }
   if payload.size > @code.max_payload {
