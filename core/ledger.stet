@@ -72,12 +72,7 @@ inline fn Ledger.open_from(edit self, limit: Boundary) {
   claim every n: Sequence { @is_awaited(n) == ((old self).is_awaited(n) and n >= limit) }
 
   var first: Boundary = limit
-  while @handed_over[first & @ring_mask] == first {
-    invariant first >= limit
-    invariant every n in limit..first { @handed_over[n & @ring_mask] == n }
-
-    first += 1
-  }
+  while @handed_over[first & @ring_mask] == first { first += 1 }
 
   @first_open = first
 }

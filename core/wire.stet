@@ -120,11 +120,7 @@ pub fn read_frame(frame: [u8], identity: u32, sequence: Sequence) -> [u8]? {
 
   hint.no_inline()
   var end: Size = frame.size
-  while end >= 8 and frame.load_le64(end - 8) == 0 {
-    invariant end <= frame.size
-
-    end -= 8
-  }
+  while end >= 8 and frame.load_le64(end - 8) == 0 { end -= 8 }
 
   marker_at = if end >= 8 {
     end - 1 - frame.load_le64(end - 8).leading_zeros() / 8
