@@ -23,7 +23,13 @@ fn record(event: Event, edit ranges: List<(Int, Int)>) {
 
 test "forged packets cause no panic, and each number still has one event" (seed: u32) {
   var rng = random.new(seed)
-  delay = 1 + rng.below(9)
+  expect_survives_forgeries(edit rng, 1 + rng.below(9))
+
+  // The receiver decodes in another way from a delay of 64 on.
+  expect_survives_forgeries(edit rng, 58 + rng.below(12))
+}
+
+fn expect_survives_forgeries(edit rng: random.Rng, delay: Int) {
   settings = Settings { burst: 1 + rng.below(delay), delay, max_payload: rng.below(20) }
   code = code_for(settings)
   var receiver = Receiver.new(code, settings.stream_id), ranges = List<(Int, Int)>()

@@ -100,3 +100,17 @@ test "loss, disorder, duplicates, damage and timers end as well as they could" (
     expect_ideal(link, settings, steps)
   }
 }
+
+test "so do they with delays on either side of 64, where the decoder changes" (seed: u32) {
+  set_time_limit(120s)
+  var rng = random.new(seed)
+  settings = Settings {
+    burst: 1 + rng.below(12),
+    delay: 62 + rng.below(4),
+    max_payload: rng.below(12),
+  }
+
+  link = Link.new(settings, rng.below(160))
+  steps = random_steps(edit rng, settings, link.packets.size)
+  expect_ideal(link, settings, steps)
+}
