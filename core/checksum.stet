@@ -1,55 +1,51 @@
-// CRC-32C, for data so short that a call to std's would cost more than the sum does.
+// CRC-32C, for bytes that may be so few that a call to std's would cost more than the sum does.
 import crc
-import hint
 
-import cpu/simd
-import ./runs { each_word, load_tail, max_short }
+// Up to this size, looking each byte up is quicker.
+const max_looked_up = 23
 
-// From this size on, std's folding beats a word at a time.
-const long_size = 256
+// What a byte does to an empty register, for each of its places in a word.
+const sums = make_sums()
 
-// A checksum that's under way. Its register is the inverse of the checksum so far.
-pub type Checksum { register: u64 }
+fn make_sums() -> [[u32; 256]; 8] {
+  var made = [[u32(0); 256]; 8]
+  for place in 0..8 {
+    for byte in 0..256 {
+      made[place][byte] = ~crc.crc32c(~u32(0), (u64(byte) << (8 * place)).le_bytes())
+    }
+  }
 
-// Goes on from the checksum of the earlier bytes.
-pub inline fn Checksum.after(earlier: u32) -> Checksum { Checksum { register: ~earlier } }
-
-pub inline fn Checksum.value(self) -> u32 { ~u32.wrap(@register) }
-
-// Adds 8 bytes, of which the first is the word's lowest.
-pub inline fn Checksum.plus_word(self, word: u64) -> Checksum {
-  Checksum { register: simd.crc32c(@register, word) }
+  made
 }
 
-// Adds the first `count` words of the bytes.
-pub inline fn Checksum.plus_words(self, bytes: [u8], count: Size) -> Checksum {
-  require 8 * count <= bytes.size
+// Returns what `crc.crc32c` does.
+pub inline fn extend(earlier: u32, bytes: [u8]) -> u32 {
+  size = bytes.size
+  if size > max_looked_up { return crc.crc32c(earlier, bytes) }
 
-  var register = @register
-  for k in 0..count { register = simd.crc32c(register, bytes.load_le64(8 * k)) }
-  Checksum { register }
+  var register = ~earlier
+  if size >= 8 { register = step<8>(register, bytes[..8]) }
+  if size >= 16 { register = step<8>(register, bytes[8..16]) }
+  if size & 7 == 0 { return ~register }
+  if size & 4 != 0 {
+    register = step<4>(register, bytes[size & ~7..(size & ~7) + 4])
+  }
+
+  if size & 3 == 0 { return ~register }
+  for byte in bytes[size & ~3..] {
+    register = sums[7][u8.wrap(register) ^ byte] ^ (register >> 8)
+  }
+
+  ~register
 }
 
-// Adds the bytes after the last whole word, which `load` reads.
-pub inline fn Checksum.plus_tail(self, bytes: [u8], load: fn([u8]) -> u64) -> Checksum {
-  if bytes.size & 7 == 0 { return self }
-  bits = 8 * (bytes.size & 7)
+// Takes in n bytes at once, where n is 4 or 8.
+inline fn step<n>(register: u32, bytes: [u8]) -> u32 {
+  require bytes.size == n
 
-  // Zeros leave an empty register as it is, so they can pad the front of a word.
-  padded = (load(bytes) ^ @register) <<% (64 - bits)
-  Checksum { register: simd.crc32c(0, padded) ^ (@register >> bits) }
-}
-
-pub inline fn Checksum.plus_short(self, bytes: [u8], load: fn([u8]) -> u64) -> Checksum {
-  require bytes.size <= max_short
-
-  var sum = self
-  each_word(bytes.size, at => { sum = sum.plus_word(bytes.load_le64(at)) })
-  sum.plus_tail(bytes, load)
-}
-
-pub fn Checksum.plus(self, bytes: [u8]) -> Checksum {
-  hint.no_inline()
-  if bytes.size >= long_size { return Checksum.after(crc.crc32c(@value(), bytes)) }
-  @plus_words(bytes, bytes.size >> 3).plus_tail(bytes, load_tail)
+  first = bytes.load_le32(0) ^ register
+  var sum = u32(0)
+  for k in 4..n { sum ^= sums[8 - n + k][bytes[k]] }
+  for k in 0..4 { sum ^= sums[8 - n + k][u8.wrap(first >> (8 * k))] }
+  sum
 }

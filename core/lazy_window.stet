@@ -3,8 +3,6 @@
 // A frame's first symbol is in just one parity symbol, which comes `span` packets later, so nothing
 // can be rebuilt before then. Until that time this only keeps what arrives. It then rebuilds the
 // frame in one go, or tries again whenever a packet comes that could help.
-import hint
-
 import ./code { Code }
 import ./history { History }
 import ./peeler { Codeword, Peeler }
@@ -68,7 +66,6 @@ pub inline fn LazyWindow.add(
 
 // Returns false for a packet that has come before, or is too old to matter.
 fn LazyWindow.take_in(edit self, packet: Packet, first_open: Int) -> Bool {
-  hint.no_inline()
   sequence = packet.sequence
   if sequence > @newest {
     @advance_to(packet)
@@ -151,8 +148,6 @@ pub inline fn LazyWindow.repair(
 }
 
 fn LazyWindow.find_ready(edit self, sequence: Sequence, was_lost: Bool, first_open: Int) -> Ready? {
-  hint.no_inline()
-
   // Earlier frames are past their deadlines, or share no codeword with the packet.
   oldest = max(@newest - @code.delay, sequence - @code.span() - @code.columns() + 1)
   first = max(max(first_open, @first_hopeful), oldest)
@@ -194,7 +189,6 @@ fn LazyWindow.find_ready(edit self, sequence: Sequence, was_lost: Bool, first_op
 // Counts the symbols that follow from packet `sequence`, and says how far the count had come at the
 // last one of each frame from `first` on.
 fn LazyWindow.turns(self, sequence: Sequence, was_lost: Bool, first: Int) -> [u16; 64] {
-  hint.no_inline()
   var turns = [u16(0); 64], count: u16 = 0
   for diagonal in reverse sequence - @code.span() - @code.columns() + 1..sequence + 1 {
     codeword = Codeword {
@@ -226,7 +220,6 @@ pub inline fn LazyWindow.rebuilt_frame(self) -> [u8] { @rebuilt[..@code.frame_si
 
 // Rebuilds a lost frame if the plan suits it, and says whether it did.
 pub fn LazyWindow.rebuild_by_plan(edit self, sequence: Sequence) -> Bool {
-  hint.no_inline()
   if not @plan.suits(@losses_around(sequence)) { return false }
   @slots.join_ends()
   @slots.mix_into(edit @rebuilt, @plan.mix, @slots.place(sequence))
@@ -236,7 +229,6 @@ pub fn LazyWindow.rebuild_by_plan(edit self, sequence: Sequence) -> Bool {
 
 // The frame has to be one that can be rebuilt.
 fn LazyWindow.rebuild(edit self, sequence: Sequence) {
-  hint.no_inline()
   if @rebuild_by_plan(sequence) { return }
   @rebuilt.fill(0)
   place = @slots.place(sequence)

@@ -1,6 +1,4 @@
 // The end of a stream that hands over payloads, and reports those that miss their deadlines.
-import hint
-
 import ./code { Code, Count }
 import ./ledger { Gap, Ledger }
 import ./eager_window { EagerWindow }
@@ -94,7 +92,7 @@ pub inline fn Receiver.receive(edit self, bytes: [u8], listener: fn(Event)) fail
 
 // Most packets are intact, in time and next in order. If this is one, it's stored and counted as
 // handed over, and its number is returned. Otherwise nothing changes.
-fn Receiver.accept_next(
+inline fn Receiver.accept_next(
   edit self,
   bytes: [u8],
   size: ShortSize,
@@ -102,7 +100,6 @@ fn Receiver.accept_next(
 ) -> Sequence? {
   require bytes.size == header_size + size + parity_size + checksum_size
 
-  hint.no_inline()
   :lazy(window) = edit @window else return none
   header = bytes.load_be64(0)
   if header >= 1 << 62 { return none }
@@ -114,14 +111,12 @@ fn Receiver.accept_next(
 }
 
 fn Receiver.keep_parity(edit self, sequence: Sequence, parity: [u8]) {
-  hint.no_inline()
   @ledger.hand_over(sequence)
   if edit @window is :lazy(window) { window.add_parity(parity) }
 }
 
 // Repairs what it can after `accept_next`, and gives up on what's due.
 fn Receiver.follow_up(edit self, sequence: Sequence, listener: fn(Event)) {
-  hint.no_inline()
   if edit @window is :lazy(window) {
     // Usually just one frame's time has come, and it's from an ordinary burst.
     oldest = @ledger.first_open
@@ -140,7 +135,6 @@ fn Receiver.follow_up(edit self, sequence: Sequence, listener: fn(Event)) {
 fn Receiver.receive_any(edit self, bytes: [u8], listener: fn(Event)) fails Refusal {
   claim if fails { identical(self, old self) }
 
-  hint.no_inline()
   packet = wire.read_packet(bytes, @code, @identity) else fail :unrecognized
   if not @agrees_on_length(packet) { fail :conflicting }
   if packet.body is :closing(length) { (@length, @short.limit) = (length, 0) }
@@ -206,6 +200,5 @@ inline fn Receiver.expire_before(edit self, limit: Int, listener: fn(Event)) {
 }
 
 fn Receiver.give_up_before(edit self, limit: Int, listener: fn(Event)) {
-  hint.no_inline()
   @ledger.close_before(min(limit, @length else limit), gap => listener(:missing(gap)))
 }

@@ -2,8 +2,6 @@
 //
 // Runs of bytes are short and start anywhere, so they're moved a whole block at a time, which is
 // one or two vectors. A load may take in bytes that aren't wanted, and a mask then clears them.
-import hint
-
 import ./code { frame_overhead }
 import ./runs { max_short, max_unrolled, ring_size, unrolled, xor_into }
 
@@ -107,7 +105,6 @@ pub fn Ring.xor_run(self, edit out: [u8], run: Run, place: Size) {
 
 // Works out a mix for the packet at `place`. It may fill `out` to the end of a block.
 pub fn Ring.mix_into(self, edit out: [u8], mix: Mix, place: Size) {
-  hint.no_inline()
   for index, pieces in mix.blocks {
     start = index * block_size
     if mix.size - start <= half_block {

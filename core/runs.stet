@@ -1,5 +1,4 @@
 // Helpers for the short runs of bytes that both ends keep in rings.
-import hint
 
 // The size of a ring that holds at least `count` items. It's a power of two, so that a mask finds a
 // sequence number's place, with no division.
@@ -60,41 +59,14 @@ pub type ShortSize = Int where 0 <= it <= max_short
 pub inline fn load_tail(bytes: [u8]) -> u64 {
   bits = 8 * (bytes.size & 7)
   if bits == 0 { return 0 }
-  if bytes.size < 8 {
-    hint.cold_path()
-    return bytes.load_le64_padded()
-  }
-
+  if bytes.size < 8 { return bytes.load_le64_padded() }
   bytes.load_le64(bytes.size - 8) >> (64 - bits)
 }
 
-// Does the same with loads that stay within the last word. One that crosses words has to wait if
-// they were only just stored. This has more branches, so it suits a size that doesn't vary.
-pub inline fn load_tail_in_parts(bytes: [u8]) -> u64 {
-  size = bytes.size
-  var tail = u64(0)
-  if size & 4 != 0 { tail = bytes.load_le32(size & ~7) }
-  if size & 2 != 0 { tail |= u64(bytes.load_le16(size & ~3)) << (8 * (size & 4)) }
-  if size & 1 != 0 { tail |= u64(bytes[size - 1]) << (8 * (size & 6)) }
-  tail
-}
-
-// Calls `visit` with where each whole word of a short run starts. It's unrolled, so that's a
-// constant.
-pub inline fn each_word(size: ShortSize, visit: fn(Size)) {
-  for k in 0..8 {
-    if size < 8 * k + 8 { return }
-    visit(8 * k)
-  }
-}
-
-// Copies a short run. It goes a whole word at a time, so it may write zeros in the 8 bytes after
-// it.
+// Copies a short run. It stores whole words, so it may write zeros in the 7 bytes after the run.
 pub inline fn copy_short(edit target: [u8], source: [u8]) {
   require source.size <= max_short and source.size + 8 <= target.size
 
-  each_word(source.size, at => target.store_le64(at, source.load_le64(at)))
-  if source.size & 7 != 0 {
-    target.store_le64(source.size & ~7, load_tail_in_parts(source))
-  }
+  unrolled(source.size >> 3, words => target[..8 * words].copy_from(source[..8 * words]))
+  if source.size & 7 != 0 { target.store_le64(source.size & ~7, load_tail(source)) }
 }

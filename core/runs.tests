@@ -23,9 +23,9 @@ test "copy_short copies a run of any short size" {
   expect target[..size] == source
 }
 
-test "both ways of loading a tail give its bytes" {
+test "load_tail gives the bytes after the last whole word" {
   size = each(0..24)
   bytes = List.filled_by(size, i => u8.wrap(i * 37 + 200))
   expected = bytes[size & ~7..].load_le64_padded()
-  expect load_tail(bytes) == expected and load_tail_in_parts(bytes) == expected
+  expect load_tail(bytes) == expected
 }

@@ -1,10 +1,7 @@
 // The end of a stream that adds parity.
-import hint
-
-import ./checksum { Checksum }
 import ./code { Code }
 import ./ring { Mix, Ring, Run, block_size }
-import ./runs { load_tail_in_parts, max_short }
+import ./runs { max_short }
 import ./short_wire { Short }
 import ./wire { Sequence, checksum_size, header_size }
 
@@ -82,23 +79,18 @@ fn Sender.encode(edit self, payload: [u8]) -> Size fails TooLarge {
 fn Sender.encode_short(edit self, payload: [u8]) -> Size {
   require payload.size <= max_short
 
-  hint.no_inline()
   place = @frames.place(@next_sequence)
   edit frame = @frames.slot(place)
   check = short_wire.write_start(edit @packet, edit frame, @identity, @next_sequence, payload)
   parity_at = header_size + payload.size
-  edit rest = @packet[parity_at..parity_at + block_size + checksum_size]
-  @frames.mix_block_into(edit rest, @parity, place)
-  parity_size = @short.parity_size
-  rest.store_be32(parity_size, check.plus_short(rest[..parity_size], load_tail_in_parts).value())
+  @frames.mix_block_into(edit @packet[parity_at..], @parity, place)
   @next_sequence += 1
-  parity_at + parity_size + checksum_size
+  wire.write_end(edit @packet, check, parity_at, @short.parity_size)
 }
 
 fn Sender.encode_any(edit self, payload: [u8]) -> Size {
-  hint.no_inline()
   (size, check) = @write_packet(u64(@next_sequence), payload)
-  @frames.edit_slot(@next_sequence, frame => wire.write_frame(edit frame, check.value(), payload))
+  @frames.edit_slot(@next_sequence, frame => wire.write_frame(edit frame, check, payload))
   @next_sequence += 1
   size
 }
@@ -120,7 +112,7 @@ pub fn Sender.finish(take self) -> List<List<u8>> {
 }
 
 // Returns the packet's size, and the checksum for its frame.
-fn Sender.write_packet(edit self, header: u64, body: [u8]) -> (Size, Checksum) {
+fn Sender.write_packet(edit self, header: u64, body: [u8]) -> (Size, u32) {
   parity_at = header_size + body.size
   check = wire.write_start(edit @packet, @identity, header, body)
   @frames.mix_into(edit @packet[parity_at..], @parity, @frames.place(@next_sequence))

@@ -1,9 +1,11 @@
 // What wire.stet does, for the packets of a code whose payloads and parity are short runs. Each
-// size gets its own straight line of code, with no loop and no call.
-import ./checksum { Checksum }
+// size gets its own straight line of copies.
+import crc
+
+import ./checksum
 import ./code { Code, frame_overhead }
 import ./ring { block_size }
-import ./runs { ShortSize, load_tail, load_tail_in_parts, max_short, unrolled }
+import ./runs { ShortSize, load_tail, max_short, unrolled }
 import ./wire { Sequence, checksum_size, end_marker, header_size }
 
 // A short frame is padded to this size, whatever the code's own is.
@@ -29,25 +31,23 @@ pub inline fn write_start(
   identity: u32,
   sequence: Sequence,
   payload: [u8],
-) -> Checksum {
+) -> u32 {
   require payload.size <= max_short
   require packet.size >= header_size + max_short + 1 and frame.size >= frame_room
 
   packet.store_be64(0, u64(sequence))
-  var check = Checksum.after(identity).plus_word(u64(sequence).swap_bytes())
   unrolled(payload.size >> 3, words => {
-    check = check.plus_words(payload, words)
     packet[header_size..header_size + 8 * words].copy_from(payload[..8 * words])
     write_words(edit frame, payload, words)
   })
 
   if payload.size & 7 != 0 {
-    check = check.plus_tail(payload, load_tail)
     packet.store_le64(header_size + (payload.size & ~7), load_tail(payload))
     write_tail(edit frame, payload)
   }
 
-  frame.store_be32(0, check.value())
+  check = crc.crc32c(identity, packet[..header_size + payload.size])
+  frame.store_be32(0, check)
   check
 }
 
@@ -62,10 +62,9 @@ pub inline fn check_packet(
 
   parity_at = header_size + size
   checksum_at = parity_at + parity_size
-  start = Checksum.after(identity).plus_word(bytes.load_le64(0))
-  check = start.plus_short(bytes[header_size..parity_at], load_tail)
-  whole = check.plus_short(bytes[parity_at..checksum_at], load_tail_in_parts)
-  if whole.value() == bytes.load_be32(checksum_at) { check.value() } else { none }
+  check = crc.crc32c(identity, bytes[..parity_at])
+  whole = checksum.extend(check, bytes[parity_at..checksum_at])
+  if whole == bytes.load_be32(checksum_at) { check } else { none }
 }
 
 pub inline fn write_frame(edit frame: [u8], check: u32, payload: [u8]) {

@@ -3,10 +3,10 @@ test "a short packet and its frame are the same as any other" {
   payload = List.filled_by(size, i => u8.wrap(i * 37 + 1))
   var packet = List.filled(100, u8(0xff)), frame = [u8(0xff); frame_room]
   var expected = copy packet, expected_frame = copy frame
-  check = wire.write_start(edit expected, 9, 258, payload).value()
+  check = wire.write_start(edit expected, 9, 258, payload)
   wire.write_frame(edit expected_frame, check, payload)
 
-  expect write_start(edit packet, edit frame, 9, 258, payload).value() == check
+  expect write_start(edit packet, edit frame, 9, 258, payload) == check
   expect packet[..header_size + size] == expected[..header_size + size] and frame == expected_frame
 
   frame.fill(0xff)
@@ -20,7 +20,7 @@ test "a short packet with any bit flipped is refused" {
   var bytes = List.filled_by(parity_at + parity_size + checksum_size, i => u8.wrap(i * 37 + 1))
   check = wire.write_start(edit bytes, 9, 258, List.filled(size, u8(5)))
   _ = wire.write_end(edit bytes, check, parity_at, parity_size)
-  expect check_packet(bytes, size, parity_size, 9) == check.value()
+  expect check_packet(bytes, size, parity_size, 9) == check
   for bit in 0..bytes.size * 8 {
     var damaged = copy bytes
     damaged[bit / 8] ^= u8(1) << (bit % 8)

@@ -22,13 +22,12 @@
 //
 // So a rebuilt frame gives its payload's size, and can be checked before it's handed over.
 import crc
-import hint
 
-import ./checksum { Checksum }
+import ./checksum
 import ./code { Code, frame_overhead }
 
 pub const header_size = 8
-pub const position_size = 2
+const position_size = 2
 pub const checksum_size = 4
 const closing_flag = u64(1) << 63
 pub const end_marker: u8 = 0x80
@@ -57,23 +56,18 @@ pub type Body = payload([u8], u32) | closing(Sequence)
 
 // A packet is written in three steps, so that its parity can be worked out in its place. This is
 // the first, and returns the checksum that goes in the packet's frame.
-pub inline fn write_start(edit packet: [u8], identity: u32, header: u64, body: [u8]) -> Checksum {
+pub inline fn write_start(edit packet: [u8], identity: u32, header: u64, body: [u8]) -> u32 {
   packet.store_be64(0, header)
   packet[header_size..header_size + body.size].copy_from(body)
-  Checksum.after(identity).plus_word(header.swap_bytes()).plus(body)
+  crc.crc32c(identity, packet[..header_size + body.size])
 }
 
 pub fn closing_header(sequence: Sequence) -> u64 { closing_flag | u64(sequence) }
 
 // Ends a packet whose parity has been written, and returns its size.
-pub inline fn write_end(
-  edit packet: [u8],
-  check: Checksum,
-  parity_at: Size,
-  parity_size: Size,
-) -> Size {
+pub inline fn write_end(edit packet: [u8], check: u32, parity_at: Size, parity_size: Size) -> Size {
   checksum_at = parity_at + parity_size
-  packet.store_be32(checksum_at, check.plus(packet[parity_at..checksum_at]).value())
+  packet.store_be32(checksum_at, checksum.extend(check, packet[parity_at..checksum_at]))
   checksum_at + checksum_size
 }
 
@@ -89,15 +83,15 @@ pub fn read_packet(bytes: [u8], code: Code, identity: u32) -> Packet? {
   checksum_at = bytes.size - checksum_size
   parity_at = checksum_at - code.parity_size()
   parity = bytes[parity_at..checksum_at]
-  check = Checksum.after(identity).plus(bytes[..parity_at])
-  if check.plus(parity).value() != bytes.load_be32(checksum_at) { return none }
+  check = crc.crc32c(identity, bytes[..parity_at])
+  if checksum.extend(check, parity) != bytes.load_be32(checksum_at) { return none }
 
   header = bytes.load_be64(0)
   sequence = try Sequence.of(header & ~closing_flag)
   body = bytes[header_size..parity_at]
   if header & closing_flag == 0 {
     if body.size > code.max_payload { return none }
-    return Packet { sequence, body: :payload(body, check.value()), parity }
+    return Packet { sequence, body: :payload(body, check), parity }
   }
 
   if body.size != position_size or body.load_be16(0) >= code.span() { return none }
@@ -118,7 +112,6 @@ pub fn write_frame(edit frame: [u8], check: u32, payload: [u8]) {
 pub fn read_frame(frame: [u8], identity: u32, sequence: Sequence) -> [u8]? {
   claim never panics
 
-  hint.no_inline()
   var end: Size = frame.size
   while end >= 8 and frame.load_le64(end - 8) == 0 { end -= 8 }
 
@@ -130,6 +123,6 @@ pub fn read_frame(frame: [u8], identity: u32, sequence: Sequence) -> [u8]? {
 
   if marker_at < checksum_size or frame[marker_at] != end_marker { return none }
   payload = frame[checksum_size..marker_at]
-  check = Checksum.after(identity).plus_word(u64(sequence).swap_bytes()).plus(payload)
-  if check.value() == frame.load_be32(0) { payload } else { none }
+  check = crc.crc32c(checksum.extend(identity, u64(sequence).be_bytes()), payload)
+  if check == frame.load_be32(0) { payload } else { none }
 }

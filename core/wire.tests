@@ -23,7 +23,7 @@ fn closing_packet(stream: u32, sequence: Sequence, position: u16, parity: [u8]) 
 fn framed(stream: u32, sequence: Sequence, payload: [u8]) -> [u8; 12] {
   var bytes = List.filled(payload.size + 16, u8(0)), frame = [u8(0xff); 12]
   check = write_start(edit bytes, stream, u64(sequence), payload)
-  write_frame(edit frame, check.value(), payload)
+  write_frame(edit frame, check, payload)
   frame
 }
 
