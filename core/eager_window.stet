@@ -1,4 +1,5 @@
-// The receiver's memory of the latest packets, and the decoder that fills in its holes.
+// The receiver's memory of the latest packets, and the decoder that fills in its holes. It
+// works for any code, and is used for those whose delay is too long for a LazyWindow.
 //
 // Each parity symbol is an equation. When it arrives, the symbols that are known are XORed out of
 // it, and the others are counted. If just one is left, the equation gives its value, and that

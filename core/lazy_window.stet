@@ -31,6 +31,8 @@ pub type LazyWindow {
 
   // Each packet's frame, and then its parity. Those from before the stream began count as zeros.
   slots: Ring,
+
+  // A frame is rebuilt here, since a mix fills whole blocks.
   rebuilt: List<u8>,
 }
 
@@ -132,7 +134,8 @@ inline fn LazyWindow.losses_around(self, sequence: Sequence) -> Losses {
   }
 }
 
-// Rebuilds the frames that packet `sequence` has completed.
+// Rebuilds the frames that packet `sequence` has completed. `was_lost` says whether its own frame
+// was unknown until it came.
 pub inline fn LazyWindow.repair(
   edit self,
   sequence: Sequence,

@@ -48,8 +48,8 @@ pub inline fn Ledger.hand_over(edit self, sequence: Sequence) {
   }
 }
 
-// Gives up on every packet before `limit` that's still awaited. The work doesn't grow with the
-// length of an outage.
+// Gives up on every packet before `limit` that's still awaited. However long an outage is,
+// this goes around the ring at most once.
 pub fn Ledger.close_before(edit self, limit: Int, missing: fn(Gap)) {
   claim every n: Sequence { @is_awaited(n) == ((old self).is_awaited(n) and n >= limit) }
 
@@ -73,6 +73,5 @@ inline fn Ledger.open_from(edit self, limit: Boundary) {
 
   var first: Boundary = limit
   while @handed_over[first & @ring_mask] == first { first += 1 }
-
   @first_open = first
 }

@@ -1,8 +1,8 @@
 // The end of a stream that hands over payloads, and reports those that miss their deadlines.
 import ./code { Code, Count }
-import ./ledger { Gap, Ledger }
 import ./eager_window { EagerWindow }
 import ./lazy_window { LazyWindow }
+import ./ledger { Gap, Ledger }
 import ./runs { ShortSize }
 import ./short_wire { Short }
 import ./solver
@@ -43,6 +43,8 @@ inline fn Window.add(edit self, packet: Packet, first_open: Int, rebuilt: fn(Seq
 pub unique type Receiver {
   code: Code,
   span: Count,
+
+  // Which packets may take the quick path. None may once the stream has closed.
   short: Short,
   identity: u32,
   ledger: Ledger,
@@ -82,7 +84,7 @@ pub inline fn Receiver.receive(edit self, bytes: [u8], listener: fn(Event)) fail
     if sequence == @ledger.first_open {
       @ledger.hand_over(sequence)
     } else {
-      @keep_parity(sequence, bytes[header_size + size..bytes.size - checksum_size])
+      @hand_over_and_keep(sequence, bytes[header_size + size..bytes.size - checksum_size])
       if @ledger.first_open <= sequence - @span { @follow_up(sequence, listener) }
     }
   } else {
@@ -90,8 +92,8 @@ pub inline fn Receiver.receive(edit self, bytes: [u8], listener: fn(Event)) fail
   }
 }
 
-// Most packets are intact, in time and next in order. If this is one, it's stored and counted as
-// handed over, and its number is returned. Otherwise nothing changes.
+// Most packets are intact, in time and next in order. If this is one, its frame is stored, and
+// its number is returned. Otherwise nothing changes.
 inline fn Receiver.accept_next(
   edit self,
   bytes: [u8],
@@ -110,7 +112,8 @@ inline fn Receiver.accept_next(
   sequence
 }
 
-fn Receiver.keep_parity(edit self, sequence: Sequence, parity: [u8]) {
+// An earlier packet is awaited, so this one's parity may be needed.
+fn Receiver.hand_over_and_keep(edit self, sequence: Sequence, parity: [u8]) {
   @ledger.hand_over(sequence)
   if edit @window is :lazy(window) { window.add_parity(parity) }
 }
@@ -132,6 +135,7 @@ fn Receiver.follow_up(edit self, sequence: Sequence, listener: fn(Event)) {
   @expire(sequence, listener)
 }
 
+// Does all that `receive` does, for any packet and any code.
 fn Receiver.receive_any(edit self, bytes: [u8], listener: fn(Event)) fails Refusal {
   claim if fails { identical(self, old self) }
 

@@ -34,6 +34,7 @@ pub unique type Sender {
 // The id tells this stream from others that might reach the same receiver. Use a new one each time
 // that a sender starts.
 pub fn Sender.new(code: Code, stream_id: u32) -> Sender {
+  // A short packet's frame is written before its parity is worked out, so it needs its own slot.
   frames = Ring.new(code.span() + 1, code.frame_size())
   var parity = Mix.new(code.parity_size())
   symbol_size = code.symbol_size
@@ -76,6 +77,7 @@ fn Sender.encode(edit self, payload: [u8]) -> Size fails TooLarge {
   @encode_any(payload)
 }
 
+// Does what `encode_any` does, for a code whose packets are short.
 fn Sender.encode_short(edit self, payload: [u8]) -> Size {
   require payload.size <= max_short
 
