@@ -75,12 +75,13 @@ pub inline fn each_bit(bits: u64, visit: fn(Int)) {
 
 // Some of the lost frame's rows that can't be found. It's 0 only if all of them can.
 pub fn Solver.unfound_rows(self, losses: Losses) -> u64 {
-  // The first tap's rows are in no other, and it's where most hopeless frames fail.
-  first = @squares[0].rows
-  unfound = first & ~@found_by(0, losses, 0, first)
+  // The first tap's rows are in no other. Most hopeless frames fail at one end of them, and those
+  // two rows are far quicker to search than the rest.
+  ends = 1 | (u64(1) << (@code.columns() - 1))
+  unfound = ends & ~@found_by(0, losses, 0, ends)
   if unfound != 0 { return unfound }
-  rest = low_bits(@code.rows) & ~first
-  rest & ~@found_by_any(low_bits(@squares.size) - 1, losses, 0, rest)
+  rest = low_bits(@code.rows) & ~ends
+  rest & ~@found_by_any(low_bits(@squares.size), losses, 0, rest)
 }
 
 // Which of the `wanted` rows of the frame at `offset` can be found from any of these taps.
