@@ -100,7 +100,7 @@ inline fn Receiver.accept_next(
   size: ShortSize,
   parity_size: ShortSize,
 ) -> Sequence? {
-  require bytes.size == header_size + size + parity_size + checksum_size
+  proved require bytes.size == header_size + size + parity_size + checksum_size
 
   :lazy(window) = edit @window else return none
   header = bytes.load_be64(0)

@@ -58,7 +58,9 @@ pub inline fn check_packet(
   parity_size: ShortSize,
   identity: u32,
 ) -> u32? {
-  require bytes.size == header_size + size + parity_size + checksum_size
+  proved require bytes.size == header_size + size + parity_size + checksum_size
+
+  claim never panics
 
   parity_at = header_size + size
   checksum_at = parity_at + parity_size
