@@ -34,6 +34,24 @@ fn Columns.pop(edit self) -> u16? {
   @items[@count]
 }
 
+// A queue that never allocates. It starts again from the front each time that it's emptied.
+type Queue { items: List<Sequence>, first: Size = 0, end: Size = 0 }
+
+fn Queue.push(edit self, sequence: Sequence) {
+  @items[@end] = sequence
+  @end += 1
+}
+
+fn Queue.pop(edit self) -> Sequence? {
+  if @first == @end {
+    (@first, @end) = (0, 0)
+    return none
+  }
+
+  @first += 1
+  @items[@first - 1]
+}
+
 pub type EagerWindow {
   code: Code,
   taps: List<Tap>,
@@ -54,6 +72,9 @@ pub type EagerWindow {
 
   // The columns whose equations have one unknown, all on the diagonal that's being solved.
   solvable: Columns,
+
+  // The frames that the last packet completed, which are all in the window.
+  rebuilt: Queue,
 }
 
 pub fn EagerWindow.new(code: Code) -> EagerWindow {
@@ -76,20 +97,29 @@ pub fn EagerWindow.new(code: Code) -> EagerWindow {
     equations: List.filled(slots * code.columns(), Equation {}),
     residues: List.filled(slots * code.parity_size(), u8(0)),
     solvable: Columns { items: List.filled(code.columns(), u16(0)) },
+    rebuilt: Queue { items: List.filled(slots, Sequence(0)) },
   }
 }
 
-// Takes in a packet, and calls `rebuilt` with each other frame that it completes.
-pub fn EagerWindow.add(edit self, packet: Packet, rebuilt: fn(Sequence, [u8])) {
+// The next frame that the last packet completed. This has to be called until there are none, before
+// another packet is added.
+pub fn EagerWindow.next_rebuilt(edit self) -> Sequence? { @rebuilt.pop() }
+
+pub fn EagerWindow.frame(self, sequence: Sequence) -> [u8] {
+  @frames.chunk(@slot_of(sequence), @code.frame_size())
+}
+
+// Takes in a packet, and rebuilds each other frame that it completes.
+pub fn EagerWindow.add(edit self, packet: Packet) {
   sequence = packet.sequence
   if sequence > @newest { @advance_to(packet) }
   if packet.body is :payload(payload, check) and sequence >= @oldest() {
-    @add_frame(sequence, payload, check, rebuilt)
+    @add_frame(sequence, payload, check)
   }
 
   // Parity only helps earlier packets, and those before an old packet are past their deadlines.
   if sequence > @newest - @code.delay and @covers_unknowns(sequence) {
-    @add_parity(sequence, packet.parity, rebuilt)
+    @add_parity(sequence, packet.parity)
   }
 }
 
@@ -123,13 +153,7 @@ fn EagerWindow.clear(edit self, sequence: Sequence, unknowns: u16) {
   @frames.chunk(slot, @code.frame_size()).fill(0)
 }
 
-fn EagerWindow.add_frame(
-  edit self,
-  sequence: Sequence,
-  payload: [u8],
-  check: u32,
-  rebuilt: fn(Sequence, [u8]),
-) {
+fn EagerWindow.add_frame(edit self, sequence: Sequence, payload: [u8], check: u32) {
   slot = @slot_of(sequence)
   wire.write_frame(edit @frames.chunk(slot, @code.frame_size()), check, payload)
   if @slots[slot].unknowns == 0 { return }
@@ -138,7 +162,7 @@ fn EagerWindow.add_frame(
   for row in 0..@code.rows {
     if @is_known[slot * @code.rows + row] { continue }
     @substitute(sequence, row)
-    @solve(sequence - row, rebuilt)
+    @solve(sequence - row)
   }
 }
 
@@ -149,12 +173,7 @@ fn EagerWindow.covers_unknowns(self, sequence: Sequence) -> Bool {
     and @taps.any(tap => @slots[@slot_of(sequence - tap.lag)].unknowns > 0)
 }
 
-fn EagerWindow.add_parity(
-  edit self,
-  sequence: Sequence,
-  parity: [u8],
-  rebuilt: fn(Sequence, [u8]),
-) {
+fn EagerWindow.add_parity(edit self, sequence: Sequence, parity: [u8]) {
   slot = @slot_of(sequence)
   symbol_size = @code.symbol_size
   first_equation = slot * @code.columns()
@@ -181,13 +200,13 @@ fn EagerWindow.add_parity(
   for column in 0..@code.columns() {
     if @equations[first_equation + column].unknowns != 1 { continue }
     @solvable.push(u16(column))
-    @solve(sequence - @code.span() - column, rebuilt)
+    @solve(sequence - @code.span() - column)
   }
 }
 
 // Solves the equations on the stack, and any others that those leave with one unknown. They all
 // belong to the codeword whose first symbol is in packet `diagonal`.
-fn EagerWindow.solve(edit self, diagonal: Int, rebuilt: fn(Sequence, [u8])) {
+fn EagerWindow.solve(edit self, diagonal: Int) {
   symbol_size = @code.symbol_size
   while @solvable.pop() is some(column) {
     index = @slot_of(diagonal + @code.span() + column) * @code.columns() + column
@@ -202,7 +221,7 @@ fn EagerWindow.solve(edit self, diagonal: Int, rebuilt: fn(Sequence, [u8])) {
     symbol = slot * @code.rows + equation.row_xor
     xor_into(edit @frames.chunk(symbol, symbol_size), @residues.chunk(index, symbol_size))
     @substitute(sequence, equation.row_xor)
-    if @slots[slot].unknowns == 0 { rebuilt(sequence, @frames.chunk(slot, @code.frame_size())) }
+    if @slots[slot].unknowns == 0 { @rebuilt.push(sequence) }
   }
 }
 

@@ -29,6 +29,12 @@ pub type LazyWindow {
   // No frame before this one can be rebuilt unless a packet comes late.
   first_hopeful: Int = 0,
 
+  // Bit k says that frame `first_ready + k` is yet to be rebuilt, and can be. If there are several,
+  // the one with the lowest turn goes first.
+  ready: u64 = 0,
+  first_ready: Int = 0,
+  turns: [u16; 64] = [0; 64],
+
   // Each packet's frame, and then its parity. Those from before the stream began count as zeros.
   slots: Ring,
 
@@ -52,23 +58,10 @@ pub fn LazyWindow.new(code: Code) -> LazyWindow {
   }
 }
 
-// The frames that can be rebuilt, in the order of their events. Each is counted from `first`.
-data Ready { first: Int = 0, offsets: [u8; 64] = [0; 64], count: Size = 0 }
-
-// Takes in a packet, and calls `rebuilt` with each frame from `first_open` on that it completes.
-pub inline fn LazyWindow.add(
-  edit self,
-  packet: Packet,
-  first_open: Int,
-  rebuilt: fn(Sequence, [u8]),
-) {
-  was_lost = @lost.has(packet.sequence)
-  if @take_in(packet, first_open) { @repair(packet.sequence, was_lost, first_open, rebuilt) }
-}
-
-// Returns false for a packet that has come before, or is too old to matter.
-fn LazyWindow.take_in(edit self, packet: Packet, first_open: Int) -> Bool {
+// Takes in a packet, and finds the frames from `first_open` on that it completes.
+pub fn LazyWindow.add(edit self, packet: Packet, first_open: Int) {
   sequence = packet.sequence
+  was_lost = @lost.has(sequence)
   if sequence > @newest {
     @advance_to(packet)
   } else if @absent.has(sequence) and sequence > @newest - @code.delay - @code.rows {
@@ -76,7 +69,7 @@ fn LazyWindow.take_in(edit self, packet: Packet, first_open: Int) -> Bool {
     @lost.remove(sequence)
     @first_hopeful = 0
   } else {
-    return false
+    return  // It has come before, or is too old to matter.
   }
 
   frame_size = @code.frame_size()
@@ -91,7 +84,7 @@ fn LazyWindow.take_in(edit self, packet: Packet, first_open: Int) -> Bool {
     }
   })
 
-  true
+  @find_ready(sequence, was_lost, first_open)
 }
 
 // Stores the payload of a short packet that's next in order.
@@ -102,10 +95,18 @@ pub inline fn LazyWindow.add_next(edit self, sequence: Sequence, payload: [u8], 
   short_wire.write_frame(edit @slots.slot(@slots.place(sequence)), check, payload)
 }
 
-// Stores that packet's parity, and leaves it to the caller to `repair`. Neither is needed unless an
-// earlier packet is awaited.
-pub inline fn LazyWindow.add_parity(edit self, parity: [u8]) {
+// Does the rest of `add` for that packet, which is only needed if an earlier one is awaited.
+pub inline fn LazyWindow.add_parity(edit self, parity: [u8], first_open: Int) {
   copy_short(edit @slots.slot(@slots.place(@newest))[@code.frame_size()..], parity)
+  due = @newest - @code.span()
+  if first_open > due { return }
+
+  // Usually just one frame's time has come, and it's from an ordinary burst.
+  if first_open == due and @plan.suits(@losses_around(due)) {
+    (@first_ready, @ready) = (due, 1)
+  } else {
+    @find_ready(@newest, was_lost: false, first_open)
+  }
 }
 
 // Makes a packet the newest, and notes those that it skipped.
@@ -134,27 +135,13 @@ inline fn LazyWindow.losses_around(self, sequence: Sequence) -> Losses {
   }
 }
 
-// Rebuilds the frames that packet `sequence` has completed. `was_lost` says whether its own frame
-// was unknown until it came.
-pub inline fn LazyWindow.repair(
-  edit self,
-  sequence: Sequence,
-  was_lost: Bool,
-  first_open: Int,
-  rebuilt: fn(Sequence, [u8]),
-) {
-  ready = @find_ready(sequence, was_lost, first_open) else return
-  for offset in ready.offsets[..ready.count] {
-    @rebuild(ready.first + offset)
-    rebuilt(ready.first + offset, @rebuilt_frame())
-  }
-}
-
-fn LazyWindow.find_ready(edit self, sequence: Sequence, was_lost: Bool, first_open: Int) -> Ready? {
+// Finds the frames that packet `sequence` has completed. `was_lost` says whether its own frame was
+// unknown until it came.
+fn LazyWindow.find_ready(edit self, sequence: Sequence, was_lost: Bool, first_open: Int) {
   // Earlier frames are past their deadlines, or share no codeword with the packet.
   oldest = max(@newest - @code.delay, sequence - @code.span() - @code.columns() + 1)
   first = max(max(first_open, @first_hopeful), oldest)
-  if first + @code.span() > @newest { return none }
+  if first + @code.span() > @newest { return }
 
   var complete = u64(0), is_hopeless = true
   each_bit(@lost.bits_from(first) & @arrived_from(first + @code.span()), k => {
@@ -167,31 +154,13 @@ fn LazyWindow.find_ready(edit self, sequence: Sequence, was_lost: Bool, first_op
     if is_hopeless { @first_hopeful = first + k + 1 }
   })
 
-  if complete == 0 { return none }
-  var ready = Ready { first }
-  if complete.is_power_of_two() {
-    (ready.offsets[0], ready.count) = (u8(complete.trailing_zeros()), 1)
-    return ready
-  }
-
-  turns = @turns(sequence, was_lost, first)
-  while complete != 0 {
-    var next = complete.trailing_zeros()
-    each_bit(complete, k => {
-      if turns[k] < turns[next] { next = k }
-    })
-
-    complete ^= u64(1) << next
-    ready.offsets[ready.count] = u8(next)
-    ready.count += 1
-  }
-
-  ready
+  (@first_ready, @ready) = (first, complete)
+  if complete.count_ones() > 1 { @turns = @count_turns(sequence, was_lost, first) }
 }
 
 // Counts the symbols that follow from packet `sequence`, and says how far the count had come at the
 // last one of each frame from `first` on.
-fn LazyWindow.turns(self, sequence: Sequence, was_lost: Bool, first: Int) -> [u16; 64] {
+fn LazyWindow.count_turns(self, sequence: Sequence, was_lost: Bool, first: Int) -> [u16; 64] {
   var turns = [u16(0); 64], count: u16 = 0
   for diagonal in reverse sequence - @code.span() - @code.columns() + 1..sequence + 1 {
     codeword = Codeword {
@@ -218,28 +187,33 @@ inline fn LazyWindow.unfound_rows(self, sequence: Sequence) -> u64 {
   if @plan.suits(losses) { 0 } else { @solver.unfound_rows(losses) }
 }
 
+// Rebuilds the next frame that the last packet completed, and returns its number. This has to be
+// called until there are none, before another packet is added.
+pub fn LazyWindow.next_rebuilt(edit self) -> Sequence? {
+  if @ready == 0 { return none }
+  var next = @ready.trailing_zeros()
+  each_bit(@ready & (@ready - 1), k => {
+    if @turns[k] < @turns[next] { next = k }
+  })
+
+  @ready ^= u64(1) << next
+  @rebuild(@first_ready + next)
+  @first_ready + next
+}
+
 // The frame that was last rebuilt.
 pub inline fn LazyWindow.rebuilt_frame(self) -> [u8] { @rebuilt[..@code.frame_size()] }
 
-// Rebuilds a lost frame if the plan suits it, and says whether it did.
-pub fn LazyWindow.rebuild_by_plan(edit self, sequence: Sequence) -> Bool {
-  if not @plan.suits(@losses_around(sequence)) { return false }
-  @slots.join_ends()
-  @slots.mix_into(edit @rebuilt, @plan.mix, @slots.place(sequence))
-  @keep_rebuilt(sequence)
-  true
-}
-
-// The frame has to be one that can be rebuilt.
 fn LazyWindow.rebuild(edit self, sequence: Sequence) {
-  if @rebuild_by_plan(sequence) { return }
-  @rebuilt.fill(0)
-  place = @slots.place(sequence)
-  @solver.runs(@losses_around(sequence), run => @slots.xor_run(edit @rebuilt, run, place))
-  @keep_rebuilt(sequence)
-}
+  (losses, place) = (@losses_around(sequence), @slots.place(sequence))
+  if @plan.suits(losses) {
+    @slots.join_ends()
+    @slots.mix_into(edit @rebuilt, @plan.mix, place)
+  } else {
+    @rebuilt.fill(0)
+    @solver.runs(losses, run => @slots.xor_run(edit @rebuilt, run, place))
+  }
 
-inline fn LazyWindow.keep_rebuilt(edit self, sequence: Sequence) {
   size = @code.frame_size()
   @slots.edit_slot(sequence, slot => slot[..size].copy_from(@rebuilt[..size]))
   @lost.remove(sequence)

@@ -32,10 +32,25 @@ fn Window.newest(self) -> Int {
   }
 }
 
-inline fn Window.add(edit self, packet: Packet, first_open: Int, rebuilt: fn(Sequence, [u8])) {
+fn Window.add(edit self, packet: Packet, first_open: Int) {
   match edit self {
-    :lazy(window) => window.add(packet, first_open, rebuilt)
-    :eager(window) => window.add(packet, rebuilt)
+    :lazy(window) => window.add(packet, first_open)
+    :eager(window) => window.add(packet)
+  }
+}
+
+fn Window.next_rebuilt(edit self) -> Sequence? {
+  match edit self {
+    :lazy(window) => window.next_rebuilt()
+    :eager(window) => window.next_rebuilt()
+  }
+}
+
+// The frame whose number `next_rebuilt` has just returned.
+fn Window.frame(self, sequence: Sequence) -> [u8] {
+  match self {
+    :lazy(window) => window.rebuilt_frame()
+    :eager(window) => window.frame(sequence)
   }
 }
 
@@ -78,18 +93,32 @@ pub fn Receiver.new(code: Code, stream_id: u32) -> Receiver {
 pub inline fn Receiver.receive(edit self, bytes: [u8], listener: fn(Event)) fails Refusal {
   claim if fails { identical(self, old self) }
 
+  // Each listener gets its own copy of this function, so the rare work is left to others.
   size = bytes.size - (header_size + @short.parity_size + checksum_size)
-  if 0 <= size < @short.limit and @accept_next(bytes, size, @short.parity_size) is some(sequence) {
+  now = if 0 <= size < @short.limit
+      and @accept_next(bytes, size, @short.parity_size) is some(sequence) {
     listener(:intact(sequence, bytes[header_size..header_size + size]))
-    if sequence == @ledger.first_open {
-      @ledger.hand_over(sequence)
-    } else {
-      @hand_over_and_keep(sequence, bytes[header_size + size..bytes.size - checksum_size])
-      if @ledger.first_open <= sequence - @span { @follow_up(sequence, listener) }
-    }
+    if sequence == @ledger.first_open { return @ledger.hand_over(sequence) }
+    @hand_over_and_keep(sequence, bytes[header_size + size..bytes.size - checksum_size])
+    if @ledger.first_open > sequence - @span { return }
+    sequence
   } else {
-    @receive_any(bytes, listener)
+    packet = @admit(bytes)
+
+    // The packet that's due now stays open until this one's parity has been tried.
+    @expire_before(packet.sequence - @code.delay, listener)
+    if @take_in(packet) and packet.body is :payload(payload, _) {
+      listener(:intact(packet.sequence, payload))
+    }
+
+    packet.sequence
   }
+
+  while @next_repaired() is some((sequence, payload_size)) {
+    listener(:repaired(sequence, wire.payload_in(@window.frame(sequence), payload_size)))
+  }
+
+  @expire(now, listener)
 }
 
 // Most packets are intact, in time and next in order. If this is one, its frame is stored, and
@@ -115,60 +144,40 @@ inline fn Receiver.accept_next(
 // An earlier packet is awaited, so this one's parity may be needed.
 fn Receiver.hand_over_and_keep(edit self, sequence: Sequence, parity: [u8]) {
   @ledger.hand_over(sequence)
-  if edit @window is :lazy(window) { window.add_parity(parity) }
+  if edit @window is :lazy(window) { window.add_parity(parity, @ledger.first_open) }
 }
 
-// Repairs what it can after `accept_next`, and gives up on what's due.
-fn Receiver.follow_up(edit self, sequence: Sequence, listener: fn(Event)) {
-  if edit @window is :lazy(window) {
-    // Usually just one frame's time has come, and it's from an ordinary burst.
-    oldest = @ledger.first_open
-    if oldest == sequence - @span and window.rebuild_by_plan(oldest) {
-      hand_over_frame(edit @ledger, @identity, oldest, window.rebuilt_frame(), listener)
-    } else {
-      window.repair(sequence, was_lost: false, oldest, (lost, frame) => {
-        hand_over_frame(edit @ledger, @identity, lost, frame, listener)
-      })
-    }
-  }
+// Reads any packet, and notes what it says about the stream's end.
+fn Receiver.admit(edit self, bytes: [u8]) -> Packet fails Refusal {
+  from bytes
 
-  @expire(sequence, listener)
-}
-
-// Does all that `receive` does, for any packet and any code.
-fn Receiver.receive_any(edit self, bytes: [u8], listener: fn(Event)) fails Refusal {
   claim if fails { identical(self, old self) }
 
   packet = wire.read_packet(bytes, @code, @identity) else fail :unrecognized
   if not @agrees_on_length(packet) { fail :conflicting }
   if packet.body is :closing(length) { (@length, @short.limit) = (length, 0) }
-
-  // The packet that's due now stays open until this one's parity has been tried.
-  @expire_before(packet.sequence - @code.delay, listener)
-  if packet.body is :payload(payload, _) and @ledger.is_awaited(packet.sequence) {
-    @ledger.hand_over(packet.sequence)
-    listener(:intact(packet.sequence, payload))
-  }
-
-  @window.add(packet, @ledger.first_open, (sequence, frame) => {
-    hand_over_frame(edit @ledger, @identity, sequence, frame, listener)
-  })
-
-  @expire(packet.sequence, listener)
+  packet
 }
 
-// A frame that fails its check is still awaited, so it's reported missing when it's due.
-inline fn hand_over_frame(
-  edit ledger: Ledger,
-  identity: u32,
-  sequence: Sequence,
-  frame: [u8],
-  listener: fn(Event),
-) {
-  if ledger.is_awaited(sequence) and wire.read_frame(frame, identity, sequence) is some(payload) {
-    ledger.hand_over(sequence)
-    listener(:repaired(sequence, payload))
+// Adds a packet to the window. Returns true if it has a payload that's now to be handed over.
+fn Receiver.take_in(edit self, packet: Packet) -> Bool {
+  is_news = packet.body is :payload(_, _) and @ledger.is_awaited(packet.sequence)
+  if is_news { @ledger.hand_over(packet.sequence) }
+  @window.add(packet, @ledger.first_open)
+  is_news
+}
+
+// The number and size of the next rebuilt payload, which is now to be handed over. A frame that
+// fails its check is still awaited, so it's reported missing when it's due.
+fn Receiver.next_repaired(edit self) -> (Sequence, Size)? {
+  while @window.next_rebuilt() is some(sequence) {
+    if not @ledger.is_awaited(sequence) { continue }
+    payload = wire.read_frame(@window.frame(sequence), @identity, sequence) else continue
+    @ledger.hand_over(sequence)
+    return (sequence, payload.size)
   }
+
+  none
 }
 
 // Says that the time for packet `now` to arrive has passed, which is the deadline of the packet

@@ -148,7 +148,7 @@ fn Solver.runs_by_any(self, taps: u64, losses: Losses, offset: Offset, wanted: u
 
 // Adds a run for each stretch of `symbols`. Symbol i is at `start + i` in the slot of the packet at
 // `offset`, and goes into row `i + shift` of the lost frame.
-inline fn Solver.add_runs(self, symbols: u64, offset: Int, start: Size, shift: Int, add: fn(Run)) {
+fn Solver.add_runs(self, symbols: u64, offset: Int, start: Size, shift: Int, add: fn(Run)) {
   size = @code.symbol_size
   each_bit(symbols & ~(symbols << 1), first => {
     count = (~(symbols >> first)).trailing_zeros()

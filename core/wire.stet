@@ -108,6 +108,9 @@ pub fn write_frame(edit frame: [u8], check: u32, payload: [u8]) {
   frame[marker_at + 1..].fill(0)
 }
 
+// The payload of a frame that `read_frame` has accepted.
+pub fn payload_in(frame: [u8], size: Size) -> [u8] { frame[checksum_size..checksum_size + size] }
+
 // Returns the payload in a rebuilt frame, or none if the frame isn't this packet's.
 pub fn read_frame(frame: [u8], identity: u32, sequence: Sequence) -> [u8]? {
   claim never panics
