@@ -74,13 +74,23 @@ test "a frame can be rebuilt just if each of its symbols can, and its runs give 
   }
 }
 
+// The solver only sees the burst and the number of rows, so these are the runs of every Plan.
 test "the first frame of the longest burst can be rebuilt by the end of the clean gap" {
-  delay = each(1, 2, 21, 55, max_delay)
+  set_time_limit(120s)
+  delay = each(1..=max_delay)
   for burst in 1..=delay {
-    code = Code.new(burst, delay, max(delay - 5, 0))
-    arrived = (low_bits(code.span()) << 1) & ~low_bits(burst)
-    losses = Losses { lost_before: 0, lost_after: low_bits(burst), arrived }
-    expect Solver.new(code).unfound_rows(losses) == 0
-    expect_runs_rebuild(code, losses)
+    expect_first_frame_rebuilt(Code.new(burst, delay, 5 * delay - 5))
   }
+
+  // These have fewer rows than the burst has packets.
+  for max_payload in 0..=delay {
+    expect_first_frame_rebuilt(Code.new(delay, delay, max_payload))
+  }
+}
+
+fn expect_first_frame_rebuilt(code: Code) {
+  arrived = (low_bits(code.span()) << 1) & ~low_bits(code.burst)
+  losses = Losses { lost_before: 0, lost_after: low_bits(code.burst), arrived }
+  expect Solver.new(code).unfound_rows(losses) == 0
+  expect_runs_rebuild(code, losses)
 }
