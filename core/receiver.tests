@@ -89,6 +89,8 @@ test "the windows agree on the load's codes, and on those that fill a word" (see
 test "the windows agree on payloads that are too long for the quick paths" (seed: u32) {
   set_time_limit(120s)
   var rng = random.new(seed)
-  delay = 1 + rng.below(8)
-  expect_same_events(edit rng, Code.new(1 + rng.below(delay), delay, 72 + rng.below(500)))
+  for (longest, largest) in [(8, 500), (solver.max_delay, 500), (solver.max_delay, 4000)] {
+    delay = 1 + rng.below(longest)
+    expect_same_events(edit rng, Code.new(1 + rng.below(delay), delay, 72 + rng.below(largest)))
+  }
 }

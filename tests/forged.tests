@@ -30,7 +30,8 @@ test "forged packets cause no panic, and each number still has one event" (seed:
 }
 
 fn expect_survives_forgeries(edit rng: random.Rng, delay: Int) {
-  settings = Settings { burst: 1 + rng.below(delay), delay, max_payload: rng.below(20) }
+  max_payload = rng.below([20, 80, 400][rng.below(3)])
+  settings = Settings { burst: 1 + rng.below(delay), delay, max_payload }
   code = code_for(settings)
   var receiver = Receiver.new(code, settings.stream_id), ranges = List<(Int, Int)>()
   start = if rng.chance(0.5) { 0 } else { last_sequence - 100 }

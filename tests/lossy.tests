@@ -114,3 +114,20 @@ test "so do they with delays on either side of 64, where the decoder changes" (s
   steps = random_steps(edit rng, settings, link.packets.size)
   expect_ideal(link, settings, steps)
 }
+
+// These reach the largest short packets, the slots that aren't rounded to a power of two, and the
+// runs that are too long to be cut into pieces.
+const payload_limits = [80, 300, 1500, 9000]
+
+test "so do they with long payloads, for either decoder" (seed: u32) {
+  set_time_limit(120s)
+  var rng = random.new(seed)
+  for delay in [1 + rng.below(20), 21 + rng.below(43), 64 + rng.below(20)] {
+    limit = payload_limits[rng.below(payload_limits.size)]
+    max_payload = limit - rng.below(limit / 2)
+    settings = Settings { burst: 1 + rng.below(min(delay, 24)), delay, max_payload }
+    link = Link.new(settings, rng.below(3 * delay))
+    steps = random_steps(edit rng, settings, link.packets.size)
+    expect_ideal(link, settings, steps)
+  }
+}

@@ -66,7 +66,7 @@ pub fn encode(settings: Settings, payloads: [List<u8>]) -> List<List<u8>> {
 pub type Outcome = intact | repaired | missing
 
 // What an ideal receiver would report. It forgets nothing, and uses Gaussian elimination, so it
-// knows every packet that could be rebuilt by any means.
+// knows every packet that could be rebuilt by any means. A frame may have up to 127 rows.
 pub type Ideal {
   settings: Settings,
   length: Int,
@@ -103,22 +103,22 @@ fn Ideal.has_closed(self) -> Bool { @arrived.any(n => n >= @length) }
 
 fn Ideal.can_rebuild(self, sequence: Int) -> Bool {
   for row in 0..@settings.rows() {
-    if not is_sum_of(u64(1) << row, @equations(sequence - row)) { return false }
+    if not is_sum_of(i128(1) << row, @equations(sequence - row)) { return false }
   }
 
   true
 }
 
 // The parity that has arrived for one diagonal, each with a bit for every lost row that it covers.
-fn Ideal.equations(self, diagonal: Int) -> List<u64> {
-  var equations = List<u64>()
+fn Ideal.equations(self, diagonal: Int) -> List<i128> {
+  var equations = List<i128>()
   for column in 0..@settings.columns() {
     if not @arrived.has(diagonal + @settings.span() + column) { continue }
-    var bits = u64(0)
+    var bits = i128(0)
     for row in 0..@settings.rows() {
       is_lost = 0 <= diagonal + row < @length and not @arrived.has(diagonal + row)
       if is_lost and has_one(@settings.rows(), @settings.columns(), row, column) {
-        bits |= u64(1) << row
+        bits |= i128(1) << row
       }
     }
 
@@ -129,14 +129,14 @@ fn Ideal.equations(self, diagonal: Int) -> List<u64> {
 }
 
 // Whether some of the equations XOR together to give `wanted`.
-fn is_sum_of(wanted: u64, equations: [u64]) -> Bool {
-  var basis = List<u64>()
+fn is_sum_of(wanted: i128, equations: [i128]) -> Bool {
+  var basis = List<i128>()
   for equation in equations { basis.push(reduced(equation, basis)) }
   reduced(wanted, basis) == 0
 }
 
 // No vector of the basis has an earlier one's top bit, and this clears each of those bits.
-fn reduced(bits: u64, basis: [u64]) -> u64 {
+fn reduced(bits: i128, basis: [i128]) -> i128 {
   var rest = bits
   for vector in basis { rest = min(rest, rest ^ vector) }
   rest

@@ -1,4 +1,5 @@
 import packetrepair { Code, Sender, TooLarge }
+import random
 
 import ./plain { Settings }
 import ./streams { random_payloads, send_all }
@@ -12,6 +13,16 @@ test "the sender agrees with the plain version" {
       expect send_all(settings, payloads) == plain.encode(settings, payloads)
     }
   }
+}
+
+test "it does with long delays and long payloads too" (seed: u32) {
+  set_time_limit(120s)
+  var rng = random.new(seed)
+  delay = 1 + rng.below(70)
+  max_payload = rng.below([72, 300, 3000][rng.below(3)])
+  settings = Settings { burst: 1 + rng.below(delay), delay, max_payload }
+  payloads = random_payloads(settings, 3 * delay, seed)
+  expect send_all(settings, payloads) == plain.encode(settings, payloads)
 }
 
 test "a payload that's too large is refused, and uses up no number" {
