@@ -173,6 +173,9 @@ fn Receiver.next_repaired(edit self) -> (Sequence, Size)? {
   while @window.next_rebuilt() is some(sequence) {
     if not @ledger.is_awaited(sequence) { continue }
     payload = wire.read_frame(@window.frame(sequence), @identity, sequence) else continue
+
+    // A frame is rounded up to whole symbols, so a forged one can hold too much.
+    if payload.size > @code.max_payload { continue }
     @ledger.hand_over(sequence)
     return (sequence, payload.size)
   }

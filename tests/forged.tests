@@ -2,7 +2,7 @@
 import packetrepair { Event, Receiver }
 import random
 
-import ./plain { Settings, checksum }
+import ./plain { Settings, checksum, encode }
 import ./streams { code_for }
 
 const last_sequence = (1 << 62) - 1
@@ -65,4 +65,19 @@ test "the last sequence number works, and the next is refused" {
   receiver.receive(last, event => record(event, edit ranges))
   receiver.finish(event => record(event, edit ranges))
   expect ranges.size == 4 and ranges.has((last_sequence, last_sequence))
+}
+
+test "a payload that's over the limit isn't handed over by way of a repair" {
+  // The frame is rounded up to whole symbols, so it has room for one byte more than is allowed.
+  (delay, max_payload) = each((2, 0), (64, 60))
+  settings = Settings { burst: 1, delay, max_payload }
+  packets = encode(settings, [List.filled(max_payload + 1, u8(1)), [], [], []])
+  var receiver = Receiver.new(code_for(settings), settings.stream_id), ranges = List<(Int, Int)>()
+  expect receiver.receive(packets[0], event => record(event, edit ranges)) fails :unrecognized
+  for packet in packets[1..] {
+    receiver.receive(packet, event => record(event, edit ranges))
+  }
+
+  receiver.finish(event => record(event, edit ranges))
+  expect ranges.sorted() == [(0, 0), (1, 1), (2, 2), (3, 3)]
 }
