@@ -14,8 +14,12 @@ pub fn ring_size(count: Int) -> Size {
 pub inline fn xor_into(edit target: [u8], source: [u8]) {
   require source.size == target.size
 
+  claim every i in 0..target.size { target[i] == (old target)[i] ^ source[i] }
+
   var at: Size = 0
   while at + 8 <= target.size {
+    invariant at <= target.size and is_xored_up_to(target, old target, source, at)
+
     target.store_le64(at, target.load_le64(at) ^ source.load_le64(at))
     at += 8
   }
@@ -26,8 +30,16 @@ pub inline fn xor_into(edit target: [u8], source: [u8]) {
   }
 
   while at < target.size {
+    invariant at <= target.size and is_xored_up_to(target, old target, source, at)
+
     target[at] ^= source[at]
     at += 1
+  }
+}
+
+spec fn is_xored_up_to(target: [u8], before: [u8], source: [u8], end: Int) -> Bool {
+  target.size == before.size == source.size and every i in 0..target.size {
+    target[i] == if i < end { before[i] ^ source[i] } else { before[i] }
   }
 }
 
@@ -57,6 +69,10 @@ pub type ShortSize = Int where 0 <= it <= max_short
 
 // The bytes after the last whole word, with the first of them lowest.
 pub inline fn load_tail(bytes: [u8]) -> u64 {
+  claim every k in 0..8 {
+    byte_of(result, k) == (bytes.get((bytes.size & ~7) + k) else 0)
+  }
+
   bits = 8 * (bytes.size & 7)
   if bits == 0 { return 0 }
   if bytes.size < 8 { return bytes.load_le64_padded() }
@@ -66,6 +82,9 @@ pub inline fn load_tail(bytes: [u8]) -> u64 {
 // Copies a short run. It stores whole words, so it may write zeros in the 7 bytes after the run.
 pub inline fn copy_short(edit target: [u8], source: [u8]) {
   require source.size <= max_short and source.size + 8 <= target.size
+
+  claim target[..source.size] == source
+  claim every i in source.size + 7..target.size { target[i] == (old target)[i] }
 
   unrolled(source.size >> 3, words => target[..8 * words].copy_from(source[..8 * words]))
   if source.size & 7 != 0 { target.store_le64(source.size & ~7, load_tail(source)) }

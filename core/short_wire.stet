@@ -6,7 +6,7 @@ import ./checksum
 import ./code { Code, frame_overhead }
 import ./ring { block_size }
 import ./runs { ShortSize, load_tail, max_short, unrolled }
-import ./wire { Sequence, checksum_size, end_marker, header_size }
+import ./wire { Sequence, check_of, checksum_size, frame_byte, end_marker, header_size }
 
 // A short frame is padded to this size, whatever the code's own is.
 pub const frame_room = max_short + frame_overhead
@@ -24,6 +24,19 @@ pub fn Short.new(code: Code) -> Short {
   }
 }
 
+// Whether the bytes from `first` on are a short frame's, and those outside it are as they were.
+pub spec fn has_frame_from(
+  frame: [u8],
+  before: [u8],
+  check: u32,
+  payload: [u8],
+  first: Int,
+) -> Bool {
+  frame.size == before.size and every at in 0..frame.size {
+    frame[at] == if first <= at < frame_room { frame_byte(check, payload, at) } else { before[at] }
+  }
+}
+
 // Writes a packet as far as the end of its payload, and its frame.
 pub inline fn write_start(
   edit packet: [u8],
@@ -34,6 +47,10 @@ pub inline fn write_start(
 ) -> u32 {
   require payload.size <= max_short
   require packet.size >= header_size + max_short + 1 and frame.size >= frame_room
+
+  claim packet[..8 + payload.size] == big_endian_bytes(sequence, 8) + payload
+  claim result == check_of(identity, sequence, payload)
+  claim has_frame_from(frame, old frame, result, payload, 0)
 
   packet.store_be64(0, u64(sequence))
   unrolled(payload.size >> 3, words => {
@@ -72,6 +89,8 @@ pub inline fn check_packet(
 pub inline fn write_frame(edit frame: [u8], check: u32, payload: [u8]) {
   require payload.size <= max_short and frame.size >= frame_room
 
+  claim has_frame_from(frame, old frame, check, payload, 0)
+
   frame.store_be32(0, check)
   unrolled(payload.size >> 3, words => write_words(edit frame, payload, words))
   if payload.size & 7 != 0 { write_tail(edit frame, payload) }
@@ -79,6 +98,10 @@ pub inline fn write_frame(edit frame: [u8], check: u32, payload: [u8]) {
 
 // Writes the payload's whole words in a frame, and ends it as if there were no more.
 inline fn write_words(edit frame: [u8], payload: [u8], words: Size) {
+  proved require words == payload.size >> 3 and payload.size <= max_short
+
+  claim has_frame_from(frame, old frame, 0, payload[..8 * words], 4)
+
   end = checksum_size + 8 * words
   frame[checksum_size..end].copy_from(payload[..8 * words])
   frame.store_le64(end, end_marker)
@@ -86,6 +109,20 @@ inline fn write_words(edit frame: [u8], payload: [u8], words: Size) {
 }
 
 inline fn write_tail(edit frame: [u8], payload: [u8]) {
+  spec start = 4 + (payload.size & ~7)
+
+  claim every at in 0..frame.size {
+    frame[at] == if start <= at < start + 8 { frame_byte(0, payload, at) } else { (old frame)[at] }
+  }
+
   marker = u64(end_marker) << (8 * (payload.size & 7))
-  frame.store_le64(checksum_size + (payload.size & ~7), load_tail(payload) | marker)
+  word = load_tail(payload) | marker
+  prove every k in 0..8 { byte_of(word, k) == frame_byte(0, payload, start + k) } by {
+    prove byte_of(marker, k) == if k == payload.size & 7 { 0x80 } else { 0 }
+    prove byte_of(word, k) == byte_of(load_tail(payload), k) | byte_of(marker, k)
+  }
+
+  frame.store_le64(checksum_size + (payload.size & ~7), word)
+  proof loaded_word_has_bytes(frame, start)
+  prove every at in start..start + 8 { frame[at] == byte_of(word, at - start) }
 }

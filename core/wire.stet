@@ -21,7 +21,7 @@
 //   1 byte    0x80, and then zeros to fill the frame
 //
 // So a rebuilt frame gives its payload's size, and can be checked before it's handed over.
-import crc
+import crc { crc32c_of }
 
 import ./checksum
 import ./code { Code, frame_overhead }
@@ -45,6 +45,32 @@ pub fn identity(code: Code, stream_id: u32) -> u32 {
   crc.crc32c(0, bytes)
 }
 
+// The checksum that goes in a packet's frame.
+pub spec fn check_of(identity: u32, header: Int, body: [u8]) -> u32 {
+  require 0 <= header
+
+  crc32c_of(identity, big_endian_bytes(header, 8) + body)
+}
+
+// The two layouts that are drawn above.
+pub spec fn packet_of(identity: u32, header: Int, body: [u8], parity: [u8]) -> [u8] {
+  require 0 <= header
+
+  sum = crc32c_of(check_of(identity, header, body), parity)
+  big_endian_bytes(header, 8) + body + parity + big_endian_bytes(Int(sum), 4)
+}
+
+// A frame's byte at any place, however many zeros follow the marker.
+pub spec fn frame_byte(check: u32, payload: [u8], at: Int) -> u8 {
+  if 0 <= at < 4 { return big_endian_bytes(Int(check), 4)[at] }
+  if at == 4 + payload.size { 0x80 } else { payload.get(at - 4) else 0 }
+}
+
+pub spec fn is_frame(frame: [u8], check: u32, payload: [u8]) -> Bool {
+  payload.size + 5 <= frame.size
+    and every at in 0..frame.size { frame[at] == frame_byte(check, payload, at) }
+}
+
 // How many bytes longer a packet is than its payload.
 pub fn overhead(code: Code) -> Size { header_size + code.parity_size() + checksum_size }
 
@@ -57,6 +83,9 @@ pub type Body = payload([u8], u32) | closing(Sequence)
 // A packet is written in three steps, so that its parity can be worked out in its place. This is
 // the first, and returns the checksum that goes in the packet's frame.
 pub inline fn write_start(edit packet: [u8], identity: u32, header: u64, body: [u8]) -> u32 {
+  claim packet[..8 + body.size] == big_endian_bytes(header, 8) + body
+  claim result == check_of(identity, header, body)
+
   packet.store_be64(0, header)
   packet[header_size..header_size + body.size].copy_from(body)
   crc.crc32c(identity, packet[..header_size + body.size])
@@ -66,6 +95,12 @@ pub fn closing_header(sequence: Sequence) -> u64 { closing_flag | u64(sequence) 
 
 // Ends a packet whose parity has been written, and returns its size.
 pub inline fn write_end(edit packet: [u8], check: u32, parity_at: Size, parity_size: Size) -> Size {
+  spec end = parity_at + parity_size
+  spec sum = crc32c_of(check, (old packet)[parity_at..end])
+
+  claim result == end + 4
+    and packet[..result] == (old packet)[..end] + big_endian_bytes(Int(sum), 4)
+
   checksum_at = parity_at + parity_size
   packet.store_be32(checksum_at, checksum.extend(check, packet[parity_at..checksum_at]))
   checksum_at + checksum_size
@@ -100,6 +135,8 @@ pub fn read_packet(bytes: [u8], code: Code, identity: u32) -> Packet? {
 
 pub fn write_frame(edit frame: [u8], check: u32, payload: [u8]) {
   require payload.size + frame_overhead <= frame.size
+
+  claim is_frame(frame, check, payload)
 
   marker_at = checksum_size + payload.size
   frame.store_be32(0, check)
