@@ -1,6 +1,6 @@
 // What wire.stet does, for the packets of a code whose payloads and parity are short runs. Each
 // size gets its own straight line of copies.
-import crc
+import crc { crc32c_of }
 
 import ./checksum
 import ./code { Code, frame_overhead }
@@ -75,9 +75,14 @@ pub inline fn check_packet(
   parity_size: ShortSize,
   identity: u32,
 ) -> u32? {
+  require bytes.size == header_size + size + parity_size + checksum_size
   proved require bytes.size == header_size + size + parity_size + checksum_size
 
   claim never panics
+  claim if result is some(check) { check == crc32c_of(identity, bytes[..8 + size]) }
+  claim (result is not none)
+    == (bytes.load_be32(bytes.size - 4)
+      == crc32c_of(crc32c_of(identity, bytes[..8 + size]), bytes[8 + size..bytes.size - 4]))
 
   parity_at = header_size + size
   checksum_at = parity_at + parity_size

@@ -23,8 +23,10 @@
 // So a rebuilt frame gives its payload's size, and can be checked before it's handed over.
 import crc { crc32c_of }
 
-import ./checksum
+import ./checksum { crc32c_goes_on }
 import ./code { Code, frame_overhead }
+
+part proofs/wire
 
 pub const header_size = 8
 const position_size = 2
@@ -106,6 +108,56 @@ pub inline fn write_end(edit packet: [u8], check: u32, parity_at: Size, parity_s
   checksum_at + checksum_size
 }
 
+// The parts of some bytes, if they're taken as a packet.
+pub spec fn header_of(bytes: [u8]) -> u64 {
+  if bytes.size < 8 { 0 } else { bytes.load_be64(0) }
+}
+
+pub spec fn number_of(bytes: [u8]) -> Int { Int(header_of(bytes)) % (1 << 63) }
+
+pub spec fn body_of(bytes: [u8], code: Code) -> [u8] {
+  if bytes.size < 12 + code.parity_size() {
+    []
+  } else {
+    bytes[8..bytes.size - 4 - code.parity_size()]
+  }
+}
+
+pub spec fn parity_of(bytes: [u8], code: Code) -> [u8] {
+  end = bytes.size - 4
+  if bytes.size < 12 + code.parity_size() { [] } else { bytes[end - code.parity_size()..end] }
+}
+
+pub spec fn is_undamaged(bytes: [u8], code: Code, identity: u32) -> Bool {
+  parity_at = bytes.size - 4 - code.parity_size()
+  parity_at >= 8
+    and number_of(bytes) < 1 << 62
+    and bytes.load_be32(bytes.size - 4)
+      == crc32c_of(crc32c_of(identity, bytes[..parity_at]), parity_of(bytes, code))
+}
+
+// Whether the bytes are one of the stream's packets that have a payload.
+pub spec fn has_payload(bytes: [u8], code: Code, identity: u32) -> Bool {
+  is_undamaged(bytes, code, identity)
+    and header_of(bytes) < 1 << 63
+    and body_of(bytes, code).size <= code.max_payload
+}
+
+// The stream's length, if the bytes are one of its closing packets.
+pub spec fn length_in(bytes: [u8], code: Code, identity: u32) -> Int? {
+  body = body_of(bytes, code)
+  if not is_undamaged(bytes, code, identity) or header_of(bytes) < 1 << 63 or body.size != 2 {
+    return none
+  }
+
+  position = Int(body.load_be16(0))
+  if position < code.span() and position <= number_of(bytes) {
+    number_of(bytes) - position
+  } else {
+    none
+  }
+}
+
 // Returns none unless the bytes are an undamaged packet of the stream that has this identity.
 pub fn read_packet(bytes: [u8], code: Code, identity: u32) -> Packet? {
   from bytes
@@ -113,6 +165,17 @@ pub fn read_packet(bytes: [u8], code: Code, identity: u32) -> Packet? {
   claim never panics
   claim if result is some(packet) { packet.parity.size == code.parity_size() }
   claim if result?.body is some(:payload(payload, _)) { payload.size <= code.max_payload }
+  claim match result {
+    none => not has_payload(bytes, code, identity) and length_in(bytes, code, identity) is none
+    some(packet) => packet.sequence == number_of(bytes)
+      and packet.parity == parity_of(bytes, code)
+      and match packet.body {
+        :payload(payload, check) => has_payload(bytes, code, identity)
+          and payload == body_of(bytes, code)
+          and check == crc32c_of(identity, bytes[..8 + payload.size])
+        :closing(length) => length_in(bytes, code, identity) is some(stated) and length == stated
+      }
+  }
 
   if bytes.size < overhead(code) { return none }
   checksum_at = bytes.size - checksum_size
@@ -151,18 +214,55 @@ pub fn payload_in(frame: [u8], size: Size) -> [u8] { frame[checksum_size..checks
 // Returns the payload in a rebuilt frame, or none if the frame isn't this packet's.
 pub fn read_frame(frame: [u8], identity: u32, sequence: Sequence) -> [u8]? {
   claim never panics
-
-  var end: Size = frame.size
-  while end >= 8 and frame.load_le64(end - 8) == 0 { end -= 8 }
-
-  marker_at = if end >= 8 {
-    end - 1 - frame.load_le64(end - 8).leading_zeros() / 8
-  } else {
-    try frame[..end].find_last_where(byte => byte != 0)
+  claim if result is some(payload) {
+    is_frame(frame, check_of(identity, sequence, payload), payload)
+      and payload == frame[4..4 + payload.size]
   }
 
+  // A frame that was rebuilt rightly is never turned down, and keeps its payload's size.
+  claim every size in 0..frame.size - 4 {
+    if is_frame(frame, check_of(identity, sequence, frame[4..4 + size]), frame[4..4 + size]) {
+      result is some(payload) and payload.size == size
+    }
+  }
+
+  prove every size in 0..frame.size - 4 {
+    if is_frame(frame, check_of(identity, sequence, frame[4..4 + size]), frame[4..4 + size]) {
+      find_marker(frame) is some(at) and at == 4 + size and frame[at] == end_marker
+    }
+  } by {
+    marker_is_last(frame, check_of(identity, sequence, frame[4..4 + size]), frame[4..4 + size])
+  }
+
+  marker_at = try find_marker(frame)
   if marker_at < checksum_size or frame[marker_at] != end_marker { return none }
   payload = frame[checksum_size..marker_at]
   check = crc.crc32c(checksum.extend(identity, u64(sequence).be_bytes()), payload)
+  proof {
+    crc32c_goes_on(identity, u64(sequence).be_bytes(), payload)
+    prove check == check_of(identity, sequence, payload)
+    loads_as_written(frame, check)
+  }
+
   if check == frame.load_be32(0) { payload } else { none }
+}
+
+// Where the last byte that isn't zero is.
+inline fn find_marker(frame: [u8]) -> Size? {
+  claim never panics
+  claim terminates
+  claim if result is some(at) { at < frame.size and frame[at] != 0 }
+  claim every i in 0..frame.size { frame[i] == 0 or (result is some(at) and i <= at) }
+
+  var end: Size = frame.size
+  while end >= 8 and frame.load_le64(end - 8) == 0 {
+    invariant end <= frame.size and every i in end..frame.size { frame[i] == 0 }
+
+    proof loaded_word_has_bytes(frame, end - 8)
+    end -= 8
+  }
+
+  if end < 8 { return frame[..end].find_last_where(byte => byte != 0) }
+  proof last_byte_of_word(frame, end - 8)
+  end - 1 - frame.load_le64(end - 8).leading_zeros() / 8
 }

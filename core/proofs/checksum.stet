@@ -197,3 +197,12 @@ proof fn looks_up_word(register: u32, bytes: [u8]) {
   looks_up_from(register, bytes, bytes.size)
   sums_split(register, bytes, 4, bytes.size)
 }
+
+pub proof fn crc32c_goes_on(earlier: u32, first: [u8], second: [u8]) {
+  claim crc32c_of(crc32c_of(earlier, first), second) == crc32c_of(earlier, first + second)
+
+  feeds_on(~earlier, first + second, first.size, first.size + second.size)
+  feeds_on(~earlier, first + second, 0, first.size)
+  prove (first + second)[0..first.size] == first
+  prove (first + second)[first.size..first.size + second.size] == second
+}

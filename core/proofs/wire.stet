@@ -1,0 +1,88 @@
+part of wire
+
+// What's written as a packet is recognized as one, and has the same parts.
+pub proof fn payload_reads_back(
+  code: Code,
+  identity: u32,
+  sequence: Sequence,
+  payload: [u8],
+  parity: [u8],
+) {
+  require payload.size <= code.max_payload and parity.size == code.parity_size()
+
+  spec bytes = packet_of(identity, sequence, payload, parity)
+
+  claim has_payload(bytes, code, identity) and number_of(bytes) == sequence
+  claim body_of(bytes, code) == payload and parity_of(bytes, code) == parity
+
+  parts_read_back(code, identity, u64(sequence), payload, parity)
+}
+
+pub proof fn closing_reads_back(
+  code: Code,
+  identity: u32,
+  length: Sequence,
+  position: Int,
+  parity: [u8],
+) {
+  require 0 <= position < code.span() and length + position < 1 << 62
+  require parity.size == code.parity_size()
+
+  spec header = (1 << 63) + length + position
+  spec bytes = packet_of(identity, header, big_endian_bytes(position, 2), parity)
+
+  claim length_in(bytes, code, identity) is some(stated) and stated == length
+  claim number_of(bytes) == length + position and parity_of(bytes, code) == parity
+
+  parts_read_back(code, identity, u64(header), big_endian_bytes(position, 2), parity)
+  loads_16(big_endian_bytes(position, 2), 0)
+}
+
+proof fn parts_read_back(code: Code, identity: u32, header: u64, body: [u8], parity: [u8]) {
+  require parity.size == code.parity_size()
+    and Int(header) % (1 << 63) < 1 << 62
+    and body.size <= 65_535
+
+  spec bytes = packet_of(identity, header, body, parity)
+
+  claim is_undamaged(bytes, code, identity) and header_of(bytes) == header
+  claim body_of(bytes, code) == body and parity_of(bytes, code) == parity
+
+  spec sum = crc32c_of(check_of(identity, header, body), parity)
+  prove bytes[0..8] == big_endian_bytes(header, 8)
+  prove bytes[..8 + body.size] == big_endian_bytes(header, 8) + body
+  prove bytes[bytes.size - 4..bytes.size] == big_endian_bytes(Int(sum), 4)
+  loads_64(bytes, 0)
+  loads_32(bytes, bytes.size - 4)
+}
+
+proof fn loads_as_written(frame: [u8], check: u32) {
+  require frame.size >= 4
+
+  claim (frame.load_be32(0) == check) == (frame[0..4] == big_endian_bytes(Int(check), 4))
+
+  loads_32(frame, 0)
+  big_endian_order(frame[0..4], big_endian_bytes(Int(check), 4))
+}
+
+proof fn last_byte_of_word(frame: [u8], start: Int) {
+  require 0 <= start and start + 8 <= frame.size and frame.load_le64(start) != 0
+
+  spec word = frame.load_le64(start)
+  spec last = 7 - word.leading_zeros() / 8
+
+  claim 0 <= last < 8 and frame[start + last] != 0
+  claim every i in start + last + 1..start + 8 { frame[i] == 0 }
+
+  loaded_word_has_bytes(frame, start)
+  prove 0 <= last < 8 and byte_of(word, last) != 0 by bits
+  prove every k in 0..8 { k <= last or byte_of(word, k) == 0 } by bits
+  prove every i in start..start + 8 { frame[i] == byte_of(word, i - start) }
+}
+
+proof fn marker_is_last(frame: [u8], check: u32, payload: [u8]) {
+  require is_frame(frame, check, payload)
+
+  claim frame[4 + payload.size] == end_marker
+  claim every i in 5 + payload.size..frame.size { frame[i] == 0 }
+}
