@@ -7,7 +7,7 @@
 // with no cycles, so this finds every symbol that the equations determine, whatever was lost.
 import ./code { Code, Tap }
 import ./runs { ring_size, xor_into }
-import ./wire { Packet, Sequence }
+import ./wire { Newest, Packet, Sequence }
 
 data Slot {
   // How many of the frame's symbols are unknown.
@@ -58,7 +58,7 @@ pub type EagerWindow {
   columns_of_row: List<List<u16>>,
 
   // The highest number that has arrived, and the highest that was skipped.
-  pub readonly newest: Int = -1,
+  pub readonly newest: Newest = -1,
   newest_skipped: Int? = none,
 
   // These are rings, with a part for each packet. They start as the packets from before the stream
@@ -111,6 +111,8 @@ pub fn EagerWindow.frame(self, sequence: Sequence) -> [u8] {
 
 // Takes in a packet, and rebuilds each other frame that it completes.
 pub fn EagerWindow.add(edit self, packet: Packet) {
+  claim @newest == max(old @newest, packet.sequence)
+
   sequence = packet.sequence
   if sequence > @newest { @advance_to(packet) }
   if packet.body is :payload(payload, check) and sequence >= @oldest() {

@@ -11,7 +11,7 @@ import ./ring { Ring, block_size }
 import ./runs { copy_short, max_short }
 import ./short_wire
 import ./solver { Losses, Solver, each_bit, low_bits, max_delay }
-import ./wire { Packet, Sequence }
+import ./wire { Newest, Packet, Sequence }
 
 pub type LazyWindow {
   code: Code,
@@ -20,7 +20,7 @@ pub type LazyWindow {
   peeler: Peeler,
 
   // The highest number that has arrived.
-  pub readonly newest: Int = -1,
+  pub readonly newest: Newest = -1,
 
   // The packets before it that haven't arrived, and those of them whose frames are still unknown.
   absent: History,
@@ -60,6 +60,8 @@ pub fn LazyWindow.new(code: Code) -> LazyWindow {
 
 // Takes in a packet, and finds the frames from `first_open` on that it completes.
 pub fn LazyWindow.add(edit self, packet: Packet, first_open: Int) {
+  claim @newest == max(old @newest, packet.sequence)
+
   sequence = packet.sequence
   was_lost = @lost.has(sequence)
   if sequence > @newest {

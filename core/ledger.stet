@@ -1,4 +1,5 @@
 // Keeps track of which packets have had their event, so that each has exactly one.
+import ./code { Count }
 import ./runs { ring_size }
 import ./wire { Sequence }
 
@@ -6,7 +7,7 @@ import ./wire { Sequence }
 pub data Gap { first: Sequence, count: Int }
 
 // A place between two packets, which may be after the last that there could be.
-type Boundary = Int where 0 <= it <= 1 << 62
+pub type Boundary = Int where 0 <= it <= 1 << 62
 
 pub type Ledger {
   // The oldest packet that's still awaited. Every one before it has had its event.
@@ -22,8 +23,14 @@ pub type Ledger {
     sequence < 1 << 62 and sequence - @first_open <= @ring_mask
   }
 
+// How far ahead of the oldest awaited packet another can be handed over.
+pub spec fn Ledger.reach(self) -> Int { @ring_mask }
+
 // Makes a ledger for packets that are at most `delay` ahead of the first that's still open.
-pub fn Ledger.new(delay: Int) -> Ledger {
+pub fn Ledger.new(delay: Count) -> Ledger {
+  claim result.reach() >= delay and result.first_open == 0
+  claim every n: Sequence { result.is_awaited(n) }
+
   slots = ring_size(delay + 1)
   Ledger { handed_over: List.filled(slots, -1), ring_mask: u16(slots - 1) }
 }
@@ -34,6 +41,10 @@ pub fn Ledger.is_awaited(self, sequence: Sequence) -> Bool {
 
 pub inline fn Ledger.hand_over(edit self, sequence: Sequence) {
   require @first_open <= sequence
+  proved require sequence - @first_open <= @reach()
+
+  claim never panics
+  claim @first_open >= old @first_open and @reach() == (old self).reach()
 
   // Reusing a place in the ring never makes an earlier packet awaited again.
   claim every n: Sequence {
@@ -43,32 +54,50 @@ pub inline fn Ledger.hand_over(edit self, sequence: Sequence) {
   if sequence == @first_open {
     @open_from(sequence + 1)
   } else {
-    if sequence - @first_open > @ring_mask { panic("older packets are closed first") }
     @handed_over[sequence & @ring_mask] = sequence
   }
 }
 
-// Gives up on every packet before `limit` that's still awaited. However long an outage is,
-// this goes around the ring at most once.
-pub fn Ledger.close_before(edit self, limit: Int, missing: fn(Gap)) {
-  claim every n: Sequence { @is_awaited(n) == ((old self).is_awaited(n) and n >= limit) }
+// Gives up on the oldest awaited packet, and on those that follow it with no break, as far as
+// `limit`. However long an outage is, this goes around the ring at most once.
+pub fn Ledger.close_gap(edit self, limit: Boundary) -> Gap {
+  require @first_open < limit
 
-  if limit <= @first_open { return }
-  var first: Boundary = @first_open
-  for sequence in @first_open..min(limit, @first_open + @handed_over.size) {
-    if @is_awaited(sequence) { continue }
-    if first < sequence { missing(Gap { first, count: sequence - first }) }
-    first = sequence + 1
+  spec end = result.first + result.count
+
+  claim never panics
+  claim result.first == old @first_open and result.count > 0 and end <= limit
+  claim @first_open >= end and @reach() == (old self).reach()
+  claim every n: Sequence {
+    @is_awaited(n) == ((old self).is_awaited(n) and n >= end)
+      and if result.first <= n < end { (old self).is_awaited(n) }
   }
 
-  if first < limit { missing(Gap { first, count: limit - first }) }
-  @open_from(limit)
+  first = @first_open
+  last = @first_closed_before(limit)
+  @open_from(last)
+  Gap { first, count: last - first }
+}
+
+// The first packet from `first_open` on that has had its event, or else `limit`.
+inline fn Ledger.first_closed_before(self, limit: Boundary) -> Boundary {
+  proved require @first_open < limit
+
+  claim @first_open < result <= limit
+  claim every n in @first_open..result { @is_awaited(n) }
+
+  for sequence in @first_open..min(limit, @first_open + @handed_over.size) {
+    if not @is_awaited(sequence) { return sequence }
+  }
+
+  limit
 }
 
 // Moves `first_open` on to `limit`, and then past any packets that have been handed over.
 inline fn Ledger.open_from(edit self, limit: Boundary) {
   proved require limit >= @first_open
 
+  claim @first_open >= limit and @reach() == (old self).reach()
   claim every n: Sequence { @is_awaited(n) == ((old self).is_awaited(n) and n >= limit) }
 
   var first: Boundary = limit

@@ -2,14 +2,51 @@
 import ./code { Code, Count }
 import ./eager_window { EagerWindow }
 import ./lazy_window { LazyWindow }
-import ./ledger { Gap, Ledger }
+import ./ledger { Boundary, Gap, Ledger }
 import ./runs { ShortSize }
 import ./short_wire { Short }
 import ./solver
-import ./wire { Packet, Sequence, checksum_size, header_size }
+import ./wire {
+  Newest, Packet, Sequence, body_of, checksum_size, has_payload, header_size, length_in, number_of,
+}
 
 // Each payload of a stream is in exactly one event. Its bytes are only lent to the listener.
 pub type Event = intact(Sequence, [u8]) | repaired(Sequence, [u8]) | missing(Gap)
+
+pub spec fn Event.covers(self, sequence: Int) -> Bool {
+  match self {
+    :intact(n, _) | :repaired(n, _) => n == sequence
+    :missing(gap) => gap.first <= sequence < gap.first + gap.count
+  }
+}
+
+// A claim can't name the listener, so every event goes through here.
+inline fn tell(event: Event, listener: fn(Event)) { listener(event) }
+
+// Whether this call has given the listener an event for a packet.
+spec fn was_told(sequence: Int) -> Bool {
+  any tell(event, _) returned _ { event.covers(sequence) }
+}
+
+// Whether all of an event's packets were awaited when this call began, and have had no event since.
+spec fn is_news(event: Event, before: Ledger) -> Bool {
+  every n: Sequence {
+    if event.covers(n) { before.is_awaited(n) and not was_told(n) }
+  }
+}
+
+// Whether the frame that was last read held this payload, with the right checksum for this number.
+spec fn passed_check(identity: u32, sequence: Sequence, payload: [u8]) -> Bool {
+  last wire.read_frame(_, identity, sequence) returned some(found) and found == payload
+}
+
+// This call's events are for just the packets that it stopped awaiting, and none was reopened.
+spec fn events_follow(before: Ledger, now: Ledger) -> Bool {
+  every n: Sequence {
+    was_told(n) == (before.is_awaited(n) and not now.is_awaited(n))
+      and (before.is_awaited(n) or not now.is_awaited(n))
+  }
+}
 
 pub type Refusal = unrecognized | conflicting
 
@@ -25,7 +62,7 @@ Refusal is Shown {
 // Both give the same events. The lazy one is far quicker, but only suits a short delay.
 type Window = lazy(LazyWindow) | eager(EagerWindow)
 
-fn Window.newest(self) -> Int {
+fn Window.newest(self) -> Newest {
   match self {
     :lazy(window) => window.newest
     :eager(window) => window.newest
@@ -33,6 +70,8 @@ fn Window.newest(self) -> Int {
 }
 
 fn Window.add(edit self, packet: Packet, first_open: Int) {
+  claim @newest() == max((old self).newest(), packet.sequence)
+
   match edit self {
     :lazy(window) => window.add(packet, first_open)
     :eager(window) => window.add(packet)
@@ -68,9 +107,43 @@ pub unique type Receiver {
   // How many payloads the stream has, once a closing packet has said so.
   pub readonly length: Sequence? = none,
 }
+  claim @span == @code.span() and @ledger.reach() >= @code.delay
+  claim if @short.limit > 0 {
+    @length is none
+      and @short.limit <= @code.max_payload + 1
+      and @short.parity_size == @code.parity_size()
+  }
+
+  // The ledger has room for every packet that has arrived, and has handed over none that's newer.
+  claim @ledger.first_open >= end_before(@window.newest() - @code.delay, @length)
+  claim every n: Sequence {
+    if n > @window.newest() and n >= @ledger.first_open { @ledger.is_awaited(n) }
+  }
+
+  claim every method { @code == old @code and @identity == old @identity }
+
+// Where the payloads before `limit` end.
+spec fn end_before(limit: Int, length: Sequence?) -> Int {
+  if length is some(end) { min(limit, end) } else { limit }
+}
+
+// Whether the bytes are an undamaged packet of this stream, and fit what's known of its end.
+spec fn Receiver.should_accept(self, bytes: [u8]) -> Bool {
+  if length_in(bytes, @code, @identity) is some(stated) {
+    if @length is some(length) { length == stated } else { @window.newest() < stated }
+  } else {
+    has_payload(bytes, @code, @identity)
+      and if @length is some(length) { number_of(bytes) < length } else { true }
+  }
+}
 
 // The code and the id have to be the ones that the sender was given.
 pub fn Receiver.new(code: Code, stream_id: u32) -> Receiver {
+  claim every n: Sequence { result.ledger.is_awaited(n) }
+  claim result.code == code
+    and result.identity == wire.identity(code, stream_id)
+    and result.length is none
+
   identity = wire.identity(code, stream_id)
   window: Window = if code.delay <= solver.max_delay {
     :lazy(LazyWindow.new(code))
@@ -91,13 +164,42 @@ pub fn Receiver.new(code: Code, stream_id: u32) -> Receiver {
 // Takes a packet off the link, and tells the listener all that follows from it. Packets may come in
 // any order, or more than once. The listener can't fail, since that would lose the later events.
 pub inline fn Receiver.receive(edit self, bytes: [u8], listener: fn(Event)) fails Refusal {
-  claim if fails { identical(self, old self) }
+  spec number = number_of(bytes)
+  spec is_payload = has_payload(bytes, old @code, old @identity)
+
+  claim succeeds == (old self).should_accept(bytes)
+  claim if fails { identical(self, old self) and tell never called } except [listener]
+  claim if succeeds {
+    @window.newest() == max((old @window).newest(), number)
+      and @length == if is_payload { old @length } else { length_in(bytes, @code, @identity) }
+  }
+
+  claim events_follow(old @ledger, @ledger) except [listener]
+  claim before tell(event, _) { is_news(event, old @ledger) } except [listener]
+
+  // A payload that comes in time is handed over at once, and nothing that's due is still awaited.
+  claim if succeeds and is_payload and (old @ledger).is_awaited(number) {
+    any tell(event, _) returned _ { event is :intact(n, _) and n == number }
+  } except [listener]
+
+  claim if succeeds {
+    @ledger.first_open >= end_before(number - @code.delay + 1, @length)
+  }
+
+  claim before tell(event, _) {
+    match event {
+      :intact(n, payload) => is_payload and n == number and payload == body_of(bytes, old @code)
+      :repaired(n, payload) =>
+        payload.size <= (old @code).max_payload and passed_check(old @identity, n, payload)
+      :missing(gap) => gap.count > 0 and gap.first + gap.count - 1 + (old @code).delay <= number
+    }
+  } except [listener]
 
   // Each listener gets its own copy of this function, so the rare work is left to others.
   size = bytes.size - (header_size + @short.parity_size + checksum_size)
   now = if 0 <= size < @short.limit
       and @accept_next(bytes, size, @short.parity_size) is some(sequence) {
-    listener(:intact(sequence, bytes[header_size..header_size + size]))
+    tell(:intact(sequence, bytes[header_size..header_size + size]), listener)
     if sequence == @ledger.first_open { return @ledger.hand_over(sequence) }
     @hand_over_and_keep(sequence, bytes[header_size + size..bytes.size - checksum_size])
     if @ledger.first_open > sequence - @span { return }
@@ -108,17 +210,26 @@ pub inline fn Receiver.receive(edit self, bytes: [u8], listener: fn(Event)) fail
     // The packet that's due now stays open until this one's parity has been tried.
     @expire_before(packet.sequence - @code.delay, listener)
     if @take_in(packet) and packet.body is :payload(payload, _) {
-      listener(:intact(packet.sequence, payload))
+      tell(:intact(packet.sequence, payload), listener)
     }
 
     packet.sequence
   }
 
   while @next_repaired() is some((sequence, payload_size)) {
-    listener(:repaired(sequence, wire.payload_in(@window.frame(sequence), payload_size)))
+    invariant events_follow(old @ledger, @ledger)
+    invariant @window.newest() == max((old @window).newest(), number)
+
+    tell(:repaired(sequence, wire.payload_in(@window.frame(sequence), payload_size)), listener)
   }
 
   @expire(now, listener)
+}
+
+spec fn handed_over(before: Ledger, now: Ledger, sequence: Sequence) -> Bool {
+  now.first_open >= before.first_open and every n: Sequence {
+    now.is_awaited(n) == (before.is_awaited(n) and n != sequence)
+  }
 }
 
 // Most packets are intact, in time and next in order. If this is one, its frame is stored, and
@@ -130,12 +241,29 @@ inline fn Receiver.accept_next(
   parity_size: ShortSize,
 ) -> Sequence? {
   proved require bytes.size == header_size + size + parity_size + checksum_size
+  proved require size < @short.limit and parity_size == @short.parity_size
+
+  claim identical(self, Receiver { ..old self, window: @window })
+  claim if result is some(sequence) {
+    has_payload(bytes, @code, @identity)
+      and (old self).should_accept(bytes)
+      and sequence == number_of(bytes)
+      and body_of(bytes, @code) == bytes[8..8 + size]
+      and sequence == @window.newest() == (old @window).newest() + 1
+      and @ledger.is_awaited(sequence)
+      and sequence - @ledger.first_open <= @code.delay
+  } else {
+    identical(self, old self)
+  }
 
   :lazy(window) = edit @window else return none
   header = bytes.load_be64(0)
   if header >= 1 << 62 { return none }
   sequence = Int(header)
-  if sequence - 1 != window.newest or sequence < @ledger.first_open { return none }
+  if sequence - 1 != window.newest or not (0 <= sequence - @ledger.first_open <= @code.delay) {
+    return none
+  }
+
   check = try short_wire.check_packet(bytes, size, parity_size, @identity)
   window.add_next(sequence, bytes[header_size..header_size + size], check)
   sequence
@@ -143,6 +271,11 @@ inline fn Receiver.accept_next(
 
 // An earlier packet is awaited, so this one's parity may be needed.
 fn Receiver.hand_over_and_keep(edit self, sequence: Sequence, parity: [u8]) {
+  proved require sequence <= @window.newest() and sequence - @ledger.first_open <= @code.delay
+
+  claim @window.newest() == (old @window).newest() and @length == old @length
+  claim handed_over(old @ledger, @ledger, sequence)
+
   @ledger.hand_over(sequence)
   if edit @window is :lazy(window) { window.add_parity(parity, @ledger.first_open) }
 }
@@ -151,7 +284,22 @@ fn Receiver.hand_over_and_keep(edit self, sequence: Sequence, parity: [u8]) {
 fn Receiver.admit(edit self, bytes: [u8]) -> Packet fails Refusal {
   from bytes
 
+  claim succeeds == (old self).should_accept(bytes)
   claim if fails { identical(self, old self) }
+  claim identical(@ledger, old @ledger) and identical(@window, old @window)
+  claim if succeeds {
+    result.sequence == number_of(bytes) and @agrees_on_length(result)
+  }
+
+  claim if succeeds {
+    if result.body is :payload(payload, _) {
+      has_payload(bytes, @code, @identity)
+        and payload == body_of(bytes, @code)
+        and @length == old @length
+    } else {
+      not has_payload(bytes, @code, @identity) and @length == length_in(bytes, @code, @identity)
+    }
+  }
 
   packet = wire.read_packet(bytes, @code, @identity) else fail :unrecognized
   if not @agrees_on_length(packet) { fail :conflicting }
@@ -161,17 +309,41 @@ fn Receiver.admit(edit self, bytes: [u8]) -> Packet fails Refusal {
 
 // Adds a packet to the window. Returns true if it has a payload that's now to be handed over.
 fn Receiver.take_in(edit self, packet: Packet) -> Bool {
-  is_news = packet.body is :payload(_, _) and @ledger.is_awaited(packet.sequence)
-  if is_news { @ledger.hand_over(packet.sequence) }
+  proved require @ledger.first_open >= end_before(packet.sequence - @code.delay, @length)
+  proved require @agrees_on_length(packet)
+
+  claim @window.newest() == max((old @window).newest(), packet.sequence) and @length == old @length
+  claim result == (packet.body is :payload(_, _) and (old @ledger).is_awaited(packet.sequence))
+  claim if result {
+    handed_over(old @ledger, @ledger, packet.sequence)
+  } else {
+    identical(@ledger, old @ledger)
+  }
+
+  is_wanted = packet.body is :payload(_, _) and @ledger.is_awaited(packet.sequence)
+  if is_wanted { @ledger.hand_over(packet.sequence) }
   @window.add(packet, @ledger.first_open)
-  is_news
+  is_wanted
 }
 
 // The number and size of the next rebuilt payload, which is now to be handed over. A frame that
 // fails its check is still awaited, so it's reported missing when it's due.
 fn Receiver.next_repaired(edit self) -> (Sequence, Size)? {
+  claim @window.newest() == (old @window).newest() and @length == old @length
+  claim if result is some((sequence, size)) {
+    (old @ledger).is_awaited(sequence)
+      and handed_over(old @ledger, @ledger, sequence)
+      and size <= @code.max_payload
+      and size + 4 <= @window.frame(sequence).size
+      and passed_check(@identity, sequence, @window.frame(sequence)[4..4 + size])
+  } else {
+    identical(@ledger, old @ledger)
+  }
+
   while @window.next_rebuilt() is some(sequence) {
-    if not @ledger.is_awaited(sequence) { continue }
+    invariant identical(@ledger, old @ledger) and @window.newest() == (old @window).newest()
+
+    if not @may_be_lost(sequence) { continue }
     payload = wire.read_frame(@window.frame(sequence), @identity, sequence) else continue
 
     // A frame is rounded up to whole symbols, so a forged one can hold too much.
@@ -183,20 +355,51 @@ fn Receiver.next_repaired(edit self) -> (Sequence, Size)? {
   none
 }
 
+// The ledger takes no window's word for a number, so its rules don't depend on the decoders.
+inline fn Receiver.may_be_lost(self, sequence: Sequence) -> Bool {
+  @ledger.is_awaited(sequence)
+    and sequence <= @window.newest()
+    and sequence < (@length else (1 << 62))
+}
+
 // Says that the time for packet `now` to arrive has passed, which is the deadline of the packet
 // that was sent `delay` before it. Call this from a timer to hear of losses while the link is
 // silent.
 pub inline fn Receiver.expire(edit self, now: Sequence, listener: fn(Event)) {
+  claim identical(self, Receiver { ..old self, ledger: @ledger })
+  claim gave_up(old @ledger, @ledger, end_before(now - @code.delay + 1, @length)) except [listener]
+  claim before tell(event, _) { is_news(event, old @ledger) } except [listener]
+  claim before tell(event, _) {
+    event is :missing(gap)
+      and gap.count > 0
+      and gap.first + gap.count - 1 + (old @code).delay <= now
+  } except [listener]
+
   @expire_before(now - @code.delay + 1, listener)
 }
 
 // Whether the stream has closed, and every payload in it has had its event.
-pub fn Receiver.is_done(self) -> Bool { @length is some(length) and length <= @ledger.first_open }
+pub fn Receiver.is_done(self) -> Bool {
+  claim result == (@length is some(length) and every n in 0..length { not @ledger.is_awaited(n) })
+
+  prove @ledger.first_open == 1 << 62 or @ledger.is_awaited(@ledger.first_open)
+  @length is some(length) and length <= @ledger.first_open
+}
 
 // Stops listening, and reports what's still awaited as missing. If no closing packet has arrived,
 // that only goes as far as the newest packet that did.
 pub fn Receiver.finish(take self, listener: fn(Event)) {
-  @expire_before(@window.newest() + 1, listener)
+  spec end = (old @length) else (old @window).newest() + 1
+
+  claim every n: Sequence { was_told(n) == (n < end and (old @ledger).is_awaited(n)) } except [
+    listener,
+  ]
+
+  claim before tell(event, _) { event is :missing(_) and is_news(event, old @ledger) } except [
+    listener,
+  ]
+
+  @expire_before(@length else @window.newest() + 1, listener)
 }
 
 // Only two senders with the same id could disagree.
@@ -211,10 +414,35 @@ fn Receiver.agrees_on_length(self, packet: Packet) -> Bool {
   }
 }
 
+// Each packet before `end` that was awaited has had one event in this call, and nothing else has.
+spec fn gave_up(before: Ledger, now: Ledger, end: Int) -> Bool {
+  events_follow(before, now)
+    and now.first_open >= max(end, before.first_open)
+    and every n: Sequence { now.is_awaited(n) == (before.is_awaited(n) and n >= end) }
+}
+
 inline fn Receiver.expire_before(edit self, limit: Int, listener: fn(Event)) {
   if limit > @ledger.first_open { @give_up_before(limit, listener) }
 }
 
-fn Receiver.give_up_before(edit self, limit: Int, listener: fn(Event)) {
-  @ledger.close_before(min(limit, @length else limit), gap => listener(:missing(gap)))
+fn Receiver.give_up_before(edit self, limit: Boundary, listener: fn(Event)) {
+  claim identical(self, Receiver { ..old self, ledger: @ledger })
+  claim gave_up(old @ledger, @ledger, end_before(limit, @length)) except [listener]
+  claim before tell(event, _) { is_news(event, old @ledger) } except [listener]
+  claim before tell(event, _) {
+    event is :missing(gap) and gap.count > 0 and gap.first + gap.count <= limit
+  } except [listener]
+
+  end = min(limit, @length else limit)
+  while @ledger.first_open < end {
+    invariant events_follow(old @ledger, @ledger) and @ledger.first_open >= old @ledger.first_open
+    invariant @ledger.reach() == (old @ledger).reach()
+    invariant every n: Sequence {
+      if n >= end { @ledger.is_awaited(n) == (old @ledger).is_awaited(n) }
+    }
+
+    decreases max(end - @ledger.first_open, 0)
+
+    tell(:missing(@ledger.close_gap(end)), listener)
+  }
 }

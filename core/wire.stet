@@ -37,6 +37,9 @@ pub const end_marker: u8 = 0x80
 // At a billion packets a second, these would last for 146 years.
 pub type Sequence = Int where 0 <= it < 1 << 62
 
+// The highest number that has arrived, which is -1 until one has.
+pub type Newest = Int where -1 <= it < 1 << 62
+
 // The checksum of a stream's identity, from which each of its packets' checksums goes on.
 pub fn identity(code: Code, stream_id: u32) -> u32 {
   var bytes = [u8(0); 10]
