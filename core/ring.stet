@@ -5,6 +5,8 @@
 import ./code { frame_overhead }
 import ./runs { max_short, max_unrolled, ring_size, unrolled, xor_into }
 
+part proofs/ring
+
 // As many bytes as two vectors hold.
 pub const block_size = 64
 const half_block = block_size / 2
@@ -13,25 +15,79 @@ const half_block = block_size / 2
 pub const spill = max_short
 
 // A slot has a frame, and perhaps as much parity.
-type SlotSize = Int where frame_overhead <= it <= 1 << 19
+pub type SlotSize = Int where frame_overhead <= it <= 1 << 19
 
 // A slot of up to this size is rounded up to a power of two, so that it never crosses the end.
 const max_rounded = 256
 
 // The slots follow one another around a circle of `mask + 1` bytes. What runs past its end is kept
 // both there and at its start, so a slot is never in two parts.
-pub type Ring { bytes: List<u8>, mask: Size, slot_size: SlotSize }
+pub type Ring { bytes: List<u8>, mask: Size, pub readonly slot_size: SlotSize }
   where bytes.size == mask + 1 + slot_size + spill
+  claim (@mask + 1).is_power_of_two() and @slot_size + spill <= @mask + 1 <= 1 << 40
+  claim @slot_size > max_rounded or @slot_size.is_power_of_two()
 
-// The slots start as zeros.
+// Whether there's room for this many slots, and for what the newest may spill.
+pub spec fn Ring.fits(self, slots: Int) -> Bool { slots * @slot_size + spill <= @mask + 1 }
+
+spec fn wrapped(mask: Size, place: Int) -> Int {
+  opaque
+
+  claim 0 <= result <= mask
+
+  place.floor_mod(mask + 1)
+}
+
+pub spec fn Ring.start(self, sequence: Int) -> Int { wrapped(@mask, sequence * @slot_size) }
+
+// What's in a packet's slot.
+pub spec fn Ring.held(self, sequence: Int) -> [u8] {
+  @bytes[@start(sequence)..@start(sequence) + @slot_size]
+}
+
+// Whether any of the slot that runs past the circle's end is at its start too.
+pub spec fn Ring.is_whole(self, sequence: Int) -> Bool {
+  every i in @mask + 1..@start(sequence) + @slot_size { @bytes[i - @mask - 1] == @bytes[i] }
+}
+
+pub spec fn Ring.is_joined(self) -> Bool {
+  every i in 0..block_size { @bytes[@mask + 1 + i] == @bytes[i] }
+}
+
+// Whether nothing has changed but one slot, and the `spilled` bytes after it.
+pub spec fn Ring.only_changed(self, before: Ring, sequence: Int, spilled: Int) -> Bool {
+  start = @start(sequence)
+  @mask == before.mask and @slot_size == before.slot_size and every i in 0..@bytes.size {
+    start <= i < start + @slot_size + spilled
+      or i < start + @slot_size - @mask - 1
+      or @bytes[i] == before.bytes[i]
+  }
+}
+
 pub fn Ring.new(slots: Size, least_size: SlotSize) -> Ring {
+  require 1 <= slots <= 1 << 17
+
+  claim never panics
+  claim result.fits(slots) and result.slot_size >= least_size
+  claim least_size > max_rounded or result.slot_size <= max_rounded
+
+  // The slots start as zeros.
+  claim every n: Int {
+    result.is_whole(n) and every byte in result.held(n) { byte == 0 }
+  }
+
   slot_size = if least_size <= max_rounded { ring_size(least_size) } else { least_size }
   size = ring_size(slots * slot_size + spill)
   Ring { bytes: List.filled(size + slot_size + spill, u8(0)), mask: size - 1, slot_size }
 }
 
 // Where a packet's slot starts. The product is meant to wrap, as the circle does.
-pub inline fn Ring.place(self, sequence: Int) -> Size { (sequence *% @slot_size) & @mask }
+pub inline fn Ring.place(self, sequence: Int) -> Size {
+  claim result == @start(sequence)
+
+  proof product_wraps(self, sequence)
+  (sequence *% @slot_size) & @mask
+}
 
 // The slot at a place, and then the bytes that it may spill into if it's the newest.
 pub inline fn Ring.slot(self, place: Size) -> edit [u8] {
@@ -40,6 +96,8 @@ pub inline fn Ring.slot(self, place: Size) -> edit [u8] {
 
 // Changes a packet's slot. One of a size that's rounded can also be changed through `slot`.
 pub inline fn Ring.edit_slot(edit self, sequence: Int, change: fn(edit [u8])) {
+  claim @only_changed(old self, sequence, 0) and @is_whole(sequence)
+
   (place, end) = (@place(sequence), @mask + 1)
   change(edit @bytes[place..place + @slot_size])
   if place + @slot_size > end { @bytes.copy_items(end, 0, place + @slot_size - end) }
@@ -48,6 +106,11 @@ pub inline fn Ring.edit_slot(edit self, sequence: Int, change: fn(edit [u8])) {
 // This has to come before a mix in which a run's source is less than its target. Its first block
 // then starts before the slot, so it may cross the end though the slot doesn't.
 pub inline fn Ring.join_ends(edit self) {
+  claim @is_joined() and @mask == old @mask and @slot_size == old @slot_size
+  claim every n: Int {
+    if (old self).is_whole(n) { @is_whole(n) and @held(n) == (old self).held(n) }
+  }
+
   @bytes.copy32(0, @mask + 1)
   @bytes.copy32(half_block, @mask + 1 + half_block)
 }
