@@ -1,5 +1,4 @@
 // This file is only here for its proofs, and the package's users can't import it.
-import ./core/stream
 import ./packetrepair { Receiver, Sequence }
 
 // A claim about allocation covers the listener too, so on `receive` itself it would forbid users'

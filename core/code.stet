@@ -96,7 +96,35 @@ pub fn Code.parity_size(self) -> Size { @columns() * @symbol_size }
 // on of the frame that was sent `lag` packets earlier.
 pub data Tap { lag: Count, row: u16, column: u16, size: Count }
 
+// Whether a square is cut from the top of what's left of the matrix, and not from its left side.
+internal spec fn Code.is_tall(self, tap: Tap) -> Bool { @rows - tap.row >= @columns() - tap.column }
+
+// The row and the column at which what's left begins, once some squares are cut off.
+internal spec fn Code.corner(self, taps: [Tap], count: Int) -> (Int, Int) {
+  tap = taps.get(count - 1) else return (0, 0)
+  if @is_tall(tap) { (tap.row + tap.size, tap.column) } else { (tap.row, tap.column + tap.size) }
+}
+
+internal spec fn Code.is_cut_into(self, taps: [Tap]) -> Bool {
+  every i, tap in taps {
+    tap.row == @corner(taps, i).0
+      and tap.column == @corner(taps, i).1
+      and tap.column <= tap.row
+      and tap.size == min(@rows - tap.row, @columns() - tap.column)
+      and tap.lag == @span() + tap.column - tap.row
+  }
+}
+
+internal spec fn Code.has_taps(self, taps: [Tap]) -> Bool {
+  (row, column) = @corner(taps, taps.size)
+  @is_cut_into(taps) and row == @rows and taps.size <= @rows + column and column < @columns()
+}
+
 internal fn Code.taps(self) -> List<Tap> {
+  claim never panics
+  claim terminates
+  claim @has_taps(result)
+
   // No parity reaches back further than the clean gap, or outside a frame.
   claim every tap in result {
     tap.lag <= @span() and tap.row + tap.size <= @rows and tap.column + tap.size <= @columns()
@@ -105,6 +133,9 @@ internal fn Code.taps(self) -> List<Tap> {
   var taps = List<Tap>(), row = 0, column = 0
   while row < @rows and column < @columns() {
     invariant (row == 0 and column == 0) or row >= @columns()
+    invariant @is_cut_into(taps) and @corner(taps, taps.size) == (row, column)
+    invariant row <= @rows and column < @columns() and taps.size <= row + column
+    decreases @rows + @columns() - row - column
 
     height = @rows - row
     width = @columns() - column

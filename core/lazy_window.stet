@@ -41,6 +41,7 @@ pub type LazyWindow {
   // A frame is rebuilt here, since a mix fills whole blocks.
   rebuilt: List<u8>,
 }
+  claim @slots.can_mix(@rebuilt.size, @plan.mix, 0)
 
 pub fn LazyWindow.new(code: Code) -> LazyWindow {
   // A frame is wanted for `delay` packets, and its codewords reach back another `rows`.

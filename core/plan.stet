@@ -12,6 +12,8 @@ import ./solver { Losses, Solver, low_bits }
 pub type Plan { pub readonly mix: Mix, frames_before: u64, frames_after: u64, parity: u64 }
 
 pub fn Plan.new(code: Code, solver: Solver, slots: Ring) -> Plan {
+  claim result.mix.size == code.frame_size() and result.mix.slot_size == slots.slot_size
+
   burst = low_bits(code.burst)
   worst = Losses {
     lost_before: 0,
@@ -19,9 +21,15 @@ pub fn Plan.new(code: Code, solver: Solver, slots: Ring) -> Plan {
     arrived: (low_bits(code.span()) << 1) & ~burst,
   }
 
-  var plan = Plan { mix: Mix.new(code.frame_size()), frames_before: 0, frames_after: 0, parity: 0 }
+  var plan = Plan {
+    mix: Mix.new(code.frame_size(), slots),
+    frames_before: 0,
+    frames_after: 0,
+    parity: 0,
+  }
+
   solver.runs(worst, run => {
-    plan.mix.merge(slots, run)
+    plan.mix.merge(run)
     if run.source >= code.frame_size() {
       plan.parity |= u64(1) << -run.lag
     } else if run.lag > 0 {

@@ -4,13 +4,14 @@ test "a mix over a ring agrees with one over the whole stream" (seed: u32) {
   var rng = random.new(seed)
   largest = [100, 400, 3 * max_cut][rng.below(3)]
   (slots, slot_size, size) = (1 + rng.below(9), 5 + rng.below(largest), 1 + rng.below(largest))
-  var ring = Ring.new(slots, slot_size), mix = Mix.new(size), runs = List<Run>()
+  var ring = Ring.new(slots, slot_size)
+  var mix = Mix.new(size, ring), runs = List<Run>()
   for _ in 0..rng.below(20) {
     (source, target) = (rng.below(slot_size), rng.below(size))
     run_size = 1 + rng.below(min(slot_size - source, size - target))
     run = Run { lag: rng.below(slots), source, target, size: run_size }
     for part in [run, Run { ..run, size: 1 + rng.below(run_size) }][..1 + rng.below(2)] {
-      if rng.chance(0.5) { mix.add(ring, part) } else { mix.merge(ring, part) }
+      if rng.chance(0.5) { mix.add(part) } else { mix.merge(part) }
       runs.push(part)
     }
   }

@@ -1,9 +1,12 @@
 // The end of a stream that adds parity.
-import ./code { Code }
+import ./code { Code, Tap }
 import ./ring { Mix, Ring, Run, block_size }
 import ./runs { max_short }
 import ./short_wire { Short }
+import ./stream { Stream, byte_symbol, in_symbols, symbol_byte, tap_sum, taps_make_column }
 import ./wire { Sequence, checksum_size, header_size }
+
+part proofs/sender
 
 pub data TooLarge { size: Size, max_payload: Size }
 
@@ -29,20 +32,34 @@ pub unique type Sender {
   // The latest frames. Those from before the stream began count as zeros.
   frames: Ring,
   packet: List<u8>,
+
+  // All the payloads so far.
+  sent: ProofOnly<List<List<u8>>> = proof_only([]),
 } where packet.size >= short_room and short.limit <= code.max_payload + 1
+  claim @sent.size == @next_sequence
+  claim every payload in @sent { payload.size <= @code.max_payload }
+  claim is_parity_mix(@parity, @code, @frames) and holds_frames(@frames, @stream(), @next_sequence)
+  claim @packet.size >= @code.max_payload + wire.overhead(@code) + block_size
+  claim @short == Short.new(@code)
+  claim @code.frame_size() > short_wire.frame_room or @frames.slot_size <= ring.max_rounded
+
+spec fn Sender.stream(self) -> Stream {
+  Stream { code: @code, identity: @identity, payloads: @sent }
+}
 
 // The id tells this stream from others that might reach the same receiver. Use a new one each time
 // that a sender starts.
 pub fn Sender.new(code: Code, stream_id: u32) -> Sender {
+  claim result.stream() == Stream { code, identity: wire.identity(code, stream_id), payloads: [] }
+
   // A short packet's frame is written before its parity is worked out, so it needs its own slot.
   frames = Ring.new(code.span() + 1, code.frame_size())
-  var parity = Mix.new(code.parity_size())
-  symbol_size = code.symbol_size
-  for tap in code.taps() {
-    source = tap.row * symbol_size
-    target = tap.column * symbol_size
-    parity.add(frames, Run { lag: tap.lag, source, target, size: tap.size * symbol_size })
-  }
+  parity = parity_mix(code, frames)
+  proof starts_empty(frames, Stream {
+    code,
+    identity: wire.identity(code, stream_id),
+    payloads: [],
+  })
 
   // The parity is written in whole blocks.
   room = max(code.max_payload + wire.overhead(code) + block_size, short_room)
@@ -57,10 +74,37 @@ pub fn Sender.new(code: Code, stream_id: u32) -> Sender {
   }
 }
 
+fn parity_mix(code: Code, frames: Ring) -> Mix {
+  proved require frames.fits(code.span() + 1) and frames.slot_size >= code.frame_size()
+
+  claim is_parity_mix(result, code, frames)
+
+  var mix = Mix.new(code.parity_size(), frames)
+  symbol_size = code.symbol_size
+  taps = code.taps()
+  for done, tap in taps {
+    invariant are_runs_of(mix.runs, taps[..done], symbol_size)
+    invariant mix.size == code.parity_size() and mix.slot_size == frames.slot_size
+
+    source = tap.row * symbol_size
+    target = tap.column * symbol_size
+    mix.add(Run { lag: tap.lag, source, target, size: tap.size * symbol_size })
+  }
+
+  mix
+}
+
 // Returns the packet to put on the link. It's borrowed from the sender, until the next call.
 pub fn Sender.send(edit self, payload: [u8]) -> edit [u8] fails TooLarge {
   size = @encode(payload)
   @packet[..size]
+}
+
+// Whether the payload has joined the stream, and its packet is the first `size` bytes of `packet`.
+spec fn Sender.has_sent(self, before: Stream, payload: [u8], size: Int) -> Bool {
+  @stream() == before.followed_by(payload)
+    and 0 <= size <= @packet.size
+    and @packet[..size] == @stream().packet(before.payloads.size)
 }
 
 // Writes the next packet, and returns its size.
@@ -68,6 +112,7 @@ fn Sender.encode(edit self, payload: [u8]) -> Size fails TooLarge {
   claim never allocates
   claim fails == (payload.size > @code.max_payload)
   claim if fails { identical(self, old self) } else { @next_sequence == old @next_sequence + 1 }
+  claim if succeeds { @has_sent((old self).stream(), payload, result) }
 
   if payload.size < @short.limit { return @encode_short(payload) }
   if payload.size > @code.max_payload {
@@ -80,43 +125,127 @@ fn Sender.encode(edit self, payload: [u8]) -> Size fails TooLarge {
 // Does what `encode_any` does, for a code whose packets are short.
 fn Sender.encode_short(edit self, payload: [u8]) -> Size {
   require payload.size <= max_short
+  proved require payload.size < @short.limit
 
+  claim @has_sent((old self).stream(), payload, result)
+
+  spec stream = @stream().followed_by(payload)
+  proof still_holds(@frames, @stream(), payload)
   place = @frames.place(@next_sequence)
   edit frame = @frames.slot(place)
   check = short_wire.write_start(edit @packet, edit frame, @identity, @next_sequence, payload)
+  proof {
+    ring.rounded_slot_is_whole(@frames, @next_sequence)
+    prove @frames.only_changed(old @frames, @next_sequence, ring.spill)
+    prove wire.is_frame(@frames.held(@next_sequence)[..@code.frame_size()], check, payload)
+    holds_payload(@frames, stream, @next_sequence)
+    takes_frame(old @frames, @frames, stream, @next_sequence, ring.spill)
+  }
+
   parity_at = header_size + payload.size
   @frames.mix_block_into(edit @packet[parity_at..], @parity, place)
+  proof mixes_parity(@frames, @parity, stream, @next_sequence, @packet[parity_at..])
+  prove @packet[..parity_at + @parity.size]
+    == big_endian_bytes(@next_sequence, 8) + payload + stream.parity(@next_sequence)
   @next_sequence += 1
+  @sent = proof_only(@sent + [payload])
   wire.write_end(edit @packet, check, parity_at, @short.parity_size)
 }
 
 fn Sender.encode_any(edit self, payload: [u8]) -> Size {
-  (size, check) = @write_packet(u64(@next_sequence), payload)
+  proved require payload.size <= @code.max_payload
+
+  claim @has_sent((old self).stream(), payload, result)
+
+  spec stream = @stream().followed_by(payload)
+  proof still_holds(@frames, @stream(), payload)
+  (size, check) = write_packet(
+    edit @packet,
+    @frames,
+    @parity,
+    @identity,
+    @next_sequence,
+    u64(@next_sequence),
+    payload,
+    proof_only(stream),
+  )
   @frames.edit_slot(@next_sequence, frame => wire.write_frame(edit frame, check, payload))
+  proof {
+    prove wire.is_frame(@frames.held(@next_sequence), check, payload)
+    holds_payload(@frames, stream, @next_sequence)
+    takes_frame(old @frames, @frames, stream, @next_sequence, 0)
+  }
+
   @next_sequence += 1
+  @sent = proof_only(@sent + [payload])
   size
 }
 
 // Ends the stream, and returns the `clean_gap` closing packets that protect its last payloads. Send
 // them at the usual pace, or one burst could take them all.
 pub fn Sender.finish(take self) -> List<List<u8>> {
+  spec stream = (old self).stream()
+
   claim result.size == (old self).code.clean_gap()
+  claim every i, packet in result { packet == stream.packet(stream.payloads.size + i) }
 
   var packets = List<List<u8>>()
   for position in 0..@code.span() {
-    (size, _) = @write_packet(wire.closing_header(@next_sequence), u16(position).be_bytes())
+    invariant packets.size == position and @packet.size == (old @packet).size
+    invariant every i, packet in packets { packet == stream.packet(@next_sequence + i) }
+    invariant is_parity_mix(@parity, @code, @frames)
+      and holds_frames(@frames, stream, @next_sequence + position)
+
+    sequence: Sequence = @next_sequence + position
+    (header, body) = (wire.closing_header(sequence), u16(position).be_bytes())
+    prove header == (1 << 63) + sequence and body == big_endian_bytes(position, 2)
+    (size, _) = write_packet(
+      edit @packet,
+      @frames,
+      @parity,
+      @identity,
+      sequence,
+      header,
+      body,
+      proof_only(stream),
+    )
     packets.push(copy @packet[..size])
-    @frames.edit_slot(@next_sequence, frame => frame.fill(0))
-    @next_sequence += 1
+    spec before = @frames
+    @frames.edit_slot(sequence, frame => frame.fill(0))
+    proof {
+      holds_zeros(@frames, stream, sequence)
+      takes_frame(before, @frames, stream, sequence, 0)
+    }
   }
 
   packets
 }
 
 // Returns the packet's size, and the checksum for its frame.
-fn Sender.write_packet(edit self, header: u64, body: [u8]) -> (Size, u32) {
+fn write_packet(
+  edit packet: [u8],
+  frames: Ring,
+  parity: Mix,
+  identity: u32,
+  sequence: Sequence,
+  header: u64,
+  body: [u8],
+  stream: ProofOnly<Stream>,
+) -> (Size, u32) {
+  proved require is_parity_mix(parity, stream.code, frames)
+    and holds_frames(frames, stream, sequence)
+  proved require header_size + body.size + (parity.size + block_size - 1) / block_size * block_size
+    <= packet.size
+
+  claim result.0 <= packet.size
+    and packet[..result.0] == wire.packet_of(identity, header, body, stream.parity(sequence))
+  claim result.1 == wire.check_of(identity, header, body)
+
   parity_at = header_size + body.size
-  check = wire.write_start(edit @packet, @identity, header, body)
-  @frames.mix_into(edit @packet[parity_at..], @parity, @frames.place(@next_sequence))
-  (wire.write_end(edit @packet, check, parity_at, @code.parity_size()), check)
+  check = wire.write_start(edit packet, identity, header, body)
+  frames.mix_into(edit packet[parity_at..], parity, frames.place(sequence))
+  proof mixes_parity(frames, parity, stream, sequence, packet[parity_at..])
+  prove packet[..parity_at + parity.size]
+    == big_endian_bytes(header, 8) + body + stream.parity(sequence)
+  (wire.write_end(edit packet, check, parity_at, parity.size), check)
 }

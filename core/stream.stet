@@ -1,6 +1,7 @@
 // What a stream's packets are, said plainly and a byte at a time, for claims to use. None of this
 // is compiled, and it knows nothing of taps, rings or short packets.
-import ./code { Code }
+import ./code { Code, Tap }
+import ./ring { xor_regroups }
 import ./wire { check_of, frame_byte, packet_of }
 
 part proofs/stream
@@ -65,6 +66,10 @@ pub spec fn Stream.packet(self, n: Int) -> [u8] {
   packet_of(@identity, (1 << 63) + n, big_endian_bytes(n - @payloads.size, 2), @parity(n))
 }
 
+pub spec fn Stream.followed_by(self, payload: [u8]) -> Stream {
+  Stream { ..self, payloads: @payloads + [payload] }
+}
+
 // Whether a sender could have sent it.
 pub spec fn Stream.is_valid(self) -> Bool {
   @payloads.size + @code.span() <= 1 << 62
@@ -98,4 +103,21 @@ pub proof fn burst_is_recoverable(sent: Stream, other: Stream, first: Int, end: 
 
   burst_has_same_frames(sent, other, first, end, lost + 1, lost + gap)
   same_payload(sent, other, lost)
+}
+
+// A packet doesn't depend on later payloads, so what was sent is the same in the finished stream.
+pub proof fn packet_stays(stream: Stream, payload: [u8], n: Int) {
+  require n < stream.payloads.size
+
+  claim stream.followed_by(payload).packet(n) == stream.packet(n)
+
+  spec (longer, size) = (stream.followed_by(payload), stream.code.symbol_size)
+  prove every at in 0..stream.code.parity_size() {
+    longer.parity(n)[at] == stream.parity(n)[at]
+  } by {
+    byte_symbol(at, size, stream.code.columns())
+    diagonal_stays(stream, payload, n - stream.code.span() - at / size, at % size)
+  }
+
+  prove longer.parity(n) == stream.parity(n)
 }

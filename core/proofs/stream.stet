@@ -283,3 +283,82 @@ proof fn same_payload(a: Stream, b: Stream, n: Int) {
     prove a.byte(n, 4 + i) == x[i] and b.byte(n, 4 + i) == y[i]
   }
 }
+
+// What the first `count` taps put in a column.
+pub spec fn tap_sum(taps: [Tap], count: Int, symbols: [u8], column: Int) -> u8 {
+  decreases count
+
+  tap = taps.get(count - 1) else return 0
+  symbol = if tap.column <= column < tap.column + tap.size {
+    symbols.get(tap.row + column - tap.column) else 0
+  } else {
+    0
+  }
+
+  tap_sum(taps, count - 1, symbols, column) ^ symbol
+}
+
+proof fn taps_cut_matrix(code: Code, taps: [Tap], count: Int, symbols: [u8], column: Int) {
+  spec corner = code.corner(taps, count)
+
+  require code.has_taps(taps) and 0 <= count <= taps.size
+  require symbols.size == code.rows and 0 <= column < code.columns()
+  decreases count
+
+  claim 0 <= corner.0 <= code.rows
+  claim column_sum(symbols, code.columns(), column)
+    == tap_sum(taps, count, symbols, column)
+      ^ column_sum(symbols[corner.0..], code.columns() - corner.1, column - corner.1)
+
+  if count == 0 {
+    prove symbols[0..] == symbols
+  } else {
+    spec tap = taps[count - 1]
+    spec symbol = if tap.column <= column < tap.column + tap.size {
+      symbols[tap.row + column - tap.column]
+    } else {
+      u8(0)
+    }
+
+    spec rest = column_sum(symbols[corner.0..], code.columns() - corner.1, column - corner.1)
+    taps_cut_matrix(code, taps, count - 1, symbols, column)
+    if code.is_tall(tap) { prove symbols[tap.row..][tap.size..] == symbols[corner.0..] }
+    prove column_sum(symbols[tap.row..], code.columns() - tap.column, column - tap.column)
+      == symbol ^ rest
+    xor_regroups(tap_sum(taps, count - 1, symbols, column), symbol, rest)
+  }
+}
+
+// The taps are the matrix.
+pub proof fn taps_make_column(code: Code, taps: [Tap], symbols: [u8], column: Int) {
+  require code.has_taps(taps) and symbols.size == code.rows and 0 <= column < code.columns()
+
+  claim tap_sum(taps, taps.size, symbols, column) == column_sum(symbols, code.columns(), column)
+
+  taps_cut_matrix(code, taps, taps.size, symbols, column)
+}
+
+// A byte is in a run of symbols just if its symbol is.
+pub proof fn in_symbols(at: Int, size: Int, first: Int, count: Int) {
+  require at >= 0 and size >= 1
+
+  claim (first * size <= at < first * size + count * size) == (first <= at / size < first + count)
+
+  quotient_bound(at, size, first)
+  quotient_bound(at, size, first + count)
+}
+
+proof fn diagonal_stays(stream: Stream, payload: [u8], first: Int, i: Int) {
+  spec longer = stream.followed_by(payload)
+
+  require first + stream.code.rows <= stream.payloads.size
+
+  claim longer.diagonal(first, i) == stream.diagonal(first, i)
+
+  prove every row in 0..stream.code.rows {
+    longer.diagonal(first, i)[row] == stream.diagonal(first, i)[row]
+  } by {
+    unfold longer.byte(first + row, row * stream.code.symbol_size + i)
+    unfold stream.byte(first + row, row * stream.code.symbol_size + i)
+  }
+}

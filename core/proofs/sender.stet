@@ -1,0 +1,179 @@
+// Why the sender's mix gives the stream's parity.
+part of sender
+
+spec fn are_runs_of(runs: [Run], taps: [Tap], size: Int) -> Bool {
+  runs.size == taps.size and every i, run in runs {
+    run.lag == taps[i].lag
+      and run.size == taps[i].size * size
+      and run.source == taps[i].row * size
+      and run.target == taps[i].column * size
+  }
+}
+
+spec fn is_parity_mix(mix: Mix, code: Code, frames: Ring) -> Bool {
+  frames.fits(code.span() + 1)
+    and frames.slot_size >= code.frame_size()
+    and mix.size == code.parity_size()
+    and mix.slot_size == frames.slot_size
+    and are_runs_of(mix.runs, code.taps(), code.symbol_size)
+}
+
+spec fn holds_frame(frames: Ring, stream: Stream, n: Int) -> Bool {
+  opaque
+
+  frames.is_whole(n)
+    and frames.slot_size >= stream.code.frame_size()
+    and every at in 0..stream.code.frame_size() { frames.held(n)[at] == stream.byte(n, at) }
+}
+
+// Whether the ring has each frame that packet `next`'s parity covers.
+spec fn holds_frames(frames: Ring, stream: Stream, next: Int) -> Bool {
+  every n in next - stream.code.span()..next { holds_frame(frames, stream, n) }
+}
+
+proof fn holds_zeros(frames: Ring, stream: Stream, n: Int) {
+  require frames.is_whole(n) and frames.slot_size >= stream.code.frame_size()
+  require not (0 <= n < stream.payloads.size) and every byte in frames.held(n) { byte == 0 }
+
+  claim holds_frame(frames, stream, n)
+
+  prove every at in 0..stream.code.frame_size() { stream.byte(n, at) == 0 } by {
+    unfold stream.byte(n, at)
+  }
+
+  unfold holds_frame(frames, stream, n)
+}
+
+proof fn holds_payload(frames: Ring, stream: Stream, n: Int) {
+  require frames.is_whole(n)
+    and frames.slot_size >= stream.code.frame_size()
+    and 0 <= n < stream.payloads.size
+  require every at in 0..stream.code.frame_size() {
+    frames.held(n)[at] == wire.frame_byte(
+      wire.check_of(stream.identity, n, stream.payloads[n]),
+      stream.payloads[n],
+      at,
+    )
+  }
+
+  claim holds_frame(frames, stream, n)
+
+  prove every at in 0..stream.code.frame_size() { frames.held(n)[at] == stream.byte(n, at) } by {
+    unfold stream.byte(n, at)
+  }
+
+  unfold holds_frame(frames, stream, n)
+}
+
+proof fn starts_empty(frames: Ring, stream: Stream) {
+  require frames.slot_size >= stream.code.frame_size()
+  require every n: Int {
+    frames.is_whole(n) and every byte in frames.held(n) { byte == 0 }
+  }
+
+  claim holds_frames(frames, stream, 0)
+
+  prove every n in -stream.code.span()..0 { holds_frame(frames, stream, n) } by {
+    holds_zeros(frames, stream, n)
+  }
+}
+
+proof fn still_holds(frames: Ring, stream: Stream, payload: [u8]) {
+  spec (next, longer) = (stream.payloads.size, stream.followed_by(payload))
+
+  require holds_frames(frames, stream, next)
+
+  claim holds_frames(frames, longer, next)
+
+  prove every n in next - stream.code.span()..next { holds_frame(frames, longer, n) } by {
+    prove every at in 0..stream.code.frame_size() { longer.byte(n, at) == stream.byte(n, at) } by {
+      unfold longer.byte(n, at)
+      unfold stream.byte(n, at)
+    }
+
+    prove holds_frame(frames, stream, n)
+    unfold holds_frame(frames, stream, n)
+    unfold holds_frame(frames, longer, n)
+  }
+}
+
+proof fn takes_frame(before: Ring, now: Ring, stream: Stream, next: Int, spilled: Int) {
+  require before.fits(stream.code.span() + 1) and holds_frames(before, stream, next)
+  require 0 <= spilled <= ring.spill
+    and now.only_changed(before, next, spilled)
+    and holds_frame(now, stream, next)
+
+  claim holds_frames(now, stream, next) and holds_frames(now, stream, next + 1)
+
+  prove every n in next - stream.code.span()..next { holds_frame(now, stream, n) } by {
+    prove holds_frame(before, stream, n)
+    unfold holds_frame(before, stream, n)
+    ring.keeps_other_slot(before, now, next, spilled, n, stream.code.span() + 1)
+    unfold holds_frame(now, stream, n)
+  }
+}
+
+proof fn runs_follow_taps(
+  frames: Ring,
+  runs: [Run],
+  taps: [Tap],
+  stream: Stream,
+  next: Int,
+  at: Int,
+  count: Int,
+) {
+  spec (code, size) = (stream.code, stream.code.symbol_size)
+  spec symbols = stream.diagonal(next - code.span() - at / size, at % size)
+
+  require code.has_taps(taps)
+    and are_runs_of(runs, taps, size)
+    and holds_frames(frames, stream, next)
+  require 0 <= at and 0 <= count <= taps.size
+  decreases count
+
+  claim frames.run_sum(runs[..count], next, at) == tap_sum(taps, count, symbols, at / size)
+
+  if count > 0 {
+    spec (tap, run) = (taps[count - 1], runs[count - 1])
+    spec row = tap.row + at / size - tap.column
+    runs_follow_taps(frames, runs, taps, stream, next, at, count - 1)
+    prove runs[..count][..count - 1] == runs[..count - 1]
+    in_symbols(at, size, tap.column, tap.size)
+    if run.covers(at) {
+      symbol_byte(row, at % size, size, code.rows)
+      prove run.source + at - run.target == row * size + at % size
+      prove holds_frame(frames, stream, next - tap.lag)
+      unfold holds_frame(frames, stream, next - tap.lag)
+      prove symbols[row] == stream.byte(next - tap.lag, row * size + at % size)
+      prove frames.held(next - run.lag)[run.source + at - run.target] == symbols[row]
+    }
+  }
+}
+
+proof fn mixes_parity(frames: Ring, mix: Mix, stream: Stream, next: Sequence, out: [u8]) {
+  spec (code, size) = (stream.code, stream.code.symbol_size)
+
+  require is_parity_mix(mix, code, frames) and holds_frames(frames, stream, next)
+  require frames.has_mixed(out, mix, frames.start(next))
+
+  claim out[..mix.size] == stream.parity(next)
+
+  spec taps = code.taps()
+  prove every i, run in mix.runs { frames.can_read(run, next) } by {
+    mul_monotonic(taps[i].column, taps[i].row, size)
+    prove holds_frame(frames, stream, next - run.lag)
+    unfold holds_frame(frames, stream, next - run.lag)
+  }
+
+  prove every at in 0..mix.size { out[at] == stream.parity(next)[at] } by {
+    byte_symbol(at, size, code.columns())
+    runs_follow_taps(frames, mix.runs, taps, stream, next, at, taps.size)
+    prove mix.runs[..taps.size] == mix.runs
+    taps_make_column(
+      code,
+      taps,
+      stream.diagonal(next - code.span() - at / size, at % size),
+      at / size,
+    )
+  }
+}
