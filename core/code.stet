@@ -117,7 +117,7 @@ internal spec fn Code.is_cut_into(self, taps: [Tap]) -> Bool {
 
 internal spec fn Code.has_taps(self, taps: [Tap]) -> Bool {
   (row, column) = @corner(taps, taps.size)
-  @is_cut_into(taps) and row == @rows and taps.size <= @rows + column and column < @columns()
+  @is_cut_into(taps) and row == @rows and taps.size <= @rows and column < @columns()
 }
 
 internal fn Code.taps(self) -> List<Tap> {
@@ -134,7 +134,10 @@ internal fn Code.taps(self) -> List<Tap> {
   while row < @rows and column < @columns() {
     invariant (row == 0 and column == 0) or row >= @columns()
     invariant @is_cut_into(taps) and @corner(taps, taps.size) == (row, column)
-    invariant row <= @rows and column < @columns() and taps.size <= row + column
+    invariant row <= @rows
+      and column < @columns()
+      and (taps.size == 0 or taps.size + @columns() <= row + column + 1)
+    invariant (taps.size == 0) == (row == 0)
     decreases @rows + @columns() - row - column
 
     height = @rows - row

@@ -1,14 +1,29 @@
 // A set of recent packets' numbers, which costs nothing to keep while none is added.
+import ./ledger { Boundary }
 import ./solver { low_bits }
 
 // The bits are for the 128 numbers before `end`, from the lowest of `older` to the highest of
 // `newer`. Earlier numbers are forgotten.
-pub type History { older: u64 = 0, newer: u64 = 0, end: Int = 0 }
+pub type History { older: u64 = 0, newer: u64 = 0, pub readonly end: Boundary = 0 }
 
-pub fn History.new() -> History { History {} }
+// A number that may be a little before the stream's first, or after its last.
+pub type Near = Int where -1024 <= it <= (1 << 62) + 1024
+
+pub spec fn History.holds(self, sequence: Int) -> Bool {
+  has_bit(@older, sequence - @end + 128) or has_bit(@newer, sequence - @end + 64)
+}
+
+pub fn History.new() -> History {
+  claim result.end == 0 and every n: Int { not result.holds(n) }
+
+  History {}
+}
 
 // Bit k says whether `first + k` is in the set.
-pub inline fn History.bits_from(self, first: Int) -> u64 {
+pub inline fn History.bits_from(self, first: Near) -> u64 {
+  claim never panics
+  claim every k in 0..64 { has_bit(result, k) == @holds(first + k) }
+
   age = @end - first
   if age <= 0 { return 0 }
   if age <= 64 { return @newer >> (64 - age) }
@@ -16,11 +31,22 @@ pub inline fn History.bits_from(self, first: Int) -> u64 {
   if age < 192 { @older <<% (age - 128) } else { 0 }
 }
 
-pub fn History.has(self, sequence: Int) -> Bool { @bits_from(sequence) & 1 != 0 }
+pub fn History.has(self, sequence: Near) -> Bool {
+  claim result == @holds(sequence)
+
+  prove has_bit(@bits_from(sequence), 0) == @holds(sequence)
+  @bits_from(sequence) & 1 != 0
+}
 
 // Adds the numbers in `first..end`, which have to follow any that were added before.
-pub fn History.add(edit self, first: Int, end: Int) {
+pub fn History.add(edit self, first: Int, end: Boundary) {
   require @end <= first < end
+
+  claim never panics
+  claim @end == end
+  claim every n: Int {
+    @holds(n) == (n >= end - 128 and (first <= n < end or (old self).holds(n)))
+  }
 
   count = end - first
   (@older, @newer) =
@@ -28,7 +54,11 @@ pub fn History.add(edit self, first: Int, end: Int) {
   @end = end
 }
 
-pub inline fn History.remove(edit self, sequence: Int) {
+pub inline fn History.remove(edit self, sequence: Near) {
+  claim never panics
+  claim @end == old @end
+  claim every n: Int { @holds(n) == (n != sequence and (old self).holds(n)) }
+
   age = @end - sequence
   if 0 < age <= 64 {
     @newer &= ~(u64(1) << (64 - age))
@@ -39,5 +69,7 @@ pub inline fn History.remove(edit self, sequence: Int) {
 
 // A word whose top `count` bits are set, as far as it has them.
 inline fn high_bits(count: Int) -> u64 {
+  claim every k in 0..64 { has_bit(result, k) == (k >= 64 - count) }
+
   if count <= 0 { 0 } else if count >= 64 { ~u64(0) } else { ~low_bits(64 - count) }
 }

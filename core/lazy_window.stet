@@ -4,7 +4,7 @@
 // can be rebuilt before then. Until that time this only keeps what arrives. It then rebuilds the
 // frame in one go, or tries again whenever a packet comes that could help.
 import ./code { Code }
-import ./history { History }
+import ./history { History, Near }
 import ./peeler { Codeword, Peeler }
 import ./plan { Plan }
 import ./ring { Ring, block_size }
@@ -161,24 +161,25 @@ fn LazyWindow.find_ready(edit self, sequence: Sequence, was_lost: Bool, first_op
   if complete.count_ones() > 1 { @turns = @count_turns(sequence, was_lost, first) }
 }
 
-// Counts the symbols that follow from packet `sequence`, and says how far the count had come at the
-// last one of each frame from `first` on.
-fn LazyWindow.count_turns(self, sequence: Sequence, was_lost: Bool, first: Int) -> [u16; 64] {
-  var turns = [u16(0); 64], count: u16 = 0
-  for diagonal in reverse sequence - @code.span() - @code.columns() + 1..sequence + 1 {
+// Numbers the symbols that follow from packet `sequence` in the order that they'd be found, and
+// gives the number of the last one of each frame from `first` on.
+fn LazyWindow.count_turns(self, sequence: Sequence, was_lost: Bool, first: Near) -> [u16; 64] {
+  var turns = [u16(0); 64]
+  for place in 0..u8(@code.span() + @code.columns()) {
+    diagonal: Near = sequence - place
     codeword = Codeword {
       unknown: @lost.bits_from(diagonal) & low_bits(@code.rows),
       arrived: @arrived_from(diagonal + @code.span()) & low_bits(@code.columns()),
     }
 
-    place = sequence - diagonal
     if codeword.unknown == 0 or (place < @code.span() and not (was_lost and place < @code.rows)) {
       continue
     }
 
-    @peeler.add(codeword, place, row => {
-      count += 1
-      if edit turns.get(diagonal + row - first) is some(turn) { turn = count }
+    @peeler.add(codeword, place, (row, unknown) => {
+      if edit turns.get(diagonal + row - first) is some(turn) {
+        turn = (u16(place) << 8) | u16(~unknown)
+      }
     })
   }
 

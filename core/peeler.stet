@@ -1,19 +1,20 @@
 // Says in what order an EagerWindow would find a codeword's symbols, without touching their bytes.
 // When one packet completes several frames, that's the order of their events.
-import ./code { Code }
-import ./solver { each_bit, max_delay }
+import ./code { Code, Count }
+import ./solver { Bit, max_delay, pop_bit }
 
 // A bit for each of a codeword's rows that's unknown, and for each column whose parity has arrived.
 pub data Codeword { unknown: u64, arrived: u64 }
 
 // The matrix, read both ways.
-pub type Peeler { span: Int, rows_of_column: List<u64>, columns_of_row: List<u64> }
+pub type Peeler { pub readonly span: Count, rows_of_column: [u64; 64], columns_of_row: [u64; 64] }
 
 pub fn Peeler.new(code: Code) -> Peeler {
   require code.delay <= max_delay
 
-  var rows_of_column = List.filled(code.columns(), u64(0))
-  var columns_of_row = List.filled(code.rows, u64(0))
+  claim result.span == code.span()
+
+  var rows_of_column = [u64(0); 64], columns_of_row = [u64(0); 64]
   for tap in code.taps() {
     for i in 0..tap.size {
       rows_of_column[tap.column + i] |= u64(1) << (tap.row + i)
@@ -25,8 +26,13 @@ pub fn Peeler.new(code: Code) -> Peeler {
 }
 
 // Calls `found` with each row that follows from the symbol that has just come, which `codeword` has
-// already. Its place is its row, or for parity, `span` more than its column.
-pub fn Peeler.add(self, codeword: Codeword, place: Int, found: fn(Int)) {
+// already, and with how many were unknown until then. The symbol's place is its row, or for parity,
+// `span` more than its column.
+pub fn Peeler.add(self, codeword: Codeword, place: Size, found: fn(Bit, u8)) {
+  require @span <= max_delay and place <= @span + max_delay
+
+  claim terminates
+
   if place < @span {
     var before = @settled(Codeword { ..codeword, unknown: codeword.unknown | (u64(1) << place) })
     @learn(edit before, place, found)
@@ -38,23 +44,43 @@ pub fn Peeler.add(self, codeword: Codeword, place: Int, found: fn(Int)) {
 }
 
 fn Peeler.settled(self, take codeword: Codeword) -> Codeword {
-  each_bit(codeword.arrived, column => @peel(edit codeword, column, _ => {}))
+  var columns = codeword.arrived
+  while columns != 0 {
+    @peel(edit codeword, pop_bit(edit columns), (_, _) => {})
+  }
+
   codeword
 }
 
-fn Peeler.peel(self, edit codeword: Codeword, column: Int, found: fn(Int)) {
+fn Peeler.peel(self, edit codeword: Codeword, column: Bit, found: fn(Bit, u8)) {
+  decreases 2 * Int(codeword.unknown.count_ones()) + 1
+
+  claim terminates
+  claim codeword.unknown.count_ones() <= (old codeword.unknown).count_ones()
+
   left = @rows_of_column[column] & codeword.unknown
   if not left.is_power_of_two() { return }
-  found(left.trailing_zeros())
+  row = left.trailing_zeros()
+  found(row, u8(codeword.unknown.count_ones()))
+  prove (codeword.unknown & ~(u64(1) << row)).count_ones() < codeword.unknown.count_ones()
 
-  // allow(may-not-terminate): each call makes one of at most 63 rows known.
-  @learn(edit codeword, left.trailing_zeros(), found)
+  // allow(deep-input): each call makes one of at most 64 rows known.
+  @learn(edit codeword, row, found)
 }
 
-fn Peeler.learn(self, edit codeword: Codeword, row: Int, found: fn(Int)) {
+fn Peeler.learn(self, edit codeword: Codeword, row: Bit, found: fn(Bit, u8)) {
+  decreases 2 * (codeword.unknown & ~(u64(1) << row)).count_ones() + 2
+
+  spec left = (old codeword.unknown & ~(u64(1) << row)).count_ones()
+
+  claim terminates
+  claim codeword.unknown.count_ones() <= left
+
   codeword.unknown &= ~(u64(1) << row)
   var columns = @columns_of_row[row] & codeword.arrived
   while columns != 0 {
+    invariant codeword.unknown.count_ones() <= left
+
     last = columns.bit_width() - 1
     columns ^= u64(1) << last
     @peel(edit codeword, last, found)

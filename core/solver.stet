@@ -4,13 +4,15 @@
 // arrived or can be found from another. The matrix has no cycles, so following that rule finds all
 // that can be found, and never comes back to where it was. A tap takes a whole run of symbols from
 // one packet, so the search goes a tap at a time, with a bit for each row.
-import ./code { Code }
+import ./code { Code, Tap }
 import ./ring { Run }
+
+part proofs/solver
 
 // A word has a bit for each row, each tap, and each packet from a frame to its deadline.
 pub const max_delay = 63
 pub type Offset = Int where -max_delay <= it <= max_delay
-type Bit = Int where 0 <= it <= max_delay
+pub type Bit = Int where 0 <= it <= max_delay
 
 // What's known of the packets around a lost frame. Bit k of each word is for the packet that's k
 // after it, except that `lost_before` starts 64 earlier.
@@ -32,49 +34,108 @@ data Square {
   lag: Bit,
 
   // The other taps that share a row with it, and those that share a column.
-  beside: u64 = 0,
-  stacked: u64 = 0,
+  beside: u64,
+  stacked: u64,
 }
 
-pub type Solver { code: Code, squares: List<Square> }
+pub type Solver { pub readonly code: Code, squares: List<Square> }
+  claim @code.delay <= max_delay and are_squares_of(@squares, @code.taps(), @code)
 
 pub fn Solver.new(code: Code) -> Solver {
   require code.delay <= max_delay
 
-  var squares = code.taps().map(tap => {
-    Square { rows: low_bits(tap.size) << tap.row, shift: tap.row - tap.column, lag: tap.lag }
-  })
+  claim result.code == code
 
-  for i in 0..squares.size {
-    for j in 0..squares.size {
-      if i == j { continue }
-      (one, other) = (squares[i], squares[j])
-      if one.rows & other.rows != 0 { squares[i].beside |= u64(1) << j }
-      if one.columns() & other.columns() != 0 { squares[i].stacked |= u64(1) << j }
+  taps = code.taps()
+  squares = List.filled_by(taps.size, index => square_of(code, taps, index))
+  Solver { code, squares }
+}
+
+fn square_of(code: Code, taps: [Tap], index: Size) -> Square {
+  proved require code.delay <= max_delay and code.has_taps(taps) and index < taps.size
+
+  claim never panics
+  claim is_square_of(result, taps, index, code)
+
+  tap = taps[index]
+  var beside = u64(0), stacked = u64(0)
+  for j, other in taps {
+    invariant has_neighbors(beside, stacked, taps, index, code)
+
+    if j == index { continue }
+    proof later_taps_are_clear(code, taps, min(j, index), max(j, index))
+    if other.row < tap.row + tap.size and tap.row < other.row + other.size {
+      beside = with_bit(beside, j)
+    }
+
+    if other.column < tap.column + tap.size and tap.column < other.column + other.size {
+      stacked = with_bit(stacked, j)
     }
   }
 
-  Solver { code, squares }
+  proof spans_bits(tap.row, tap.size)
+  Square {
+    rows: low_bits(tap.size) << tap.row,
+    shift: tap.row - tap.column,
+    lag: tap.lag,
+    beside,
+    stacked,
+  }
 }
 
 fn Square.columns(self) -> u64 { @rows >> @shift }
 
 // The tap's rows in some of the columns.
-fn Square.rows_in(self, columns: u64) -> u64 { (columns & @columns()) << @shift }
+fn Square.rows_in(self, columns: u64) -> u64 {
+  claim never panics
+  claim every k in 0..64 {
+    has_bit(result, k) == (has_bit(@rows, k) and has_bit(columns, k - @shift))
+  }
 
-pub fn low_bits(count: Bit) -> u64 { (u64(1) << count) - 1 }
+  proof moves_up(columns, @rows, @shift)
+  (columns & @columns()) << @shift
+}
+
+pub fn low_bits(count: Bit) -> u64 {
+  claim every k in 0..64 { has_bit(result, k) == (k < count) }
+
+  (u64(1) << count) - 1
+}
+
+pub inline fn with_bit(bits: u64, place: Bit) -> u64 {
+  claim every k in 0..64 { has_bit(result, k) == (k == place or has_bit(bits, k)) }
+
+  bits | (u64(1) << place)
+}
+
+// Clears the lowest bit that's set, and returns its place.
+pub inline fn pop_bit(edit bits: u64) -> Bit {
+  proved require bits != 0
+
+  claim has_bit(old bits, result) and bits < old bits
+  claim every k in 0..64 { has_bit(bits, k) == (k > result and has_bit(old bits, k)) }
+  claim every k in 0..result { not has_bit(old bits, k) }
+
+  place = bits.trailing_zeros()
+  bits &= bits - 1
+  place
+}
+
+pub spec fn is_subset(some_bits: u64, all_bits: u64) -> Bool {
+  every k in 0..64 { not has_bit(some_bits, k) or has_bit(all_bits, k) }
+}
 
 // Calls `visit` with the place of each bit that's set, from the lowest.
 pub inline fn each_bit(bits: u64, visit: fn(Int)) {
   var rest = bits
-  while rest != 0 {
-    visit(rest.trailing_zeros())
-    rest &= rest - 1
-  }
+  while rest != 0 { visit(pop_bit(edit rest)) }
 }
 
 // Some of the lost frame's rows that can't be found. It's 0 only if all of them can.
 pub fn Solver.unfound_rows(self, losses: Losses) -> u64 {
+  claim never panics except ["deep recursion"]
+  claim terminates
+
   // The first tap's rows are in no other. Most hopeless frames fail at one end of them, and those
   // two rows are far quicker to search than the rest.
   ends = 1 | (u64(1) << (@code.columns() - 1))
@@ -86,32 +147,52 @@ pub fn Solver.unfound_rows(self, losses: Losses) -> u64 {
 
 // Which of the `wanted` rows of the frame at `offset` can be found from any of these taps.
 fn Solver.found_by_any(self, taps: u64, losses: Losses, offset: Offset, wanted: u64) -> u64 {
+  proved require @has_taps(taps)
+  decreases 2 * @steps_by(taps, 64)
+
+  claim never panics except ["deep recursion"]
+  claim terminates
+
   var left = wanted, rest = taps
   while rest != 0 and left != 0 {
-    tap = rest.trailing_zeros()
-    rest &= rest - 1
-    left &= ~@found_by(tap, losses, offset, left)
+    invariant is_subset(rest, taps)
+
+    left &= ~@found_by(pop_bit(edit rest), losses, offset, left)
   }
 
   wanted & ~left
 }
 
 inline fn Solver.found_by(self, tap: Int, losses: Losses, offset: Offset, wanted: u64) -> u64 {
+  proved require 0 <= tap < @squares.size
+  decreases 2 * @steps_from_row(tap) + 1
+
+  claim never panics except ["deep recursion"]
+  claim terminates
+  claim is_subset(result, wanted) and is_subset(result, @squares[tap].rows)
+  claim result == 0 or 0 <= offset + @squares[tap].lag <= max_delay
+
   square = @squares[tap]
   carrier = offset + square.lag
-  var columns = (wanted & square.rows) >> square.shift
+  var columns = (wanted & square.rows) >> square.shift, stacked = square.stacked
   if columns == 0 or not losses.has_arrived(carrier) { return 0 }
 
-  each_bit(square.stacked, index => {
+  while stacked != 0 {
+    invariant is_subset(stacked, square.stacked)
+    invariant is_subset(columns, (wanted & square.rows) >> square.shift)
+
+    index = pop_bit(edit stacked)
+    proof gets_nearer(self, tap, index)
     other = @squares[index]
     needed = other.rows_in(columns)
     if needed != 0 and losses.is_lost(carrier - other.lag) {
-      // allow(may-not-terminate): the search never returns to a row, and there are at most 63.
+      // allow(deep-input): a search crosses each of at most 63 squares no more than twice.
       found = @found_by_any(other.beside, losses, carrier - other.lag, needed)
       columns &= ~((needed & ~found) >> other.shift)
     }
-  })
+  }
 
+  proof shifts_down(wanted & square.rows, square.shift)
   square.rows_in(columns)
 }
 
@@ -123,40 +204,71 @@ pub fn Solver.runs(self, losses: Losses, add: fn(Run)) {
 }
 
 fn Solver.runs_by_any(self, taps: u64, losses: Losses, offset: Offset, wanted: u64, add: fn(Run)) {
-  var left = wanted
-  each_bit(taps, tap => {
+  proved require @has_taps(taps) and lands_in_frame(wanted, 0, -offset, @code.rows, @code)
+  decreases @steps_by(taps, 64)
+
+  claim terminates
+
+  var left = wanted, rest = taps
+  while rest != 0 {
+    invariant is_subset(rest, taps) and is_subset(left, wanted)
+
+    tap = pop_bit(edit rest)
     square = @squares[tap]
     found = @found_by(tap, losses, offset, left)
-    if found != 0 {
-      left &= ~found
-      carrier = offset + square.lag
-      columns = found >> square.shift
-      @add_runs(columns, carrier, @code.rows, square.shift - offset, add)
-      each_bit(square.stacked, index => {
-        other = @squares[index]
-        (rows, source) = (other.rows_in(columns), carrier - other.lag)
-        if rows != 0 and losses.is_lost(source) {
-          // allow(may-not-terminate): it goes where the search did.
-          @runs_by_any(other.beside, losses, source, rows, add)
-        } else {
-          @add_runs(rows, source, 0, -source, add)
-        }
-      })
+    if found == 0 { continue }
+    left &= ~found
+    carrier = offset + square.lag
+    columns = found >> square.shift
+    proof columns_land(self, tap, found, wanted, offset)
+    @add_runs(columns, carrier, @code.rows, square.shift - offset, add)
+
+    var stacked = square.stacked
+    while stacked != 0 {
+      invariant is_subset(stacked, square.stacked)
+
+      index = pop_bit(edit stacked)
+      proof {
+        gets_nearer(self, tap, index)
+        rows_land(self, index, columns, square.shift - offset)
+      }
+
+      other = @squares[index]
+      (rows, source) = (other.rows_in(columns), carrier - other.lag)
+      prove lands_in_frame(rows, 0, -source, @code.rows, @code)
+      if rows != 0 and losses.is_lost(source) {
+        // allow(deep-input): it goes where the search did.
+        @runs_by_any(other.beside, losses, source, rows, add)
+      } else {
+        @add_runs(rows, source, 0, -source, add)
+      }
     }
-  })
+  }
 }
 
 // Adds a run for each stretch of `symbols`. Symbol i is at `start + i` in the slot of the packet at
 // `offset`, and goes into row `i + shift` of the lost frame.
-fn Solver.add_runs(self, symbols: u64, offset: Int, start: Size, shift: Int, add: fn(Run)) {
+fn Solver.add_runs(self, symbols: u64, offset: Offset, start: Size, shift: Int, add: fn(Run)) {
+  proved require lands_in_frame(symbols, start, shift, @code.rows + @code.columns(), @code)
+
+  claim terminates
+
   size = @code.symbol_size
-  each_bit(symbols & ~(symbols << 1), first => {
+  var firsts = symbols & ~(symbols <<% 1)
+  while firsts != 0 {
+    invariant is_subset(firsts, symbols)
+
+    first = pop_bit(edit firsts)
     count = (~(symbols >> first)).trailing_zeros()
-    add(Run {
-      lag: -offset,
-      source: (start + first) * size,
-      target: (first + shift) * size,
-      size: count * size,
-    })
-  })
+    proof stretch_fits(symbols, start, shift, first, count, @code)
+    (source, target) = ((start + first) * size, (first + shift) * size)
+    @give(Run { lag: -offset, source, target, size: count * size }, add)
+  }
+}
+
+// Every run goes through here, so each is proved to be within a slot and within the lost frame.
+inline fn Solver.give(self, run: Run, add: fn(Run)) {
+  proved require run.fits(@code.frame_size() + @code.parity_size(), @code.frame_size())
+
+  add(run)
 }
