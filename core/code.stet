@@ -49,6 +49,7 @@ pub type Code {
   internal readonly symbol_size: SymbolSize,
   internal readonly rows: Count,
 } where burst <= delay and rows <= delay and max_payload + frame_overhead <= rows * symbol_size
+  claim @rows * @symbol_size < 1 << 18
 
 // Makes a code that repairs any `burst` losses in a row within `delay` packets, for payloads of up
 // to `max_payload` bytes.

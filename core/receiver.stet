@@ -3,12 +3,15 @@ import ./code { Code, Count }
 import ./eager_window { EagerWindow }
 import ./lazy_window { LazyWindow }
 import ./ledger { Boundary, Gap, Ledger }
+import ./ring { Ring }
 import ./runs { ShortSize }
 import ./short_wire { Short }
 import ./solver
 import ./wire {
   Newest, Packet, Sequence, body_of, checksum_size, has_payload, header_size, length_in, number_of,
 }
+
+part proofs/receiver
 
 // Each payload of a stream is in exactly one event. Its bytes are only lent to the listener.
 pub type Event = intact(Sequence, [u8]) | repaired(Sequence, [u8]) | missing(Gap)
@@ -69,7 +72,9 @@ fn Window.newest(self) -> Newest {
   }
 }
 
-fn Window.add(edit self, packet: Packet, first_open: Int) {
+fn Window.add(edit self, packet: Packet, first_open: Boundary) {
+  proved require if self is :lazy(window) { packet.fits(window.code) }
+
   claim @newest() == max((old self).newest(), packet.sequence)
 
   match edit self {
@@ -107,6 +112,7 @@ pub unique type Receiver {
   // How many payloads the stream has, once a closing packet has said so.
   pub readonly length: Sequence? = none,
 }
+  claim if @window is :lazy(window) { window.code == @code } else { @code.delay > solver.max_delay }
   claim @span == @code.span() and @ledger.reach() >= @code.delay
   claim if @short.limit > 0 {
     @length is none
@@ -272,6 +278,7 @@ inline fn Receiver.accept_next(
 // An earlier packet is awaited, so this one's parity may be needed.
 fn Receiver.hand_over_and_keep(edit self, sequence: Sequence, parity: [u8]) {
   proved require sequence <= @window.newest() and sequence - @ledger.first_open <= @code.delay
+  proved require @short.limit > 0 and parity.size == @short.parity_size
 
   claim @window.newest() == (old @window).newest() and @length == old @length
   claim handed_over(old @ledger, @ledger, sequence)
@@ -288,7 +295,7 @@ fn Receiver.admit(edit self, bytes: [u8]) -> Packet fails Refusal {
   claim if fails { identical(self, old self) }
   claim identical(@ledger, old @ledger) and identical(@window, old @window)
   claim if succeeds {
-    result.sequence == number_of(bytes) and @agrees_on_length(result)
+    result.sequence == number_of(bytes) and @agrees_on_length(result) and result.fits(@code)
   }
 
   claim if succeeds {
@@ -310,7 +317,7 @@ fn Receiver.admit(edit self, bytes: [u8]) -> Packet fails Refusal {
 // Adds a packet to the window. Returns true if it has a payload that's now to be handed over.
 fn Receiver.take_in(edit self, packet: Packet) -> Bool {
   proved require @ledger.first_open >= end_before(packet.sequence - @code.delay, @length)
-  proved require @agrees_on_length(packet)
+  proved require @agrees_on_length(packet) and packet.fits(@code)
 
   claim @window.newest() == max((old @window).newest(), packet.sequence) and @length == old @length
   claim result == (packet.body is :payload(_, _) and (old @ledger).is_awaited(packet.sequence))

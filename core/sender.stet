@@ -50,6 +50,7 @@ spec fn Sender.stream(self) -> Stream {
 // The id tells this stream from others that might reach the same receiver. Use a new one each time
 // that a sender starts.
 pub fn Sender.new(code: Code, stream_id: u32) -> Sender {
+  claim never panics
   claim result.stream() == Stream { code, identity: wire.identity(code, stream_id), payloads: [] }
 
   // A short packet's frame is written before its parity is worked out, so it needs its own slot.
@@ -110,6 +111,7 @@ spec fn Sender.has_sent(self, before: Stream, payload: [u8], size: Int) -> Bool 
 // Writes the next packet, and returns its size.
 fn Sender.encode(edit self, payload: [u8]) -> Size fails TooLarge {
   claim never allocates
+  claim never panics except [sequence_after]
   claim fails == (payload.size > @code.max_payload)
   claim if fails { identical(self, old self) } else { @next_sequence == old @next_sequence + 1 }
   claim if succeeds { @has_sent((old self).stream(), payload, result) }
@@ -147,7 +149,7 @@ fn Sender.encode_short(edit self, payload: [u8]) -> Size {
   proof mixes_parity(@frames, @parity, stream, @next_sequence, @packet[parity_at..])
   prove @packet[..parity_at + @parity.size]
     == big_endian_bytes(@next_sequence, 8) + payload + stream.parity(@next_sequence)
-  @next_sequence += 1
+  @next_sequence = sequence_after(@next_sequence, 1)
   @sent = proof_only(@sent + [payload])
   wire.write_end(edit @packet, check, parity_at, @short.parity_size)
 }
@@ -169,6 +171,7 @@ fn Sender.encode_any(edit self, payload: [u8]) -> Size {
     payload,
     proof_only(stream),
   )
+  prove payload.size + 5 <= @code.frame_size() <= @frames.slot_size
   @frames.edit_slot(@next_sequence, frame => wire.write_frame(edit frame, check, payload))
   proof {
     prove wire.is_frame(@frames.held(@next_sequence), check, payload)
@@ -176,16 +179,20 @@ fn Sender.encode_any(edit self, payload: [u8]) -> Size {
     takes_frame(old @frames, @frames, stream, @next_sequence, 0)
   }
 
-  @next_sequence += 1
+  @next_sequence = sequence_after(@next_sequence, 1)
   @sent = proof_only(@sent + [payload])
   size
 }
+
+// This panics if the numbers run out, which would take over a century.
+inline fn sequence_after(sequence: Sequence, count: Int) -> Sequence { sequence + count }
 
 // Ends the stream, and returns the `clean_gap` closing packets that protect its last payloads. Send
 // them at the usual pace, or one burst could take them all.
 pub fn Sender.finish(take self) -> List<List<u8>> {
   spec stream = (old self).stream()
 
+  claim never panics except [sequence_after]
   claim result.size == (old self).code.clean_gap()
   claim every i, packet in result { packet == stream.packet(stream.payloads.size + i) }
 
@@ -196,7 +203,7 @@ pub fn Sender.finish(take self) -> List<List<u8>> {
     invariant is_parity_mix(@parity, @code, @frames)
       and holds_frames(@frames, stream, @next_sequence + position)
 
-    sequence: Sequence = @next_sequence + position
+    sequence = sequence_after(@next_sequence, position)
     (header, body) = (wire.closing_header(sequence), u16(position).be_bytes())
     prove header == (1 << 63) + sequence and body == big_endian_bytes(position, 2)
     (size, _) = write_packet(
@@ -234,8 +241,7 @@ fn write_packet(
 ) -> (Size, u32) {
   proved require is_parity_mix(parity, stream.code, frames)
     and holds_frames(frames, stream, sequence)
-  proved require header_size + body.size + (parity.size + block_size - 1) / block_size * block_size
-    <= packet.size
+  proved require header_size + body.size + parity.size + block_size <= packet.size
 
   claim result.0 <= packet.size
     and packet[..result.0] == wire.packet_of(identity, header, body, stream.parity(sequence))

@@ -108,6 +108,12 @@ pub inline fn with_bit(bits: u64, place: Bit) -> u64 {
   bits | (u64(1) << place)
 }
 
+pub inline fn without_bit(bits: u64, place: Bit) -> u64 {
+  claim every k in 0..64 { has_bit(result, k) == (k != place and has_bit(bits, k)) }
+
+  bits & ~(u64(1) << place)
+}
+
 // Clears the lowest bit that's set, and returns its place.
 pub inline fn pop_bit(edit bits: u64) -> Bit {
   proved require bits != 0
@@ -123,12 +129,6 @@ pub inline fn pop_bit(edit bits: u64) -> Bit {
 
 pub spec fn is_subset(some_bits: u64, all_bits: u64) -> Bool {
   every k in 0..64 { not has_bit(some_bits, k) or has_bit(all_bits, k) }
-}
-
-// Calls `visit` with the place of each bit that's set, from the lowest.
-pub inline fn each_bit(bits: u64, visit: fn(Int)) {
-  var rest = bits
-  while rest != 0 { visit(pop_bit(edit rest)) }
 }
 
 // Some of the lost frame's rows that can't be found. It's 0 only if all of them can.

@@ -69,7 +69,10 @@ test "a frame can be rebuilt just if each of its symbols can, and its runs give 
     is_possible = List.filled_by(code.rows, row => row).all(row => can_find(code, losses, row))
     unfound = Solver.new(code).unfound_rows(losses)
     expect (unfound == 0) == is_possible
-    each_bit(unfound, row => { expect not can_find(code, losses, row) })
+    for row in 0..64 {
+      if (unfound >> row) & 1 != 0 { expect not can_find(code, losses, row) }
+    }
+
     if is_possible { expect_runs_rebuild(code, losses) }
   }
 }

@@ -81,6 +81,14 @@ pub fn overhead(code: Code) -> Size { header_size + code.parity_size() + checksu
 
 pub data Packet { sequence: Sequence, body: Body, parity: [u8] }
 
+// What the windows rely on in a packet, all of which `read_packet` makes sure of.
+pub spec fn Packet.fits(self, code: Code) -> Bool {
+  @parity.size == code.parity_size() and match @body {
+    :payload(payload, _) => payload.size <= code.max_payload
+    :closing(length) => @sequence - code.span() < length <= @sequence
+  }
+}
+
 // A payload comes with the checksum that goes in its frame, and a closing packet with the number of
 // payloads in the stream.
 pub type Body = payload([u8], u32) | closing(Sequence)
@@ -166,8 +174,7 @@ pub fn read_packet(bytes: [u8], code: Code, identity: u32) -> Packet? {
   from bytes
 
   claim never panics
-  claim if result is some(packet) { packet.parity.size == code.parity_size() }
-  claim if result?.body is some(:payload(payload, _)) { payload.size <= code.max_payload }
+  claim if result is some(packet) { packet.fits(code) }
   claim match result {
     none => not has_payload(bytes, code, identity) and length_in(bytes, code, identity) is none
     some(packet) => packet.sequence == number_of(bytes)
