@@ -43,7 +43,7 @@ pub type LazyWindow {
   rebuilt: List<u8>,
 }
   claim @solver.code == @code and @peeler.span == @code.span()
-  claim @slots.can_mix(@rebuilt.size, @plan.mix, 0) and @plan.mix.size == @code.frame_size()
+  claim @slots.can_mix(@rebuilt.size, @plan.mix, 0) and @plan.code == @code
   claim @slots.fits(@code.delay + @code.rows)
     and @slots.slot_size >= @code.frame_size() + @code.parity_size()
   claim @absent.end <= @newest + 1 and @lost.end <= @newest + 1

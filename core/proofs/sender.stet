@@ -18,51 +18,9 @@ spec fn is_parity_mix(mix: Mix, code: Code, frames: Ring) -> Bool {
     and are_runs_of(mix.runs, code.taps(), code.symbol_size)
 }
 
-spec fn holds_frame(frames: Ring, stream: Stream, n: Int) -> Bool {
-  opaque
-
-  frames.is_whole(n)
-    and frames.slot_size >= stream.code.frame_size()
-    and every at in 0..stream.code.frame_size() { frames.held(n)[at] == stream.byte(n, at) }
-}
-
 // Whether the ring has each frame that packet `next`'s parity covers.
 spec fn holds_frames(frames: Ring, stream: Stream, next: Int) -> Bool {
   every n in next - stream.code.span()..next { holds_frame(frames, stream, n) }
-}
-
-proof fn holds_zeros(frames: Ring, stream: Stream, n: Int) {
-  require frames.is_whole(n) and frames.slot_size >= stream.code.frame_size()
-  require not (0 <= n < stream.payloads.size) and every byte in frames.held(n) { byte == 0 }
-
-  claim holds_frame(frames, stream, n)
-
-  prove every at in 0..stream.code.frame_size() { stream.byte(n, at) == 0 } by {
-    unfold stream.byte(n, at)
-  }
-
-  unfold holds_frame(frames, stream, n)
-}
-
-proof fn holds_payload(frames: Ring, stream: Stream, n: Int) {
-  require frames.is_whole(n)
-    and frames.slot_size >= stream.code.frame_size()
-    and 0 <= n < stream.payloads.size
-  require every at in 0..stream.code.frame_size() {
-    frames.held(n)[at] == wire.frame_byte(
-      wire.check_of(stream.identity, n, stream.payloads[n]),
-      stream.payloads[n],
-      at,
-    )
-  }
-
-  claim holds_frame(frames, stream, n)
-
-  prove every at in 0..stream.code.frame_size() { frames.held(n)[at] == stream.byte(n, at) } by {
-    unfold stream.byte(n, at)
-  }
-
-  unfold holds_frame(frames, stream, n)
 }
 
 proof fn starts_empty(frames: Ring, stream: Stream) {
