@@ -3,16 +3,23 @@
 // A frame's first symbol is in just one parity symbol, which comes `span` packets later, so nothing
 // can be rebuilt before then. Until that time this only keeps what arrives. It then rebuilds the
 // frame in one go, or tries again whenever a packet comes that could help.
+import ./burst { Burst }
 import ./code { Code }
 import ./history { History, Near }
 import ./ledger { Boundary }
 import ./peeler { Codeword, Peeler }
-import ./plan { Plan }
+import ./plan { Plan, holds_clean_gaps, is_ordinary, plan_rebuilds }
 import ./ring { Ring, block_size }
 import ./runs { copy_short, max_short }
 import ./short_wire
+import ./slots {
+  holds_frame, holds_parity, holds_payload, holds_zeros, keeps_others, keeps_slot, kept_slot_holds,
+}
 import ./solver { Losses, Solver, is_subset, low_bits, max_delay, pop_bit, with_bit, without_bit }
-import ./wire { Newest, Packet, Sequence }
+import ./stream { Stream }
+import ./wire { Newest, Packet, Sequence, frame_byte }
+
+part proofs/lazy_window
 
 pub type LazyWindow {
   pub readonly code: Code,
@@ -46,18 +53,25 @@ pub type LazyWindow {
   claim @slots.can_mix(@rebuilt.size, @plan.mix, 0) and @plan.code == @code
   claim @slots.fits(@code.delay + @code.rows)
     and @slots.slot_size >= @code.frame_size() + @code.parity_size()
+  claim @code.parity_size() + @code.frame_size() > ring.max_rounded
+    or @slots.slot_size <= ring.max_rounded
   claim @absent.end <= @newest + 1 and @lost.end <= @newest + 1
   claim every k in 0..64 {
     if has_bit(@ready, k) { @first_ready + k <= @newest }
   }
 
+  claim @first_hopeful <= max(@newest - @code.span() + 1, 0)
+
 pub fn LazyWindow.new(code: Code) -> LazyWindow {
-  claim result.code == code and result.newest == -1
+  claim result.code == code and result.newest == -1 and result.is_idle()
+  claim every burst: Burst {
+    if burst.stream.code == code and burst.is_promised() { result.follows(burst) }
+  }
 
   // A frame is wanted for `delay` packets, and its codewords reach back another `rows`.
   slots = Ring.new(code.delay + code.rows, code.parity_size() + code.frame_size())
   solver = Solver.new(code)
-  LazyWindow {
+  window = LazyWindow {
     code,
     plan: Plan.new(code, solver, slots),
     solver,
@@ -67,6 +81,9 @@ pub fn LazyWindow.new(code: Code) -> LazyWindow {
     slots,
     rebuilt: List.filled(code.frame_size().round_up(block_size), u8(0)),
   }
+
+  proof starts_following(window)
+  window
 }
 
 // Takes in a packet, and finds the frames from `first_open` on that it completes.
@@ -75,6 +92,11 @@ pub fn LazyWindow.add(edit self, packet: Packet, first_open: Boundary) {
 
   claim never panics except ["deep recursion"]
   claim @newest == max(old @newest, packet.sequence)
+  claim every burst: Burst {
+    if (old self).expects(burst, packet.sequence, first_open) and burst.has_packet(packet) {
+      @has_found(burst)
+    }
+  }
 
   sequence = packet.sequence
   was_lost = @lost.has(sequence)
@@ -88,7 +110,27 @@ pub fn LazyWindow.add(edit self, packet: Packet, first_open: Boundary) {
     return  // It has come before, or is too old to matter.
   }
 
-  frame_size = @code.frame_size()
+  spec advanced = self
+  @store(packet, first_open)
+  spec stored = self
+  @find_ready(sequence, was_lost, first_open)
+  prove every burst: Burst {
+    if (old self).expects(burst, sequence, first_open) and burst.has_packet(packet) {
+      @has_found(burst)
+    }
+  } by {
+    takes_packet(stored, advanced, old self, burst, packet, first_open)
+    finds_due(self, stored, burst, first_open)
+  }
+}
+
+inline fn LazyWindow.store(edit self, packet: Packet, first_open: Boundary) {
+  proved require packet.fits(@code)
+
+  claim never panics
+  claim @has_stored(old self, packet, first_open)
+
+  (sequence, frame_size) = (packet.sequence, @code.frame_size())
   @slots.edit_slot(sequence, slot => {
     // Parity only helps earlier packets.
     if first_open < sequence {
@@ -99,33 +141,85 @@ pub fn LazyWindow.add(edit self, packet: Packet, first_open: Boundary) {
       wire.write_frame(edit slot[..frame_size], check, payload)
     }
   })
-
-  @find_ready(sequence, was_lost, first_open)
 }
 
 // Stores the payload of a short packet that's next in order.
 pub inline fn LazyWindow.add_next(edit self, sequence: Sequence, payload: [u8], check: u32) {
   require payload.size <= max_short
-  proved require sequence == @newest + 1
+  proved require sequence == @newest + 1 and short_wire.has_short_packets(@code)
 
   claim never panics
+  claim @newest == sequence and @is_idle() == (old self).is_idle()
+  claim every burst: Burst {
+    if (old self).expects(burst, sequence, 0) and is_payload_of(burst, sequence, payload, check) {
+      @only_lacks_parity(burst)
+    }
+  }
 
   @newest = sequence
   short_wire.write_frame(edit @slots.slot(@slots.place(sequence)), check, payload)
+  proof ring.rounded_slot_is_whole(@slots, sequence)
+  prove @slots.only_changed(old @slots, sequence, ring.spill)
+  prove every at in 0..@code.frame_size() {
+    @slots.held(sequence)[at] == frame_byte(check, payload, at)
+  }
+
+  prove every burst: Burst {
+    if (old self).expects(burst, sequence, 0) and is_payload_of(burst, sequence, payload, check) {
+      @only_lacks_parity(burst)
+    }
+  } by {
+    takes_next(self, old self, burst)
+  }
 }
 
 // Does the rest of `add` for that packet, which is only needed if an earlier one is awaited.
 pub inline fn LazyWindow.add_parity(edit self, parity: [u8], first_open: Boundary) {
-  proved require parity.size == @code.parity_size() <= block_size and @newest >= 0
+  proved require parity.size == @code.parity_size()
+    and short_wire.has_short_packets(@code)
+    and @newest >= 0
 
   claim never panics except ["deep recursion"]
+  claim @newest == old @newest
+  claim if first_open > @due() { @is_idle() == (old self).is_idle() }
+  claim every burst: Burst {
+    if (old self).only_lacks_parity(burst)
+        and parity == burst.stream.parity(@newest)
+        and first_open <= max(burst.first, @due()) {
+      @has_found(burst)
+    }
+  }
 
   copy_short(edit @slots.slot(@slots.place(@newest))[@code.frame_size()..], parity)
+  spec stored = self
+  proof ring.rounded_slot_is_whole(@slots, @newest)
+  prove @has_stored_parity(old self, parity)
+  @find_due(first_open)
+  prove every burst: Burst {
+    if (old self).only_lacks_parity(burst)
+        and parity == burst.stream.parity(@newest)
+        and first_open <= max(burst.first, @due()) {
+      @has_found(burst)
+    }
+  } by {
+    takes_parity(stored, old self, burst)
+    finds_due(self, stored, burst, first_open)
+  }
+}
+
+// Does what `find_ready` does, for the newest packet when it has skipped none.
+inline fn LazyWindow.find_due(edit self, first_open: Boundary) {
+  proved require @newest >= 0
+
+  claim never panics except ["deep recursion"]
+  claim @has_searched(old self, @newest, first_open)
+  claim if first_open > @due() { identical(self, old self) }
+
   due = @newest - @code.span()
   if first_open > due { return }
 
   // Usually just one frame's time has come, and it's from an ordinary burst.
-  if first_open == due and @plan.suits(@losses_around(due)) {
+  if first_open == due and @lost.has(due) and @plan.suits(@losses_around(due)) {
     (@first_ready, @ready) = (due, 1)
   } else {
     @find_ready(@newest, was_lost: false, first_open)
@@ -137,6 +231,7 @@ fn LazyWindow.advance_to(edit self, packet: Packet) {
   proved require packet.fits(@code) and packet.sequence > @newest
 
   claim never panics
+  claim @has_advanced(old self, packet)
 
   (first, sequence) = (@newest + 1, packet.sequence)
   payloads_end = if packet.body is :closing(end) { end } else { sequence }
@@ -145,7 +240,15 @@ fn LazyWindow.advance_to(edit self, packet: Packet) {
   @newest = sequence
 
   if packet.body is :closing(end) {
-    for closing in max(first, end)..=sequence { @slots.edit_slot(closing, slot => slot.fill(0)) }
+    for closing in max(first, end)..sequence + 1 {
+      invariant @slots.slot_size == (old @slots).slot_size and @slots.fits(@slot_count())
+      invariant every n in sequence - @slot_count() + 1..first { keeps_slot(@slots, old @slots, n) }
+      invariant closing == max(first, end) or every byte in @slots.held(closing - 1) { byte == 0 }
+
+      spec before = @slots
+      @slots.edit_slot(closing, slot => slot.fill(0))
+      proof keeps_others(@slots, before, closing, 0, sequence, @slot_count())
+    }
   }
 }
 
@@ -160,6 +263,8 @@ inline fn LazyWindow.arrived_from(self, first: Near) -> u64 {
 }
 
 inline fn LazyWindow.losses_around(self, sequence: Sequence) -> Losses {
+  claim if @is_ordinary_at(sequence) { is_ordinary(result, @code) }
+
   Losses {
     lost_before: @lost.bits_from(sequence - 64),
     lost_after: @lost.bits_from(sequence),
@@ -171,6 +276,7 @@ inline fn LazyWindow.losses_around(self, sequence: Sequence) -> Losses {
 // unknown until it came.
 fn LazyWindow.find_ready(edit self, sequence: Sequence, was_lost: Bool, first_open: Boundary) {
   claim never panics except ["deep recursion"]
+  claim @has_searched(old self, sequence, first_open)
 
   // Earlier frames are past their deadlines, or share no codeword with the packet.
   oldest = max(@newest - @code.delay, sequence - @code.span() - @code.columns() + 1)
@@ -181,6 +287,10 @@ fn LazyWindow.find_ready(edit self, sequence: Sequence, was_lost: Bool, first_op
   var complete = u64(0), is_hopeless = true, rest = candidates
   while rest != 0 {
     invariant is_subset(rest, candidates) and is_subset(complete, candidates)
+    invariant identical(self, LazyWindow { ..old self, first_hopeful: @first_hopeful })
+    invariant if has_bit(candidates, @due() - first) and (old self).is_ordinary_at(@due()) {
+      has_bit(rest, @due() - first) or has_bit(complete, @due() - first)
+    }
 
     k = pop_bit(edit rest)
     unfound = @unfound_rows(first + k)
@@ -224,6 +334,8 @@ fn LazyWindow.count_turns(self, sequence: Sequence, was_lost: Bool, first: Near)
 }
 
 inline fn LazyWindow.unfound_rows(self, sequence: Sequence) -> u64 {
+  claim if @is_ordinary_at(sequence) { result == 0 }
+
   losses = @losses_around(sequence)
   if @plan.suits(losses) { 0 } else { @solver.unfound_rows(losses) }
 }
@@ -232,6 +344,14 @@ inline fn LazyWindow.unfound_rows(self, sequence: Sequence) -> u64 {
 // called until there are none, before another packet is added.
 pub fn LazyWindow.next_rebuilt(edit self) -> Sequence? {
   claim never panics except [Ring.xor_run, "deep recursion"]
+  claim @newest == old @newest
+  claim if result is some(sequence) {
+    every burst: Burst {
+      if (old self).follows(burst) { @has_rebuilt(old self, burst, sequence) }
+    }
+  } else {
+    @is_idle() and identical(self, old self)
+  }
 
   if @ready == 0 { return none }
   var rest = @ready
@@ -244,7 +364,14 @@ pub fn LazyWindow.next_rebuilt(edit self) -> Sequence? {
   }
 
   @ready = without_bit(@ready, next)
+  spec chosen = self
   @rebuild(@first_ready + next)
+  prove every burst: Burst {
+    if (old self).follows(burst) { @has_rebuilt(old self, burst, @first_ready + next) }
+  } by {
+    takes_rebuilt(self, chosen, old self, burst, @first_ready + next)
+  }
+
   @first_ready + next
 }
 
@@ -253,17 +380,34 @@ pub inline fn LazyWindow.rebuilt_frame(self) -> [u8] { @rebuilt[..@code.frame_si
 
 fn LazyWindow.rebuild(edit self, sequence: Sequence) {
   claim never panics except [Ring.xor_run, "deep recursion"]
+  claim @has_replaced(old self, sequence)
+  claim every burst: Burst {
+    if (old self).can_plan(burst.stream, sequence) { is_frame_of(@rebuilt, burst.stream, sequence) }
+  }
 
   (losses, place) = (@losses_around(sequence), @slots.place(sequence))
   if @plan.suits(losses) {
     @slots.join_ends()
     @slots.mix_into(edit @rebuilt, @plan.mix, place)
+    prove every burst: Burst {
+      if (old self).can_plan(burst.stream, sequence) {
+        is_frame_of(@rebuilt, burst.stream, sequence)
+      }
+    } by {
+      joined_gaps(@slots, old @slots, burst.stream, sequence)
+      plan_rebuilds(@plan, @slots, burst.stream, sequence, @rebuilt)
+    }
   } else {
     @rebuilt.fill(0)
     @solver.runs(losses, run => @slots.xor_run(edit @rebuilt, run, place))
   }
 
   size = @code.frame_size()
+  spec before = @slots
   @slots.edit_slot(sequence, slot => slot[..size].copy_from(@rebuilt[..size]))
+  proof if @newest - @slot_count() < sequence <= @newest {
+    keeps_others(@slots, before, sequence, 0, @newest, @slot_count())
+  }
+
   @lost.remove(sequence)
 }

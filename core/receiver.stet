@@ -118,6 +118,7 @@ pub unique type Receiver {
     @length is none
       and @short.limit <= @code.max_payload + 1
       and @short.parity_size == @code.parity_size()
+      and short_wire.has_short_packets(@code)
   }
 
   // The ledger has room for every packet that has arrived, and has handed over none that's newer.

@@ -16,8 +16,12 @@ pub data Short { limit: Limit, parity_size: ParitySize }
 type ParitySize = Int where 0 <= it <= block_size
 type Limit = Int where 0 <= it <= max_short + 1
 
+pub fn has_short_packets(code: Code) -> Bool {
+  code.frame_size() <= frame_room and code.parity_size() <= block_size
+}
+
 pub fn Short.new(code: Code) -> Short {
-  if code.frame_size() <= frame_room and code.parity_size() <= block_size {
+  if has_short_packets(code) {
     Short { limit: code.max_payload + 1, parity_size: code.parity_size() }
   } else {
     Short { limit: 0, parity_size: 0 }

@@ -53,3 +53,42 @@ pub proof fn holds_payload(frames: Ring, stream: Stream, n: Int) {
 
   unfold holds_frame(frames, stream, n)
 }
+
+// Whether a change to the ring has left a slot alone.
+pub spec fn keeps_slot(now: Ring, before: Ring, n: Int) -> Bool {
+  if before.is_whole(n) { now.is_whole(n) and now.held(n) == before.held(n) } else { true }
+}
+
+pub proof fn kept_slot_holds(now: Ring, before: Ring, stream: Stream, n: Int) {
+  require keeps_slot(now, before, n) and now.slot_size == before.slot_size
+
+  claim if holds_frame(before, stream, n) { holds_frame(now, stream, n) }
+  claim if holds_parity(before, stream, n) { holds_parity(now, stream, n) }
+
+  unfold holds_frame(before, stream, n)
+  unfold holds_frame(now, stream, n)
+  unfold holds_parity(before, stream, n)
+  unfold holds_parity(now, stream, n)
+}
+
+// A change to one of the latest `count` slots leaves the others alone.
+pub proof fn keeps_others(
+  now: Ring,
+  before: Ring,
+  changed: Int,
+  spilled: Int,
+  newest: Int,
+  count: Int,
+) {
+  require now.only_changed(before, changed, spilled) and before.fits(count)
+  require newest - count < changed <= newest
+    and 0 <= spilled <= (if changed == newest { ring.spill } else { 0 })
+
+  claim every n in newest - count + 1..newest + 1 { n == changed or keeps_slot(now, before, n) }
+
+  prove every n in newest - count + 1..newest + 1 {
+    n == changed or keeps_slot(now, before, n)
+  } by {
+    ring.keeps_other_slot(before, now, changed, spilled, n, count)
+  }
+}
