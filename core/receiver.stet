@@ -1,12 +1,16 @@
 // The end of a stream that hands over payloads, and reports those that miss their deadlines.
+import crc
+
+import ./burst { Burst }
 import ./code { Code, Count }
 import ./eager_window { EagerWindow }
-import ./lazy_window { LazyWindow }
+import ./lazy_window { LazyWindow, is_frame_of, needs_no_parity, follows_later_burst }
 import ./ledger { Boundary, Gap, Ledger }
 import ./ring { Ring }
 import ./runs { ShortSize }
 import ./short_wire { Short }
 import ./solver
+import ./stream { Stream, packet_reads_back }
 import ./wire {
   Newest, Packet, Sequence, body_of, checksum_size, has_payload, header_size, length_in, number_of,
 }
@@ -76,6 +80,13 @@ fn Window.add(edit self, packet: Packet, first_open: Boundary) {
   proved require if self is :lazy(window) { packet.fits(window.code) }
 
   claim @newest() == max((old self).newest(), packet.sequence)
+  claim every burst: Burst {
+    if old self is :lazy(window)
+        and window.expects(burst, packet.sequence, first_open)
+        and burst.has_packet(packet) {
+      @has_found(burst)
+    }
+  }
 
   match edit self {
     :lazy(window) => window.add(packet, first_open)
@@ -150,6 +161,10 @@ pub fn Receiver.new(code: Code, stream_id: u32) -> Receiver {
   claim result.code == code
     and result.identity == wire.identity(code, stream_id)
     and result.length is none
+  claim result.is_idle()
+  claim every burst: Burst {
+    if code.delay <= 63 and result.is_for(burst) { result.follows(burst) }
+  }
 
   identity = wire.identity(code, stream_id)
   window: Window = if code.delay <= solver.max_delay {
@@ -202,13 +217,31 @@ pub inline fn Receiver.receive(edit self, bytes: [u8], listener: fn(Event)) fail
     }
   } except [listener]
 
+  // Each payload of a promised burst is repaired as the packet that's a clean gap after it arrives.
+  claim if (old self).is_idle() { @is_idle() }
+  claim every burst: Burst {
+    if (old self).is_next(burst, bytes) {
+      succeeds and @follows(burst) and was_repaired(burst, number - @span)
+    }
+  } except [listener]
+
+  prove every burst: Burst {
+    if @is_next(burst, bytes) { @is_honest(burst, bytes) }
+  } by {
+    honest_packet(self, burst, bytes)
+  }
+
   // Each listener gets its own copy of this function, so the rare work is left to others.
   size = bytes.size - (header_size + @short.parity_size + checksum_size)
   now = if 0 <= size < @short.limit
       and @accept_next(bytes, size, @short.parity_size) is some(sequence) {
     tell(:intact(sequence, bytes[header_size..header_size + size]), listener)
-    if sequence == @ledger.first_open { return @ledger.hand_over(sequence) }
+    if sequence == @ledger.first_open { return @hand_over_oldest(sequence) }
     @hand_over_and_keep(sequence, bytes[header_size + size..bytes.size - checksum_size])
+    prove every burst: Burst {
+      if (old self).is_next(burst, bytes) { @has_found(burst) }
+    }
+
     if @ledger.first_open > sequence - @span { return }
     sequence
   } else {
@@ -216,6 +249,12 @@ pub inline fn Receiver.receive(edit self, bytes: [u8], listener: fn(Event)) fail
 
     // The packet that's due now stays open until this one's parity has been tried.
     @expire_before(packet.sequence - @code.delay, listener)
+    prove every burst: Burst {
+      if (old self).is_next(burst, bytes) {
+        @expects(burst, packet.sequence) and burst.has_packet(packet)
+      }
+    }
+
     if @take_in(packet) and packet.body is :payload(payload, _) {
       tell(:intact(packet.sequence, payload), listener)
     }
@@ -223,9 +262,18 @@ pub inline fn Receiver.receive(edit self, bytes: [u8], listener: fn(Event)) fail
     packet.sequence
   }
 
+  prove every burst: Burst {
+    if (old self).is_next(burst, bytes) { @has_found(burst) }
+  }
+
   while @next_repaired() is some((sequence, payload_size)) {
     invariant events_follow(old @ledger, @ledger)
     invariant @window.newest() == max((old @window).newest(), number)
+    invariant every burst: Burst {
+      if (old self).is_next(burst, bytes) {
+        @follows(burst) and (@window.is_owed(burst) or was_repaired(burst, number - @span))
+      }
+    }
 
     tell(:repaired(sequence, wire.payload_in(@window.frame(sequence), payload_size)), listener)
   }
@@ -263,6 +311,17 @@ inline fn Receiver.accept_next(
     identical(self, old self)
   }
 
+  claim @is_idle() == (old self).is_idle()
+  claim every burst: Burst {
+    if result is not none and (old self).is_next(burst, bytes) { @only_lacks_parity(burst) }
+  }
+
+  prove every burst: Burst {
+    if @is_next(burst, bytes) { @is_honest(burst, bytes) }
+  } by {
+    honest_packet(self, burst, bytes)
+  }
+
   :lazy(window) = edit @window else return none
   header = bytes.load_be64(0)
   if header >= 1 << 62 { return none }
@@ -276,6 +335,25 @@ inline fn Receiver.accept_next(
   sequence
 }
 
+// No earlier packet is awaited, so this one's parity is of no use.
+inline fn Receiver.hand_over_oldest(edit self, sequence: Sequence) {
+  proved require sequence == @ledger.first_open and sequence == @window.newest()
+
+  claim identical(self, Receiver { ..old self, ledger: @ledger })
+    and handed_over(old @ledger, @ledger, sequence)
+  claim every burst: Burst {
+    if (old self).only_lacks_parity(burst) { @follows(burst) and sequence < burst.first }
+  }
+
+  prove every burst: Burst {
+    if @only_lacks_parity(burst) { @has_found(burst) and sequence < burst.first }
+  } by {
+    is_before_burst(self, burst)
+  }
+
+  @ledger.hand_over(sequence)
+}
+
 // An earlier packet is awaited, so this one's parity may be needed.
 fn Receiver.hand_over_and_keep(edit self, sequence: Sequence, parity: [u8]) {
   proved require sequence <= @window.newest() and sequence - @ledger.first_open <= @code.delay
@@ -283,8 +361,23 @@ fn Receiver.hand_over_and_keep(edit self, sequence: Sequence, parity: [u8]) {
 
   claim @window.newest() == (old @window).newest() and @length == old @length
   claim handed_over(old @ledger, @ledger, sequence)
+  claim if @ledger.first_open > @window.newest() - @span { @is_idle() == (old self).is_idle() }
+  claim every burst: Burst {
+    if (old self).only_lacks_parity(burst)
+        and sequence == @window.newest()
+        and parity == burst.stream.parity(sequence) {
+      @has_found(burst)
+    }
+  }
 
   @ledger.hand_over(sequence)
+  prove every burst: Burst {
+    if (old self).only_lacks_parity(burst) and sequence == @window.newest() {
+      awaits_from(@ledger, burst, sequence - @span)
+        and @ledger.is_awaited(max(burst.first, sequence - @span))
+    }
+  }
+
   if edit @window is :lazy(window) { window.add_parity(parity, @ledger.first_open) }
 }
 
@@ -309,6 +402,13 @@ fn Receiver.admit(edit self, bytes: [u8]) -> Packet fails Refusal {
     }
   }
 
+  claim if succeeds {
+    result.parity == wire.parity_of(bytes, @code) and match result.body {
+      :payload(payload, check) => check == crc.crc32c_of(@identity, bytes[..8 + payload.size])
+      :closing(length) => @length == length
+    }
+  }
+
   packet = wire.read_packet(bytes, @code, @identity) else fail :unrecognized
   if not @agrees_on_length(packet) { fail :conflicting }
   if packet.body is :closing(length) { (@length, @short.limit) = (length, 0) }
@@ -328,8 +428,19 @@ fn Receiver.take_in(edit self, packet: Packet) -> Bool {
     identical(@ledger, old @ledger)
   }
 
+  claim every burst: Burst {
+    if (old self).expects(burst, packet.sequence) and burst.has_packet(packet) { @has_found(burst) }
+  }
+
   is_wanted = packet.body is :payload(_, _) and @ledger.is_awaited(packet.sequence)
   if is_wanted { @ledger.hand_over(packet.sequence) }
+  prove every burst: Burst {
+    if (old self).expects(burst, packet.sequence) {
+      awaits_from(@ledger, burst, packet.sequence - @span)
+        and @ledger.is_awaited(max(burst.first, packet.sequence - @span))
+    }
+  }
+
   @window.add(packet, @ledger.first_open)
   is_wanted
 }
@@ -345,11 +456,40 @@ fn Receiver.next_repaired(edit self) -> (Sequence, Size)? {
       and size + 4 <= @window.frame(sequence).size
       and passed_check(@identity, sequence, @window.frame(sequence)[4..4 + size])
   } else {
-    identical(@ledger, old @ledger)
+    identical(@ledger, old @ledger) and @is_idle()
+  }
+
+  claim every burst: Burst {
+    if (old self).follows(burst) {
+      @follows(burst)
+        and if (old @window).is_owed(burst) and not @window.is_owed(burst) {
+          result is some((sequence, size))
+            and sequence == @window.newest() - @span
+            and @window.frame(sequence)[4..4 + size] == burst.stream.payloads[sequence]
+        } else {
+          true
+        }
+    }
   }
 
   while @window.next_rebuilt() is some(sequence) {
+    invariant every burst: Burst {
+      if (old self).follows(burst) {
+        @follows(burst) and @window.is_owed(burst) == (old @window).is_owed(burst)
+      }
+    }
+
     invariant identical(@ledger, old @ledger) and @window.newest() == (old @window).newest()
+
+    prove every burst: Burst {
+      if (old self).follows(burst)
+          and sequence == @window.newest() - @span
+          and burst.takes_payload(sequence) {
+        @may_be_lost(sequence) and holds_payload(@window.frame(sequence), burst.stream, sequence)
+      }
+    } by {
+      frame_reads_back(@window.frame(sequence), burst.stream, sequence)
+    }
 
     if not @may_be_lost(sequence) { continue }
     payload = wire.read_frame(@window.frame(sequence), @identity, sequence) else continue
@@ -375,6 +515,14 @@ inline fn Receiver.may_be_lost(self, sequence: Sequence) -> Bool {
 // silent.
 pub inline fn Receiver.expire(edit self, now: Sequence, listener: fn(Event)) {
   claim identical(self, Receiver { ..old self, ledger: @ledger })
+  claim every burst: Burst {
+    if (old self).follows(burst)
+        and @is_idle()
+        and now < max(burst.first, @window.newest() - @span + 1) + @code.delay {
+      @follows(burst)
+    }
+  }
+
   claim gave_up(old @ledger, @ledger, end_before(now - @code.delay + 1, @length)) except [listener]
   claim before tell(event, _) { is_news(event, old @ledger) } except [listener]
   claim before tell(event, _) {

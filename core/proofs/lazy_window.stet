@@ -45,6 +45,12 @@ spec fn LazyWindow.tracks(self, burst: Burst, parity_end: Int) -> Bool {
 pub spec fn LazyWindow.follows(self, burst: Burst) -> Bool {
   opaque
 
+  claim if result {
+    burst.is_promised() and burst.stream.code == @code and not (burst.first <= @newest < burst.end)
+  }
+
+  claim if result and @is_idle() { not (burst.takes_payload(@due()) and @is_lost(@due())) }
+
   @tracks(burst, @newest + 1)
     and @only_readies_lost()
     and if burst.takes_payload(@due()) and @lost.holds(@due()) { @is_ready(@due()) } else { true }
@@ -75,6 +81,14 @@ spec fn LazyWindow.has_taken(self, burst: Burst, parity_end: Int) -> Bool {
 
 pub spec fn LazyWindow.only_lacks_parity(self, burst: Burst) -> Bool {
   opaque
+
+  claim if result {
+    burst.is_promised()
+      and burst.stream.code == @code
+      and @is_idle()
+      and @newest < burst.payloads_end() + @code.span()
+      and not (burst.first <= @newest < burst.end)
+  }
 
   @has_taken(burst, @newest)
 }
@@ -234,19 +248,6 @@ proof fn starts_following(window: LazyWindow) {
   }
 }
 
-pub proof fn what_following_says(window: LazyWindow, burst: Burst) {
-  require window.follows(burst)
-
-  claim burst.is_promised()
-    and burst.stream.code == window.code
-    and not (burst.first <= window.newest < burst.end)
-  claim not (window.is_idle()
-    and burst.takes_payload(window.due())
-    and window.is_lost(window.due()))
-
-  unfold window.follows(burst)
-}
-
 // A packet from before the burst needs no parity kept.
 pub proof fn needs_no_parity(window: LazyWindow, burst: Burst) {
   require window.only_lacks_parity(burst) and window.newest < burst.end
@@ -304,7 +305,6 @@ proof fn takes_packet(
 
   claim now.has_taken(burst, n + 1)
 
-  what_following_says(before, burst)
   keeps_others(now.slots, advanced.slots, n, 0, n, now.slot_count())
   if packet.body is :payload(_, _) {
     holds_payload(now.slots, stream, n)
@@ -338,7 +338,6 @@ proof fn takes_next(now: LazyWindow, before: LazyWindow, burst: Burst) {
 
   claim now.only_lacks_parity(burst)
 
-  what_following_says(before, burst)
   keeps_others(now.slots, before.slots, n, ring.spill, n, now.slot_count())
   holds_payload(now.slots, stream, n)
   moves_on(now, before, burst)
