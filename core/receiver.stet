@@ -4,7 +4,7 @@ import crc
 import ./burst { Burst }
 import ./code { Code, Count }
 import ./eager_window { EagerWindow }
-import ./lazy_window { LazyWindow, is_frame_of, needs_no_parity, follows_later_burst }
+import ./lazy_window { LazyWindow, follows_later_burst, is_frame_of, needs_no_parity }
 import ./ledger { Boundary, Gap, Ledger }
 import ./ring { Ring }
 import ./runs { ShortSize }
@@ -196,6 +196,7 @@ pub inline fn Receiver.receive(edit self, bytes: [u8], listener: fn(Event)) fail
       and @length == if is_payload { old @length } else { length_in(bytes, @code, @identity) }
   }
 
+  // Each packet has exactly one event.
   claim events_follow(old @ledger, @ledger) except [listener]
   claim before tell(event, _) { is_news(event, old @ledger) } except [listener]
 
@@ -208,6 +209,7 @@ pub inline fn Receiver.receive(edit self, bytes: [u8], listener: fn(Event)) fail
     @ledger.first_open >= end_before(number - @code.delay + 1, @length)
   }
 
+  // No payload is handed over unchecked, and none is given up on before its deadline.
   claim before tell(event, _) {
     match event {
       :intact(n, payload) => is_payload and n == number and payload == body_of(bytes, old @code)
@@ -217,7 +219,8 @@ pub inline fn Receiver.receive(edit self, bytes: [u8], listener: fn(Event)) fail
     }
   } except [listener]
 
-  // Each payload of a promised burst is repaired as the packet that's a clean gap after it arrives.
+  // A promised burst's payload is repaired as the packet a clean gap after it arrives. See
+  // `repairs_burst`, which puts these calls together.
   claim if (old self).is_idle() { @is_idle() }
   claim every burst: Burst {
     if (old self).is_next(burst, bytes) {

@@ -27,6 +27,7 @@ test "forged packets cause no panic, and each number still has one event" (seed:
 
   // The receiver decodes in another way from a delay of 64 on.
   expect_survives_forgeries(edit rng, 58 + rng.below(12))
+  expect_survives_forgeries(edit rng, 64 + rng.below(200))
 }
 
 fn expect_survives_forgeries(edit rng: random.Rng, delay: Int) {
@@ -34,8 +35,18 @@ fn expect_survives_forgeries(edit rng: random.Rng, delay: Int) {
   settings = Settings { burst: 1 + rng.below(delay), delay, max_payload }
   code = code_for(settings)
   var receiver = Receiver.new(code, settings.stream_id), ranges = List<(Int, Int)>()
-  start = if rng.chance(0.5) { 0 } else { last_sequence - 100 }
+  var start = if rng.chance(0.5) { 0 } else { last_sequence - 100 }
   for step in 0..120 {
+    // Now and then the numbers jump past the whole window, or a timer runs ahead of them.
+    if rng.chance(0.02) {
+      start = min(start + rng.below(5 * delay), last_sequence - 100)
+    }
+
+    if rng.chance(0.02) {
+      now = min(start + step + rng.below(2 * delay), last_sequence)
+      receiver.expire(now, event => record(event, edit ranges))
+    }
+
     sequence = u64(start + max(step - rng.below(3 * delay), 0))
     parity = rng.bytes(code.parity_size())
     packet = if rng.chance(0.01) {

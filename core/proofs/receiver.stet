@@ -1,5 +1,6 @@
 // Claims about several calls, or that would forbid too much if they covered a user's listener.
-// Nothing calls these functions.
+// Nothing calls the functions that have them. The words that the proof of a burst's repair uses
+// come after.
 part of receiver
 
 // With a delay under 64, no bytes and no timer can crash a receiver. `xor_run` is let off because
