@@ -31,4 +31,6 @@
 - A packet that contradicts an earlier one about the stream's end is refused as `:conflicting`.
 - If a sender restarts with the same id, the receiver can't tell its intact packets from the old
   sender's. A payload that's rebuilt from a mix of the two fails its check, and is reported missing.
+- No payload that's handed over is larger than `max_payload`, even if the parity was forged. Its
+  packet is reported missing.
 - Sequence numbers don't wrap. They stop at 2^62.
