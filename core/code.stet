@@ -138,7 +138,6 @@ internal fn Code.taps(self) -> List<Tap> {
     invariant row <= @rows
       and column < @columns()
       and (taps.size == 0 or taps.size + @columns() <= row + column + 1)
-    invariant (taps.size == 0) == (row == 0)
     decreases @rows + @columns() - row - column
 
     height = @rows - row

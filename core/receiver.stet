@@ -541,7 +541,6 @@ pub inline fn Receiver.expire(edit self, now: Sequence, listener: fn(Event)) {
 pub fn Receiver.is_done(self) -> Bool {
   claim result == (@length is some(length) and every n in 0..length { not @ledger.is_awaited(n) })
 
-  prove @ledger.first_open == 1 << 62 or @ledger.is_awaited(@ledger.first_open)
   @length is some(length) and length <= @ledger.first_open
 }
 

@@ -217,9 +217,6 @@ fn Mix.insert(edit self, run: Run, should_share: Bool) {
     }
   } by {
     spec index = probe.at / block_size
-    prove probe.laid_out(old @blocks, old @long_runs) == probe.runs_sum(old @runs)
-    adds_run(probe, old @runs, run)
-    adds_run(probe, old @long_runs, run)
     xor_regroups(
       probe.pieces_sum((old @blocks)[index]),
       probe.runs_sum(old @long_runs),
@@ -267,7 +264,6 @@ inline fn push_piece(edit pieces: List<Piece>, piece: Piece) {
   claim has_piece(pieces, old pieces, piece)
 
   pieces.push(piece)
-  prove pieces[..pieces.size - 1] == old pieces
 }
 
 fn merge_piece(edit pieces: List<Piece>, piece: Piece) {
@@ -276,13 +272,7 @@ fn merge_piece(edit pieces: List<Piece>, piece: Piece) {
   at = pieces.find_where(other => other.offset == piece.offset)
     else return push_piece(edit pieces, piece)
   var keep = pieces[at].keep
-  for k in 0..block_size {
-    invariant every i in 0..block_size {
-      keep[i] == if i < k { pieces[at].keep[i] ^ piece.keep[i] } else { pieces[at].keep[i] }
-    }
-
-    keep[k] ^= piece.keep[k]
-  }
+  for k in 0..block_size { keep[k] ^= piece.keep[k] }
 
   pieces[at].keep = keep
   prove every probe: Probe {
@@ -419,8 +409,6 @@ inline fn Ring.sum_into<width>(self, edit out: [u8], pieces: [Piece], place: Siz
 
       sum[k] ^= @bytes[at + k] & piece.keep[k]
     }
-
-    prove pieces[..done + 1][..done] == pieces[..done]
   }
 
   for k in 0..width { out[k] = sum[k] }

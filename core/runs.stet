@@ -30,8 +30,6 @@ pub inline fn xor_into(edit target: [u8], source: [u8]) {
   }
 
   while at < target.size {
-    invariant at <= target.size and is_xored_up_to(target, old target, source, at)
-
     target[at] ^= source[at]
     at += 1
   }

@@ -85,8 +85,8 @@ fn parity_mix(code: Code, frames: Ring) -> Mix {
   symbol_size = code.symbol_size
   taps = code.taps()
   for done, tap in taps {
+    // Each tap becomes one run, in bytes.
     invariant are_runs_of(mix.runs, taps[..done], symbol_size)
-    invariant mix.size == code.parity_size() and mix.slot_size == frames.slot_size
 
     source = tap.row * symbol_size
     target = tap.column * symbol_size
@@ -139,8 +139,6 @@ fn Sender.encode_short(edit self, payload: [u8]) -> Size {
   check = short_wire.write_start(edit @packet, edit frame, @identity, @next_sequence, payload)
   proof {
     ring.rounded_slot_is_whole(@frames, @next_sequence)
-    prove @frames.only_changed(old @frames, @next_sequence, ring.spill)
-    prove wire.is_frame(@frames.held(@next_sequence)[..@code.frame_size()], check, payload)
     holds_payload(@frames, stream, @next_sequence)
     takes_frame(old @frames, @frames, stream, @next_sequence, ring.spill)
   }
@@ -252,7 +250,5 @@ fn write_packet(
   check = wire.write_start(edit packet, identity, header, body)
   frames.mix_into(edit packet[parity_at..], parity, frames.place(sequence))
   proof mixes_parity(frames, parity, stream, sequence, packet[parity_at..])
-  prove packet[..parity_at + parity.size]
-    == big_endian_bytes(header, 8) + body + stream.parity(sequence)
   (wire.write_end(edit packet, check, parity_at, parity.size), check)
 }

@@ -249,6 +249,7 @@ pub fn read_frame(frame: [u8], identity: u32, sequence: Sequence) -> [u8]? {
   payload = frame[checksum_size..marker_at]
   check = crc.crc32c(checksum.extend(identity, u64(sequence).be_bytes()), payload)
   proof {
+    // Summing the number and then the payload is the same as summing both at once.
     crc32c_goes_on(identity, u64(sequence).be_bytes(), payload)
     prove check == check_of(identity, sequence, payload)
     loads_as_written(frame, check)
@@ -265,12 +266,7 @@ inline fn find_marker(frame: [u8]) -> Size? {
   claim every i in 0..frame.size { frame[i] == 0 or (result is some(at) and i <= at) }
 
   var end: Size = frame.size
-  while end >= 8 and frame.load_le64(end - 8) == 0 {
-    invariant end <= frame.size and every i in end..frame.size { frame[i] == 0 }
-
-    proof loaded_word_has_bytes(frame, end - 8)
-    end -= 8
-  }
+  while end >= 8 and frame.load_le64(end - 8) == 0 { end -= 8 }
 
   if end < 8 { return frame[..end].find_last_where(byte => byte != 0) }
   proof last_byte_of_word(frame, end - 8)

@@ -221,8 +221,6 @@ pub proof fn follows_later_burst(window: LazyWindow, burst: Burst) {
   require window.newest < burst.first - window.code.span()
 
   claim window.follows(burst)
-
-  unfold window.follows(burst)
 }
 
 proof fn starts_following(window: LazyWindow) {
@@ -238,13 +236,7 @@ proof fn starts_following(window: LazyWindow) {
   prove every burst: Burst {
     if burst.stream.code == window.code and burst.is_promised() { window.follows(burst) }
   } by {
-    prove every n in window.first_needed(burst)..0 {
-      holds_frame(window.slots, burst.stream, n)
-    } by {
-      holds_zeros(window.slots, burst.stream, n)
-    }
-
-    unfold window.follows(burst)
+    prove every n in window.first_needed(burst)..0 { holds_frame(window.slots, burst.stream, n) }
   }
 }
 
@@ -253,9 +245,6 @@ pub proof fn needs_no_parity(window: LazyWindow, burst: Burst) {
   require window.only_lacks_parity(burst) and window.newest < burst.end
 
   claim window.has_found(burst)
-
-  unfold window.only_lacks_parity(burst)
-  unfold window.follows(burst)
 }
 
 proof fn moves_on(now: LazyWindow, before: LazyWindow, burst: Burst) {
@@ -272,21 +261,11 @@ proof fn moves_on(now: LazyWindow, before: LazyWindow, burst: Burst) {
 
   claim now.has_taken(burst, now.newest)
 
-  unfold before.follows(burst)
   prove before.tracks(burst, before.newest + 1)
-  prove not (burst.takes_payload(before.due()) and before.lost.holds(before.due()))
   prove every n in now.first_needed(burst)..now.newest + 1 {
     now.is_right_about(burst, n, now.newest)
   } by {
-    if n <= before.newest {
-      prove before.is_right_about(burst, n, before.newest + 1) and now.keeps(before, n)
-      kept_slot_holds(now.slots, before.slots, burst.stream, n)
-    }
-  }
-
-  if burst.takes_payload(now.due()) and now.due() <= before.newest {
-    prove before.is_right_about(burst, now.due(), before.newest + 1)
-      and now.keeps(before, now.due())
+    if n <= before.newest { kept_slot_holds(now.slots, before.slots, burst.stream, n) }
   }
 }
 
@@ -309,20 +288,11 @@ proof fn takes_packet(
   if packet.body is :payload(_, _) {
     holds_payload(now.slots, stream, n)
   } else {
-    prove every at in 0..now.code.frame_size() {
-      now.slots.held(n)[at] == 0 == stream.byte(n, at)
-    } by {
-      unfold stream.byte(n, at)
-    }
-
-    unfold holds_frame(now.slots, stream, n)
+    prove every at in 0..now.code.frame_size() { now.slots.held(n)[at] == 0 == stream.byte(n, at) }
   }
 
   prove holds_frame(now.slots, stream, n)
   moves_on(now, before, burst)
-  prove n < burst.end or holds_parity(now.slots, stream, n) by {
-    unfold holds_parity(now.slots, stream, n)
-  }
 }
 
 proof fn takes_next(now: LazyWindow, before: LazyWindow, burst: Burst) {
@@ -339,9 +309,7 @@ proof fn takes_next(now: LazyWindow, before: LazyWindow, burst: Burst) {
   claim now.only_lacks_parity(burst)
 
   keeps_others(now.slots, before.slots, n, ring.spill, n, now.slot_count())
-  holds_payload(now.slots, stream, n)
   moves_on(now, before, burst)
-  unfold now.only_lacks_parity(burst)
 }
 
 proof fn takes_parity(now: LazyWindow, before: LazyWindow, burst: Burst) {
@@ -351,7 +319,6 @@ proof fn takes_parity(now: LazyWindow, before: LazyWindow, burst: Burst) {
 
   claim now.has_taken(burst, newest + 1)
 
-  unfold before.only_lacks_parity(burst)
   prove before.has_taken(burst, newest)
   keeps_others(now.slots, before.slots, newest, ring.spill, newest, now.slot_count())
   prove every n in now.first_needed(burst)..newest + 1 {
@@ -361,9 +328,6 @@ proof fn takes_parity(now: LazyWindow, before: LazyWindow, burst: Burst) {
     if n < newest {
       kept_slot_holds(now.slots, before.slots, stream, n)
     } else {
-      unfold holds_frame(before.slots, stream, n)
-      unfold holds_frame(now.slots, stream, n)
-      unfold holds_parity(now.slots, stream, n)
       prove holds_frame(now.slots, stream, n) and holds_parity(now.slots, stream, n)
     }
   }
@@ -382,15 +346,6 @@ proof fn due_frame_is_ordinary(window: LazyWindow, burst: Burst) {
   } by {
     prove window.is_right_about(burst, n, window.newest + 1)
   }
-
-  prove every n in lost + code.burst..window.newest + 1 {
-    not window.lost.holds(n)
-      and not window.absent.holds(n)
-      and holds_frame(window.slots, burst.stream, n)
-      and holds_parity(window.slots, burst.stream, n)
-  } by {
-    prove window.is_right_about(burst, n, window.newest + 1)
-  }
 }
 
 proof fn finds_due(now: LazyWindow, before: LazyWindow, burst: Burst, first_open: Int) {
@@ -401,13 +356,6 @@ proof fn finds_due(now: LazyWindow, before: LazyWindow, burst: Burst, first_open
   claim now.has_found(burst)
 
   if burst.takes_payload(before.due()) { due_frame_is_ordinary(before, burst) }
-  prove every n in now.first_needed(burst)..now.newest + 1 {
-    now.is_right_about(burst, n, now.newest + 1)
-  } by {
-    prove before.is_right_about(burst, n, now.newest + 1)
-  }
-
-  unfold now.follows(burst)
 }
 
 proof fn joined_gaps(now: Ring, before: Ring, stream: Stream, lost: Sequence) {
@@ -415,13 +363,6 @@ proof fn joined_gaps(now: Ring, before: Ring, stream: Stream, lost: Sequence) {
   require every n: Int { keeps_slot(now, before, n) }
 
   claim holds_clean_gaps(now, stream, lost)
-
-  prove every n in lost - stream.code.rows..lost + stream.code.span() + 1 {
-    (not holds_frame(before, stream, n) or holds_frame(now, stream, n))
-      and (not holds_parity(before, stream, n) or holds_parity(now, stream, n))
-  } by {
-    kept_slot_holds(now, before, stream, n)
-  }
 }
 
 proof fn takes_rebuilt(
@@ -444,7 +385,6 @@ proof fn takes_rebuilt(
 
   claim now.has_rebuilt(before, burst, rebuilt)
 
-  unfold before.follows(burst)
   prove before.tracks(burst, end) and before.only_readies_lost()
   prove before.lost.holds(rebuilt) and now.newest - now.code.delay <= rebuilt <= now.due()
   if rebuilt == now.due() and burst.takes_payload(rebuilt) {
@@ -456,10 +396,8 @@ proof fn takes_rebuilt(
   }
 
   prove every n in now.first_needed(burst)..end { now.is_right_about(burst, n, end) } by {
-    prove before.is_right_about(burst, n, end)
     if n != rebuilt { kept_slot_holds(now.slots, before.slots, stream, n) }
   }
 
   prove now.only_readies_lost()
-  unfold now.follows(burst)
 }

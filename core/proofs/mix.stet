@@ -92,8 +92,6 @@ pub proof fn xor_regroups(a: u8, b: u8, c: u8) {
 
 proof fn adds_run(probe: Probe, runs: [Run], run: Run) {
   claim probe.runs_sum(runs + [run]) == probe.runs_sum(runs) ^ probe.run_byte(run)
-
-  prove (runs + [run])[..runs.size] == runs
 }
 
 proof fn adds_piece(
@@ -125,13 +123,6 @@ proof fn shares_load(probe: Probe, both: Piece, one: Piece, other: Piece) {
   require every k in 0..block_size { both.keep[k] == one.keep[k] ^ other.keep[k] }
 
   claim probe.piece_byte(both) == probe.piece_byte(one) ^ probe.piece_byte(other)
-
-  spec k = probe.at.floor_mod(block_size)
-  masks_distribute(probe.loaded(one.offset), one.keep[k], other.keep[k])
-}
-
-proof fn masks_distribute(byte: u8, a: u8, b: u8) {
-  claim byte & (a ^ b) == (byte & a) ^ (byte & b) by bits
 }
 
 proof fn changes_piece(probe: Probe, pieces: [Piece], before: [Piece], at: Int, change: u8) {
@@ -143,9 +134,7 @@ proof fn changes_piece(probe: Probe, pieces: [Piece], before: [Piece], at: Int, 
   claim probe.pieces_sum(pieces) == probe.pieces_sum(before) ^ change
 
   spec last = pieces.size - 1
-  if at == last {
-    prove pieces[..last] == before[..last]
-  } else {
+  if at < last {
     changes_piece(probe, pieces[..last], before[..last], at, change)
   }
 
@@ -176,12 +165,9 @@ pub proof fn reads_slot(ring: Ring, run: Run, sequence: Int, at: Int) {
 
   spec (place, back) = (sequence * ring.slot_size, run.lag * ring.slot_size)
   spec inside = run.source + at / block_size * block_size - run.target
-  prove (sequence - run.lag) * ring.slot_size == place - back
   moves_on(ring, place, -back)
   moves_on(ring, place, inside - back)
   moves_on(ring, place - back, inside)
-  prove wrapped(ring.mask, ring.start(sequence) + offset_of(run, at / block_size, ring.slot_size))
-    == wrapped(ring.mask, ring.start(sequence - run.lag) + inside)
 }
 
 proof fn reads_slots(ring: Ring, runs: [Run], sequence: Int, at: Int) {
@@ -213,7 +199,6 @@ proof fn layout_is_plain(ring: Ring, out: [u8], mix: Mix, place: Int) {
     }
   } by {
     prove every at in 0..mix.size { out[at] == ring.run_sum(mix.runs, sequence, at) } by {
-      prove ring.probe(place, at).suits(mix.slot_size, mix.size)
       reads_slots(ring, mix.runs, sequence, at)
     }
   }

@@ -139,7 +139,6 @@ proof fn run_is_there(slots: Ring, stream: Stream, lost: Int, run: Run) {
   claim run.source / code.symbol_size < code.rows or holds_parity(slots, stream, lost - run.lag)
 
   prove holds_frame(slots, stream, lost - run.lag)
-  unfold holds_frame(slots, stream, lost - run.lag)
 }
 
 proof fn run_gives_byte(slots: Ring, stream: Stream, lost: Int, run: Run, row: Int, i: Int) {
@@ -160,21 +159,16 @@ proof fn run_gives_byte(slots: Ring, stream: Stream, lost: Int, run: Run, row: I
   spec symbol = run.source / size + row - first
   symbol_byte(row, i, size, code.rows)
   in_symbols(at, size, first, count)
-  prove run.covers(at) == (first <= row < first + count)
-  prove run.source + at - run.target == symbol * size + i
   run_is_there(slots, stream, lost, run)
   if not run.covers(at) {
     picks_one(-1, symbols, code.rows)
   } else if symbol < code.rows {
     symbol_byte(symbol, i, size, code.rows)
     picks_one(symbol, symbols, code.rows)
-    unfold holds_frame(slots, stream, n)
     prove slots.held(n)[symbol * size + i] == stream.byte(n, symbol * size + i) == symbols[symbol]
   } else {
     spec column = symbol - code.rows
     parity_is_held(slots, stream, n, column, i)
-    prove symbol * size + i == code.frame_size() + column * size + i
-    prove n - code.span() - column == lost - row
     picks_column(code.taps(), code.taps().size, symbols, column)
     taps_make_column(code, code.taps(), symbols, column)
   }
@@ -188,10 +182,7 @@ proof fn parity_is_held(slots: Ring, stream: Stream, n: Int, column: Int, i: Int
   claim slots.held(n).get(code.frame_size() + column * size + i) == stream.parity_byte(n, column, i)
 
   symbol_byte(column, i, size, code.columns())
-  unfold holds_parity(slots, stream, n)
   prove stream.parity(n)[column * size + i] == stream.parity_byte(n, column, i)
-  prove slots.held(n)[code.frame_size()..code.frame_size() + code.parity_size()][column * size + i]
-    == stream.parity(n)[column * size + i]
 }
 
 proof fn runs_pick_symbols(
@@ -215,9 +206,7 @@ proof fn runs_pick_symbols(
   claim slots.run_sum(runs[..count], lost, row * code.symbol_size + i)
     == picked(runs_bits(runs, count, row, code), symbols, code.rows)
 
-  if count == 0 {
-    picks_one(-1, symbols, code.rows)
-  } else {
+  if count > 0 {
     runs_pick_symbols(slots, stream, lost, runs, count - 1, row, i)
     run_gives_byte(slots, stream, lost, runs[count - 1], row, i)
     picks_both(
@@ -226,7 +215,6 @@ proof fn runs_pick_symbols(
       symbols,
       code.rows,
     )
-    prove runs[..count][..count - 1] == runs[..count - 1]
   }
 }
 
@@ -238,8 +226,6 @@ proof fn runs_give_byte(slots: Ring, stream: Stream, lost: Int, runs: [Run], at:
 
   claim slots.run_sum(runs, lost, at) == stream.byte(lost, at)
 
-  byte_symbol(at, size, code.rows)
   runs_pick_symbols(slots, stream, lost, runs, runs.size, at / size, at % size)
   picks_one(at / size, stream.diagonal(lost - at / size, at % size), code.rows)
-  prove runs[..runs.size] == runs
 }

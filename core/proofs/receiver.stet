@@ -170,7 +170,6 @@ proof fn honest_packet(receiver: Receiver, burst: Burst, bytes: [u8]) {
 
   claim receiver.is_honest(burst, bytes)
 
-  unfold receiver.is_next(burst, bytes)
   packet_reads_back(burst.stream, number_of(bytes))
 }
 
@@ -203,13 +202,4 @@ proof fn frame_reads_back(frame: [u8], stream: Stream, n: Int) {
   require frame.size == stream.code.frame_size() and is_frame_of(frame, stream, n)
 
   claim holds_payload(frame, stream, n)
-
-  spec payload = stream.payloads[n]
-  prove every at in 0..frame.size {
-    frame[at] == wire.frame_byte(wire.check_of(stream.identity, n, payload), payload, at)
-  } by {
-    unfold stream.byte(n, at)
-  }
-
-  prove frame[4..4 + payload.size] == payload
 }

@@ -10,9 +10,6 @@ proof fn masks_wrap(ring: Ring, place: Int) {
 
 proof fn whole_turns(ring: Ring, place: Int, turns: Int) {
   claim wrapped(ring.mask, place + turns * (ring.mask + 1)) == wrapped(ring.mask, place)
-
-  unfold wrapped(ring.mask, place)
-  unfold wrapped(ring.mask, place + turns * (ring.mask + 1))
 }
 
 proof fn product_wraps(ring: Ring, sequence: Int) {
@@ -37,16 +34,8 @@ proof fn moves_on(ring: Ring, place: Int, distance: Int) {
       == if sum < 0 { sum + size } else if sum < size { sum } else { sum - size }
   }
 
-  prove place == wrapped(ring.mask, place) + place.floor_div(size) * size by {
-    unfold wrapped(ring.mask, place)
-  }
-
   whole_turns(ring, sum, place.floor_div(size))
-  whole_turns(ring, sum, 1)
-  whole_turns(ring, sum, -1)
   stays(ring, sum)
-  stays(ring, sum + size)
-  stays(ring, sum - size)
 }
 
 proof fn stays(ring: Ring, place: Int) {
@@ -76,15 +65,7 @@ pub proof fn keeps_other_slot(
   spec distance = (late - early) * now.slot_size
   scaling_keeps_order(0, late - early, now.slot_size)
   scaling_keeps_order(late - early, slots, now.slot_size)
-  prove late * now.slot_size == early * now.slot_size + distance
   moves_on(now, early * now.slot_size, distance)
-  prove every i in now.start(other)..now.start(other) + now.slot_size {
-    now.bytes[i] == before.bytes[i]
-  }
-
-  prove every i in 0..now.start(other) + now.slot_size - now.mask - 1 {
-    now.bytes[i] == before.bytes[i]
-  }
 }
 
 pub proof fn rounded_slot_is_whole(ring: Ring, sequence: Int) {
@@ -93,7 +74,6 @@ pub proof fn rounded_slot_is_whole(ring: Ring, sequence: Int) {
   claim ring.is_whole(sequence) and ring.start(sequence) + ring.slot_size <= ring.mask + 1
 
   product_wraps(ring, sequence)
-  prove ring.slot_size is 8 | 16 | 32 | 64 | 128 | 256
   stays_aligned(sequence, ring.slot_size, ring.mask)
 }
 
@@ -104,9 +84,7 @@ proof fn stays_aligned(sequence: Int, size: Int, mask: Size) {
   claim ((sequence *% size) & mask) + size <= mask + 1
 
   spec product = sequence *% size
-  prove product & (size - 1) == 0 by {
-    cases size == 8, size == 16, size == 32, size == 64, size == 128
-  }
+  prove product & (size - 1) == 0
 
   prove mask & (mask + 1) == 0
   aligned_fits(product, size, mask)

@@ -30,10 +30,6 @@ proof fn starts_empty(frames: Ring, stream: Stream) {
   }
 
   claim holds_frames(frames, stream, 0)
-
-  prove every n in -stream.code.span()..0 { holds_frame(frames, stream, n) } by {
-    holds_zeros(frames, stream, n)
-  }
 }
 
 proof fn still_holds(frames: Ring, stream: Stream, payload: [u8]) {
@@ -42,17 +38,6 @@ proof fn still_holds(frames: Ring, stream: Stream, payload: [u8]) {
   require holds_frames(frames, stream, next)
 
   claim holds_frames(frames, longer, next)
-
-  prove every n in next - stream.code.span()..next { holds_frame(frames, longer, n) } by {
-    prove every at in 0..stream.code.frame_size() { longer.byte(n, at) == stream.byte(n, at) } by {
-      unfold longer.byte(n, at)
-      unfold stream.byte(n, at)
-    }
-
-    prove holds_frame(frames, stream, n)
-    unfold holds_frame(frames, stream, n)
-    unfold holds_frame(frames, longer, n)
-  }
 }
 
 proof fn takes_frame(before: Ring, now: Ring, stream: Stream, next: Int, spilled: Int) {
@@ -64,10 +49,7 @@ proof fn takes_frame(before: Ring, now: Ring, stream: Stream, next: Int, spilled
   claim holds_frames(now, stream, next) and holds_frames(now, stream, next + 1)
 
   prove every n in next - stream.code.span()..next { holds_frame(now, stream, n) } by {
-    prove holds_frame(before, stream, n)
-    unfold holds_frame(before, stream, n)
     ring.keeps_other_slot(before, now, next, spilled, n, stream.code.span() + 1)
-    unfold holds_frame(now, stream, n)
   }
 }
 
@@ -95,15 +77,11 @@ proof fn runs_follow_taps(
     spec (tap, run) = (taps[count - 1], runs[count - 1])
     spec row = tap.row + at / size - tap.column
     runs_follow_taps(frames, runs, taps, stream, next, at, count - 1)
-    prove runs[..count][..count - 1] == runs[..count - 1]
     in_symbols(at, size, tap.column, tap.size)
     if run.covers(at) {
       symbol_byte(row, at % size, size, code.rows)
-      prove run.source + at - run.target == row * size + at % size
       prove holds_frame(frames, stream, next - tap.lag)
-      unfold holds_frame(frames, stream, next - tap.lag)
       prove symbols[row] == stream.byte(next - tap.lag, row * size + at % size)
-      prove frames.held(next - run.lag)[run.source + at - run.target] == symbols[row]
     }
   }
 }
@@ -120,13 +98,10 @@ proof fn mixes_parity(frames: Ring, mix: Mix, stream: Stream, next: Sequence, ou
   prove every i, run in mix.runs { frames.can_read(run, next) } by {
     mul_monotonic(taps[i].column, taps[i].row, size)
     prove holds_frame(frames, stream, next - run.lag)
-    unfold holds_frame(frames, stream, next - run.lag)
   }
 
   prove every at in 0..mix.size { out[at] == stream.parity(next)[at] } by {
-    byte_symbol(at, size, code.columns())
     runs_follow_taps(frames, mix.runs, taps, stream, next, at, taps.size)
-    prove mix.runs[..taps.size] == mix.runs
     taps_make_column(
       code,
       taps,

@@ -35,7 +35,6 @@ pub proof fn closing_reads_back(
   claim number_of(bytes) == length + position and parity_of(bytes, code) == parity
 
   parts_read_back(code, identity, u64(header), big_endian_bytes(position, 2), parity)
-  loads_16(big_endian_bytes(position, 2), 0)
 }
 
 proof fn parts_read_back(code: Code, identity: u32, header: u64, body: [u8], parity: [u8]) {
@@ -60,9 +59,6 @@ proof fn loads_as_written(frame: [u8], check: u32) {
   require frame.size >= 4
 
   claim (frame.load_be32(0) == check) == (frame[0..4] == big_endian_bytes(Int(check), 4))
-
-  loads_32(frame, 0)
-  big_endian_order(frame[0..4], big_endian_bytes(Int(check), 4))
 }
 
 proof fn last_byte_of_word(frame: [u8], start: Int) {
@@ -73,11 +69,6 @@ proof fn last_byte_of_word(frame: [u8], start: Int) {
 
   claim 0 <= last < 8 and frame[start + last] != 0
   claim every i in start + last + 1..start + 8 { frame[i] == 0 }
-
-  loaded_word_has_bytes(frame, start)
-  prove 0 <= last < 8 and byte_of(word, last) != 0 by bits
-  prove every k in 0..8 { k <= last or byte_of(word, k) == 0 } by bits
-  prove every i in start..start + 8 { frame[i] == byte_of(word, i - start) }
 }
 
 proof fn marker_is_last(frame: [u8], check: u32, payload: [u8]) {
