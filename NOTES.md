@@ -1,8 +1,11 @@
 # Notes
 
 ## Open questions about the spec
-- **What is a deadline measured in?** Packets. Packet n is due when packet n + delay arrives, so a
-  sender that wants a deadline in milliseconds has to send at a steady rate.
+- **What is a deadline measured in?** Packets. Packet n is due when packet n + delay or a later one
+  arrives, so a sender that wants a deadline in milliseconds has to send at a steady rate.
+- **Are packets "clean" if they're out of order?** No. With `Code.new(2, 4, 11)`, if 3 and 4 are lost
+  and 8 overtakes 7, then 3 is reported missing just before 7 would have rebuilt it. The alternative
+  is a setting that keeps some of the delay spare, at the cost of more parity.
 - **Does "wrong data is never delivered" cover an attacker?** It's taken to cover accidents: loss,
   damage, duplicates, reordering and packets from another stream. Those are caught by checksums,
   which anyone can forge, so a hostile link needs authentication around these packets.
@@ -13,8 +16,8 @@
 
 ## Rules that must always hold
 1. I'm never given wrong data: a payload is byte for byte what was sent under its number.
-2. If a burst is no longer than I chose, and has the clean gap on either side, I get every packet of
-   it by that packet's deadline.
+2. If a burst is no longer than I chose, and the clean gap on either side arrives in order, I get
+   every packet of it by that packet's deadline.
 3. A packet that arrives intact and in time is handed to me at once, whatever is lost around it.
 4. I hear about each packet exactly once, and by its deadline: it's intact, repaired or missing.
 5. A packet is only reported missing if what had arrived by its deadline couldn't rebuild it.

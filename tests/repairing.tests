@@ -72,6 +72,23 @@ test "the parity of a packet that's overtaken is still put to use" {
   expect link.deliver(6) == "intact 6, repaired 3"
 }
 
+test "a swap in the clean gap costs a repair if there's no delay to spare" {
+  var link = Link.new(settings, 12)
+  for n in [0, 1, 2, 5, 6] { expect link.deliver(n) == "intact {n}" }
+  expect link.deliver(8) == "missing 3, intact 8, repaired 4"
+  expect link.deliver(7) == "intact 7"
+}
+
+test "the same swap costs nothing with two packets to spare" {
+  roomy = Settings { burst: 2, delay: 6, max_payload: 3 }
+  expect code_for(roomy).clean_gap() == 4
+
+  var link = Link.new(roomy, 12)
+  for n in [0, 1, 2, 5, 6] { expect link.deliver(n) == "intact {n}" }
+  expect link.deliver(8) == "intact 8, repaired 4"
+  expect link.deliver(7) == "intact 7, repaired 3"
+}
+
 test "a frame that's rebuilt from two streams with the same id isn't handed over" {
   var link = Link.new(settings, 12)
   restarted = send_all(settings, random_payloads(settings, 12, seed: 2))
