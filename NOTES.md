@@ -11,6 +11,11 @@
   which anyone can forge, so a hostile link needs authentication around these packets.
 - **Is an intact packet handed over after its deadline?** No. It has been reported missing by then,
   and an old force reading would do the driver more harm than good.
+- **Should the closing packets settle everything?** They don't. There are `clean_gap()` of them, so
+  if that's less than the delay, the last deadlines only pass by `expire` or `finish`. With
+  `Code.new(4, 20, 16)` and the last 8 payloads lost, all 11 closing packets arrive with no event. If
+  the gap is just `burst`, one burst can take them all. The alternative is to send `delay + burst` of
+  them, which changes the format and makes closing slower.
 - **How large may the settings be?** The spec gives no limit. The format holds each in 16 bits, as a
   datagram holds its size, so the delay and the payload's size stop at 65,535.
 
@@ -19,7 +24,8 @@
 2. If a burst is no longer than I chose, and the clean gap on either side arrives in order, I get
    every packet of it by that packet's deadline.
 3. A packet that arrives intact and in time is handed to me at once, whatever is lost around it.
-4. I hear about each packet exactly once, and by its deadline: it's intact, repaired or missing.
+4. I hear about each packet exactly once, and by its deadline: it's intact, repaired or missing. If
+   the link falls silent, that takes my timer.
 5. A packet is only reported missing if what had arrived by its deadline couldn't rebuild it.
 6. Neither end's memory grows, however long the stream or the outage.
 7. Nothing that comes off the link crashes the receiver, and a packet that it refuses changes nothing.
@@ -29,8 +35,6 @@
 - A packet that's rebuilt before it arrives counts as repaired, and its arrival causes no event. Nor
   does a duplicate, or a packet that's past its deadline.
 - A receiver that joins a stream late reports everything before that as missing, in one gap.
-- Until a closing packet arrives, the receiver can't know where the stream ends, so `expire` may
-  report numbers beyond the end as missing.
 - A packet that contradicts an earlier one about the stream's end is refused as `:conflicting`.
 - If a sender restarts with the same id, the receiver can't tell its intact packets from the old
   sender's. A payload that's rebuilt from a mix of the two fails its check, and is reported missing.

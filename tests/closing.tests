@@ -41,6 +41,23 @@ test "the receiver is done once the last payload is repaired" {
   expect link.expire(100) == ""
 }
 
+test "a deadline that's after the last closing packet only passes by the timer" {
+  var link = Link.new(Settings { ..settings, delay: 5 }, 6)
+  expect link.packets.size == 10
+  for n in [0, 1, 2, 6, 7] { _ = link.deliver(n) }
+  expect link.deliver(8) == "repaired 4, missing 3"
+  expect link.deliver(9) == "" and not link.receiver.is_done()
+  expect link.expire(10) == "missing 5" and link.receiver.is_done()
+}
+
+test "a burst that takes every closing packet leaves the stream's end unknown" {
+  var link = Link.new(Settings { ..settings, burst: 4 }, 3)
+  expect link.packets.size == 3 + 4
+  for n in 0..3 { expect link.deliver(n) == "intact {n}" }
+  expect link.expire(9) == "missing 3-5"
+  expect link.receiver.length is none and not link.receiver.is_done()
+}
+
 test "finishing reports what's still awaited" {
   var closed = Link.new(settings, 3), cut_off = Link.new(settings, 9)
   expect closed.deliver(3) == "" and finish(closed) == "missing 0-2"
