@@ -34,7 +34,8 @@
 - Events come as soon as they can, so they aren't in order of their numbers.
 - A packet that's rebuilt before it arrives counts as repaired, and its arrival causes no event. Nor
   does a duplicate, or a packet that's past its deadline.
-- A receiver that joins a stream late reports everything before that as missing, in one gap.
+- After an outage, or on joining a stream late, what's past its deadline is reported missing in one
+  gap. The last `delay` packets before the one that arrived follow as their deadlines pass.
 - A packet that contradicts an earlier one about the stream's end is refused as `:conflicting`.
 - If a sender restarts with the same id, the receiver can't tell its intact packets from the old
   sender's. A payload that's rebuilt from a mix of the two fails its check, and is reported missing.
