@@ -8,7 +8,12 @@
   is a setting that keeps some of the delay spare, at the cost of more parity.
 - **Does "wrong data is never delivered" cover an attacker?** It's taken to cover accidents: loss,
   damage, duplicates, reordering and packets from another stream. Those are caught by checksums,
-  which anyone can forge, so a hostile link needs authentication around these packets.
+  which anyone can forge, so a hostile link needs authentication around these packets. One forged
+  packet with a high number silences a receiver for good. The alternative is a keyed checksum.
+- **Should a receiver say when it drops a packet as too old?** It doesn't, since duplicates and late
+  packets are normal. So if a sender restarts with the same id after 500 packets, its first 500 are
+  accepted with no event. A timer that has drifted `delay` ahead has every packet reported missing
+  though they all arrive. The alternative is a refusal such as `:too_old`, or a count.
 - **Is an intact packet handed over after its deadline?** No. It has been reported missing by then,
   and an old force reading would do the driver more harm than good.
 - **Should the closing packets settle everything?** They don't. There are `clean_gap()` of them, so
@@ -17,7 +22,8 @@
   the gap is just `burst`, one burst can take them all. The alternative is to send `delay + burst` of
   them, which changes the format and makes closing slower.
 - **How large may the settings be?** The spec gives no limit. The format holds each in 16 bits, as a
-  datagram holds its size, so the delay and the payload's size stop at 65,535.
+  datagram holds its size, so the delay and the payload's size stop at 65,535. Nothing limits the
+  window that they need together. The alternative is for `Code.new` to take a limit on memory.
 
 ## Rules that must always hold
 1. I'm never given wrong data: a payload is byte for byte what was sent under its number.
@@ -37,8 +43,9 @@
 - After an outage, or on joining a stream late, what's past its deadline is reported missing in one
   gap. The last `delay` packets before the one that arrived follow as their deadlines pass.
 - A packet that contradicts an earlier one about the stream's end is refused as `:conflicting`.
-- If a sender restarts with the same id, the receiver can't tell its intact packets from the old
-  sender's. A payload that's rebuilt from a mix of the two fails its check, and is reported missing.
+- If a sender restarts with the same id, the receiver can't tell its packets from the old sender's,
+  and may hand over either's payload. One that's rebuilt as a mix of the two fails its check, and is
+  reported missing.
 - No payload that's handed over is larger than `max_payload`, even if the parity was forged. Its
   packet is reported missing.
 - Sequence numbers don't wrap. They stop at 2^62.
