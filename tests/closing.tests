@@ -50,12 +50,28 @@ test "a deadline that's after the last closing packet only passes by the timer" 
   expect link.expire(10) == "missing 5" and link.receiver.is_done()
 }
 
-test "a burst that takes every closing packet leaves the stream's end unknown" {
-  var link = Link.new(Settings { ..settings, burst: 4 }, 3)
-  expect link.packets.size == 3 + 4
-  for n in 0..3 { expect link.deliver(n) == "intact {n}" }
-  expect link.expire(9) == "missing 3-5"
-  expect link.receiver.length is none and not link.receiver.is_done()
+test "a burst among the closing packets doesn't hide the stream's end" {
+  first_lost = each(100, 101)
+  var link = Link.new(Settings { burst: 20, delay: 50, max_payload: 8 }, 100)
+  for n in 0..100 { expect link.deliver(n) == "intact {n}" }
+  for n in 100..link.packets.size {
+    if not (first_lost <= n < first_lost + 20) { expect link.deliver(n) == "" }
+  }
+
+  expect link.receiver.length == 100 and link.receiver.is_done()
+  expect link.expire(1000) == ""
+  expect link.packets.size == 100 + 21
+}
+
+test "there's one more closing packet only if the gap equals the burst, and no repair needs it" {
+  expect Link.new(settings, 6).packets.size == 6 + 4
+
+  var link = Link.new(Settings { burst: 4, delay: 4, max_payload: 3 }, 6)
+  expect link.packets.size == 6 + 5
+  for n in 0..4 { expect link.deliver(n) == "intact {n}" }
+  expect link.deliver(8) == "repaired 4"
+  expect link.deliver(9) == "repaired 5" and link.receiver.is_done()
+  expect link.deliver(10) == ""
 }
 
 test "finishing reports what's still awaited" {
