@@ -195,6 +195,9 @@ pub fn Sender.finish(take self) -> List<List<u8>> {
   claim result.size == (old self).code.clean_gap()
   claim every i, packet in result { packet == stream.packet(stream.payloads.size + i) }
 
+  // No promised burst can take them all.
+  claim result.size > stream.code.burst
+
   var packets = List<List<u8>>()
   for position in 0..@code.span() {
     invariant packets.size == position and @packet.size == (old @packet).size

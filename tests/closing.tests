@@ -1,4 +1,5 @@
 import packetrepair { Refusal }
+import random
 
 import ./plain { Settings }
 import ./streams { Link, describe }
@@ -72,6 +73,32 @@ test "there's one more closing packet only if the gap equals the burst, and no r
   expect link.deliver(8) == "repaired 4"
   expect link.deliver(9) == "repaired 5" and link.receiver.is_done()
   expect link.deliver(10) == ""
+}
+
+// The link loses `length` packets and then carries `gap`, over and over. That's tried from each
+// place in the round, so a burst meets the stream's end in every way that it can.
+fn expect_done_after_bursts(code_settings: Settings, count: Size, length: Int, gap: Int) {
+  for phase in 0..length + gap {
+    var link = Link.new(code_settings, count)
+    for n in 0..link.packets.size {
+      if (n + phase) % (length + gap) >= length { expect not link.deliver(n).contains("missing") }
+    }
+
+    expect link.receiver.length == count and link.receiver.is_done()
+    expect link.expire(1 << 40) == ""
+  }
+}
+
+test "if every loss is a promised burst, the receiver is done with no timer" (seed: u32) {
+  set_time_limit(120s)
+  var rng = random.new(seed)
+  for delay in [1 + rng.below(8), 9 + rng.below(55), 64 + rng.below(20)] {
+    burst = 1 + rng.below(delay)
+    drawn = Settings { burst, delay, max_payload: rng.below(2 * delay) }
+    count = if rng.chance(0.1) { 0 } else { rng.below(3 * delay) }
+    expect_done_after_bursts(drawn, count, burst, drawn.span())
+    expect_done_after_bursts(drawn, count, 1 + rng.below(burst), drawn.span() + rng.below(3))
+  }
 }
 
 test "finishing reports what's still awaited" {
