@@ -16,11 +16,6 @@
   though they all arrive. The alternative is a refusal such as `:too_old`, or a count.
 - **Is an intact packet handed over after its deadline?** No. It has been reported missing by then,
   and an old force reading would do the driver more harm than good.
-- **Should the closing packets settle everything?** They don't. There are `clean_gap()` of them, so
-  if that's less than the delay, the last deadlines only pass by `expire` or `finish`. With
-  `Code.new(4, 20, 16)` and the last 8 payloads lost, all 11 closing packets arrive with no event. If
-  the gap is just `burst`, one burst can take them all. The alternative is to send `delay + burst` of
-  them, which changes the format and makes closing slower.
 - **How large may the settings be?** The spec gives no limit. The format holds each in 16 bits, as a
   datagram holds its size, so the delay and the payload's size stop at 65,535. Nothing limits the
   window that they need together. The alternative is for `Code.new` to take a limit on memory.
@@ -35,6 +30,8 @@
 5. A packet is only reported missing if what had arrived by its deadline couldn't rebuild it.
 6. Neither end's memory grows, however long the stream or the outage.
 7. Nothing that comes off the link crashes the receiver, and a packet that it refuses changes nothing.
+8. If every loss is a promised burst, even among the closing packets, the receiver learns where the
+   stream ended, and is done without my timer. After worse losses that may need the timer or `finish`.
 
 ## Other rules that a user would notice
 - Events come as soon as they can, so they aren't in order of their numbers.

@@ -85,6 +85,10 @@ pub fn Code.clean_gap(self) -> Count {
 // How many packets back the parity reaches.
 internal fn Code.span(self) -> Count { max(@burst, @rows) }
 
+// How many packets close a stream. The last payload's parity needs `span` of them, and one has to
+// be left after any promised burst, to say where the stream ended.
+internal fn Code.closing_count(self) -> Size { max(@span(), @burst + 1) }
+
 // How many parity symbols a packet has.
 internal fn Code.columns(self) -> Count { min(@burst, @rows) }
 

@@ -186,20 +186,21 @@ fn Sender.encode_any(edit self, payload: [u8]) -> Size {
 // This panics if the numbers run out, which would take over a century.
 inline fn sequence_after(sequence: Sequence, count: Int) -> Sequence { sequence + count }
 
-// Ends the stream, and returns the `clean_gap` closing packets that protect its last payloads. Send
-// them at the usual pace, or one burst could take them all.
+// Ends the stream, and returns the closing packets that protect its last payloads and give its
+// length. Send them at the usual pace, or one fade could take them all.
 pub fn Sender.finish(take self) -> List<List<u8>> {
   spec stream = (old self).stream()
+  spec gap = stream.code.clean_gap()
 
   claim never panics except [sequence_after]
-  claim result.size == (old self).code.clean_gap()
+  claim result.size == if gap == stream.code.burst { gap + 1 } else { gap }
   claim every i, packet in result { packet == stream.packet(stream.payloads.size + i) }
 
   // No promised burst can take them all.
   claim result.size > stream.code.burst
 
   var packets = List<List<u8>>()
-  for position in 0..@code.span() {
+  for position in 0..@code.closing_count() {
     invariant packets.size == position and @packet.size == (old @packet).size
     invariant every i, packet in packets { packet == stream.packet(@next_sequence + i) }
     invariant is_parity_mix(@parity, @code, @frames)

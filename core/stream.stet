@@ -72,7 +72,7 @@ pub spec fn Stream.followed_by(self, payload: [u8]) -> Stream {
 
 // Whether a sender could have sent it.
 pub spec fn Stream.is_valid(self) -> Bool {
-  @payloads.size + @code.span() <= 1 << 62
+  @payloads.size + @code.closing_count() <= 1 << 62
     and every payload in @payloads { payload.size <= @code.max_payload }
 }
 

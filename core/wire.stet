@@ -10,9 +10,10 @@
 // The identity is the stream's id in 4 bytes, and then burst, delay and max_payload in 2 each. It
 // isn't sent, but a receiver with a different one finds the checksum wrong.
 //
-// A stream ends with code.clean_gap() closing packets, which carry the last payloads' parity. They
-// set the sequence number's top bit, and in place of a payload have 2 bytes that count the closing
-// packets before them. Their frames are all zeros.
+// A stream ends with code.clean_gap() closing packets, which carry the last payloads' parity, and
+// with one more if a promised burst could take all of those. They set the sequence number's top
+// bit, and in place of a payload have 2 bytes that count the closing packets before them. Their
+// frames are all zeros.
 //
 // A frame isn't sent, since each end makes it from the packet:
 //
@@ -85,7 +86,7 @@ pub data Packet { sequence: Sequence, body: Body, parity: [u8] }
 pub spec fn Packet.fits(self, code: Code) -> Bool {
   @parity.size == code.parity_size() and match @body {
     :payload(payload, _) => payload.size <= code.max_payload
-    :closing(length) => @sequence - code.span() < length <= @sequence
+    :closing(length) => @sequence - code.closing_count() < length <= @sequence
   }
 }
 
@@ -162,7 +163,7 @@ pub spec fn length_in(bytes: [u8], code: Code, identity: u32) -> Int? {
   }
 
   position = Int(body.load_be16(0))
-  if position < code.span() and position <= number_of(bytes) {
+  if position < code.closing_count() and position <= number_of(bytes) {
     number_of(bytes) - position
   } else {
     none
@@ -202,7 +203,7 @@ pub fn read_packet(bytes: [u8], code: Code, identity: u32) -> Packet? {
     return Packet { sequence, body: :payload(body, check), parity }
   }
 
-  if body.size != position_size or body.load_be16(0) >= code.span() { return none }
+  if body.size != position_size or body.load_be16(0) >= code.closing_count() { return none }
   Packet { sequence, body: :closing(try Sequence.of(sequence - body.load_be16(0))), parity }
 }
 

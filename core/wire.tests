@@ -83,6 +83,13 @@ test "a closing packet gives the stream's length, unless its position is impossi
   expect read_packet(closing_packet(1, 20, 0, [0, 1, 2, 3, 4]), small_code(), 1) is none
 }
 
+test "there's one more position where the clean gap equals the burst" {
+  code = Code.new(5, 5, 0)
+  last = closing_packet(1, 20, 5, [0, 0, 0, 0, 0])
+  expect (try read_packet(last, code, 1)).body == :closing(15)
+  expect read_packet(closing_packet(1, 20, 6, [0, 0, 0, 0, 0]), code, 1) is none
+}
+
 test "the stream's id and each setting change its identity" {
   others = [Code.new(3, 6, 7), Code.new(2, 7, 7), Code.new(2, 6, 6)]
   expect others.all(other => identity(other, 9) != identity(small_code(), 9))

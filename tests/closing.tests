@@ -75,6 +75,20 @@ test "there's one more closing packet only if the gap equals the burst, and no r
   expect link.deliver(10) == ""
 }
 
+test "the last closing packet of the longest burst still gives the length" {
+  var link = Link.new(Settings { burst: 65_535, delay: 65_535, max_payload: 0 }, 1)
+  expect link.packets.size == 1 + 65_536
+  expect link.deliver(0) == "intact 0" and link.deliver(65_536) == ""
+  expect link.receiver.length == 1 and link.receiver.is_done()
+}
+
+test "a longer loss that takes every closing packet leaves the stream's end unknown" {
+  var link = Link.new(Settings { ..settings, burst: 4 }, 3)
+  for n in 0..3 { expect link.deliver(n) == "intact {n}" }
+  expect link.expire(9) == "missing 3-5"
+  expect link.receiver.length is none and not link.receiver.is_done()
+}
+
 // The link loses `length` packets and then carries `gap`, over and over. That's tried from each
 // place in the round, so a burst meets the stream's end in every way that it can.
 fn expect_done_after_bursts(code_settings: Settings, count: Size, length: Int, gap: Int) {

@@ -51,9 +51,10 @@ test "every pattern of loss in a short stream ends as well as it could" {
   set_time_limit(120s)
   (burst, delay) = each((1, 1), (1, 3), (2, 3), (3, 3), (2, 5), (3, 5))
   settings = Settings { burst, delay, max_payload: 2 * delay - min(2 * delay, 5) }
-  packet_count = 11
+  payload_count = 11 - settings.span()
+  packet_count = payload_count + settings.closing_count()
   for lost in 0..1 << packet_count {
-    link = Link.new(settings, packet_count - settings.span())
+    link = Link.new(settings, payload_count)
     var steps = List<Step>()
     for n in 0..packet_count {
       if (lost >> n) & 1 == 0 { steps.push(:arrive(n)) }

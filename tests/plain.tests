@@ -9,6 +9,10 @@ pub fn Settings.rows(self) -> Int { (@max_payload + 5).ceil_div(@symbol_size()) 
 pub fn Settings.columns(self) -> Int { min(@burst, @rows()) }
 pub fn Settings.span(self) -> Int { max(@burst, @rows()) }
 
+pub fn Settings.closing_count(self) -> Int {
+  if @span() == @burst { @span() + 1 } else { @span() }
+}
+
 // Hollmann and Tolhuizen's matrix: an identity matrix above, or to the left of, a smaller one of
 // the same kind.
 pub fn has_one(rows: Int, columns: Int, row: Int, column: Int) -> Bool {
@@ -51,7 +55,7 @@ fn parity(settings: Settings, frames: [List<u8>], sequence: Int) -> List<u8> {
 // Every packet of a stream, including those that close it.
 pub fn encode(settings: Settings, payloads: [List<u8>]) -> List<List<u8>> {
   frames = List.filled_by(payloads.size, n => frame(settings, n, payloads[n]))
-  List.filled_by(payloads.size + settings.span(), n => {
+  List.filled_by(payloads.size + settings.closing_count(), n => {
     start = if n < payloads.size {
       concat([u64(n).be_bytes(), payloads[n]])
     } else {

@@ -231,7 +231,7 @@ pub proof fn packet_reads_back(stream: Stream, n: Int) {
   spec (code, length) = (stream.code, stream.payloads.size)
   spec bytes = stream.packet(n)
 
-  require stream.is_valid() and 0 <= n < length + code.span()
+  require stream.is_valid() and 0 <= n < length + code.closing_count()
 
   claim wire.number_of(bytes) == n and wire.parity_of(bytes, code) == stream.parity(n)
   claim wire.has_payload(bytes, code, stream.identity) == (n < length)

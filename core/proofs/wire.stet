@@ -25,7 +25,7 @@ pub proof fn closing_reads_back(
   position: Int,
   parity: [u8],
 ) {
-  require 0 <= position < code.span() and length + position < 1 << 62
+  require 0 <= position < code.closing_count() and length + position < 1 << 62
   require parity.size == code.parity_size()
 
   spec header = (1 << 63) + length + position
