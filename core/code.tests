@@ -6,7 +6,12 @@ test "settings outside their ranges are refused" {
   expect Code.new(4, 4, -1) fails :payload_out_of_range
   expect Code.new(4, 4, 65_536) fails :payload_out_of_range
   expect Code.new(1, 1, 0) succeeds
-  expect Code.new(65_535, 65_535, 65_535) succeeds
+  expect Code.new(65_535, 65_535, 0) succeeds
+  expect Code.new(1, 1, 65_535) succeeds
+}
+
+test "settings that would take too much memory are refused" {
+  expect Code.new(65_535, 65_535, 65_530) fails _
 }
 
 test "a refusal says what's allowed" {
