@@ -51,6 +51,9 @@ pub type Code {
 } where burst <= delay and rows <= delay and max_payload + frame_overhead <= rows * symbol_size
   claim @rows * @symbol_size < 1 << 18
 
+  // Each end takes a small multiple of the frames that are sent within one delay.
+  claim @delay * (@rows * @symbol_size) <= 17 << 20
+
 // Makes a code that repairs any `burst` losses in a row within `delay` packets, for payloads of up
 // to `max_payload` bytes.
 pub fn Code.new(burst: Int, delay: Int, max_payload: Int) -> Code fails BadSettings {
