@@ -16,9 +16,6 @@
   though they all arrive. The alternative is a refusal such as `:too_old`, or a count.
 - **Is an intact packet handed over after its deadline?** No. It has been reported missing by then,
   and an old force reading would do the driver more harm than good.
-- **How large may the settings be?** The spec gives no limit. The format holds each in 16 bits, as a
-  datagram holds its size, so the delay and the payload's size stop at 65,535. Nothing limits the
-  window that they need together. The alternative is for `Code.new` to take a limit on memory.
 
 ## Rules that must always hold
 1. I'm never given wrong data: a payload is byte for byte what was sent under its number.

@@ -24,12 +24,20 @@ pub const max_setting = 65_535
 // What a frame adds to its payload: a checksum, and a byte that marks the payload's end.
 pub const frame_overhead = 5
 
+// The limit on `delay * (max_payload + frame_overhead)`, which each end's memory follows. Settings
+// may come from a peer, and running out of memory would end the program.
+const max_window = 16_777_216
+
 // A number of packets or of symbols.
 pub type Count = Int where 1 <= it <= max_setting
 pub type PayloadSize = Int where 0 <= it <= max_setting
 type SymbolSize = Int where 1 <= it <= max_setting + frame_overhead
 
-pub type BadSettings = burst_out_of_range | delay_out_of_range | payload_out_of_range
+pub type BadSettings =
+  | burst_out_of_range
+  | delay_out_of_range
+  | payload_out_of_range
+  | window_too_large
 
 BadSettings is Shown {
   fn text(self) -> Text {
@@ -37,6 +45,8 @@ BadSettings is Shown {
       :burst_out_of_range => "the burst must be from 1 to {max_setting} packets"
       :delay_out_of_range => "the delay must be from the burst's length to {max_setting} packets"
       :payload_out_of_range => "max_payload must be from 0 to {max_setting} bytes"
+      :window_too_large =>
+        "delay * (max_payload + {frame_overhead}) must be at most {max_window} bytes"
     }
   }
 }
@@ -57,7 +67,9 @@ pub type Code {
 // Makes a code that repairs any `burst` losses in a row within `delay` packets, for payloads of up
 // to `max_payload` bytes.
 pub fn Code.new(burst: Int, delay: Int, max_payload: Int) -> Code fails BadSettings {
-  claim succeeds == (1 <= burst <= delay <= 65_535 and 0 <= max_payload <= 65_535)
+  spec are_in_range = 1 <= burst <= delay <= 65_535 and 0 <= max_payload <= 65_535
+
+  claim succeeds == (are_in_range and delay * (max_payload + 5) <= 16_777_216)
   claim if succeeds {
     result.burst == burst and result.delay == delay and result.max_payload == max_payload
   }
@@ -70,10 +82,11 @@ pub fn Code.new(burst: Int, delay: Int, max_payload: Int) -> Code fails BadSetti
   if not (1 <= burst <= max_setting) { fail :burst_out_of_range }
   if not (burst <= delay <= max_setting) { fail :delay_out_of_range }
   if not (0 <= max_payload <= max_setting) { fail :payload_out_of_range }
+  needed = max_payload + frame_overhead
+  if delay * needed > max_window { fail :window_too_large }
 
   // Symbols are whole bytes, so fewer than `delay` of them may cover the frame. Leaving out the
   // rest costs nothing, and brings repairs sooner.
-  needed = max_payload + frame_overhead
   symbol_size = needed.ceil_div(delay)
   Code { burst, delay, max_payload, symbol_size, rows: needed.ceil_div(symbol_size) }
 }

@@ -11,13 +11,25 @@ test "settings outside their ranges are refused" {
 }
 
 test "settings that would take too much memory are refused" {
-  expect Code.new(65_535, 65_535, 65_530) fails _
+  expect Code.new(65_535, 65_535, 65_530) fails :window_too_large
+  expect Code.new(65_535, 65_535, 65_535) fails :window_too_large
+  expect Code.new(4096, 4096, 4092) fails :window_too_large
+  expect Code.new(1, 65_535, 252) fails :window_too_large
+  expect Code.new(256, 256, 65_535) fails :window_too_large
+}
+
+test "a setting's own range comes before the limit on memory" {
+  expect Code.new(0, 65_535, 65_535) fails :burst_out_of_range
+  expect Code.new(65_535, 65_534, 65_535) fails :delay_out_of_range
+  expect Code.new(1, 65_535, 65_536) fails :payload_out_of_range
 }
 
 test "a refusal says what's allowed" {
   expect "{BadSettings.burst_out_of_range}" == "the burst must be from 1 to 65535 packets"
   expect "{BadSettings.delay_out_of_range}".contains("from the burst's length to 65535")
   expect "{BadSettings.payload_out_of_range}" == "max_payload must be from 0 to 65535 bytes"
+  expect "{BadSettings.window_too_large}"
+    == "delay * (max_payload + 5) must be at most 16777216 bytes"
 }
 
 test "the taps of the matrix that's drawn in code.stet" {

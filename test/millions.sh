@@ -20,3 +20,8 @@ expect_repaired 1250000 5000000 4 12 31
 expect_repaired 131070 262140 65535 65535 31
 expect_repaired 400 4000 4 65535 31
 expect_repaired 1000 4000 4 12 65535
+
+# These are at the limit on memory.
+expect_repaired 8192 16384 4096 4096 4091
+expect_repaired 1000 257000 1 65535 251
+expect_repaired 510 1020 255 255 65535

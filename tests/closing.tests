@@ -1,8 +1,8 @@
-import packetrepair { Refusal }
+import packetrepair { Receiver, Refusal }
 import random
 
 import ./plain { Settings }
-import ./streams { Link, describe }
+import ./streams { Link, code_for, describe }
 
 const settings = Settings { burst: 2, delay: 4, max_payload: 11 }
 
@@ -92,14 +92,16 @@ test "a longer loss that takes every closing packet leaves the stream's end unkn
 // The link loses `length` packets and then carries `gap`, over and over. That's tried from each
 // place in the round, so a burst meets the stream's end in every way that it can.
 fn expect_done_after_bursts(code_settings: Settings, count: Size, length: Int, gap: Int) {
+  packets = Link.new(code_settings, count).packets
   for phase in 0..length + gap {
-    var link = Link.new(code_settings, count)
-    for n in 0..link.packets.size {
-      if (n + phase) % (length + gap) >= length { expect not link.deliver(n).contains("missing") }
+    var receiver = Receiver.new(code_for(code_settings), code_settings.stream_id)
+    for n, packet in packets {
+      if (n + phase) % (length + gap) < length { continue }
+      receiver.receive(packet, event => { expect event is not :missing(_) })
     }
 
-    expect link.receiver.length == count and link.receiver.is_done()
-    expect link.expire(1 << 40) == ""
+    expect receiver.length == count and receiver.is_done()
+    receiver.expire(1 << 40, _ => panic("no event is due"))
   }
 }
 

@@ -13,6 +13,12 @@ test "intact packets are handed over at once, and only once" {
   }
 }
 
+test "both ends can be made for settings at the limit on memory" {
+  (burst, delay, max_payload) = each((4096, 4096, 4091), (1, 65_535, 251), (255, 255, 65_535))
+  var link = Link.new(Settings { burst, delay, max_payload }, 1)
+  expect link.deliver(0) == "intact 0"
+}
+
 test "a packet that's overtaken is still handed over" {
   var link = Link.new(settings, 10)
   expect link.deliver(1) == "intact 1"
