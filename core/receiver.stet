@@ -161,6 +161,7 @@ pub fn Receiver.new(code: Code, stream_id: u32) -> Receiver {
   claim result.code == code
     and result.identity == wire.identity(code, stream_id)
     and result.length is none
+  claim result.highest_sequence() is none
   claim result.is_idle()
   claim every burst: Burst {
     if code.delay <= 63 and result.is_for(burst) { result.follows(burst) }
@@ -535,6 +536,14 @@ pub inline fn Receiver.expire(edit self, now: Sequence, listener: fn(Event)) {
   } except [listener]
 
   @expire_before(now - @code.delay + 1, listener)
+}
+
+// The highest number of any packet that has been accepted, including closing ones. The timer
+// doesn't move it, so it can be used to set one.
+pub fn Receiver.highest_sequence(self) -> Sequence? {
+  claim (result else -1) == @window.newest()
+
+  Sequence.of(@window.newest())
 }
 
 // Whether the stream has closed, and every payload in it has had its event.

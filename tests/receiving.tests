@@ -48,6 +48,21 @@ test "a packet that has been reported missing isn't handed over later" {
   expect link.deliver(1) == "intact 1"
 }
 
+test "the highest number follows accepted packets, and nothing else" {
+  var link = Link.new(Settings { ..settings, delay: each(4, 64) }, 3)
+  _ = link.expire(2)
+  expect link.receiver.highest_sequence() is none
+  for (n, highest) in [(0, 0), (2, 2), (1, 2), (5, 5), (3, 5)] {
+    _ = link.deliver(n)
+    expect link.receiver.highest_sequence() == highest
+  }
+
+  link.packets[6][9] ^= 1
+  expect link.deliver(6) fails :unrecognized
+  _ = link.expire(100)
+  expect link.receiver.highest_sequence() == 5
+}
+
 test "damaged packets, and those of other streams, are refused" {
   var link = Link.new(settings, 4)
   good = copy link.packets[0]
