@@ -122,6 +122,9 @@ pub unique type Receiver {
 
   // How many payloads the stream has, once a closing packet has said so.
   pub readonly length: Sequence? = none,
+
+  // How many packets with a payload were accepted after their deadlines, including repeats.
+  pub readonly too_old: Int = 0,
 }
   claim if @window is :lazy(window) { window.code == @code } else { @code.delay > solver.max_delay }
   claim @span == @code.span() and @ledger.reach() >= @code.delay
