@@ -21,7 +21,7 @@ fn record(event: Event, payloads: [List<u8>], edit outcomes: List<(Int, Outcome)
   }
 }
 
-// Each step has to cause just the events that it would in the ideal receiver.
+// Each step has to cause just the events and counts that it would in the ideal receiver.
 fn expect_ideal(take link: Link, settings: Settings, steps: [Step]) {
   var ideal = Ideal.new(settings, link.payloads.size)
   for step in steps {
@@ -44,6 +44,8 @@ fn expect_ideal(take link: Link, settings: Settings, steps: [Step]) {
     }
 
     expect outcomes.sorted_by(outcome => outcome.0) == expected.sorted_by(outcome => outcome.0)
+    expect link.receiver.too_old == ideal.too_old
+    expect (link.receiver.highest_sequence() else -1) == ideal.highest
   }
 }
 

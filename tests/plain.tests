@@ -76,11 +76,18 @@ pub type Ideal {
   length: Int,
   arrived: Set<Int> = Set(),
   reported: Set<Int> = Set(),
+
+  // The highest number that a packet has had, and the highest that a packet or the timer has.
+  pub readonly highest: Int = -1,
+  now: Int = -1,
+  pub readonly too_old: Int = 0,
 }
 
 pub fn Ideal.new(settings: Settings, length: Int) -> Ideal { Ideal { settings, length } }
 
 pub fn Ideal.receive(edit self, sequence: Int) -> List<(Int, Outcome)> {
+  if sequence < @length and @now >= sequence + @settings.delay { @too_old += 1 }
+  @highest = max(@highest, sequence)
   @arrived.add(sequence)
   var outcomes = @expire(sequence - 1)
   for n in 0..@length {
@@ -93,6 +100,7 @@ pub fn Ideal.receive(edit self, sequence: Int) -> List<(Int, Outcome)> {
 }
 
 pub fn Ideal.expire(edit self, now: Int) -> List<(Int, Outcome)> {
+  @now = max(@now, now)
   var outcomes = List<(Int, Outcome)>()
   for n in 0..=now - @settings.delay {
     if @reported.has(n) or (n >= @length and @has_closed()) { continue }
@@ -103,7 +111,7 @@ pub fn Ideal.expire(edit self, now: Int) -> List<(Int, Outcome)> {
   outcomes
 }
 
-fn Ideal.has_closed(self) -> Bool { @arrived.any(n => n >= @length) }
+fn Ideal.has_closed(self) -> Bool { @highest >= @length }
 
 fn Ideal.can_rebuild(self, sequence: Int) -> Bool {
   for row in 0..@settings.rows() {
