@@ -10,10 +10,6 @@
   damage, duplicates, reordering and packets from another stream. Those are caught by checksums,
   which anyone can forge, so a hostile link needs authentication around these packets. One forged
   packet with a high number silences a receiver for good. The alternative is a keyed checksum.
-- **Should a receiver say when it drops a packet as too old?** It doesn't, since duplicates and late
-  packets are normal. So if a sender restarts with the same id after 500 packets, its first 500 are
-  accepted with no event. A timer that has drifted `delay` ahead has every packet reported missing
-  though they all arrive. The alternative is a refusal such as `:too_old`, or a count.
 - **Is an intact packet handed over after its deadline?** No. It has been reported missing by then,
   and an old force reading would do the driver more harm than good.
 
@@ -29,6 +25,7 @@
 7. Nothing that comes off the link crashes the receiver, and a packet that it refuses changes nothing.
 8. If every loss is a promised burst, even among the closing packets, the receiver learns where the
    stream ended, and is done without my timer. After worse losses that may need the timer or `finish`.
+9. A payload's packet that's accepted after its deadline is always counted, and no other packet is.
 
 ## Other rules that a user would notice
 - Events come as soon as they can, so they aren't in order of their numbers.
@@ -43,3 +40,4 @@
 - No payload that's handed over is larger than `max_payload`, even if the parity was forged. Its
   packet is reported missing.
 - Sequence numbers don't wrap. They stop at 2^62.
+- Nor does `too_old` wrap. It stops at 2^63 - 1, so that rule 7 holds however many packets come.

@@ -120,6 +120,9 @@ pub unique type Receiver {
   ledger: Ledger,
   window: Window,
 
+  // The highest number that `expire` has been given, by the caller or by `receive`.
+  timer: Newest = -1,
+
   // How many payloads the stream has, once a closing packet has said so.
   pub readonly length: Sequence? = none,
 
@@ -141,7 +144,13 @@ pub unique type Receiver {
     if n > @window.newest() and n >= @ledger.first_open { @ledger.is_awaited(n) }
   }
 
+  // Nothing that the timer has passed is still awaited, so the quick path has nothing to count.
+  claim @ledger.first_open >= end_before(@timer - @code.delay + 1, @length)
+
   claim every method { @code == old @code and @identity == old @identity }
+
+// The time that deadlines are measured by. A packet or the timer can move it on, and never back.
+fn Receiver.now(self) -> Newest { max(@window.newest(), @timer) }
 
 // Where the payloads before `limit` end.
 spec fn end_before(limit: Int, length: Sequence?) -> Int {
@@ -164,7 +173,7 @@ pub fn Receiver.new(code: Code, stream_id: u32) -> Receiver {
   claim result.code == code
     and result.identity == wire.identity(code, stream_id)
     and result.length is none
-  claim result.highest_sequence() is none
+  claim result.highest_sequence() is none and result.now() == -1 and result.too_old == 0
   claim result.is_idle()
   claim every burst: Burst {
     if code.delay <= 63 and result.is_for(burst) { result.follows(burst) }
@@ -198,6 +207,14 @@ pub inline fn Receiver.receive(edit self, bytes: [u8], listener: fn(Event)) fail
   claim if succeeds {
     @window.newest() == max((old @window).newest(), number)
       and @length == if is_payload { old @length } else { length_in(bytes, @code, @identity) }
+  }
+
+  // A payload that comes after its deadline is counted, and no other packet is.
+  spec is_too_old = is_payload and (old self).now() >= number + (old @code).delay
+
+  claim if succeeds {
+    @now() == max((old self).now(), number)
+      and @too_old == if is_too_old { min(old @too_old + 1, Int.max_value()) } else { old @too_old }
   }
 
   // Each packet has exactly one event.
@@ -253,6 +270,10 @@ pub inline fn Receiver.receive(edit self, bytes: [u8], listener: fn(Event)) fail
     sequence
   } else {
     packet = @admit(bytes)
+    if packet.body is :payload(_, _) and packet.sequence + @code.delay <= @now() {
+      // It would take centuries to fill the count, but no traffic may crash the receiver.
+      @too_old = @too_old.saturating_add(1)
+    }
 
     // The packet that's due now stays open until this one's parity has been tried.
     @expire_before(packet.sequence - @code.delay, listener)
@@ -521,7 +542,7 @@ inline fn Receiver.may_be_lost(self, sequence: Sequence) -> Bool {
 // that was sent `delay` before it. Call this from a timer to hear of losses while the link is
 // silent.
 pub inline fn Receiver.expire(edit self, now: Sequence, listener: fn(Event)) {
-  claim identical(self, Receiver { ..old self, ledger: @ledger })
+  claim identical(self, Receiver { ..old self, ledger: @ledger, timer: max(old @timer, now) })
   claim every burst: Burst {
     if (old self).follows(burst)
         and @is_idle()
@@ -539,6 +560,7 @@ pub inline fn Receiver.expire(edit self, now: Sequence, listener: fn(Event)) {
   } except [listener]
 
   @expire_before(now - @code.delay + 1, listener)
+  @timer = max(@timer, now)
 }
 
 // The highest number of any packet that has been accepted, including closing ones. The timer
