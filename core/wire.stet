@@ -24,7 +24,7 @@
 // So a rebuilt frame gives its payload's size, and can be checked before it's handed over.
 import crc { crc32c_of }
 
-import ./checksum { crc32c_goes_on }
+import ./checksum { crc32c_goes_on, crc32c_keeps_apart, crc32c_shows_word }
 import ./code { Code, frame_overhead }
 
 part proofs/wire
@@ -43,12 +43,21 @@ pub type Newest = Int where -1 <= it < 1 << 62
 
 // The checksum of a stream's identity, from which each of its packets' checksums goes on.
 pub fn identity(code: Code, stream_id: u32) -> u32 {
+  claim result == crc32c_of(0, identity_bytes(code, stream_id))
+
   var bytes = [u8(0); 10]
   bytes.store_be32(0, stream_id)
   bytes.store_be16(4, u16(code.burst))
   bytes.store_be16(6, u16(code.delay))
   bytes.store_be16(8, u16(code.max_payload))
   crc.crc32c(0, bytes)
+}
+
+spec fn identity_bytes(code: Code, stream_id: u32) -> [u8] {
+  big_endian_bytes(Int(stream_id), 4)
+    + big_endian_bytes(code.burst, 2)
+    + big_endian_bytes(code.delay, 2)
+    + big_endian_bytes(code.max_payload, 2)
 }
 
 // The checksum that goes in a packet's frame.

@@ -206,3 +206,90 @@ pub proof fn crc32c_goes_on(earlier: u32, first: [u8], second: [u8]) {
   prove (first + second)[0..first.size] == first
   prove (first + second)[first.size..first.size + second.size] == second
 }
+
+// Why a CRC tells streams apart. Shifting the register loses nothing, so a difference stays.
+
+proof fn shifting_keeps_apart(a: u32, b: u32, bits: Int) {
+  require a != b and 0 <= bits
+  decreases bits
+
+  claim Crc.shift_bits(a, polynomial, bits) != Crc.shift_bits(b, polynomial, bits)
+
+  if bits > 0 {
+    shifting_keeps_apart(a, b, bits - 1)
+    shift_keeps_apart(
+      Crc.shift_bits(a, polynomial, bits - 1),
+      Crc.shift_bits(b, polynomial, bits - 1),
+    )
+  }
+}
+
+proof fn shift_keeps_apart(a: u32, b: u32) {
+  require a != b
+
+  claim Crc.shift_one_bit(a, polynomial) != Crc.shift_one_bit(b, polynomial)
+}
+
+pub proof fn crc32c_keeps_apart(a: u32, b: u32, bytes: [u8]) {
+  require a != b
+
+  claim crc32c_of(a, bytes) != crc32c_of(b, bytes)
+
+  feeding_is_linear(~a, 0, bytes, bytes.size)
+  feeding_is_linear(~b, 0, bytes, bytes.size)
+  shifting_keeps_apart(~a, ~b, 8 * bytes.size)
+}
+
+// Up to four bytes could all be put in the register before it's shifted.
+spec fn word_of(bytes: [u8]) -> u32 {
+  u32(bytes.get(0) else 0)
+    | (u32(bytes.get(1) else 0) << 8)
+    | (u32(bytes.get(2) else 0) << 16)
+    | (u32(bytes.get(3) else 0) << 24)
+}
+
+proof fn feeds_word(register: u32, bytes: [u8], count: Int) {
+  require 0 <= count <= bytes.size <= 4
+  decreases count
+
+  claim aged(register ^ word_of(bytes), count)
+    == fed(register, bytes, count) ^ word_of(bytes[count..])
+
+  if count > 0 {
+    spec (before, byte) = (fed(register, bytes, count - 1), bytes[count - 1])
+    spec rest = word_of(bytes[count..])
+    feeds_word(register, bytes, count - 1)
+    crc.shift_bits_add(register ^ word_of(bytes), polynomial, 8 * (count - 1), 8)
+    prove word_of(bytes[count - 1..]) == u32(byte) ^ (rest <<% 8) and rest < 1 << 24
+    takes_low_byte(before, byte, rest)
+  }
+}
+
+proof fn takes_low_byte(register: u32, byte: u8, rest: u32) {
+  require rest < 1 << 24
+
+  claim aged(register ^ (u32(byte) ^ (rest <<% 8)), 1) == aged(register ^ u32(byte), 1) ^ rest
+
+  xor_regroups(register, u32(byte), rest <<% 8)
+  crc.shift_bits_xor(register ^ u32(byte), rest <<% 8, polynomial, 8)
+  crc.shift_byte_splits(rest <<% 8, polynomial)
+  crc.shift_bits_zero(polynomial, 8)
+}
+
+// Any change within four bytes in a row changes the CRC.
+pub proof fn crc32c_shows_word(before: [u8], a: [u8], b: [u8], after: [u8]) {
+  require a.size == b.size <= 4 and a != b
+
+  claim crc32c_of(0, before + a + after) != crc32c_of(0, before + b + after)
+
+  spec start = crc32c_of(0, before)
+  feeds_word(~start, a, a.size)
+  feeds_word(~start, b, b.size)
+  prove word_of(a) != word_of(b)
+  shifting_keeps_apart(~start ^ word_of(a), ~start ^ word_of(b), 8 * a.size)
+  crc32c_goes_on(0, before, a)
+  crc32c_goes_on(0, before, b)
+  crc32c_keeps_apart(crc32c_of(0, before + a), crc32c_of(0, before + b), after)
+  crc32c_goes_on(0, before + a, after)
+  crc32c_goes_on(0, before + b, after)
+}

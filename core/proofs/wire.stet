@@ -77,3 +77,61 @@ proof fn marker_is_last(frame: [u8], check: u32, payload: [u8]) {
   claim frame[4 + payload.size] == end_marker
   claim every i in 5 + payload.size..frame.size { frame[i] == 0 }
 }
+
+// If two streams differ in just the id or just one setting, neither takes the other's packets,
+// whichever bits differ. Those that differ in more may share an identity, which has only 32 bits.
+pub proof fn strangers_are_refused(
+  ours: Code,
+  our_id: u32,
+  theirs: Code,
+  their_id: u32,
+  bytes: [u8],
+) {
+  require Int(our_id != their_id)
+      + Int(ours.burst != theirs.burst)
+      + Int(ours.delay != theirs.delay)
+      + Int(ours.max_payload != theirs.max_payload)
+    == 1
+  require is_undamaged(bytes, theirs, identity(theirs, their_id))
+
+  claim not is_undamaged(bytes, ours, identity(ours, our_id))
+
+  spec id = big_endian_bytes(Int(our_id), 4)
+  spec burst = big_endian_bytes(ours.burst, 2)
+  spec delay = big_endian_bytes(ours.delay, 2)
+  spec size = big_endian_bytes(ours.max_payload, 2)
+  prove identity(ours, our_id) != identity(theirs, their_id) by {
+    if our_id != their_id {
+      spec other = big_endian_bytes(Int(their_id), 4)
+      crc32c_shows_word([], id, other, burst + delay + size)
+      prove identity_bytes(ours, our_id) == [] + id + (burst + delay + size)
+      prove identity_bytes(theirs, their_id) == [] + other + (burst + delay + size)
+    } else if ours.burst != theirs.burst {
+      spec other = big_endian_bytes(theirs.burst, 2)
+      crc32c_shows_word(id, burst, other, delay + size)
+      prove identity_bytes(ours, our_id) == id + burst + (delay + size)
+      prove identity_bytes(theirs, their_id) == id + other + (delay + size)
+    } else if ours.delay != theirs.delay {
+      crc32c_shows_word(id + burst, delay, big_endian_bytes(theirs.delay, 2), size)
+    } else {
+      crc32c_shows_word(id + burst + delay, size, big_endian_bytes(theirs.max_payload, 2), [])
+    }
+  }
+
+  sums_whole_packet(bytes, ours, identity(ours, our_id))
+  sums_whole_packet(bytes, theirs, identity(theirs, their_id))
+  crc32c_keeps_apart(identity(ours, our_id), identity(theirs, their_id), bytes[..bytes.size - 4])
+}
+
+// The checksum doesn't depend on where a code takes the parity to start.
+proof fn sums_whole_packet(bytes: [u8], code: Code, identity: u32) {
+  claim if is_undamaged(bytes, code, identity) {
+    bytes.load_be32(bytes.size - 4) == crc32c_of(identity, bytes[..bytes.size - 4])
+  }
+
+  if is_undamaged(bytes, code, identity) {
+    spec start = bytes[..bytes.size - 4 - code.parity_size()]
+    crc32c_goes_on(identity, start, parity_of(bytes, code))
+    prove start + parity_of(bytes, code) == bytes[..bytes.size - 4]
+  }
+}
