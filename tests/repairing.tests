@@ -72,6 +72,19 @@ test "the parity of a packet that's overtaken is still put to use" {
   expect link.deliver(6) == "intact 6, repaired 3"
 }
 
+test "a packet that's overtaken frees the parity that it shared with a lost one, far into a frame" {
+  var link = Link.new(Settings { burst: 4, delay: 300, max_payload: 295 }, 700)
+  for n in 0..=309 {
+    if n != 10 and n != 290 { expect link.deliver(n) == "intact {n}" }
+  }
+
+  expect link.deliver(290) == "intact 290"
+  expect link.deliver(310) == "intact 310, repaired 10"
+  for n in 311..700 { expect link.deliver(n) == "intact {n}" }
+  for n in 700..link.packets.size { expect link.deliver(n) == "" }
+  expect link.receiver.is_done()
+}
+
 test "a swap in the clean gap costs a repair if there's no delay to spare" {
   var link = Link.new(settings, 12)
   for n in [0, 1, 2, 5, 6] { expect link.deliver(n) == "intact {n}" }
