@@ -70,12 +70,18 @@ pub fn encode(settings: Settings, payloads: [List<u8>]) -> List<List<u8>> {
 pub type Outcome = intact | repaired | missing
 
 // What an ideal receiver would report. It forgets nothing, and uses Gaussian elimination, so it
-// knows every packet that could be rebuilt by any means. A frame may have up to 127 rows.
+// knows every packet that could be rebuilt by any means.
 pub type Ideal {
   settings: Settings,
   length: Int,
-  arrived: Set<Int> = Set(),
+  rows_of_column: List<List<Int>>,
   reported: Set<Int> = Set(),
+
+  // For each payload so far, the rows whose symbols have neither arrived nor been worked out.
+  unknown: List<Set<Int>> = [],
+
+  // For each diagonal, what's known of the XORs of its unknown symbols.
+  equations: Map<Int, List<Equation>> = Map(),
 
   // The highest number that a packet has had, and the highest that a packet or the timer has.
   pub readonly highest: Int = -1,
@@ -83,73 +89,98 @@ pub type Ideal {
   pub readonly too_old: Int = 0,
 }
 
-pub fn Ideal.new(settings: Settings, length: Int) -> Ideal { Ideal { settings, length } }
+// The pivot is one of its rows, and is in none of the diagonal's other equations.
+data Equation { pivot: Int, rows: Set<Int> }
+
+pub fn Ideal.new(settings: Settings, length: Int) -> Ideal {
+  (rows, columns) = (settings.rows(), settings.columns())
+  rows_of_column = List.filled_by(columns, column => {
+    List.filled_by(rows, row => row).filter(row => has_one(rows, columns, row, column))
+  })
+
+  Ideal { settings, length, rows_of_column }
+}
 
 pub fn Ideal.receive(edit self, sequence: Int) -> List<(Int, Outcome)> {
   if sequence < @length and @now >= sequence + @settings.delay { @too_old += 1 }
   @highest = max(@highest, sequence)
-  @arrived.add(sequence)
   var outcomes = @expire(sequence - 1)
-  for n in 0..@length {
-    if @reported.has(n) or not (n == sequence or @can_rebuild(n)) { continue }
-    @reported.add(n)
-    outcomes.push((n, if n == sequence { :intact } else { :repaired }))
+  if sequence < @length and @reported.add(sequence) { outcomes.push((sequence, :intact)) }
+  for n in @take_in(sequence) {
+    if @reported.add(n) { outcomes.push((n, :repaired)) }
   }
 
   outcomes + @expire(sequence)
 }
 
 pub fn Ideal.expire(edit self, now: Int) -> List<(Int, Outcome)> {
-  @now = max(@now, now)
   var outcomes = List<(Int, Outcome)>()
-  for n in 0..=now - @settings.delay {
-    if @reported.has(n) or (n >= @length and @has_closed()) { continue }
-    @reported.add(n)
-    outcomes.push((n, :missing))
+  for n in max(@now - @settings.delay, 0)..=now - @settings.delay {
+    if n >= @length and @has_closed() { continue }
+    if @reported.add(n) { outcomes.push((n, :missing)) }
   }
 
+  @now = max(@now, now)
   outcomes
 }
 
 fn Ideal.has_closed(self) -> Bool { @highest >= @length }
 
-fn Ideal.can_rebuild(self, sequence: Int) -> Bool {
-  for row in 0..@settings.rows() {
-    if not is_sum_of(i128(1) << row, @equations(sequence - row)) { return false }
+// Learns a packet's symbols and its parity, and returns the payloads that they complete.
+fn Ideal.take_in(edit self, sequence: Int) -> List<Int> {
+  while @unknown.size < min(sequence + 1, @length) {
+    skipped_rows = if @unknown.size == sequence { 0 } else { @settings.rows() }
+    @unknown.push(Set.of(List.filled_by(skipped_rows, row => row)))
   }
 
-  true
-}
-
-// The parity that has arrived for one diagonal, each with a bit for every lost row that it covers.
-fn Ideal.equations(self, diagonal: Int) -> List<i128> {
-  var equations = List<i128>()
-  for column in 0..@settings.columns() {
-    if not @arrived.has(diagonal + @settings.span() + column) { continue }
-    var bits = i128(0)
-    for row in 0..@settings.rows() {
-      is_lost = 0 <= diagonal + row < @length and not @arrived.has(diagonal + row)
-      if is_lost and has_one(@settings.rows(), @settings.columns(), row, column) {
-        bits |= i128(1) << row
-      }
-    }
-
-    equations.push(bits)
+  var completed = List<Int>()
+  if sequence < @length {
+    for row in @unknown[sequence].keys() { @learn(sequence - row, [row], edit completed) }
   }
 
-  equations
+  first_diagonal = sequence - @settings.span()
+  for column in 0..@rows_of_column.size {
+    diagonal = first_diagonal - column
+    rows = @rows_of_column[column].filter(row => @is_unknown(diagonal + row, row))
+    if not rows.is_empty() { @learn(diagonal, rows, edit completed) }
+  }
+
+  completed
 }
 
-// Whether some of the equations XOR together to give `wanted`.
-fn is_sum_of(wanted: i128, equations: [i128]) -> Bool {
-  var basis = List<i128>()
-  for equation in equations { basis.push(reduced(equation, basis)) }
-  reduced(wanted, basis) == 0
+fn Ideal.is_unknown(self, sequence: Int, row: Int) -> Bool {
+  0 <= sequence < @length and @unknown[sequence].has(row)
 }
 
-// No vector of the basis has an earlier one's top bit, and this clears each of those bits.
-fn reduced(bits: i128, basis: [i128]) -> i128 {
-  var rest = bits
-  for vector in basis { rest = min(rest, rest ^ vector) }
-  rest
+// Takes in the XOR of some unknown symbols of a diagonal. Its equations are kept fully reduced, so a
+// symbol follows from them just when one has nothing else in it.
+fn Ideal.learn(edit self, diagonal: Int, unknown_rows: [Int], edit completed: List<Int>) {
+  edit equations = @equations.get_or_insert(diagonal, [])
+  var rows = Set.of(unknown_rows)
+  for other in equations {
+    if rows.has(other.pivot) { toggle(edit rows, other.rows) }
+  }
+
+  if rows.is_empty() { return }
+  pivot = rows.key_at(0)
+  for edit other in equations {
+    if other.rows.has(pivot) { toggle(edit other.rows, rows) }
+  }
+
+  equations.push(Equation { pivot, rows })
+  for equation in equations {
+    if equation.rows.size > 1 { continue }
+    sequence = diagonal + equation.pivot
+    @unknown[sequence].swap_remove(equation.pivot)
+    if @unknown[sequence].is_empty() { completed.push(sequence) }
+  }
+
+  equations.retain(equation => equation.rows.size > 1)
+}
+
+// XORs one equation into another.
+fn toggle(edit rows: Set<Int>, others: Set<Int>) {
+  for row in others {
+    if not rows.swap_remove(row) { rows.add(row) }
+  }
 }
