@@ -134,3 +134,65 @@ test "so do they with long payloads, for either decoder" (seed: u32) {
     expect_ideal(link, settings, steps)
   }
 }
+
+// A number from 1 to `most`. Half are drawn evenly, and the rest are as likely to have few bits as
+// many.
+fn any_size(edit rng: random.Rng, most: Int) -> Int {
+  dropped_bits = if rng.chance(0.5) { 0 } else { rng.below(u64(most).bit_width()) }
+  1 + rng.below(most >> dropped_bits)
+}
+
+// With a long delay, `random_steps` would leave nothing that could be rebuilt. These links are
+// clean apart from some runs of packets, which may be of any length and come any amount late.
+fn patchy_steps(edit rng: random.Rng, settings: Settings, packet_count: Int) -> List<Step> {
+  var is_lost = List.filled(packet_count, false), lateness = List.filled(packet_count, 0)
+  for _ in 0..1 + rng.below(6) {
+    first = rng.below(packet_count)
+    longest = if rng.chance(0.1) { 5 * settings.delay } else { 2 * settings.burst }
+    is_lost[first..min(first + any_size(edit rng, longest), packet_count)].fill(true)
+  }
+
+  for _ in 0..rng.below(12) {
+    first = rng.below(packet_count)
+    end = min(first + any_size(edit rng, 2 * settings.span()), packet_count)
+    longest = if rng.chance(0.2) { 5 * settings.delay } else { settings.delay }
+    late = any_size(edit rng, longest)
+    is_shuffled = rng.chance(0.5)
+    for n in first..end {
+      lateness[n] = if is_shuffled { rng.below(late + 1) } else { late }
+    }
+  }
+
+  var timed = List<(Int, Step)>()
+  for n in 0..packet_count {
+    if not is_lost[n] { timed.push((n + lateness[n], :arrive(n))) }
+  }
+
+  for _ in 0..rng.below(12) {
+    n = rng.below(packet_count)
+    time = n + any_size(edit rng, 5 * settings.delay)
+    timed.push(match rng.below(4) {
+      0 => (n, :timer(n + any_size(edit rng, settings.delay + 2)))
+      1 => (time, :arrive_damaged(n))
+      else => (time, :arrive(n))
+    })
+  }
+
+  timed.sorted_by(item => item.0).map(item => item.1)
+}
+
+test "so do they with delays in the hundreds, where a row's number outgrows a byte" (seed: u32) {
+  set_time_limit(120s)
+  var rng = random.new(seed)
+  delay = 84 + rng.below(500)
+
+  // A short burst puts many rows in each column, and a long one makes many columns.
+  for burst in [any_size(edit rng, 4), 1 + delay - any_size(edit rng, delay)] {
+    // Half of the frames have about as many rows as the delay allows.
+    max_payload = if rng.chance(0.5) { delay - 5 - rng.below(20) } else { rng.below(3 * delay) }
+    settings = Settings { burst, delay, max_payload }
+    link = Link.new(settings, delay + rng.below(2 * delay))
+    steps = patchy_steps(edit rng, settings, link.packets.size)
+    expect_ideal(link, settings, steps)
+  }
+}
