@@ -21,9 +21,10 @@ fn record(event: Event, payloads: [List<u8>], edit outcomes: List<(Int, Outcome)
   }
 }
 
-// Each step has to cause just the events and counts that it would in the ideal receiver.
-fn expect_ideal(take link: Link, settings: Settings, steps: [Step]) {
-  var ideal = Ideal.new(settings, link.payloads.size)
+// Each step has to cause just the events and counts that it would in the ideal receiver. Returns
+// how many payloads were repaired.
+fn expect_ideal(take link: Link, settings: Settings, steps: [Step]) -> ignorable Int {
+  var ideal = Ideal.new(settings, link.payloads.size), repairs = 0
   for step in steps {
     var outcomes = List<(Int, Outcome)>()
     expected: List<(Int, Outcome)> = match step {
@@ -46,7 +47,10 @@ fn expect_ideal(take link: Link, settings: Settings, steps: [Step]) {
     expect outcomes.sorted_by(outcome => outcome.0) == expected.sorted_by(outcome => outcome.0)
     expect link.receiver.too_old == ideal.too_old
     expect (link.receiver.highest_sequence() else -1) == ideal.highest
+    repairs += outcomes.count(outcome => outcome.1 is :repaired)
   }
+
+  repairs
 }
 
 test "every pattern of loss in a short stream ends as well as it could" {
@@ -195,4 +199,64 @@ test "so do they with delays in the hundreds, where a row's number outgrows a by
     steps = patchy_steps(edit rng, settings, link.packets.size)
     expect_ideal(link, settings, steps)
   }
+}
+
+// A short burst is lost at each of `starts`, and 100 packets after it straggle in. Those are all in
+// time for the burst's repair, except that after the last burst some are too late.
+fn straggling_steps(
+  edit rng: random.Rng,
+  settings: Settings,
+  count: Int,
+  starts: [Int],
+) -> List<Step> {
+  var times = List<Int?>.filled_by(count, n => n)
+  length = min(settings.burst, 20)
+  for first in starts {
+    last_time = first + (if first == starts.last() { 2 * settings.delay } else { settings.delay })
+    for _ in 0..100 {
+      n = first + rng.below(settings.span())
+      times[n] = n + rng.below(last_time - n)
+    }
+
+    times[first..first + length].fill(none)
+  }
+
+  var timed = List<(Int, Step)>()
+  for n, time in times {
+    if time is some(at) { timed.push((at, :arrive(n))) }
+  }
+
+  timed.sorted_by(item => item.0).map(item => item.1)
+}
+
+test "so do they with the most rows, columns and delay that a code can have" {
+  set_time_limit(300s)
+
+  // The limit on memory allows a frame 4,096 rows at most, and 256 with the longest delay.
+  (burst, delay, max_payload) = each(
+    (3, 4096, 4091),
+    (2531, 4096, 4091),
+    (4095, 4096, 4091),
+    (1, 65_535, 251),
+    (157, 65_535, 251),
+    (40_000, 65_535, 3),
+    (65_535, 65_535, 0),
+  )
+  var rng = random.new(1)
+  settings = Settings { burst, delay, max_payload }
+  starts = [50, delay + 100, 2 * delay + 150]
+  link = Link.new(settings, 2 * delay + 200)
+  steps = straggling_steps(edit rng, settings, link.packets.size, starts)
+  expect expect_ideal(link, settings, steps) >= 2 * min(burst, 20)
+}
+
+test "so do they with the longest delays, when tens of thousands are lost or late together" {
+  set_time_limit(120s)
+  seed = each(0..12)
+  var rng = random.new(seed)
+  delay = 65_536 - any_size(edit rng, 40_000)
+  settings = Settings { burst: 1 + rng.below(delay), delay, max_payload: rng.below(4) }
+  link = Link.new(settings, delay + rng.below(2 * delay))
+  steps = patchy_steps(edit rng, settings, link.packets.size)
+  expect_ideal(link, settings, steps)
 }

@@ -152,8 +152,8 @@ fn Ideal.is_unknown(self, sequence: Int, row: Int) -> Bool {
   0 <= sequence < @length and @unknown[sequence].has(row)
 }
 
-// Takes in the XOR of some unknown symbols of a diagonal. Its equations are kept fully reduced, so a
-// symbol follows from them just when one has nothing else in it.
+// Takes in the XOR of some unknown symbols of a diagonal. Its equations are kept fully reduced, so
+// a symbol follows from them just when one has nothing else in it.
 fn Ideal.learn(edit self, diagonal: Int, unknown_rows: [Int], edit completed: List<Int>) {
   edit equations = @equations.get_or_insert(diagonal, [])
   var rows = Set.of(unknown_rows)
