@@ -23,33 +23,43 @@ fn record(event: Event, edit ranges: List<(Int, Int)>) {
 
 test "forged packets cause no panic, and each number still has one event" (seed: u32) {
   var rng = random.new(seed)
-  expect_survives_forgeries(edit rng, 1 + rng.below(9))
 
   // The receiver decodes in another way from a delay of 64 on.
-  expect_survives_forgeries(edit rng, 58 + rng.below(12))
-  expect_survives_forgeries(edit rng, 64 + rng.below(200))
+  for delay in [1 + rng.below(9), 58 + rng.below(12), 64 + rng.below(200)] {
+    max_payload = rng.below([20, 80, 400][rng.below(3)])
+    settings = Settings { burst: 1 + rng.below(delay), delay, max_payload }
+    expect_survives_forgeries(edit rng, settings, 120)
+  }
 }
 
-fn expect_survives_forgeries(edit rng: random.Rng, delay: Int) {
-  max_payload = rng.below([20, 80, 400][rng.below(3)])
-  settings = Settings { burst: 1 + rng.below(delay), delay, max_payload }
-  code = code_for(settings)
-  var receiver = Receiver.new(code, settings.stream_id), ranges = List<(Int, Int)>()
-  var start = if rng.chance(0.5) { 0 } else { last_sequence - 100 }
-  for step in 0..120 {
-    // Now and then the numbers jump past the whole window, or a timer runs ahead of them.
-    if rng.chance(0.02) {
-      start = min(start + rng.below(5 * delay), last_sequence - 100)
-    }
+test "nor do enough of them to fill a long delay, with a frame of many rows" (seed: u32) {
+  set_time_limit(120s)
+  var rng = random.new(seed)
+  delay = 300 + rng.below(300)
+  burst = 1 + rng.below(if rng.chance(0.5) { 8 } else { delay })
+  settings = Settings { burst, delay, max_payload: delay - 5 - rng.below(20) }
+  expect_survives_forgeries(edit rng, settings, 5 * delay)
+}
 
-    if rng.chance(0.02) {
+fn expect_survives_forgeries(edit rng: random.Rng, settings: Settings, count: Int) {
+  (code, delay) = (code_for(settings), settings.delay)
+  var receiver = Receiver.new(code, settings.stream_id), ranges = List<(Int, Int)>()
+
+  // From here, the last 20 steps would run out of numbers.
+  latest_start = last_sequence - count + 20
+  var start = if rng.chance(0.5) { 0 } else { latest_start }
+  rarely = 2.4 / F64(count)
+  for step in 0..count {
+    // Now and then the numbers jump past the whole window, or a timer runs ahead of them.
+    if rng.chance(rarely) { start = min(start + rng.below(5 * delay), latest_start) }
+    if rng.chance(rarely) {
       now = min(start + step + rng.below(2 * delay), last_sequence)
       receiver.expire(now, event => record(event, edit ranges))
     }
 
     sequence = u64(start + max(step - rng.below(3 * delay), 0))
     parity = rng.bytes(code.parity_size())
-    packet = if rng.chance(0.01) {
+    packet = if rng.chance(rarely / 2.0) {
       forge(settings, sequence | (u64(1) << 63), u16(rng.below(delay + 1)).be_bytes(), parity)
     } else {
       forge(settings, sequence, rng.bytes(rng.below(settings.max_payload + 2)), parity)
