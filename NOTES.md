@@ -1,17 +1,7 @@
 # Notes
 
 ## Open questions about the spec
-- **What is a deadline measured in?** Packets. Packet n is due when packet n + delay or a later one
-  arrives, so a sender that wants a deadline in milliseconds has to send at a steady rate.
-- **Are packets "clean" if they're out of order?** No. With `Code.new(2, 4, 11)`, if 3 and 4 are lost
-  and 8 overtakes 7, then 3 is reported missing just before 7 would have rebuilt it. The alternative
-  is a setting that keeps some of the delay spare, at the cost of more parity.
-- **Does "wrong data is never delivered" cover an attacker?** It's taken to cover accidents: loss,
-  damage, duplicates, reordering and packets from another stream. Those are caught by checksums,
-  which anyone can forge, so a hostile link needs authentication around these packets. One forged
-  packet with a high number silences a receiver for good. The alternative is a keyed checksum.
-- **Is an intact packet handed over after its deadline?** No. It has been reported missing by then,
-  and an old force reading would do the driver more harm than good.
+None.
 
 ## Rules that must always hold
 1. I'm never given wrong data: a payload is byte for byte what was sent under its number.
@@ -26,8 +16,18 @@
 8. If every loss is a promised burst, even among the closing packets, the receiver learns where the
    stream ended, and is done without my timer. After worse losses that may need the timer or `finish`.
 9. A payload's packet that's accepted after its deadline is always counted, and no other packet is.
+10. A packet is never handed over after its deadline, even if it's intact. An old force reading would
+    do the driver more harm than good.
+11. Another stream's packets are refused. Every bit of the id and of the three settings matters.
 
 ## Other rules that a user would notice
+- Deadlines count packets. Packet n's passes once n + `delay` or later has been accepted, or given
+  to `expire`.
+- A clean gap has to arrive in order, and there's no setting for spare delay. With
+  `Code.new(2, 4, 11)`, if 3 and 4 are lost and 8 overtakes 7, then 3 is reported missing.
+- The checksums are for accidents, and have no key, so rules 1 and 11 don't cover an attacker. One
+  forged packet with a high number silences a receiver for good.
+- Each setting stops at 65,535.
 - Events come as soon as they can, so they aren't in order of their numbers.
 - A packet that's rebuilt before it arrives counts as repaired, and its arrival causes no event. Nor
   does a duplicate, or a packet that's past its deadline.
