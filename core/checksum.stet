@@ -15,10 +15,7 @@ const sums = make_sums()
 fn make_sums() -> Sums {
   var made = [[u32(0); 256]; 8]
   for place in 0..8 {
-    invariant every done in 0..place { has_sums(made[done], done, 256) }
-
     for byte in 0..256 {
-      invariant every done in 0..place { has_sums(made[done], done, 256) }
       invariant has_sums(made[place], place, byte)
 
       proof lone_byte(u8(byte), place, (u64(byte) << (8 * place)).le_bytes())
@@ -38,11 +35,7 @@ pub inline fn extend(earlier: u32, bytes: [u8]) -> u32 {
   var register = ~earlier
   if size >= 8 { register = step<8>(register, bytes[..8]) }
   if size >= 16 { register = step<8>(register, bytes[8..16]) }
-  proof {
-    feeds_on(~earlier, bytes, 0, size & 8)
-    feeds_on(~earlier, bytes, 0, min(size, 8))
-  }
-
+  proof feeds_on(~earlier, bytes, 0, min(size, 8))
   proof if size >= 16 { feeds_on(~earlier, bytes, 8, 16) }
   prove register == fed(~earlier, bytes, size & ~7)
   if size & 7 == 0 { return ~register }
@@ -82,9 +75,7 @@ inline fn step<n>(register: u32, bytes: [u8]) -> u32 {
     invariant sum == sums_between(register, bytes, 4, n) ^ sums_between(register, bytes, 0, k)
 
     prove u8.wrap(first >> (8 * k)) == u8.wrap(register >> (8 * k)) ^ bytes[k] by { cases k }
-    prove sums.at[8 - n + k][u8.wrap(first >> (8 * k))] == sum_for(register, bytes, k) by {
-      unfold sum_for(register, bytes, k)
-    }
+    prove sums.at[8 - n + k][u8.wrap(first >> (8 * k))] == sum_for(register, bytes, k)
 
     proof xor_regroups(
       sums_between(register, bytes, 4, n),

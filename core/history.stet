@@ -34,7 +34,6 @@ pub inline fn History.bits_from(self, first: Near) -> u64 {
 pub fn History.has(self, sequence: Near) -> Bool {
   claim result == @holds(sequence)
 
-  prove has_bit(@bits_from(sequence), 0) == @holds(sequence)
   @bits_from(sequence) & 1 != 0
 }
 

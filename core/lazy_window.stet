@@ -159,10 +159,6 @@ pub inline fn LazyWindow.add_next(edit self, sequence: Sequence, payload: [u8], 
   @newest = sequence
   short_wire.write_frame(edit @slots.slot(@slots.place(sequence)), check, payload)
   proof ring.rounded_slot_is_whole(@slots, sequence)
-  prove @slots.only_changed(old @slots, sequence, ring.spill)
-  prove every at in 0..@code.frame_size() {
-    @slots.held(sequence)[at] == frame_byte(check, payload, at)
-  }
 
   prove every burst: Burst {
     if (old self).expects(burst, sequence, 0) and is_payload_of(burst, sequence, payload, check) {
@@ -193,7 +189,6 @@ pub inline fn LazyWindow.add_parity(edit self, parity: [u8], first_open: Boundar
   copy_short(edit @slots.slot(@slots.place(@newest))[@code.frame_size()..], parity)
   spec stored = self
   proof ring.rounded_slot_is_whole(@slots, @newest)
-  prove @has_stored_parity(old self, parity)
   @find_due(first_open)
   prove every burst: Burst {
     if (old self).only_lacks_parity(burst)
@@ -203,7 +198,6 @@ pub inline fn LazyWindow.add_parity(edit self, parity: [u8], first_open: Boundar
     }
   } by {
     takes_parity(stored, old self, burst)
-    finds_due(self, stored, burst, first_open)
   }
 }
 
@@ -241,8 +235,6 @@ fn LazyWindow.advance_to(edit self, packet: Packet) {
 
   if packet.body is :closing(end) {
     for closing in max(first, end)..sequence + 1 {
-      invariant @slots.slot_size == (old @slots).slot_size and @slots.fits(@slot_count())
-      invariant every n in sequence - @slot_count() + 1..first { keeps_slot(@slots, old @slots, n) }
       invariant closing == max(first, end) or every byte in @slots.held(closing - 1) { byte == 0 }
 
       spec before = @slots

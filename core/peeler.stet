@@ -79,8 +79,6 @@ fn Peeler.learn(self, edit codeword: Codeword, row: Bit, found: fn(Bit, u8)) {
   codeword.unknown &= ~(u64(1) << row)
   var columns = @columns_of_row[row] & codeword.arrived
   while columns != 0 {
-    invariant codeword.unknown.count_ones() <= left
-
     last = columns.bit_width() - 1
     columns ^= u64(1) << last
     @peel(edit codeword, last, found)

@@ -33,9 +33,7 @@ pub fn Plan.new(code: Code, solver: Solver, slots: Ring) -> Plan {
   var mix = Mix.new(code.frame_size(), slots), reads = Reads {}
   for done, run in runs {
     invariant mix.runs == runs[..done] and are_ordinary(reads, code)
-    invariant mix.size == code.frame_size() and mix.slot_size == slots.slot_size
 
-    prove is_in_codewords(run, code)
     mix.merge(run)
     if run.source / code.symbol_size >= code.rows {
       reads.parity = with_bit(reads.parity, -run.lag)
@@ -66,7 +64,6 @@ fn runs_for_longest_burst(code: Code, solver: Solver) -> List<Run> {
 pub inline fn Plan.suits(self, losses: Losses) -> Bool {
   claim if is_ordinary(losses, @code) { result }
 
-  proof if is_ordinary(losses, @code) { reads_no_loss(@reads, losses, @code) }
   lost = (losses.lost_before & @reads.frames_before) | (losses.lost_after & @reads.frames_after)
   lost | (@reads.parity & ~losses.arrived) == 0
 }
@@ -92,7 +89,6 @@ fn check_runs(runs: [Run], code: Code) -> Bool {
   covered = List.filled_by(code.columns(), column => rows_covered(taps, column))
   var sums = [u64(0); 64]
   for done, run in runs {
-    invariant every earlier in runs[..done] { is_in_codewords(earlier, code) }
     invariant every row in 0..code.rows { sums[row] == runs_bits(runs, done, row, code) }
 
     if not is_in_codewords(run, code) { return false }
@@ -110,7 +106,6 @@ fn check_runs(runs: [Run], code: Code) -> Bool {
         covered[symbol - code.rows + i]
       }
 
-      prove bits == run_bits(run, first + i, code)
       sums[first + i] ^= bits
     }
   }

@@ -132,6 +132,4 @@ inline fn write_tail(edit frame: [u8], payload: [u8]) {
   }
 
   frame.store_le64(checksum_size + (payload.size & ~7), word)
-  proof loaded_word_has_bytes(frame, start)
-  prove every at in start..start + 8 { frame[at] == byte_of(word, at - start) }
 }

@@ -25,12 +25,6 @@ pub proof fn holds_zeros(frames: Ring, stream: Stream, n: Int) {
   require not (0 <= n < stream.payloads.size) and every byte in frames.held(n) { byte == 0 }
 
   claim holds_frame(frames, stream, n)
-
-  prove every at in 0..stream.code.frame_size() { stream.byte(n, at) == 0 } by {
-    unfold stream.byte(n, at)
-  }
-
-  unfold holds_frame(frames, stream, n)
 }
 
 pub proof fn holds_payload(frames: Ring, stream: Stream, n: Int) {
@@ -46,12 +40,6 @@ pub proof fn holds_payload(frames: Ring, stream: Stream, n: Int) {
   }
 
   claim holds_frame(frames, stream, n)
-
-  prove every at in 0..stream.code.frame_size() { frames.held(n)[at] == stream.byte(n, at) } by {
-    unfold stream.byte(n, at)
-  }
-
-  unfold holds_frame(frames, stream, n)
 }
 
 // Whether a change to the ring has left a slot alone.
@@ -64,11 +52,6 @@ pub proof fn kept_slot_holds(now: Ring, before: Ring, stream: Stream, n: Int) {
 
   claim if holds_frame(before, stream, n) { holds_frame(now, stream, n) }
   claim if holds_parity(before, stream, n) { holds_parity(now, stream, n) }
-
-  unfold holds_frame(before, stream, n)
-  unfold holds_frame(now, stream, n)
-  unfold holds_parity(before, stream, n)
-  unfold holds_parity(now, stream, n)
 }
 
 // A change to one of the latest `count` slots leaves the others alone.

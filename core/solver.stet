@@ -92,7 +92,6 @@ fn Square.rows_in(self, columns: u64) -> u64 {
     has_bit(result, k) == (has_bit(@rows, k) and has_bit(columns, k - @shift))
   }
 
-  proof moves_up(columns, @rows, @shift)
   (columns & @columns()) << @shift
 }
 
@@ -192,7 +191,6 @@ inline fn Solver.found_by(self, tap: Int, losses: Losses, offset: Offset, wanted
     }
   }
 
-  proof shifts_down(wanted & square.rows, square.shift)
   square.rows_in(columns)
 }
 
@@ -235,7 +233,6 @@ fn Solver.runs_by_any(self, taps: u64, losses: Losses, offset: Offset, wanted: u
 
       other = @squares[index]
       (rows, source) = (other.rows_in(columns), carrier - other.lag)
-      prove lands_in_frame(rows, 0, -source, @code.rows, @code)
       if rows != 0 and losses.is_lost(source) {
         // allow(deep-input): it goes where the search did.
         @runs_by_any(other.beside, losses, source, rows, add)

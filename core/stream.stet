@@ -91,10 +91,12 @@ pub proof fn burst_is_recoverable(sent: Stream, other: Stream, first: Int, end: 
 
   claim other.payloads[lost] == sent.payloads[lost]
 
+  // The gap before the burst gives its frames.
   prove every n in first - gap..first { same_frame(sent, other, n) } by {
     same_packet(sent, other, n)
   }
 
+  // The gap after it gives its frames and the parity.
   prove every n in end..lost + gap + 1 {
     same_frame(sent, other, n) and sent.parity(n) == other.parity(n)
   } by {
@@ -115,9 +117,6 @@ pub proof fn packet_stays(stream: Stream, payload: [u8], n: Int) {
   prove every at in 0..stream.code.parity_size() {
     longer.parity(n)[at] == stream.parity(n)[at]
   } by {
-    byte_symbol(at, size, stream.code.columns())
     diagonal_stays(stream, payload, n - stream.code.span() - at / size, at % size)
   }
-
-  prove longer.parity(n) == stream.parity(n)
 }

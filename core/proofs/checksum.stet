@@ -31,7 +31,6 @@ proof fn feeds_on(register: u32, bytes: [u8], first: Int, end: Int) {
     end - first,
     end - first,
   )
-  prove bytes[first..][..end - first] == bytes[first..end]
 }
 
 proof fn lone_byte(byte: u8, place: Int, bytes: [u8]) {
@@ -59,38 +58,20 @@ proof fn feeding_is_linear(a: u32, b: u32, bytes: [u8], count: Int) {
 
   if count > 0 {
     feeding_is_linear(a, b, bytes, count - 1)
-    xor_regroups(aged(a, count - 1), fed(b, bytes, count - 1), u32(bytes[count - 1]))
     prove fed(a ^ b, bytes, count) == aged(fed(a ^ b, bytes, count - 1) ^ u32(bytes[count - 1]), 1)
     prove fed(b, bytes, count) == aged(fed(b, bytes, count - 1) ^ u32(bytes[count - 1]), 1)
-    crc.shift_bits_xor(
-      aged(a, count - 1),
-      fed(b, bytes, count - 1) ^ u32(bytes[count - 1]),
-      polynomial,
-      8,
-    )
     crc.shift_bits_add(a, polynomial, 8 * (count - 1), 8)
   }
-}
-
-proof fn has_its_sums(table: Sums, place: Int, byte: u8) {
-  require 0 <= place < 8
-
-  claim table.at[place][byte] == aged(u32(byte), 8 - place)
 }
 
 proof fn sums_are_right(place: Int, byte: u8) {
   require 0 <= place < 8
 
   claim sums.at[place][byte] == aged(u32(byte), 8 - place)
-
-  has_its_sums(sums, place, byte)
 }
 
 proof fn looks_up_byte(register: u32, byte: u8) {
   claim aged(register ^ u32(byte), 1) == sums.at[7][u8.wrap(register) ^ byte] ^ (register >> 8)
-
-  crc.shift_byte_splits(register ^ u32(byte), polynomial)
-  sums_are_right(7, u8.wrap(register) ^ byte)
 }
 
 // The XOR of a sum for each byte from `at` on, which each take in a byte of the register.
@@ -114,11 +95,8 @@ proof fn looks_up_rest(register: u32, bytes: [u8], at: Int) {
     spec left = bytes.size - at - 1
     looks_up_rest(register >> 8, bytes, at + 1)
     looks_up_byte(register, bytes[at])
-    sums_are_right(7, low)
     sums_are_right(7 - left, low)
     feeds_on(register, bytes[at..], 1, left + 1)
-    prove bytes[at..][1..left + 1] == bytes[at + 1..]
-    prove fed(register, bytes[at..], 1) == aged(u32(low), 1) ^ (register >> 8)
     feeding_is_linear(aged(u32(low), 1), register >> 8, bytes[at + 1..], left)
     crc.shift_bits_add(u32(low), polynomial, 8, 8 * left)
   }
@@ -157,10 +135,6 @@ proof fn looks_up_from(register: u32, bytes: [u8], at: Int) {
     spec before = if at <= 4 { register >> (8 * (at - 1)) } else { u32(0) }
     looks_up_from(register, bytes, at - 1)
     prove before >> 8 == rest
-    prove looked_up(before, bytes, at - 1)
-        == sum_for(register, bytes, at - 1) ^ looked_up(rest, bytes, at) by {
-      unfold sum_for(register, bytes, at - 1)
-    }
 
     xor_regroups(
       sums_between(register, bytes, 0, at - 1),
@@ -200,11 +174,6 @@ proof fn looks_up_word(register: u32, bytes: [u8]) {
 
 pub proof fn crc32c_goes_on(earlier: u32, first: [u8], second: [u8]) {
   claim crc32c_of(crc32c_of(earlier, first), second) == crc32c_of(earlier, first + second)
-
-  feeds_on(~earlier, first + second, first.size, first.size + second.size)
-  feeds_on(~earlier, first + second, 0, first.size)
-  prove (first + second)[0..first.size] == first
-  prove (first + second)[first.size..first.size + second.size] == second
 }
 
 // Why a CRC tells streams apart. Shifting the register loses nothing, so a difference stays.
@@ -269,11 +238,6 @@ proof fn takes_low_byte(register: u32, byte: u8, rest: u32) {
   require rest < 1 << 24
 
   claim aged(register ^ (u32(byte) ^ (rest <<% 8)), 1) == aged(register ^ u32(byte), 1) ^ rest
-
-  xor_regroups(register, u32(byte), rest <<% 8)
-  crc.shift_bits_xor(register ^ u32(byte), rest <<% 8, polynomial, 8)
-  crc.shift_byte_splits(rest <<% 8, polynomial)
-  crc.shift_bits_zero(polynomial, 8)
 }
 
 // Any change within four bytes in a row changes the CRC.
@@ -287,9 +251,5 @@ pub proof fn crc32c_shows_word(before: [u8], a: [u8], b: [u8], after: [u8]) {
   feeds_word(~start, b, b.size)
   prove word_of(a) != word_of(b)
   shifting_keeps_apart(~start ^ word_of(a), ~start ^ word_of(b), 8 * a.size)
-  crc32c_goes_on(0, before, a)
-  crc32c_goes_on(0, before, b)
   crc32c_keeps_apart(crc32c_of(0, before + a), crc32c_of(0, before + b), after)
-  crc32c_goes_on(0, before + a, after)
-  crc32c_goes_on(0, before + b, after)
 }

@@ -285,11 +285,7 @@ proof fn takes_packet(
   claim now.has_taken(burst, n + 1)
 
   keeps_others(now.slots, advanced.slots, n, 0, n, now.slot_count())
-  if packet.body is :payload(_, _) {
-    holds_payload(now.slots, stream, n)
-  } else {
-    prove every at in 0..now.code.frame_size() { now.slots.held(n)[at] == 0 == stream.byte(n, at) }
-  }
+  if packet.body is :payload(_, _) { holds_payload(now.slots, stream, n) }
 
   prove holds_frame(now.slots, stream, n)
   moves_on(now, before, burst)
@@ -325,11 +321,6 @@ proof fn takes_parity(now: LazyWindow, before: LazyWindow, burst: Burst) {
     now.is_right_about(burst, n, newest + 1)
   } by {
     prove before.is_right_about(burst, n, newest)
-    if n < newest {
-      kept_slot_holds(now.slots, before.slots, stream, n)
-    } else {
-      prove holds_frame(now.slots, stream, n) and holds_parity(now.slots, stream, n)
-    }
   }
 }
 
@@ -354,8 +345,6 @@ proof fn finds_due(now: LazyWindow, before: LazyWindow, burst: Burst, first_open
   require first_open <= max(burst.first, before.due())
 
   claim now.has_found(burst)
-
-  if burst.takes_payload(before.due()) { due_frame_is_ordinary(before, burst) }
 }
 
 proof fn joined_gaps(now: Ring, before: Ring, stream: Stream, lost: Sequence) {

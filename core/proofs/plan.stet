@@ -51,27 +51,6 @@ spec fn are_ordinary(reads: Reads, code: Code) -> Bool {
   }
 }
 
-proof fn reads_no_loss(reads: Reads, losses: Losses, code: Code) {
-  require are_ordinary(reads, code) and is_ordinary(losses, code)
-
-  claim losses.lost_before & reads.frames_before == 0
-    and losses.lost_after & reads.frames_after == 0
-  claim reads.parity & ~losses.arrived == 0
-
-  share_no_bits(losses.lost_before, reads.frames_before)
-  share_no_bits(losses.lost_after, reads.frames_after)
-  share_no_bits(reads.parity, ~losses.arrived)
-}
-
-proof fn share_no_bits(a: u64, b: u64) {
-  require every k in 0..64 { not (has_bit(a, k) and has_bit(b, k)) }
-
-  claim a & b == 0
-
-  prove a & b == 0
-    or has_bit(a, (a & b).trailing_zeros()) and has_bit(b, (a & b).trailing_zeros()) by bits
-}
-
 // The XOR of those of the first `count` symbols whose bits are set.
 spec fn picked(bits: u64, symbols: [u8], count: Int) -> u8 {
   decreases count
@@ -125,7 +104,6 @@ proof fn picks_column(taps: [Tap], count: Int, symbols: [u8], column: Int) {
     }
 
     picks_column(taps, count - 1, symbols, column)
-    picks_one(row, symbols, symbols.size)
     picks_both(tap_bits(taps, count - 1, column), one_bit(row), symbols, symbols.size)
   }
 }
@@ -163,9 +141,7 @@ proof fn run_gives_byte(slots: Ring, stream: Stream, lost: Int, run: Run, row: I
   if not run.covers(at) {
     picks_one(-1, symbols, code.rows)
   } else if symbol < code.rows {
-    symbol_byte(symbol, i, size, code.rows)
     picks_one(symbol, symbols, code.rows)
-    prove slots.held(n)[symbol * size + i] == stream.byte(n, symbol * size + i) == symbols[symbol]
   } else {
     spec column = symbol - code.rows
     parity_is_held(slots, stream, n, column, i)
@@ -182,7 +158,6 @@ proof fn parity_is_held(slots: Ring, stream: Stream, n: Int, column: Int, i: Int
   claim slots.held(n).get(code.frame_size() + column * size + i) == stream.parity_byte(n, column, i)
 
   symbol_byte(column, i, size, code.columns())
-  prove stream.parity(n)[column * size + i] == stream.parity_byte(n, column, i)
 }
 
 proof fn runs_pick_symbols(

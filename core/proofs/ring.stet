@@ -40,8 +40,6 @@ proof fn moves_on(ring: Ring, place: Int, distance: Int) {
 
 proof fn stays(ring: Ring, place: Int) {
   claim if 0 <= place <= ring.mask { wrapped(ring.mask, place) == place }
-
-  unfold wrapped(ring.mask, place)
 }
 
 // A change to one slot leaves the others alone. Only the newest may spill.
@@ -63,7 +61,6 @@ pub proof fn keeps_other_slot(
 
   spec (early, late) = (min(changed, other), max(changed, other))
   spec distance = (late - early) * now.slot_size
-  scaling_keeps_order(0, late - early, now.slot_size)
   scaling_keeps_order(late - early, slots, now.slot_size)
   moves_on(now, early * now.slot_size, distance)
 }
@@ -85,14 +82,4 @@ proof fn stays_aligned(sequence: Int, size: Int, mask: Size) {
 
   spec product = sequence *% size
   prove product & (size - 1) == 0
-
-  prove mask & (mask + 1) == 0
-  aligned_fits(product, size, mask)
-}
-
-proof fn aligned_fits(place: Int, size: Int, mask: Size) {
-  require -(1 << 63) <= place < 1 << 63 and size is 8 | 16 | 32 | 64 | 128 | 256
-  require size <= mask < 1 << 40 and mask & (mask + 1) == 0 and place & (size - 1) == 0
-
-  claim (place & mask) + size <= mask + 1 by bits
 }

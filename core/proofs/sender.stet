@@ -81,7 +81,6 @@ proof fn runs_follow_taps(
     if run.covers(at) {
       symbol_byte(row, at % size, size, code.rows)
       prove holds_frame(frames, stream, next - tap.lag)
-      prove symbols[row] == stream.byte(next - tap.lag, row * size + at % size)
     }
   }
 }

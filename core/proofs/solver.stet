@@ -72,7 +72,6 @@ proof fn bounds_steps(solver: Solver, taps: u64, end: Int, limit: Int) {
 
   claim solver.steps_by(taps, end) <= limit
 
-  unfold solver.steps_by(taps, end)
   if end > 0 { bounds_steps(solver, taps, end - 1, limit) }
 }
 
@@ -119,10 +118,6 @@ proof fn gets_nearer(solver: Solver, tap: Int, other: Int) {
   bounds_steps(solver, solver.squares[other].beside, 64, solver.steps_from_column(other))
 }
 
-proof fn shifts_down(bits: u64, shift: Bit) {
-  claim every k in 0..64 { has_bit(bits >> shift, k) == has_bit(bits, k + shift) } by bits
-}
-
 proof fn columns_land(solver: Solver, tap: Int, found: u64, wanted: u64, offset: Int) {
   spec (code, square) = (solver.code, solver.squares[tap])
 
@@ -138,18 +133,6 @@ proof fn columns_land(solver: Solver, tap: Int, found: u64, wanted: u64, offset:
     code.rows + code.columns(),
     code,
   )
-
-  prove is_square_of(square, code.taps(), tap, code)
-  shifts_down(found, square.shift)
-}
-
-proof fn moves_up(columns: u64, rows: u64, shift: Bit) {
-  spec moved = (columns & (rows >> shift)) <<% shift
-
-  claim moved == (columns & (rows >> shift)) << shift by bits
-  claim every k in 0..64 {
-    has_bit(moved, k) == (has_bit(rows, k) and has_bit(columns, k - shift))
-  } by bits
 }
 
 proof fn rows_land(solver: Solver, tap: Int, columns: u64, shift: Int) {
@@ -159,8 +142,6 @@ proof fn rows_land(solver: Solver, tap: Int, columns: u64, shift: Int) {
   require lands_in_frame(columns, code.rows, shift, code.rows + code.columns(), code)
 
   claim lands_in_frame(square.rows_in(columns), 0, shift - square.shift, code.rows, code)
-
-  prove is_square_of(square, code.taps(), tap, code)
 }
 
 proof fn stretch_fits(symbols: u64, start: Size, shift: Int, first: Int, count: Int, code: Code) {
@@ -175,6 +156,4 @@ proof fn stretch_fits(symbols: u64, start: Size, shift: Int, first: Int, count: 
   claim (first + shift) * size + count * size <= code.frame_size()
 
   prove count >= 1 and has_bit(symbols, first + count - 1) by bits
-  mul_monotonic(start + first + count, code.rows + code.columns(), size)
-  mul_monotonic(first + shift + count, code.rows, size)
 }

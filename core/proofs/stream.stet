@@ -29,9 +29,6 @@ proof fn cyclic_burst(a: [u8], b: [u8], columns: Int, start: Int) {
   if rows >= columns {
     lower_rows_agree(a, b, columns, start)
     cyclic_burst(a[columns..], b[columns..], columns, lower_start(rows, columns, start))
-    prove every row in columns..rows { a[row] == b[row] } by {
-      prove a[columns..][row - columns] == b[columns..][row - columns]
-    }
 
     prove every row in 0..columns { a[row] == b[row] } by { top_row_agrees(a, b, columns, row) }
   } else {
@@ -98,18 +95,11 @@ proof fn right_columns_agree(a: [u8], b: [u8], columns: Int, start: Int) {
 
   claim agree_outside(a, b, columns - rows, right)
 
-  prove every row in 0..rows {
-    is_erased(row, right, rows, columns - rows) or a[row] == b[row]
-  } by {
-    prove column_sum(a, columns, row) == a[row] and column_sum(b, columns, row) == b[row]
-  }
-
   prove every column in 0..columns - rows {
     is_erased(rows + column, right, rows, columns - rows)
       or column_sum(a, columns - rows, column) == column_sum(b, columns - rows, column)
   } by {
     prove column_sum(a, columns, column + rows) == column_sum(a, columns - rows, column)
-    prove column_sum(b, columns, column + rows) == column_sum(b, columns - rows, column)
   }
 }
 
@@ -138,11 +128,7 @@ proof fn first_symbol_agrees(a: [u8], b: [u8], burst: Int, lost: Int) {
   }
 
   cyclic_burst(a[columns..], b[columns..], columns, lower)
-  if lost < columns {
-    top_row_agrees(a, b, columns, lost)
-  } else {
-    prove a[columns..][lost - columns] == b[columns..][lost - columns]
-  }
+  if lost < columns { top_row_agrees(a, b, columns, lost) }
 }
 
 spec fn same_frame(a: Stream, b: Stream, n: Int) -> Bool {
@@ -155,17 +141,12 @@ pub proof fn symbol_byte(index: Int, i: Int, size: Int, count: Int) {
 
   claim 0 <= index * size + i < count * size
   claim (index * size + i) / size == index and (index * size + i) % size == i
-
-  index_splits(index, i, size)
-  scaling_keeps_order(index, count, size)
 }
 
 pub proof fn byte_symbol(at: Int, size: Int, count: Int) {
   require size >= 1 and 0 <= at < count * size
 
   claim 0 <= at / size < count and 0 <= at % size < size and at == at / size * size + at % size
-
-  quotient_bound(at, size, count)
 }
 
 proof fn first_frame_agrees(a: Stream, b: Stream, lost: Int, at: Int) {
@@ -180,15 +161,11 @@ proof fn first_frame_agrees(a: Stream, b: Stream, lost: Int, at: Int) {
   claim a.byte(lost, at) == b.byte(lost, at)
 
   spec size = code.symbol_size
-  byte_symbol(at, size, code.rows)
   spec own = at / size
   spec i = at % size
   spec x = a.diagonal(lost - own, i)
   spec y = b.diagonal(lost - own, i)
-  prove every row in 0..code.rows { own <= row < own + code.burst or x[row] == y[row] } by {
-    symbol_byte(row, i, size, code.rows)
-    prove same_frame(a, b, lost - own + row)
-  }
+  prove every row in 0..code.rows { own <= row < own + code.burst or x[row] == y[row] }
 
   prove every column in 0..code.columns() {
     if own + code.columns() - code.rows <= column <= own {
@@ -199,7 +176,6 @@ proof fn first_frame_agrees(a: Stream, b: Stream, lost: Int, at: Int) {
     symbol_byte(column, i, size, code.columns())
     prove a.parity(carrier) == b.parity(carrier)
     prove a.parity(carrier)[column * size + i] == a.parity_byte(carrier, column, i)
-    prove b.parity(carrier)[column * size + i] == b.parity_byte(carrier, column, i)
   }
 
   first_symbol_agrees(x, y, code.burst, own)
@@ -277,15 +253,6 @@ proof fn same_payload(a: Stream, b: Stream, n: Int) {
 
   spec (x, y) = (a.payloads[n], b.payloads[n])
   prove a.byte(n, 4 + x.size) == 0x80 and b.byte(n, 4 + y.size) == 0x80
-  prove b.byte(n, 4 + x.size) == 0x80 and a.byte(n, 4 + y.size) == 0x80
-  prove x.size == y.size by {
-    unfold b.byte(n, 4 + x.size)
-    unfold a.byte(n, 4 + y.size)
-  }
-
-  prove every i in 0..x.size { x[i] == y[i] } by {
-    prove a.byte(n, 4 + i) == x[i] and b.byte(n, 4 + i) == y[i]
-  }
 }
 
 // What the first `count` taps put in a column.
@@ -314,9 +281,7 @@ proof fn taps_cut_matrix(code: Code, taps: [Tap], count: Int, symbols: [u8], col
     == tap_sum(taps, count, symbols, column)
       ^ column_sum(symbols[corner.0..], code.columns() - corner.1, column - corner.1)
 
-  if count == 0 {
-    prove symbols[0..] == symbols
-  } else {
+  if count != 0 {
     spec tap = taps[count - 1]
     spec symbol = if tap.column <= column < tap.column + tap.size {
       symbols[tap.row + column - tap.column]
@@ -347,9 +312,6 @@ pub proof fn in_symbols(at: Int, size: Int, first: Int, count: Int) {
   require at >= 0 and size >= 1
 
   claim (first * size <= at < first * size + count * size) == (first <= at / size < first + count)
-
-  quotient_bound(at, size, first)
-  quotient_bound(at, size, first + count)
 }
 
 proof fn diagonal_stays(stream: Stream, payload: [u8], first: Int, i: Int) {
@@ -358,11 +320,4 @@ proof fn diagonal_stays(stream: Stream, payload: [u8], first: Int, i: Int) {
   require first + stream.code.rows <= stream.payloads.size
 
   claim longer.diagonal(first, i) == stream.diagonal(first, i)
-
-  prove every row in 0..stream.code.rows {
-    longer.diagonal(first, i)[row] == stream.diagonal(first, i)[row]
-  } by {
-    unfold longer.byte(first + row, row * stream.code.symbol_size + i)
-    unfold stream.byte(first + row, row * stream.code.symbol_size + i)
-  }
 }

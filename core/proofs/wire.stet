@@ -104,13 +104,9 @@ pub proof fn strangers_are_refused(
     if our_id != their_id {
       spec other = big_endian_bytes(Int(their_id), 4)
       crc32c_shows_word([], id, other, burst + delay + size)
-      prove identity_bytes(ours, our_id) == [] + id + (burst + delay + size)
-      prove identity_bytes(theirs, their_id) == [] + other + (burst + delay + size)
     } else if ours.burst != theirs.burst {
       spec other = big_endian_bytes(theirs.burst, 2)
       crc32c_shows_word(id, burst, other, delay + size)
-      prove identity_bytes(ours, our_id) == id + burst + (delay + size)
-      prove identity_bytes(theirs, their_id) == id + other + (delay + size)
     } else if ours.delay != theirs.delay {
       crc32c_shows_word(id + burst, delay, big_endian_bytes(theirs.delay, 2), size)
     } else {
@@ -118,20 +114,6 @@ pub proof fn strangers_are_refused(
     }
   }
 
-  sums_whole_packet(bytes, ours, identity(ours, our_id))
-  sums_whole_packet(bytes, theirs, identity(theirs, their_id))
+  // Both sum the same bytes, wherever each takes the parity to start.
   crc32c_keeps_apart(identity(ours, our_id), identity(theirs, their_id), bytes[..bytes.size - 4])
-}
-
-// The checksum doesn't depend on where a code takes the parity to start.
-proof fn sums_whole_packet(bytes: [u8], code: Code, identity: u32) {
-  claim if is_undamaged(bytes, code, identity) {
-    bytes.load_be32(bytes.size - 4) == crc32c_of(identity, bytes[..bytes.size - 4])
-  }
-
-  if is_undamaged(bytes, code, identity) {
-    spec start = bytes[..bytes.size - 4 - code.parity_size()]
-    crc32c_goes_on(identity, start, parity_of(bytes, code))
-    prove start + parity_of(bytes, code) == bytes[..bytes.size - 4]
-  }
 }
