@@ -4,6 +4,9 @@
 None.
 
 ## Rules that must always hold
+Rules 2 to 5 and 8 to 10 are about a receiver. A player has the payloads that a receiver with no
+timer would hand over, and its lags say when they're played, which may be after their deadlines.
+
 1. I'm never given wrong data: a payload is byte for byte what was sent under its number.
 2. If a burst is no longer than I chose, and the clean gap on either side arrives in order, I get
    every packet of it by that packet's deadline.
@@ -19,6 +22,13 @@ None.
 10. A packet is never handed over after its deadline, even if it's intact. An old force reading would
     do the driver more harm than good.
 11. Another stream's packets are refused. Every bit of the id and of the three settings matters.
+12. A player's numbers are played, missing or skipped in order, once each, with none left out.
+13. What's played is what was sent, and is never more than the most lag behind the highest number
+    that has been accepted.
+14. If one packet is sent for each tick, and each arrives just before its tick or is lost in a
+    promised burst, then from the first payload to the last, every tick plays the next one.
+15. A player's memory never grows, and no packets or ticks crash it. It refuses just the packets that
+    a receiver does, and a refusal changes nothing.
 
 ## Other rules that a user would notice
 - Deadlines count packets. Packet n's passes once n + `delay` or later has been accepted, or given
@@ -26,7 +36,7 @@ None.
 - A clean gap has to arrive in order, and there's no setting for spare delay. With
   `Code.new(2, 4, 11)`, if 3 and 4 are lost and 8 overtakes 7, then 3 is reported missing.
 - The checksums are for accidents, and have no key, so rules 1 and 11 don't cover an attacker. One
-  forged packet with a high number silences a receiver for good.
+  forged packet with a high number silences a receiver or a player for good.
 - Each setting stops at 65,535.
 - Events come as soon as they can, so they aren't in order of their numbers.
 - A packet that's rebuilt before it arrives counts as repaired, and its arrival causes no event. Nor
@@ -41,3 +51,6 @@ None.
   packet is reported missing.
 - Sequence numbers don't wrap. They stop at 2^62.
 - Nor does `too_old` wrap. It stops at 2^63 - 1, so that rule 7 holds however many packets come.
+- A player's clock and the age of its last payload stop there too, so that rule 15 holds however
+  many ticks come.
+- Every tick adds to that age, including those that answer waiting or ended.
