@@ -4,6 +4,7 @@ pub module
 
 import ./core/code
 import ./core/ledger
+import ./core/player
 import ./core/receiver
 import ./core/sender
 import ./core/wire
@@ -21,3 +22,9 @@ pub type Receiver = receiver.Receiver
 pub type Event = receiver.Event
 pub type Gap = ledger.Gap
 pub type Refusal = receiver.Refusal
+
+pub type Player = player.Player
+pub type BadLags = player.BadLags
+pub type Tick = player.Tick
+pub type Answer = player.Answer
+pub type Played = player.Played

@@ -1,5 +1,5 @@
 // Helpers that make streams for the other tests.
-import packetrepair { Code, Event, Receiver, Sender }
+import packetrepair { Code, Event, Player, Receiver, Sender, Tick }
 import random
 
 import ./plain { Settings }
@@ -56,4 +56,41 @@ pub fn describe(event: Event, payloads: [List<u8>]) -> Text {
     :missing(gap) if gap.count == 1 => "missing {gap.first}"
     :missing(gap) => "missing {gap.first}-{gap.first + gap.count - 1}"
   }
+}
+
+// A stream that has been sent, and a player for it.
+pub type Cab { pub payloads: List<List<u8>>, pub packets: List<List<u8>>, pub player: Player }
+
+pub fn Cab.new(settings: Settings, count: Size, least_lag: Int, most_lag: Int) -> Cab {
+  payloads = random_payloads(settings, count)
+  player = Player.new(code_for(settings), settings.stream_id, least_lag, most_lag)
+  Cab { payloads, packets: send_all(settings, payloads), player }
+}
+
+pub fn Cab.deliver(edit self, sequences: [Int]) {
+  for n in sequences { @player.receive(@packets[n]) }
+}
+
+// Gives the answer, as in "5", "5 repaired" or "skipped 3 from 2 and missing 5", and expects a
+// payload to be the one that was sent.
+pub fn Cab.tick(edit self) -> Text {
+  var answers = List<Text>()
+  @player.tick(tick => answers.push(describe_tick(tick, @payloads)))
+  expect answers.size == 1
+  answers[0]
+}
+
+fn describe_tick(tick: Tick, payloads: [List<u8>]) -> Text {
+  answer = match tick.answer {
+    :waiting => "waiting"
+    :played(played) => {
+      expect played.payload == payloads[played.sequence]
+      if played.was_repaired { "{played.sequence} repaired" } else { "{played.sequence}" }
+    }
+    :missing(sequence) => "missing {sequence}"
+    :ended => "ended"
+  }
+
+  gap = tick.skipped else return answer
+  "skipped {gap.count} from {gap.first} and {answer}"
 }
