@@ -28,3 +28,4 @@ pub type BadLags = player.BadLags
 pub type Tick = player.Tick
 pub type Answer = player.Answer
 pub type Played = player.Played
+pub type Held = player.Held

@@ -1,6 +1,6 @@
 // A receiver that keeps what it hands over, and plays it in order, one payload on each tick.
 import ./backlog { Backlog }
-import ./code { Code, frame_overhead, max_setting }
+import ./code { Code, PayloadSize, frame_overhead, max_setting }
 import ./ledger { Gap }
 import ./playhead { Move, Playhead, Turn }
 import ./receiver { Receiver, Refusal }
@@ -30,16 +30,24 @@ pub type Answer = waiting | played(Played) | missing(Sequence) | ended
 // Any numbers that were skipped come just before the answer's.
 pub data Tick { skipped: Gap?, answer: Answer }
 
+// The last payload that was played, whose bytes are lent. Its age is how many ticks have come since
+// the one that played it.
+pub data Held { sequence: Sequence, payload: [u8], age: Int }
+
+// That payload has a copy of its own, since later packets can take its slot in the backlog.
+type Hold { sequence: Sequence? = none, bytes: List<u8>, size: PayloadSize = 0, age: Int = 0 }
+
+fn Hold.replace(edit self, sequence: Sequence, payload: [u8]) {
+  @bytes[..payload.size].copy_from(payload)
+  (@sequence, @size, @age) = (sequence, payload.size, 0)
+}
+
 // It's unique because a copy would play the same payloads again.
-pub unique type Player { receiver: Receiver, backlog: Backlog, playhead: Playhead }
+pub unique type Player { receiver: Receiver, backlog: Backlog, playhead: Playhead, hold: Hold }
 
 // The code and the id have to be the ones that the sender was given. The lags count packets.
-pub fn Player.new(
-  code: Code,
-  stream_id: u32,
-  least_lag: Int,
-  most_lag: Int,
-) -> Player fails BadLags {
+pub fn Player.new(code: Code, stream_id: u32, least_lag: Int, most_lag: Int) -> Player
+    fails BadLags {
   if least_lag < code.clean_gap() { fail :least_lag_out_of_range }
   if not (least_lag <= most_lag <= max_setting) { fail :most_lag_out_of_range }
   if most_lag * (code.max_payload + frame_overhead) > max_backlog { fail :backlog_too_large }
@@ -48,6 +56,7 @@ pub fn Player.new(
     receiver: Receiver.new(code, stream_id),
     backlog: Backlog.new(most_lag, code.max_payload),
     playhead: Playhead.new(least_lag, most_lag),
+    hold: Hold { bytes: List.filled(code.max_payload, u8(0)) },
   }
 }
 
@@ -67,9 +76,22 @@ pub fn Player.tick(edit self, listener: fn(Tick)) {
   listener(Tick { skipped: move.skipped, answer: @answer(move.turn) })
 }
 
+// The payload to hold through a gap, or none before the first has been played.
+pub fn Player.last_played(self) -> Held? {
+  Held { sequence: try @hold.sequence, payload: @hold.bytes[..@hold.size], age: @hold.age }
+}
+
 fn Player.advance(edit self) -> Move {
   highest = @receiver.highest_sequence() else return Move { turn: :waiting }
-  @playhead.advance(highest, @receiver.length)
+  move = @playhead.advance(highest, @receiver.length)
+  if move.turn is :due(sequence) and @backlog.get(sequence) is some(kept) {
+    @hold.replace(sequence, kept.payload)
+  } else {
+    // As with the clock, it would take centuries to fill this.
+    @hold.age = @hold.age.saturating_add(1)
+  }
+
+  move
 }
 
 fn Player.answer(self, turn: Turn) -> Answer {

@@ -28,9 +28,11 @@ test "a burst is repaired before its turn, and the stream then ends" {
   cab.packets[3][9] ^= 1
   expect cab.run(0, 3, lost: [2]) == "waiting, waiting, waiting"
   expect cab.deliver([3]) fails :unrecognized
-  expect cab.tick() == "waiting"
+  expect cab.tick() == "waiting" and cab.held() == "none"
   expect cab.run(4, 12) == "0, 1, 2 repaired, 3 repaired, 4, 5, 6, 7"
+  expect cab.held() == "7, from 0 ticks ago"
   expect cab.tick() == "ended" and cab.tick() == "ended"
+  expect cab.held() == "7, from 2 ticks ago"
 }
 
 test "nothing is missing or skipped when the sender pauses" {
@@ -38,6 +40,7 @@ test "nothing is missing or skipped when the sender pauses" {
   expect cab.run(0, 6) == "{four_waits}, 0, 1"
   for n in 2..=5 { expect cab.tick() == "{n}" }
   expect cab.waits_for(6) and cab.run(6, 10) == four_waits
+  expect cab.held() == "5, from 10 ticks ago"
   for n in 6..20 { expect cab.run(n + 4, n + 5) == "{n}" }
   expect cab.tick() == "ended"
 }
@@ -49,6 +52,7 @@ test "an outage is skipped as far as the least lag, and the rest of it is missin
   expect cab.waits_for(10)
   expect cab.run(20, 21) == "skipped 10 from 6 and missing 16"
   expect cab.run(21, 24) == "missing 17, missing 18, missing 19"
+  expect cab.held() == "5, from 14 ticks ago"
   expect cab.run(24, 25) == "20"
 }
 
@@ -81,7 +85,7 @@ test "a player waits for as long as it takes to learn that the stream has closed
 test "a jump can end the stream" {
   var cab = Cab.new(Settings { burst: 4, delay: 4, max_payload: 3 }, 6, 4, 4)
   expect cab.run(10, 11) == "skipped 6 from 0 and ended"
-  expect cab.tick() == "ended"
+  expect cab.tick() == "ended" and cab.held() == "none"
 }
 
 test "lags are refused for the first reason that applies" {
@@ -135,4 +139,11 @@ test "a packet that's in time, but long after its turn, doesn't displace a later
   var cab = Cab.new(Settings { burst: 1, delay: 40, max_payload: 0 }, 20, 5, 5)
   cab.deliver([6, 0, 11])
   expect cab.tick() == "skipped 6 from 0 and 6"
+}
+
+test "the last payload outlasts its slot in the backlog" {
+  var cab = Cab.new(settings, 40, 4, 6)
+  expect cab.run(0, 5) == "{four_waits}, 0"
+  for n in 5..40 { cab.deliver([n]) }
+  expect cab.held() == "0, from 0 ticks ago"
 }

@@ -80,6 +80,13 @@ pub fn Cab.tick(edit self) -> Text {
   answers[0]
 }
 
+// Gives the last payload that was played, as in "5, from 2 ticks ago", and checks its bytes.
+pub fn Cab.held(self) -> Text {
+  held = @player.last_played() else return "none"
+  expect held.payload == @payloads[held.sequence]
+  "{held.sequence}, from {held.age} ticks ago"
+}
+
 fn describe_tick(tick: Tick, payloads: [List<u8>]) -> Text {
   answer = match tick.answer {
     :waiting => "waiting"
