@@ -184,3 +184,60 @@ fn toggle(edit rows: Set<Int>, others: Set<Int>) {
     if not rows.swap_remove(row) { rows.add(row) }
   }
 }
+
+// What a player should answer, in the words of `Cab.tick`. It keeps all that an ideal receiver
+// hands over.
+pub type IdealPlayer {
+  receiver: Ideal,
+  least_lag: Int,
+  most_lag: Int,
+  was_repaired: Map<Int, Bool> = Map(),
+  next: Int = 0,
+  clock: Int = 0,
+  has_new_highest: Bool = false,
+  ticks: Int = 0,
+
+  // The last number that was played, and the tick that played it.
+  last: (Int, Int)? = none,
+}
+
+pub fn IdealPlayer.new(settings: Settings, length: Int, least: Int, most: Int) -> IdealPlayer {
+  IdealPlayer { receiver: Ideal.new(settings, length), least_lag: least, most_lag: most }
+}
+
+pub fn IdealPlayer.receive(edit self, sequence: Int) {
+  if sequence > @receiver.highest { @has_new_highest = true }
+  for (n, outcome) in @receiver.receive(sequence) {
+    if outcome is not :missing { @was_repaired[n] = outcome is :repaired }
+  }
+}
+
+pub fn IdealPlayer.tick(edit self) -> Text {
+  @ticks += 1
+  if @receiver.highest < 0 { return "waiting" }
+  @clock = if @has_new_highest { @receiver.highest } else { @clock + 1 }
+  @has_new_highest = false
+  lag = @clock - @next
+  if @has_ended() { return "ended" }
+  if @next > @receiver.highest or lag < @least_lag { return "waiting" }
+  if lag <= @most_lag { return @take_turn() }
+
+  skipped = "skipped {lag - @least_lag} from {@next}"
+  @next = @clock - @least_lag
+  "{skipped} and {if @has_ended() { "ended" } else { @take_turn() }}"
+}
+
+fn IdealPlayer.has_ended(self) -> Bool { @receiver.has_closed() and @next >= @receiver.length }
+
+fn IdealPlayer.take_turn(edit self) -> Text {
+  n = @next
+  @next += 1
+  was_repaired = @was_repaired.get(n) else return "missing {n}"
+  @last = (n, @ticks)
+  if was_repaired { "{n} repaired" } else { "{n}" }
+}
+
+pub fn IdealPlayer.held(self) -> Text {
+  (n, tick) = @last else return "none"
+  "{n}, from {@ticks - tick} ticks ago"
+}

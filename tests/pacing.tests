@@ -1,0 +1,114 @@
+// A player on drawn links, against an ideal one and against what it promises.
+import random
+
+import ./plain { IdealPlayer, Settings }
+import ./streams { Cab }
+
+// The receiver decodes in another way from a delay of 64 on.
+fn any_settings(edit rng: random.Rng) -> Settings {
+  delay = if rng.chance(0.85) { 1 + rng.below(16) } else { 60 + rng.below(10) }
+  max_payload = rng.below(if rng.chance(0.8) { 20 } else { 120 })
+  Settings { burst: 1 + rng.below(min(delay, 12)), delay, max_payload }
+}
+
+// For each tick, the packets that arrive before it. The link loses, delays and repeats packets, and
+// the sender pauses and hurries.
+fn rough_arrivals(edit rng: random.Rng, settings: Settings, count: Int) -> List<List<Int>> {
+  (loss, disorder) = (0.2 * rng.float(), 0.3 * rng.float())
+  longest = 4 * settings.delay
+  var arrivals = List<List<Int>>(), now = rng.below(3), hurried = 0, lost = 0
+  for n in 0..count {
+    if rng.chance(0.02) { now += rng.below(longest) }
+    if rng.chance(0.03) { hurried = rng.below(longest) }
+    if hurried > 0 { hurried -= 1 } else { now += 1 }
+    if lost == 0 and rng.chance(loss) {
+      lost = 1 + rng.below(if rng.chance(0.1) { longest } else { settings.burst })
+    }
+
+    if lost > 0 {
+      lost -= 1
+      continue
+    }
+
+    for _ in 0..(if rng.chance(0.05) { 2 } else { 1 }) {
+      time = now + (if rng.chance(disorder) { rng.below(settings.delay + 3) } else { 0 })
+      arrive_at(edit arrivals, time, n)
+    }
+  }
+
+  arrivals
+}
+
+fn arrive_at(edit arrivals: List<List<Int>>, time: Int, sequence: Int) {
+  if time >= arrivals.size { arrivals.grow_to(time + 1, []) }
+  arrivals[time].push(sequence)
+}
+
+test "on a rough link, each tick's answer is the ideal player's" (seed: u32) {
+  set_time_limit(120s)
+  var rng = random.new(seed)
+  for _ in 0..5 {
+    settings = any_settings(edit rng)
+
+    // Either lag may be shorter or longer than the delay.
+    least = settings.span() + (if rng.chance(0.5) { 0 } else { rng.below(2 * settings.delay) })
+    most = least + (if rng.chance(0.3) { 0 } else { rng.below(2 * settings.delay) })
+    count = rng.below(150)
+    var cab = Cab.new(settings, count, least, most)
+    var ideal = IdealPlayer.new(settings, count, least, most)
+    arrivals = rough_arrivals(edit rng, settings, cab.packets.size)
+    for now in 0..arrivals.size + most + 2 {
+      for n in arrivals.get(now) else [] {
+        if rng.chance(0.02) {
+          var damaged = copy cab.packets[n]
+          damaged[rng.below(damaged.size)] ^= 0x10
+          expect cab.player.receive(damaged) fails :unrecognized
+        } else {
+          cab.deliver([n])
+          ideal.receive(n)
+        }
+
+        expect cab.held() == ideal.held()
+      }
+
+      expect cab.tick() == ideal.tick() and cab.held() == ideal.held()
+    }
+  }
+}
+
+// The link loses `length` packets and then carries `gap`, over and over. That's tried from each
+// place in the round, so a burst meets the stream's start and its end in every way that it can.
+fn expect_steady(settings: Settings, count: Size, least: Int, most: Int, length: Int, gap: Int) {
+  for phase in 0..length + gap {
+    var cab = Cab.new(settings, count, least, most)
+    for now in 0..=least + count {
+      if now < cab.packets.size and (now + phase) % (length + gap) >= length { cab.deliver([now]) }
+      n = now - least
+      expect cab.tick()
+        == if n < 0 {
+          "waiting"
+        } else if n == count {
+          "ended"
+        } else if (n + phase) % (length + gap) < length {
+          "{n} repaired"
+        } else {
+          "{n}"
+        }
+    }
+  }
+}
+
+test "if every loss is a promised burst, every tick plays the next payload" (seed: u32) {
+  set_time_limit(120s)
+  var rng = random.new(seed)
+  for delay in [1 + rng.below(8), 9 + rng.below(55), 64 + rng.below(20)] {
+    burst = 1 + rng.below(delay)
+    settings = Settings { burst, delay, max_payload: rng.below(2 * delay) }
+    (count, gap) = (1 + rng.below(2 * delay), settings.span())
+    expect_steady(settings, count, gap, gap, burst, gap)
+
+    least = gap + rng.below(delay)
+    most = least + rng.below(delay)
+    expect_steady(settings, count, least, most, 1 + rng.below(burst), gap + rng.below(3))
+  }
+}
