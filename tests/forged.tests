@@ -1,5 +1,5 @@
 // Packets that no honest sender would make, but whose checksums are right.
-import packetrepair { Event, Receiver }
+import packetrepair { Event, Player, Receiver, Refusal, Tick }
 import random
 
 import ./plain { Settings, checksum, encode }
@@ -10,6 +10,18 @@ const last_sequence = (1 << 62) - 1
 fn forge(settings: Settings, header: u64, body: [u8], parity: [u8]) -> List<u8> {
   bytes = concat([header.be_bytes(), body, parity])
   concat([bytes, checksum(settings, bytes)])
+}
+
+// It has random parity, and may be a byte too long. `closing` is the chance that it closes the
+// stream.
+fn any_packet(edit rng: random.Rng, settings: Settings, sequence: Int, closing: F64) -> List<u8> {
+  parity = rng.bytes(code_for(settings).parity_size())
+  if rng.chance(closing) {
+    position = u16(rng.below(settings.delay + 1))
+    forge(settings, u64(sequence) | (u64(1) << 63), position.be_bytes(), parity)
+  } else {
+    forge(settings, u64(sequence), rng.bytes(rng.below(settings.max_payload + 2)), parity)
+  }
 }
 
 // Keeps the first and last number of each event.
@@ -57,14 +69,8 @@ fn expect_survives_forgeries(edit rng: random.Rng, settings: Settings, count: In
       receiver.expire(now, event => record(event, edit ranges))
     }
 
-    sequence = u64(start + max(step - rng.below(3 * delay), 0))
-    parity = rng.bytes(code.parity_size())
-    packet = if rng.chance(rarely / 2.0) {
-      forge(settings, sequence | (u64(1) << 63), u16(rng.below(delay + 1)).be_bytes(), parity)
-    } else {
-      forge(settings, sequence, rng.bytes(rng.below(settings.max_payload + 2)), parity)
-    }
-
+    sequence = start + max(step - rng.below(3 * delay), 0)
+    packet = any_packet(edit rng, settings, sequence, closing: rarely / 2.0)
     receiver.receive(packet, event => record(event, edit ranges)) catch _ {}
   }
 
@@ -101,4 +107,60 @@ test "a payload that's over the limit isn't handed over by way of a repair" {
 
   receiver.finish(event => record(event, edit ranges))
   expect ranges.sorted() == [(0, 0), (1, 1), (2, 2), (3, 3)]
+}
+
+// Expects a tick's numbers to start at `next`, and moves that past them.
+fn follow(tick: Tick, edit next: Int, oldest: Int, handed_over: Map<Int, List<u8>>) {
+  if tick.skipped is some(gap) {
+    expect gap.first == next and gap.count > 0
+    next += gap.count
+  }
+
+  match tick.answer {
+    :played(played) => {
+      expect played.sequence == next >= oldest and handed_over.get(next) == played.payload
+      next += 1
+    }
+    :missing(sequence) => {
+      expect sequence == next and not handed_over.has(next)
+      next += 1
+    }
+    :waiting | :ended => {}
+  }
+}
+
+test "a player takes forged packets as a receiver does, and leaves out no number" (seed: u32) {
+  var rng = random.new(seed)
+  for delay in [1 + rng.below(9), 58 + rng.below(12), 64 + rng.below(200)] {
+    settings = Settings { burst: 1 + rng.below(delay), delay, max_payload: rng.below(80) }
+    (code, count) = (code_for(settings), 200)
+    least = code.clean_gap() + rng.below(3)
+    most = least + rng.below(2 * delay)
+    var player = Player.new(code, settings.stream_id, least, most), next = 0
+    var receiver = Receiver.new(code, settings.stream_id), handed_over = Map<Int, List<u8>>()
+    var start = 0
+    for step in 0..count {
+      // The numbers jump a little, and may then jump to the last that there are.
+      if rng.chance(0.02) { start += rng.below(5 * delay) }
+      if rng.chance(0.005) { start = last_sequence - step - rng.below(40) }
+      sequence = min(start + max(step - rng.below(4), 0), last_sequence)
+      packet = any_packet(edit rng, settings, sequence, closing: 0.005)
+      var expected: Refusal? = none, found: Refusal? = none
+      receiver.receive(packet, event => {
+        if event is :intact(n, payload) { handed_over[n] = copy payload }
+      }) catch refusal {
+        expected = refusal
+      }
+
+      player.receive(packet) catch refusal { found = refusal }
+      expect found == expected
+
+      oldest = (receiver.highest_sequence() else 0) - most
+      for _ in 0..rng.below(4) {
+        player.tick(tick => follow(tick, edit next, oldest, handed_over))
+      }
+
+      expect next <= (receiver.length else (1 << 62))
+    }
+  }
 }

@@ -112,3 +112,52 @@ test "if every loss is a promised burst, every tick plays the next payload" (see
     expect_steady(settings, count, least, most, 1 + rng.below(burst), gap + rng.below(3))
   }
 }
+
+// Gives the answers up to the end, apart from waiting.
+fn play_out(take cab: Cab, arrivals: [List<Int>]) -> List<Text> {
+  var answers = List<Text>(), now = 0
+  while answers.last() != "ended" {
+    cab.deliver(arrivals.get(now) else [])
+    answer = cab.tick()
+    if answer != "waiting" { answers.push(answer) }
+    now += 1
+    expect now < arrivals.size + 1000
+  }
+
+  answers
+}
+
+// README.md's advice on the lags. The link keeps its packets in order, but delays each by up to
+// `jitter` ticks.
+test "if the lags differ by the jitter, nothing is skipped" (seed: u32) {
+  var rng = random.new(seed)
+  settings = any_settings(edit rng)
+  (jitter, count, least) = (rng.below(30), 200, settings.span() + rng.below(3))
+  cab = Cab.new(settings, count, least, least + jitter)
+  var arrivals = List<List<Int>>(), time = 0
+  for n in 0..cab.packets.size {
+    time = max(time, n + (if rng.chance(0.1) { rng.below(jitter + 1) } else { 0 }))
+    arrive_at(edit arrivals, time, n)
+  }
+
+  expect play_out(cab, arrivals) == List.filled_by(count, n => "{n}") + ["ended"]
+}
+
+test "if the least lag has the jitter to spare too, promised bursts are still repaired" (
+  seed: u32,
+) {
+  var rng = random.new(seed)
+  settings = any_settings(edit rng)
+  (jitter, count, round) = (rng.below(30), 200, settings.burst + settings.span())
+  least = settings.span() + jitter
+  cab = Cab.new(settings, count, least, least + jitter)
+  var arrivals = List<List<Int>>(), time = 0
+  for n in 0..cab.packets.size {
+    time = max(time, n + (if rng.chance(0.1) { rng.below(jitter + 1) } else { 0 }))
+    if n % round >= settings.burst { arrive_at(edit arrivals, time, n) }
+  }
+
+  expected =
+    List.filled_by(count, n => if n % round < settings.burst { "{n} repaired" } else { "{n}" })
+  expect play_out(cab, arrivals) == expected + ["ended"]
+}
