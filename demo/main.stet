@@ -1,7 +1,8 @@
 // Sends a minute of an excavator's force readings over a fading radio link, and draws what the
-// driver would feel with and without repair.
+// driver would feel with and without repair. It then plays them through jitter and a pause.
 import packetrepair { Code, Event, Receiver, Sender }
 
+import ./cab { Trouble }
 import ./digging { Reading, reading_size }
 import ./radio { Radio }
 
@@ -108,6 +109,31 @@ fn chart(sent: [Reading], shown: [Reading?]) -> Text {
   line
 }
 
+fn show_player(code: Code, readings: [Reading]) {
+  // The sender pauses soon after the bucket has hit a rock.
+  trouble = Trouble { jitter_ms: 4, pause_before: 25_500, pause_ms: 25 }
+  ride = cab.ride(code, readings, trouble)
+  played = ride.frames.filter_map(frame => frame.played)
+  verdict = if played == readings { "all in order and as they were sent" } else { "not all right" }
+  Console.print(
+    "\nA player rides out {trouble.jitter_ms} ms of jitter and a pause of {trouble.pause_ms} ms."
+  )
+  Console.print("  played    {played.size.with_commas()}, {verdict}")
+  Console.print("  missing   {ride.missing}")
+  Console.print("  skipped   {ride.skipped}")
+
+  start = trouble.pause_before - 6
+  frames = ride.frames[start..start + chart_ms]
+  scale = frames.filter_map(frame => frame.played)
+  arrivals = frames.map(frame => if frame.arrivals == 0 { "·" } else { "{frame.arrivals}" })
+  Console.print(
+    "\nThe sender pauses, and the cab holds the last force for {cab.longest_hold_ms} ms"
+  )
+  Console.print("  packets in      {arrivals.join("")}")
+  Console.print("  played          {chart(scale, frames.map(frame => frame.played))}")
+  Console.print("  felt            {chart(scale, frames.map(frame => frame.felt))}")
+}
+
 fn main() {
   code = Code.new(burst: 8, delay: 21, max_payload: reading_size)
   readings = digging.dig(duration_ms)
@@ -130,4 +156,5 @@ fn main() {
   Console.print("  wrong     {wrong}")
   draw_liveliest("The bucket hits a rock", readings, fates, shows_repair)
   draw_liveliest("A fade that's too long to repair", readings, fates, shows_outage)
+  show_player(code, readings)
 }
