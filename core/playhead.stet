@@ -20,34 +20,83 @@ pub type Playhead {
   pub readonly clock: Int = -1,
   pub readonly has_ended: Bool = false,
 } where least_lag <= most_lag
+  claim @next <= @highest + 1 and @highest <= @clock
+
+  // Only a new highest number can put the lag over the most, so no jump passes that number.
+  claim @has_ended or @next > @highest or @clock - @next < @most_lag
 
 pub fn Playhead.new(least_lag: Count, most_lag: Count) -> Playhead {
   require least_lag <= most_lag
 
+  claim result.least_lag == least_lag and result.most_lag == most_lag
+  claim result.next == 0 and result.highest == -1 and not result.has_ended
+
   Playhead { least_lag, most_lag }
+}
+
+spec fn is_past_end(next: Int, length: Sequence?) -> Bool { length is some(end) and next >= end }
+
+// Whether a tick has followed the rules that README.md gives, with a clock that has no limit.
+pub spec fn Playhead.has_moved(self, before: Playhead, length: Sequence?, move: Move) -> Bool {
+  clock = if @highest == before.highest { before.clock + 1 } else { @highest }
+  lag = clock - before.next
+  due = if lag > @most_lag { clock - @least_lag } else { before.next }
+  @clock == min(clock, Int.max_value())
+    and if before.has_ended or is_past_end(before.next, length) {
+      move.turn is :ended and move.skipped is none
+    } else if before.next > @highest or lag < @least_lag {
+      move.turn is :waiting and move.skipped is none
+    } else {
+      (move.skipped is not none) == (lag > @most_lag)
+        and if is_past_end(due, length) {
+          move.turn is :ended and @next == due
+        } else {
+          move.turn is :due(sequence) and sequence == due
+        }
+    }
+}
+
+// Whether it's for just the numbers in `first..end`, in order and once each.
+pub spec fn Move.covers(self, first: Int, end: Int) -> Bool {
+  after_skip = first + (@skipped?.count else 0)
+  (if @skipped is some(gap) { gap.first == first and gap.count > 0 } else { true })
+    and if @turn is :due(sequence) {
+      sequence == after_skip and end == after_skip + 1
+    } else {
+      end == after_skip
+    }
 }
 
 // Takes one tick, given the highest number that has been accepted, and the stream's length if it
 // has closed.
 pub fn Playhead.advance(edit self, highest: Sequence, length: Sequence?) -> Move {
+  proved require highest >= @highest
+
+  claim never panics
+  claim @least_lag == old @least_lag and @most_lag == old @most_lag and @highest == highest
+  claim @has_moved(old self, length, result) and @has_ended == (result.turn is :ended)
+
+  // No number is left out or comes twice, and none is due when it's too old.
+  claim result.covers(old @next, @next)
+  claim if result.turn is :due(sequence) { highest - @most_lag <= sequence <= highest }
+
   // It would take centuries to fill the clock, but no number of ticks may crash a player.
   @clock = if highest != @highest { highest } else { @clock.saturating_add(1) }
   @highest = highest
-  if @reaches_end(length) { return Move { turn: :ended } }
+  @has_ended = @has_ended or reaches_end(@next, length)
+  if @has_ended { return Move { turn: :ended } }
   if @next > highest or @clock - @next < @least_lag { return Move { turn: :waiting } }
 
   var skipped: Gap? = none
   if @clock - @next > @most_lag {
     skipped = Gap { first: @next, count: @clock - @least_lag - @next }
     @next = @clock - @least_lag
-    if @reaches_end(length) { return Move { skipped, turn: :ended } }
+    @has_ended = reaches_end(@next, length)
+    if @has_ended { return Move { skipped, turn: :ended } }
   }
 
   @next += 1
   Move { skipped, turn: :due(@next - 1) }
 }
 
-inline fn Playhead.reaches_end(edit self, length: Sequence?) -> Bool {
-  if length is some(end) and @next >= end { @has_ended = true }
-  @has_ended
-}
+fn reaches_end(next: Boundary, length: Sequence?) -> Bool { length is some(end) and next >= end }
