@@ -1,5 +1,5 @@
 // A receiver that keeps what it hands over, and plays it in order, one payload on each tick.
-import ./backlog { Backlog }
+import ./backlog { Backlog, Kept }
 import ./code { Code, PayloadSize, frame_overhead, max_setting }
 import ./ledger { Gap }
 import ./playhead { Move, Playhead, Turn }
@@ -36,6 +36,7 @@ pub data Held { sequence: Sequence, payload: [u8], age: Int }
 
 // That payload has a copy of its own, since later packets can take its slot in the backlog.
 type Hold { sequence: Sequence? = none, bytes: List<u8>, size: PayloadSize = 0, age: Int = 0 }
+  claim @size <= @bytes.size and @age >= 0
 
 fn Hold.replace(edit self, sequence: Sequence, payload: [u8]) {
   @bytes[..payload.size].copy_from(payload)
@@ -44,10 +45,38 @@ fn Hold.replace(edit self, sequence: Sequence, payload: [u8]) {
 
 // It's unique because a copy would play the same payloads again.
 pub unique type Player { receiver: Receiver, backlog: Backlog, playhead: Playhead, hold: Hold }
+  claim @backlog.max_payload == @hold.bytes.size == @receiver.code.max_payload
+  claim @backlog.reach() == @playhead.most_lag and @playhead.least_lag >= @receiver.code.clean_gap()
+  claim @highest() >= 0 or @hold.sequence is none
+  claim @playhead.highest <= @highest() and @backlog.ends_by(@highest())
+
+  // No number beyond the stream's end is ever played, missing or skipped.
+  claim if @receiver.length is some(length) {
+    @playhead.next <= length and @highest() < length + @receiver.code.closing_count()
+  }
+
+spec fn Player.highest(self) -> Int { @receiver.highest_sequence() else -1 }
 
 // The code and the id have to be the ones that the sender was given. The lags count packets.
 pub fn Player.new(code: Code, stream_id: u32, least_lag: Int, most_lag: Int) -> Player
     fails BadLags {
+  claim if least_lag < code.clean_gap() {
+    fails :least_lag_out_of_range
+  } else if most_lag < least_lag or most_lag > 65_535 {
+    fails :most_lag_out_of_range
+  } else if most_lag * (code.max_payload + 5) > 16_777_216 {
+    fails :backlog_too_large
+  } else {
+    succeeds and result.playhead == Playhead.new(least_lag, most_lag)
+  }
+
+  claim if succeeds {
+    result.receiver.code == code
+      and result.receiver.identity == wire.identity(code, stream_id)
+      and result.highest() == -1
+      and result.last_played() is none
+  }
+
   if least_lag < code.clean_gap() { fail :least_lag_out_of_range }
   if not (least_lag <= most_lag <= max_setting) { fail :most_lag_out_of_range }
   if most_lag * (code.max_payload + frame_overhead) > max_backlog { fail :backlog_too_large }
@@ -60,20 +89,113 @@ pub fn Player.new(code: Code, stream_id: u32, least_lag: Int, most_lag: Int) -> 
   }
 }
 
+// Whether the backlog still has its payloads from `oldest` on, and has gained no intact one but
+// this packet's.
+spec fn keeps_up(now: Backlog, before: Backlog, oldest: Int, number: Int, body: [u8]) -> Bool {
+  every n: Sequence {
+    now.get(n) == before.get(n) or match now.get(n) {
+      some(kept) => (before.get(n) is none or n < oldest)
+        and (kept.was_repaired or (n == number and kept.payload == body))
+      none => n < oldest
+    }
+  }
+}
+
 // Takes a packet off the link. Packets may come in any order, or more than once.
 pub fn Player.receive(edit self, bytes: [u8]) fails Refusal {
+  spec number = wire.number_of(bytes)
+  spec body = wire.body_of(bytes, old @receiver.code)
+  spec highest = max((old self).highest(), number)
+  spec oldest = highest - old @playhead.most_lag
+
+  claim never allocates
+  claim succeeds == (old @receiver).should_accept(bytes)
+  claim if fails { identical(self, old self) } else { @highest() == highest }
+  claim identical(@playhead, old @playhead) and identical(@hold, old @hold)
+  claim keeps_up(@backlog, old @backlog, oldest, number, body)
+
+  spec (before, is_accepted) = (@backlog, @receiver.should_accept(bytes))
   edit backlog = @backlog
-  @receiver.receive(bytes, event => match event {
-    :intact(sequence, payload) => backlog.put(sequence, payload, was_repaired: false)
-    :repaired(sequence, payload) => backlog.put(sequence, payload, was_repaired: true)
-    :missing(_) => {}  // Its turn will find nothing in the backlog.
+  @receiver.receive(bytes, event => {
+    invariant backlog.ends_by(highest) and (is_accepted or identical(backlog, before))
+    invariant keeps_up(backlog, before, oldest, number, body)
+
+    match event {
+      :intact(sequence, payload) => backlog.put(sequence, payload, was_repaired: false)
+      :repaired(sequence, payload) => backlog.put(sequence, payload, was_repaired: true)
+      :missing(_) => {}  // Its turn will find nothing in the backlog.
+    }
   })
+}
+
+// A claim can't name the listener, so every answer goes through here.
+inline fn show(tick: Tick, listener: fn(Tick)) { listener(tick) }
+
+// The numbers in a tick's answer.
+spec fn Tick.move(self) -> Move {
+  turn: Turn = match @answer {
+    :waiting => :waiting
+    :played(played) => :due(played.sequence)
+    :missing(sequence) => :due(sequence)
+    :ended => :ended
+  }
+
+  Move { skipped: @skipped, turn }
+}
+
+spec fn Player.has_moved(self, before: Player, move: Move) -> Bool {
+  if @highest() < 0 {
+    move.turn is :waiting and move.skipped is none and @playhead == before.playhead
+  } else {
+    @playhead.highest == @highest()
+      and @playhead.has_moved(before.playhead, @receiver.length, move)
+      and @playhead.has_ended == (move.turn is :ended)
+  }
+}
+
+spec fn Player.holds(self, sequence: Sequence, payload: [u8], age: Int) -> Bool {
+  @last_played() is some(held)
+    and held.sequence == sequence
+    and held.payload == payload
+    and held.age == min(age, Int.max_value())
+}
+
+// Whether the last payload is the same, and a tick older.
+spec fn Player.has_aged(self, before: Player) -> Bool {
+  held = before.last_played() else return @last_played() is none
+  @holds(held.sequence, held.payload, held.age + 1)
 }
 
 // Call this once for each reading that you need. It calls the listener once, with the answer.
 pub fn Player.tick(edit self, listener: fn(Tick)) {
+  claim identical(@receiver, old @receiver) and identical(@backlog, old @backlog)
+  claim show.calls.size == 1 except [listener]
+  claim every show(tick, _) returned _ { @has_moved(old self, tick.move()) } except [listener]
+
+  // No number is left out or comes twice, and nothing is played when it's too old.
+  claim every show(tick, _) returned _ {
+    tick.move().covers(old @playhead.next, @playhead.next)
+      and if tick.answer is :played(played) {
+        played.sequence >= @highest() - @playhead.most_lag
+      } else {
+        true
+      }
+  } except [listener]
+
+  // A number is played just if the backlog has it, and it's then held until another is.
+  claim every show(tick, _) returned _ {
+    match tick.answer {
+      :played(played) => @backlog.get(played.sequence) is some(kept)
+        and played.payload == kept.payload
+        and played.was_repaired == kept.was_repaired
+        and @holds(played.sequence, played.payload, 0)
+      :missing(sequence) => @backlog.get(sequence) is none and @has_aged(old self)
+      :waiting | :ended => @has_aged(old self)
+    }
+  } except [listener]
+
   move = @advance()
-  listener(Tick { skipped: move.skipped, answer: @answer(move.turn) })
+  show(Tick { skipped: move.skipped, answer: @answer(move.turn) }, listener)
 }
 
 // The payload to hold through a gap, or none before the first has been played.

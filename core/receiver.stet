@@ -111,12 +111,12 @@ fn Window.frame(self, sequence: Sequence) -> [u8] {
 
 // It's unique because a copy would hand over the same payloads again.
 pub unique type Receiver {
-  code: Code,
+  internal readonly code: Code,
   span: Count,
 
   // Which packets may take the quick path. None may once the stream has closed.
   short: Short,
-  identity: u32,
+  internal readonly identity: u32,
   ledger: Ledger,
   window: Window,
 
@@ -158,7 +158,7 @@ spec fn end_before(limit: Int, length: Sequence?) -> Int {
 }
 
 // Whether the bytes are an undamaged packet of this stream, and fit what's known of its end.
-spec fn Receiver.should_accept(self, bytes: [u8]) -> Bool {
+internal spec fn Receiver.should_accept(self, bytes: [u8]) -> Bool {
   if length_in(bytes, @code, @identity) is some(stated) {
     if @length is some(length) { length == stated } else { @window.newest() < stated }
   } else {
@@ -479,6 +479,7 @@ fn Receiver.next_repaired(edit self) -> (Sequence, Size)? {
   claim @window.newest() == (old @window).newest() and @length == old @length
   claim if result is some((sequence, size)) {
     (old @ledger).is_awaited(sequence)
+      and sequence <= @window.newest()
       and handed_over(old @ledger, @ledger, sequence)
       and size <= @code.max_payload
       and size + 4 <= @window.frame(sequence).size
@@ -627,7 +628,8 @@ fn Receiver.give_up_before(edit self, limit: Boundary, listener: fn(Event)) {
 
   end = min(limit, @length else limit)
   while @ledger.first_open < end {
-    invariant events_follow(old @ledger, @ledger) and @ledger.first_open >= old @ledger.first_open
+    invariant events_follow(old @ledger, @ledger)
+    invariant @ledger.first_open >= old @ledger.first_open
     invariant @ledger.reach() == (old @ledger).reach()
     invariant every n: Sequence {
       if n >= end { @ledger.is_awaited(n) == (old @ledger).is_awaited(n) }
