@@ -16,6 +16,9 @@ pub type Backlog { pub readonly max_payload: PayloadSize, slots: List<Slot>, byt
 
 pub spec fn Backlog.reach(self) -> Int { @slots.size - 1 }
 
+// The bytes in its lists. A slot takes 16.
+pub spec fn Backlog.memory(self) -> Int { @bytes.size + 16 * @slots.size }
+
 // Whether it has no payload with a higher number than this.
 pub spec fn Backlog.ends_by(self, highest: Int) -> Bool {
   every slot in @slots { slot.sequence <= highest }

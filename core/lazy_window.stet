@@ -368,7 +368,11 @@ pub fn LazyWindow.next_rebuilt(edit self) -> Sequence? {
 }
 
 // The frame that was last rebuilt.
-pub inline fn LazyWindow.rebuilt_frame(self) -> [u8] { @rebuilt[..@code.frame_size()] }
+pub inline fn LazyWindow.rebuilt_frame(self) -> [u8] {
+  // The proof that no packet crashes a player needs this, to see that the slice is in range.
+  prove @plan.mix.size == @code.frame_size() and @plan.mix.size <= @rebuilt.size
+  @rebuilt[..@code.frame_size()]
+}
 
 fn LazyWindow.rebuild(edit self, sequence: Sequence) {
   claim never panics except [Ring.xor_run, "deep recursion"]

@@ -1,10 +1,15 @@
 // A receiver that keeps what it hands over, and plays it in order, one payload on each tick.
+import cost
+
 import ./backlog { Backlog, Kept }
 import ./code { Code, PayloadSize, frame_overhead, max_setting }
 import ./ledger { Gap }
 import ./playhead { Move, Playhead, Turn }
 import ./receiver { Receiver, Refusal }
+import ./ring { Ring }
 import ./wire { Sequence }
+
+part proofs/player
 
 // The limit on `most_lag * (max_payload + frame_overhead)`, which the backlog's memory follows.
 const max_backlog = 16_777_216
@@ -77,6 +82,9 @@ pub fn Player.new(code: Code, stream_id: u32, least_lag: Int, most_lag: Int) -> 
       and result.last_played() is none
   }
 
+  // This is all the memory that it adds to a receiver's.
+  claim if succeeds { result.backlog.memory() + result.hold.bytes.size <= 17 << 20 }
+
   if least_lag < code.clean_gap() { fail :least_lag_out_of_range }
   if not (least_lag <= most_lag <= max_setting) { fail :most_lag_out_of_range }
   if most_lag * (code.max_payload + frame_overhead) > max_backlog { fail :backlog_too_large }
@@ -102,7 +110,7 @@ spec fn keeps_up(now: Backlog, before: Backlog, oldest: Int, number: Int, body: 
 }
 
 // Takes a packet off the link. Packets may come in any order, or more than once.
-pub fn Player.receive(edit self, bytes: [u8]) fails Refusal {
+pub inline fn Player.receive(edit self, bytes: [u8]) fails Refusal {
   spec number = wire.number_of(bytes)
   spec body = wire.body_of(bytes, old @receiver.code)
   spec highest = max((old self).highest(), number)

@@ -30,6 +30,7 @@ pub fn Playhead.new(least_lag: Count, most_lag: Count) -> Playhead {
 
   claim result.least_lag == least_lag and result.most_lag == most_lag
   claim result.next == 0 and result.highest == -1 and not result.has_ended
+  claim every now in 0..=least_lag { result.is_in_step(now) }
 
   Playhead { least_lag, most_lag }
 }
@@ -67,6 +68,14 @@ pub spec fn Move.covers(self, first: Int, end: Int) -> Bool {
     }
 }
 
+// Whether every tick before tick `now` has taken its turn, if packet t is sent for tick t.
+spec fn Playhead.is_in_step(self, now: Int) -> Bool {
+  not @has_ended
+    and @next == max(now - @least_lag, 0)
+    and @highest < now
+    and (@highest < 0 or @clock == now - 1)
+}
+
 // Takes one tick, given the highest number that has been accepted, and the stream's length if it
 // has closed.
 pub fn Playhead.advance(edit self, highest: Sequence, length: Sequence?) -> Move {
@@ -79,6 +88,18 @@ pub fn Playhead.advance(edit self, highest: Sequence, length: Sequence?) -> Move
   // No number is left out or comes twice, and none is due when it's too old.
   claim result.covers(old @next, @next)
   claim if result.turn is :due(sequence) { highest - @most_lag <= sequence <= highest }
+
+  // If each packet comes just before its tick, or is lost in a run of up to the least lag, then no
+  // tick from the first turn to the last waits or skips.
+  claim every now: Sequence {
+    if (old self).is_in_step(now)
+        and (highest == now or now - @least_lag <= highest == old @highest)
+        and not is_past_end(max(now - @least_lag, 0), length) {
+      @is_in_step(now + 1)
+        and result.skipped is none
+        and if now < @least_lag { result.turn is :waiting } else { result.turn is :due(_) }
+    }
+  }
 
   // It would take centuries to fill the clock, but no number of ticks may crash a player.
   @clock = if highest != @highest { highest } else { @clock.saturating_add(1) }
