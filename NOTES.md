@@ -27,8 +27,8 @@ timer would hand over, and its lags say when they're played, which may be after 
     that has been accepted.
 14. If one packet is sent for each tick, and each arrives just before its tick or is lost in a
     promised burst, then from the first payload to the last, every tick plays the next one.
-15. A player's memory never grows, and no packets or ticks crash it. It refuses just the packets that
-    a receiver does, and a refusal changes nothing.
+15. A player's memory never grows, and no packets or ticks crash it. It refuses just the packets
+    that a receiver does, and a refusal changes nothing.
 
 ## Other rules that a user would notice
 - Deadlines count packets. Packet n's passes once n + `delay` or later has been accepted, or given
