@@ -95,6 +95,7 @@ fn check_runs(runs: [Run], code: Code) -> Bool {
     spec before = sums
     (first, symbol) = (run.target / code.symbol_size, run.source / code.symbol_size)
     for i in 0..run.size / code.symbol_size {
+      // The run has been added to the rows so far, and to no others.
       invariant every row in 0..code.rows {
         sums[row]
           == if row < first + i { before[row] ^ run_bits(run, row, code) } else { before[row] }

@@ -93,6 +93,7 @@ pub proof fn burst_is_recoverable(sent: Stream, other: Stream, first: Int, end: 
 
   // The gap before the burst gives its frames.
   prove every n in first - gap..first { same_frame(sent, other, n) } by {
+    // A packet's bytes settle its frame.
     same_packet(sent, other, n)
   }
 
@@ -100,6 +101,7 @@ pub proof fn burst_is_recoverable(sent: Stream, other: Stream, first: Int, end: 
   prove every n in end..lost + gap + 1 {
     same_frame(sent, other, n) and sent.parity(n) == other.parity(n)
   } by {
+    // They settle its parity too.
     same_packet(sent, other, n)
   }
 

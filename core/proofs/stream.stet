@@ -165,7 +165,6 @@ proof fn first_frame_agrees(a: Stream, b: Stream, lost: Int, at: Int) {
   spec i = at % size
   spec x = a.diagonal(lost - own, i)
   spec y = b.diagonal(lost - own, i)
-  prove every row in 0..code.rows { own <= row < own + code.burst or x[row] == y[row] }
 
   prove every column in 0..code.columns() {
     if own + code.columns() - code.rows <= column <= own {
