@@ -1,6 +1,4 @@
 // A receiver that keeps what it hands over, and plays it in order, one payload on each tick.
-import cost
-
 import ./backlog { Backlog, Kept }
 import ./code { Code, PayloadSize, frame_overhead, max_setting }
 import ./ledger { Gap }
