@@ -1,7 +1,10 @@
 # Notes
 
 ## Open questions about the spec
-None.
+- How far should a player skip if I lower its lags while the link is silent? Its clock has run on, so
+  the clock minus the least lag can be a number that was never sent, which would break rule 12. For
+  now it skips no further than the highest accepted number, and then waits. If the stream has closed,
+  it skips no further than the last payload, and ends.
 
 ## Rules that must always hold
 Rules 2 to 5 and 8 to 10 are about a receiver. A player has the payloads that a receiver with no
@@ -22,13 +25,19 @@ timer would hand over, and its lags say when they're played, which may be after 
 10. A packet is never handed over after its deadline, even if it's intact. An old force reading would
     do the driver more harm than good.
 11. Another stream's packets are refused. Every bit of the id and of the three settings matters.
-12. A player's numbers are played, missing or skipped in order, once each, with none left out.
-13. What's played is what was sent, and is never more than the most lag behind the highest number
-    that has been accepted.
+12. A player's numbers are played, missing or skipped in order, once each, with none left out and
+    none beyond the stream's end.
+13. What's played is what was sent, and is never more than that tick's most lag behind the highest
+    number that has been accepted.
 14. If one packet is sent for each tick, and each arrives just before its tick or is lost in a
-    promised burst, then from the first payload to the last, every tick plays the next one.
-15. A player's memory never grows, and no packets or ticks crash it. It refuses just the packets
-    that a receiver does, and a refusal changes nothing.
+    promised burst, then from the first payload to the last, every tick plays the next one. A
+    change of lags costs only the waits that reach the new least lag, or one skip.
+15. A player's memory never grows, and no packets, ticks or changes of lags crash it. It refuses just
+    the packets that a receiver does, and a refusal changes nothing.
+16. A change of lags isn't a tick. Whose turn it is, the clock, the payloads that await their turns,
+    repairs under way, and the last payload and its age all carry over. An ended player stays ended.
+17. A tick goes by the last lags that were accepted. A change is refused just when a new player
+    would be, for the same reason, and a refusal changes nothing.
 
 ## Other rules that a user would notice
 - Deadlines count packets. Packet n's passes once n + `delay` or later has been accepted, or given
