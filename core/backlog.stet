@@ -1,84 +1,76 @@
 // The payloads that a player has been handed, kept until their turns come.
+//
+// A player's most lag can be raised at any time, even after a bunch of packets has passed the old
+// one, and its memory mustn't grow. So a backlog has room for the longest lag from the start. One
+// ring of that size would keep leaving the processor's cache, so payloads go on a small shelf, and
+// only move to the large one if they lose their slots before their turns.
+import hint
+
 import ./code { Count, PayloadSize }
-import ./wire { Newest, Sequence }
+import ./ledger { Boundary }
+import ./shelf { Kept, Shelf }
+import ./wire { Sequence }
 
-pub data Kept { payload: [u8], was_repaired: Bool }
+pub type Backlog { recent: Shelf, overflow: Shelf }
+  claim @recent.max_payload == @overflow.max_payload
 
-data Slot { sequence: Newest = -1, size: u16 = 0, was_repaired: Bool = false }
-
-// A ring with a slot for each number. It isn't rounded up to a power of two, since that could
-// double a player's memory.
-pub type Backlog { pub readonly max_payload: PayloadSize, slots: List<Slot>, bytes: List<u8> }
-  claim 2 <= @slots.size <= 65_536 and @bytes.size == @slots.size * @max_payload
-  claim every index, slot in @slots {
-    slot.size <= @max_payload and (slot.sequence < 0 or slot.sequence % @slots.size == index)
+  // A payload is only in the overflow if a later one has its slot among the recent.
+  claim every n: Sequence {
+    if @overflow.get(n) is not none { @recent.occupant(n) > n }
   }
 
-pub spec fn Backlog.reach(self) -> Int { @slots.size - 1 }
+pub spec fn Backlog.max_payload(self) -> Int { @recent.max_payload }
 
-// The bytes in its lists. A slot takes 16.
-pub spec fn Backlog.memory(self) -> Int { @bytes.size + 16 * @slots.size }
+pub spec fn Backlog.reach(self) -> Int { @recent.reach() + 1 + @overflow.reach() }
+
+pub spec fn Backlog.memory(self) -> Int { @recent.memory() + @overflow.memory() }
 
 // Whether it has no payload with a higher number than this.
-pub spec fn Backlog.ends_by(self, highest: Int) -> Bool {
-  every slot in @slots { slot.sequence <= highest }
-}
+pub spec fn Backlog.ends_by(self, highest: Int) -> Bool { @recent.ends_by(highest) }
 
-// Makes a backlog that loses a payload only to one that's more than `reach` numbers later.
-pub fn Backlog.new(reach: Count, max_payload: PayloadSize) -> Backlog {
+// Makes a backlog that loses a payload before its turn only to one that's more than `reach` numbers
+// later. It's quickest while none is more than `usual_reach` ahead of the turn.
+pub fn Backlog.new(usual_reach: Count, reach: Count, max_payload: PayloadSize) -> Backlog {
   claim never panics
-  claim result.reach() == reach and result.max_payload == max_payload and result.ends_by(-1)
+  claim result.reach() >= reach and result.max_payload() == max_payload and result.ends_by(-1)
   claim every n: Sequence { result.get(n) is none }
 
   Backlog {
-    max_payload,
-    slots: List.filled(reach + 1, Slot {}),
-    bytes: List.filled((reach + 1) * max_payload, u8(0)),
+    recent: Shelf.new(usual_reach, max_payload),
+    overflow: Shelf.new(max(reach - usual_reach - 1, 1), max_payload),
   }
 }
 
-pub fn Backlog.put(edit self, sequence: Sequence, payload: [u8], was_repaired: Bool) {
-  require payload.size <= @max_payload
-
-  claim never panics
-  claim @reach() == (old self).reach() and @max_payload == old @max_payload
-  claim every highest: Int {
-    if (old self).ends_by(highest) and sequence <= highest { @ends_by(highest) }
+// `next` is the number whose turn it is. Payloads before it may be dropped.
+pub fn Backlog.put(
+  edit self,
+  sequence: Sequence,
+  payload: [u8],
+  was_repaired: Bool,
+  next: Boundary,
+) {
+  if @recent.occupant(sequence) >= min(next, sequence) {
+    @share_slot(sequence, payload, was_repaired)
+  } else {
+    @recent.put(sequence, payload, was_repaired)
   }
+}
 
-  // A new payload is kept, unless one that's out of its reach has come before it.
-  claim if (old self).get(sequence) is none and (old self).ends_by(sequence + @reach()) {
-    @get(sequence) is some(kept) and kept.payload == payload and kept.was_repaired == was_repaired
+// When two payloads need one slot, the earlier goes to the overflow.
+fn Backlog.share_slot(edit self, sequence: Sequence, payload: [u8], was_repaired: Bool) {
+  hint.no_inline()
+  occupant = @recent.occupant(sequence)
+  if occupant > sequence {
+    @overflow.put(sequence, payload, was_repaired)
+  } else if occupant < sequence and @recent.get(occupant) is some(kept) {
+    @overflow.put(occupant, kept.payload, kept.was_repaired)
+    @recent.put(sequence, payload, was_repaired)
   }
-
-  // No payload is changed, or kept under another number. Only those that are out of reach are lost.
-  claim every n: Sequence {
-    @get(n) == (old self).get(n) or match @get(n) {
-      some(kept) => n == sequence
-        and (old self).get(n) is none
-        and kept.payload == payload
-        and kept.was_repaired == was_repaired
-      none => n < sequence - @reach()
-    }
-  }
-
-  // If the delay is longer than the reach, a repair can come after a later payload took its slot.
-  index = sequence % @slots.size
-  if @slots[index].sequence >= sequence { return }
-
-  start = index * @max_payload
-  @bytes[start..start + payload.size].copy_from(payload)
-  @slots[index] = Slot { sequence, size: u16(payload.size), was_repaired }
 }
 
 pub fn Backlog.get(self, sequence: Sequence) -> Kept? {
   claim never panics
-  claim if result is some(kept) { kept.payload.size <= @max_payload }
+  claim if result is some(kept) { kept.payload.size <= @max_payload() }
 
-  index = sequence % @slots.size
-  slot = @slots[index]
-  if slot.sequence != sequence { return none }
-
-  start = index * @max_payload
-  Kept { payload: @bytes[start..start + slot.size], was_repaired: slot.was_repaired }
+  @recent.get(sequence) else @overflow.get(sequence)
 }

@@ -1,10 +1,11 @@
 // A receiver that keeps what it hands over, and plays it in order, one payload on each tick.
-import ./backlog { Backlog, Kept }
-import ./code { Code, PayloadSize, frame_overhead, max_setting }
+import ./backlog { Backlog }
+import ./code { Code, Count, PayloadSize, frame_overhead, max_setting }
 import ./ledger { Gap }
 import ./playhead { Move, Playhead, Turn }
 import ./receiver { Receiver, Refusal }
 import ./ring { Ring }
+import ./shelf { Kept }
 import ./wire { Sequence }
 
 part proofs/player
@@ -38,18 +39,26 @@ pub data Tick { skipped: Gap?, answer: Answer }
 pub data Held { sequence: Sequence, payload: [u8], age: Int }
 
 // That payload has a copy of its own, since later packets can take its slot in the backlog.
-type Hold { sequence: Sequence? = none, bytes: List<u8>, size: PayloadSize = 0, age: Int = 0 }
+type Hold {
+  sequence: Sequence? = none,
+  bytes: List<u8>,
+  size: PayloadSize = 0,
+  was_repaired: Bool = false,
+  age: Int = 0,
+}
   claim @size <= @bytes.size and @age >= 0
 
-fn Hold.replace(edit self, sequence: Sequence, payload: [u8]) {
-  @bytes[..payload.size].copy_from(payload)
-  (@sequence, @size, @age) = (sequence, payload.size, 0)
+fn Hold.replace(edit self, sequence: Sequence, kept: Kept) {
+  @bytes[..kept.payload.size].copy_from(kept.payload)
+  (@sequence, @size, @was_repaired, @age) = (sequence, kept.payload.size, kept.was_repaired, 0)
 }
 
 // It's unique because a copy would play the same payloads again.
 pub unique type Player { receiver: Receiver, backlog: Backlog, playhead: Playhead, hold: Hold }
-  claim @backlog.max_payload == @hold.bytes.size == @receiver.code.max_payload
-  claim @backlog.reach() == @playhead.most_lag and @playhead.least_lag >= @receiver.code.clean_gap()
+  claim @backlog.max_payload() == @hold.bytes.size == @receiver.code.max_payload
+  claim @backlog.reach() >= longest_lag(@receiver.code)
+  claim @playhead.least_lag >= @receiver.code.clean_gap()
+  claim @playhead.most_lag <= longest_lag(@receiver.code)
   claim @highest() >= 0 or @hold.sequence is none
   claim @playhead.highest <= @highest() and @backlog.ends_by(@highest())
 
@@ -59,6 +68,11 @@ pub unique type Player { receiver: Receiver, backlog: Backlog, playhead: Playhea
   }
 
 spec fn Player.highest(self) -> Int { @receiver.highest_sequence() else -1 }
+
+// The largest most lag that's allowed with a code.
+fn longest_lag(code: Code) -> Count {
+  min(max_setting, max_backlog / (code.max_payload + frame_overhead))
+}
 
 // The code and the id have to be the ones that the sender was given. The lags count packets.
 pub fn Player.new(code: Code, stream_id: u32, least_lag: Int, most_lag: Int) -> Player
@@ -89,7 +103,7 @@ pub fn Player.new(code: Code, stream_id: u32, least_lag: Int, most_lag: Int) -> 
 
   Player {
     receiver: Receiver.new(code, stream_id),
-    backlog: Backlog.new(most_lag, code.max_payload),
+    backlog: Backlog.new(most_lag, longest_lag(code), code.max_payload),
     playhead: Playhead.new(least_lag, most_lag),
     hold: Hold { bytes: List.filled(code.max_payload, u8(0)) },
   }
@@ -112,7 +126,7 @@ pub inline fn Player.receive(edit self, bytes: [u8]) fails Refusal {
   spec number = wire.number_of(bytes)
   spec body = wire.body_of(bytes, old @receiver.code)
   spec highest = max((old self).highest(), number)
-  spec oldest = highest - old @playhead.most_lag
+  spec oldest = max(old @playhead.next, highest - longest_lag(old @receiver.code))
 
   claim never allocates
   claim succeeds == (old @receiver).should_accept(bytes)
@@ -121,14 +135,15 @@ pub inline fn Player.receive(edit self, bytes: [u8]) fails Refusal {
   claim keeps_up(@backlog, old @backlog, oldest, number, body)
 
   spec (before, is_accepted) = (@backlog, @receiver.should_accept(bytes))
+  next = @playhead.next
   edit backlog = @backlog
   @receiver.receive(bytes, event => {
     invariant backlog.ends_by(highest) and (is_accepted or identical(backlog, before))
     invariant keeps_up(backlog, before, oldest, number, body)
 
     match event {
-      :intact(sequence, payload) => backlog.put(sequence, payload, was_repaired: false)
-      :repaired(sequence, payload) => backlog.put(sequence, payload, was_repaired: true)
+      :intact(sequence, payload) => backlog.put(sequence, payload, was_repaired: false, next)
+      :repaired(sequence, payload) => backlog.put(sequence, payload, was_repaired: true, next)
       :missing(_) => {}  // Its turn will find nothing in the backlog.
     }
   })
@@ -213,7 +228,7 @@ fn Player.advance(edit self) -> Move {
   highest = @receiver.highest_sequence() else return Move { turn: :waiting }
   move = @playhead.advance(highest, @receiver.length)
   if move.turn is :due(sequence) and @backlog.get(sequence) is some(kept) {
-    @hold.replace(sequence, kept.payload)
+    @hold.replace(sequence, kept)
   } else {
     // As with the clock, it would take centuries to fill this.
     @hold.age = @hold.age.saturating_add(1)
@@ -222,12 +237,14 @@ fn Player.advance(edit self) -> Move {
   move
 }
 
+// A payload that was due has just become the held one, which saves looking it up again.
 fn Player.answer(self, turn: Turn) -> Answer {
   match turn {
     :waiting => :waiting
     :due(sequence) => {
-      kept = @backlog.get(sequence) else return :missing(sequence)
-      :played(Played { sequence, payload: kept.payload, was_repaired: kept.was_repaired })
+      if @hold.age > 0 { return :missing(sequence) }
+      payload = @hold.bytes[..@hold.size]
+      :played(Played { sequence, payload, was_repaired: @hold.was_repaired })
     }
     :ended => :ended
   }
