@@ -22,17 +22,26 @@ pub type Playhead {
 } where least_lag <= most_lag
   claim @next <= @highest + 1 and @highest <= @clock
 
-  // Only a new highest number can put the lag over the most, so no jump passes that number.
-  claim @has_ended or @next > @highest or @clock - @next < @most_lag
+// Whether only a new highest number can put the lag over the most, so that no jump can pass that
+// number. It's so after every tick, and until the most lag is lowered.
+spec fn Playhead.is_settled(self) -> Bool {
+  @has_ended or @next > @highest or @clock - @next < @most_lag
+}
 
 pub fn Playhead.new(least_lag: Count, most_lag: Count) -> Playhead {
   require least_lag <= most_lag
 
   claim result.least_lag == least_lag and result.most_lag == most_lag
-  claim result.next == 0 and result.highest == -1 and not result.has_ended
+  claim result.next == 0 and result.highest == -1 and not result.has_ended and result.is_settled()
   claim every now in 0..=least_lag { result.is_in_step(now) }
 
   Playhead { least_lag, most_lag }
+}
+
+pub fn Playhead.set_lags(edit self, least_lag: Count, most_lag: Count) {
+  require least_lag <= most_lag
+
+  self = Playhead { ..self, least_lag, most_lag }
 }
 
 spec fn is_past_end(next: Int, length: Sequence?) -> Bool { length is some(end) and next >= end }
@@ -41,7 +50,8 @@ spec fn is_past_end(next: Int, length: Sequence?) -> Bool { length is some(end) 
 pub spec fn Playhead.has_moved(self, before: Playhead, length: Sequence?, move: Move) -> Bool {
   clock = if @highest == before.highest { before.clock + 1 } else { @highest }
   lag = clock - before.next
-  due = if lag > @most_lag { clock - @least_lag } else { before.next }
+  sent = length else (@highest + 1)
+  due = if lag > @most_lag { min(clock - @least_lag, sent) } else { before.next }
   @clock == min(clock, Int.max_value())
     and if before.has_ended or is_past_end(before.next, length) {
       move.turn is :ended and move.skipped is none
@@ -51,6 +61,8 @@ pub spec fn Playhead.has_moved(self, before: Playhead, length: Sequence?, move: 
       (move.skipped is not none) == (lag > @most_lag)
         and if is_past_end(due, length) {
           move.turn is :ended and @next == due
+        } else if due > @highest {
+          move.turn is :waiting and @next == due
         } else {
           move.turn is :due(sequence) and sequence == due
         }
@@ -110,10 +122,13 @@ pub fn Playhead.advance(edit self, highest: Sequence, length: Sequence?) -> Move
 
   var skipped: Gap? = none
   if @clock - @next > @most_lag {
-    skipped = Gap { first: @next, count: @clock - @least_lag - @next }
-    @next = @clock - @least_lag
+    // If the lags are lowered while the link is silent, the clock can be far past what was sent.
+    target = min(@clock - @least_lag, length else (highest + 1))
+    skipped = Gap { first: @next, count: target - @next }
+    @next = target
     @has_ended = reaches_end(@next, length)
     if @has_ended { return Move { skipped, turn: :ended } }
+    if @next > highest { return Move { skipped, turn: :waiting } }
   }
 
   @next += 1

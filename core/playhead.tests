@@ -42,3 +42,41 @@ test "neither the last number nor a full clock overflows" {
   playhead.clock = Int.max_value()
   expect playhead.run([last, last]) == "wait wait"
 }
+
+test "new lags bring waits, one skip or nothing" {
+  var playhead = Playhead.new(2, 4)
+  expect playhead.run([0, 1, 2, 3]) == "wait wait 0 1"
+  playhead.set_lags(5, 6)
+  expect playhead.run([4, 5, 6, 7, 8]) == "wait wait wait 2 3"
+  playhead.set_lags(2, 5)
+  expect playhead.run([9, 10]) == "4 5"
+  playhead.set_lags(2, 4)
+  expect playhead.run([11, 12]) == "(6+3) 9 10"
+}
+
+test "in a silence, lower lags skip no further than the highest number" (silence: u8) {
+  var playhead = Playhead.new(300, 300)
+  expect playhead.run([300]) == "0"
+  _ = playhead.run(List.filled(silence, 300))
+  playhead.set_lags(2, 2)
+  expect playhead.run([300]) == match silence {
+    0 => "(1+298) 299"
+    1 => "(2+298) 300"
+    else => "({Int(silence) + 1}+{300 - Int(silence)}) wait"
+  }
+}
+
+test "after the closing packets, lower lags skip no further than the stream's end" {
+  var playhead = Playhead.new(8, 8)
+  expect playhead.run([8, 8, 8, 8], length: 7) == "0 1 2 3"
+  playhead.set_lags(2, 2)
+  expect playhead.run([8, 8], length: 7) == "(4+3) end end"
+}
+
+test "lowering the lags at the last number overflows nothing" {
+  last = (1 << 62) - 1
+  var playhead = Playhead.new(4, 4)
+  expect playhead.run([last, last]) == "(0+{last - 4}) {last - 4} {last - 3}"
+  playhead.set_lags(1, 1)
+  expect playhead.run([last, last]) == "({last - 2}+3) wait wait"
+}
