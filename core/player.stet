@@ -74,6 +74,12 @@ fn longest_lag(code: Code) -> Count {
   min(max_setting, max_backlog / (code.max_payload + frame_overhead))
 }
 
+fn check_lags(code: Code, least_lag: Int, most_lag: Int) fails BadLags {
+  if least_lag < code.clean_gap() { fail :least_lag_out_of_range }
+  if not (least_lag <= most_lag <= max_setting) { fail :most_lag_out_of_range }
+  if most_lag > longest_lag(code) { fail :backlog_too_large }
+}
+
 // The code and the id have to be the ones that the sender was given. The lags count packets.
 pub fn Player.new(code: Code, stream_id: u32, least_lag: Int, most_lag: Int) -> Player
     fails BadLags {
@@ -97,16 +103,19 @@ pub fn Player.new(code: Code, stream_id: u32, least_lag: Int, most_lag: Int) -> 
   // This is all the memory that it adds to a receiver's.
   claim if succeeds { result.backlog.memory() + result.hold.bytes.size <= 17 << 20 }
 
-  if least_lag < code.clean_gap() { fail :least_lag_out_of_range }
-  if not (least_lag <= most_lag <= max_setting) { fail :most_lag_out_of_range }
-  if most_lag * (code.max_payload + frame_overhead) > max_backlog { fail :backlog_too_large }
-
+  check_lags(code, least_lag, most_lag)
   Player {
     receiver: Receiver.new(code, stream_id),
     backlog: Backlog.new(most_lag, longest_lag(code), code.max_payload),
     playhead: Playhead.new(least_lag, most_lag),
     hold: Hold { bytes: List.filled(code.max_payload, u8(0)) },
   }
+}
+
+// The player goes by these lags from its next tick. They're refused just as a new player's are.
+pub fn Player.set_lags(edit self, least_lag: Int, most_lag: Int) fails BadLags {
+  check_lags(@receiver.code, least_lag, most_lag)
+  @playhead.set_lags(least_lag, most_lag)
 }
 
 // Whether the backlog still has its payloads from `oldest` on, and has gained no intact one but

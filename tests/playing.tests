@@ -6,21 +6,6 @@ import ./streams { Cab, Link }
 
 const settings = Settings { burst: 2, delay: 4, max_payload: 11 }
 
-// Gives the player each packet in `first..end` that isn't lost, with a tick after each.
-fn Cab.run(edit self, first: Int, end: Int, lost: [Int] = []) -> Text {
-  var ticks = List<Text>()
-  for n in first..end {
-    if not lost.has(n) { @deliver([n]) }
-    ticks.push(@tick())
-  }
-
-  ticks.join(", ")
-}
-
-fn Cab.waits_for(edit self, count: Int) -> Bool {
-  List.filled_by(count, _ => @tick()).all(tick => tick == "waiting")
-}
-
 const four_waits = "waiting, waiting, waiting, waiting"
 
 test "a burst is repaired before its turn, and the stream then ends" {

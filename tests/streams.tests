@@ -80,6 +80,21 @@ pub fn Cab.tick(edit self) -> Text {
   answers[0]
 }
 
+// Gives the player each packet in `first..end` that isn't lost, with a tick after each.
+pub fn Cab.run(edit self, first: Int, end: Int, lost: [Int] = []) -> Text {
+  var ticks = List<Text>()
+  for n in first..end {
+    if not lost.has(n) { @deliver([n]) }
+    ticks.push(@tick())
+  }
+
+  ticks.join(", ")
+}
+
+pub fn Cab.waits_for(edit self, count: Int) -> Bool {
+  List.filled_by(count, _ => @tick()).all(tick => tick == "waiting")
+}
+
 // Gives the last payload that was played, as in "5, from 2 ticks ago", and checks its bytes.
 pub fn Cab.held(self) -> Text {
   held = @player.last_played() else return "none"
