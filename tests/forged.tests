@@ -135,10 +135,11 @@ test "a player takes forged packets as a receiver does, and leaves out no number
     settings = Settings { burst: 1 + rng.below(delay), delay, max_payload: rng.below(80) }
     (code, count) = (code_for(settings), 200)
     least = code.clean_gap() + rng.below(3)
-    most = least + rng.below(2 * delay)
+    var most = least + rng.below(2 * delay)
     var player = Player.new(code, settings.stream_id, least, most), next = 0
     var receiver = Receiver.new(code, settings.stream_id), handed_over = Map<Int, List<u8>>()
     var start = 0
+    changes_lags = rng.chance(0.5)
     for step in 0..count {
       // The numbers jump a little, and may then jump to the last that there are.
       if rng.chance(0.02) { start += rng.below(5 * delay) }
@@ -155,8 +156,14 @@ test "a player takes forged packets as a receiver does, and leaves out no number
       player.receive(packet) catch refusal { found = refusal }
       expect found == expected
 
-      oldest = (receiver.highest_sequence() else 0) - most
       for _ in 0..rng.below(4) {
+        if changes_lags and rng.chance(0.1) {
+          new_least = code.clean_gap() + rng.below(delay)
+          most = new_least + rng.below(delay)
+          player.set_lags(new_least, most)
+        }
+
+        oldest = (receiver.highest_sequence() else 0) - most
         player.tick(tick => follow(tick, edit next, oldest, handed_over))
       }
 

@@ -44,36 +44,65 @@ fn arrive_at(edit arrivals: List<List<Int>>, time: Int, sequence: Int) {
   arrivals[time].push(sequence)
 }
 
+// Either lag may be shorter or longer than the delay.
+fn any_lags(edit rng: random.Rng, settings: Settings) -> (Int, Int) {
+  least = settings.span() + (if rng.chance(0.5) { 0 } else { rng.below(2 * settings.delay) })
+  (least, least + (if rng.chance(0.3) { 0 } else { rng.below(2 * settings.delay) }))
+}
+
+// There may be several changes in a row, and some are refused.
+fn change_lags(edit rng: random.Rng, edit cab: Cab, edit ideal: IdealPlayer, settings: Settings) {
+  for _ in 0..=rng.below(3) {
+    (least, most) = any_lags(edit rng, settings)
+    if rng.chance(0.2) {
+      expect cab.player.set_lags(least, least - 1) fails :most_lag_out_of_range
+    } else {
+      cab.player.set_lags(least, most)
+      ideal.set_lags(least, most)
+    }
+
+    expect cab.held() == ideal.held()
+  }
+}
+
+// `restlessness` is the chance that the lags change before each packet, and before each tick.
+fn expect_ideal(edit rng: random.Rng, restlessness: F64) {
+  settings = any_settings(edit rng)
+  (least, most) = any_lags(edit rng, settings)
+  count = rng.below(150)
+  var cab = Cab.new(settings, count, least, most)
+  var ideal = IdealPlayer.new(settings, count, least, most)
+  arrivals = rough_arrivals(edit rng, settings, cab.packets.size)
+  for now in 0..arrivals.size + 5 * settings.delay + 2 {
+    for n in arrivals.get(now) else [] {
+      if rng.chance(restlessness) { change_lags(edit rng, edit cab, edit ideal, settings) }
+      if rng.chance(0.02) {
+        var damaged = copy cab.packets[n]
+        damaged[rng.below(damaged.size)] ^= 0x10
+        expect cab.player.receive(damaged) fails :unrecognized
+      } else {
+        cab.deliver([n])
+        ideal.receive(n)
+      }
+
+      expect cab.held() == ideal.held()
+    }
+
+    if rng.chance(restlessness) { change_lags(edit rng, edit cab, edit ideal, settings) }
+    expect cab.tick() == ideal.tick() and cab.held() == ideal.held()
+  }
+}
+
 test "on a rough link, each tick's answer is the ideal player's" (seed: u32) {
   set_time_limit(120s)
   var rng = random.new(seed)
-  for _ in 0..5 {
-    settings = any_settings(edit rng)
+  for _ in 0..5 { expect_ideal(edit rng, restlessness: 0.0) }
+}
 
-    // Either lag may be shorter or longer than the delay.
-    least = settings.span() + (if rng.chance(0.5) { 0 } else { rng.below(2 * settings.delay) })
-    most = least + (if rng.chance(0.3) { 0 } else { rng.below(2 * settings.delay) })
-    count = rng.below(150)
-    var cab = Cab.new(settings, count, least, most)
-    var ideal = IdealPlayer.new(settings, count, least, most)
-    arrivals = rough_arrivals(edit rng, settings, cab.packets.size)
-    for now in 0..arrivals.size + most + 2 {
-      for n in arrivals.get(now) else [] {
-        if rng.chance(0.02) {
-          var damaged = copy cab.packets[n]
-          damaged[rng.below(damaged.size)] ^= 0x10
-          expect cab.player.receive(damaged) fails :unrecognized
-        } else {
-          cab.deliver([n])
-          ideal.receive(n)
-        }
-
-        expect cab.held() == ideal.held()
-      }
-
-      expect cab.tick() == ideal.tick() and cab.held() == ideal.held()
-    }
-  }
+test "however often the lags change, each tick's answer is the ideal player's" (seed: u32) {
+  set_time_limit(120s)
+  var rng = random.new(seed)
+  for restlessness in [0.01, 0.05, 0.2, 0.9] { expect_ideal(edit rng, restlessness) }
 }
 
 // The link loses `length` packets and then carries `gap`, over and over. That's tried from each
@@ -110,6 +139,56 @@ test "if every loss is a promised burst, every tick plays the next payload" (see
     least = gap + rng.below(delay)
     most = least + rng.below(delay)
     expect_steady(settings, count, least, most, 1 + rng.below(burst), gap + rng.below(3))
+  }
+}
+
+test "if every loss is a promised burst, a change costs only its waits or one skip" (seed: u32) {
+  set_time_limit(120s)
+  var rng = random.new(seed)
+  for restlessness in [0.02, 0.1, 0.9] {
+    settings = any_settings(edit rng)
+    (count, round) = (1 + rng.below(200), settings.burst + settings.span())
+    phase = rng.below(round)
+    (least, most) = any_lags(edit rng, settings)
+    var cab = Cab.new(settings, count, least, most)
+
+    // Each payload is played `lag` ticks after it's sent, once `waits` ticks have passed.
+    var lag = least, waits = least, next = 0, now = 0
+    while next < count {
+      if now < cab.packets.size and (now + phase) % round >= settings.burst { cab.deliver([now]) }
+      var expected = ""
+      if rng.chance(restlessness) {
+        (new_least, new_most) = any_lags(edit rng, settings)
+        cab.player.set_lags(new_least, new_most)
+        lag -= waits
+        waits = max(new_least - lag, 0)
+        if lag > new_most {
+          skipped = min(lag - new_least, count - next)
+          expected = "skipped {skipped} from {next} and "
+          next += skipped
+        }
+
+        if waits > 0 or lag > new_most { lag = new_least }
+      }
+
+      if next == count {
+        expected += "ended"
+      } else if waits > 0 {
+        expected += "waiting"
+        waits -= 1
+      } else {
+        expected += if (next + phase) % round < settings.burst {
+          "{next} repaired"
+        } else {
+          "{next}"
+        }
+
+        next += 1
+      }
+
+      expect cab.tick() == expected
+      now += 1
+    }
   }
 }
 

@@ -195,6 +195,7 @@ pub type IdealPlayer {
   next: Int = 0,
   clock: Int = 0,
   has_new_highest: Bool = false,
+  has_new_lags: Bool = false,
   ticks: Int = 0,
 
   // The last number that was played, and the tick that played it.
@@ -212,8 +213,13 @@ pub fn IdealPlayer.receive(edit self, sequence: Int) {
   }
 }
 
+pub fn IdealPlayer.set_lags(edit self, least: Int, most: Int) {
+  (@least_lag, @most_lag, @has_new_lags) = (least, most, true)
+}
+
 pub fn IdealPlayer.tick(edit self) -> Text {
   @ticks += 1
+  has_new_lags = replace(edit @has_new_lags, false)
   if @receiver.highest < 0 { return "waiting" }
   @clock = if @has_new_highest { @receiver.highest } else { @clock + 1 }
   @has_new_highest = false
@@ -222,10 +228,17 @@ pub fn IdealPlayer.tick(edit self) -> Text {
   if @next > @receiver.highest or lag < @least_lag { return "waiting" }
   if lag <= @most_lag { return @take_turn() }
 
-  skipped = "skipped {lag - @least_lag} from {@next}"
+  first = @next
   @next = @clock - @least_lag
-  "{skipped} and {if @has_ended() { "ended" } else { @take_turn() }}"
+
+  // New lags skip only what's known to have been sent.
+  while has_new_lags and not @was_sent(@next - 1) { @next -= 1 }
+  skipped = "skipped {@next - first} from {first}"
+  if @has_ended() { return "{skipped} and ended" }
+  "{skipped} and {if has_new_lags and not @was_sent(@next) { "waiting" } else { @take_turn() }}"
 }
+
+fn IdealPlayer.was_sent(self, n: Int) -> Bool { n <= @receiver.highest and n < @receiver.length }
 
 fn IdealPlayer.has_ended(self) -> Bool { @receiver.has_closed() and @next >= @receiver.length }
 
