@@ -49,6 +49,36 @@ pub fn Backlog.put(
   was_repaired: Bool,
   next: Boundary,
 ) {
+  require payload.size <= @recent.max_payload
+
+  claim never panics
+  claim @reach() == (old self).reach() and @max_payload() == (old self).max_payload()
+  claim every highest: Int {
+    if (old self).ends_by(highest) and sequence <= highest { @ends_by(highest) }
+  }
+
+  // A new payload is kept, unless one that's out of its reach has come before it.
+  claim if (old self).get(sequence) is none and (old self).ends_by(sequence + @reach()) {
+    @get(sequence) is some(kept) and kept.payload == payload and kept.was_repaired == was_repaired
+  }
+
+  // No payload is changed, or kept under another number. Only those that are out of reach, or whose
+  // turns have passed, are lost.
+  claim every n: Sequence {
+    @get(n) == (old self).get(n) or match @get(n) {
+      some(kept) => n == sequence
+        and (old self).get(n) is none
+        and kept.payload == payload
+        and kept.was_repaired == was_repaired
+      none => n < next or not @ends_by(n + @reach())
+    }
+  }
+
+  // What could keep it out of the overflow has itself been displaced by a later one.
+  spec rival = @overflow.occupant(sequence)
+  prove if rival > sequence { @recent.occupant(rival) > sequence + @reach() }
+  prove if @ends_by(sequence + @reach()) { rival <= sequence }
+
   if @recent.occupant(sequence) >= min(next, sequence) {
     @share_slot(sequence, payload, was_repaired)
   } else {
@@ -58,13 +88,30 @@ pub fn Backlog.put(
 
 // When two payloads need one slot, the earlier goes to the overflow.
 fn Backlog.share_slot(edit self, sequence: Sequence, payload: [u8], was_repaired: Bool) {
+  proved require payload.size <= @recent.max_payload
+
+  claim every n: Sequence {
+    if (old self).get(n) is not none and @get(n) is none { not @ends_by(n + @reach()) }
+  }
+
   hint.no_inline()
+  spec before = self
   occupant = @recent.occupant(sequence)
   if occupant > sequence {
+    prove sequence + @recent.reach() < occupant
     @overflow.put(sequence, payload, was_repaired)
   } else if occupant < sequence and @recent.get(occupant) is some(kept) {
+    prove occupant + @recent.reach() < sequence
+    spec rival = @overflow.occupant(occupant)
+    prove if rival > occupant { @recent.occupant(rival) > occupant + @reach() }
     @overflow.put(occupant, kept.payload, kept.was_repaired)
     @recent.put(sequence, payload, was_repaired)
+    prove @recent.occupant(sequence) == sequence and not @ends_by(sequence - 1)
+    prove if rival > occupant { @recent.occupant(rival) > occupant + @reach() }
+    prove @get(occupant) is not none or not @ends_by(occupant + @reach())
+    prove every n: Sequence {
+      if n != occupant and before.recent.get(n) is not none { @recent.get(n) is not none }
+    }
   }
 }
 

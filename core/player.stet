@@ -64,7 +64,7 @@ pub unique type Player { receiver: Receiver, backlog: Backlog, playhead: Playhea
 
   // No number beyond the stream's end is ever played, missing or skipped.
   claim if @receiver.length is some(length) {
-    @playhead.next <= length and @highest() < length + @receiver.code.closing_count()
+    @playhead.next <= length <= @highest() < length + @receiver.code.closing_count()
   }
 
 spec fn Player.highest(self) -> Int { @receiver.highest_sequence() else -1 }
@@ -114,6 +114,24 @@ pub fn Player.new(code: Code, stream_id: u32, least_lag: Int, most_lag: Int) -> 
 
 // The player goes by these lags from its next tick. They're refused just as a new player's are.
 pub fn Player.set_lags(edit self, least_lag: Int, most_lag: Int) fails BadLags {
+  claim never panics
+  claim never allocates
+  claim if least_lag < (old @receiver).code.clean_gap() {
+    fails :least_lag_out_of_range
+  } else if most_lag < least_lag or most_lag > 65_535 {
+    fails :most_lag_out_of_range
+  } else if most_lag * ((old @receiver).code.max_payload + 5) > 16_777_216 {
+    fails :backlog_too_large
+  } else {
+    succeeds and @playhead.least_lag == least_lag and @playhead.most_lag == most_lag
+  }
+
+  // Nothing changes but the lags.
+  claim if fails { identical(self, old self) }
+  claim identical(self, Player { ..old self, playhead: @playhead })
+  claim @playhead.next == old @playhead.next and @playhead.has_ended == old @playhead.has_ended
+  claim @playhead.highest == old @playhead.highest and @playhead.clock == old @playhead.clock
+
   check_lags(@receiver.code, least_lag, most_lag)
   @playhead.set_lags(least_lag, most_lag)
 }
@@ -210,6 +228,14 @@ pub fn Player.tick(edit self, listener: fn(Tick)) {
       } else {
         true
       }
+  } except [listener]
+
+  // Unless the most lag has just been lowered, a jump goes all the way to the least lag.
+  claim @playhead.is_settled()
+  claim every show(tick, _) returned _ {
+    if (old @playhead).is_settled() and tick.skipped is some(gap) {
+      gap.first + gap.count == @playhead.clock - @playhead.least_lag <= @highest()
+    }
   } except [listener]
 
   // A number is played just if the backlog has it, and it's then held until another is.

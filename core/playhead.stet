@@ -24,7 +24,7 @@ pub type Playhead {
 
 // Whether only a new highest number can put the lag over the most, so that no jump can pass that
 // number. It's so after every tick, and until the most lag is lowered.
-spec fn Playhead.is_settled(self) -> Bool {
+pub spec fn Playhead.is_settled(self) -> Bool {
   @has_ended or @next > @highest or @clock - @next < @most_lag
 }
 
@@ -40,6 +40,10 @@ pub fn Playhead.new(least_lag: Count, most_lag: Count) -> Playhead {
 
 pub fn Playhead.set_lags(edit self, least_lag: Count, most_lag: Count) {
   require least_lag <= most_lag
+
+  claim @least_lag == least_lag and @most_lag == most_lag
+  claim @next == old @next and @has_ended == old @has_ended
+  claim @highest == old @highest and @clock == old @clock
 
   self = Playhead { ..self, least_lag, most_lag }
 }
@@ -88,14 +92,21 @@ spec fn Playhead.is_in_step(self, now: Int) -> Bool {
     and (@highest < 0 or @clock == now - 1)
 }
 
+// Whether the clock has kept time up to tick `now`, if packet t is sent for tick t.
+spec fn Playhead.keeps_time(self, now: Int) -> Bool {
+  not @has_ended and @next <= now and @highest < now and (@highest < 0 or @clock == now - 1)
+}
+
 // Takes one tick, given the highest number that has been accepted, and the stream's length if it
 // has closed.
 pub fn Playhead.advance(edit self, highest: Sequence, length: Sequence?) -> Move {
   proved require highest >= @highest
+  proved require if length is some(end) { end <= highest }
 
   claim never panics
   claim @least_lag == old @least_lag and @most_lag == old @most_lag and @highest == highest
   claim @has_moved(old self, length, result) and @has_ended == (result.turn is :ended)
+  claim @is_settled()
 
   // No number is left out or comes twice, and none is due when it's too old.
   claim result.covers(old @next, @next)
@@ -110,6 +121,24 @@ pub fn Playhead.advance(edit self, highest: Sequence, length: Sequence?) -> Move
       @is_in_step(now + 1)
         and result.skipped is none
         and if now < @least_lag { result.turn is :waiting } else { result.turn is :due(_) }
+    }
+  }
+
+  // On such a link, whatever the lags were, it waits until the lag reaches the least, or skips to
+  // the least from over the most. From then on the lag stays as it is, so every tick takes a turn.
+  claim every now: Sequence {
+    lag = now - old @next
+    new_lag = if lag > @most_lag { @least_lag } else { lag }
+    if (old self).keeps_time(now)
+        and (highest == now or now - @least_lag <= highest == old @highest)
+        and not is_past_end(now - new_lag, length) {
+      @keeps_time(now + 1)
+        and (result.skipped is not none) == (lag > @most_lag)
+        and if lag < @least_lag {
+          result.turn is :waiting and @next == old @next
+        } else {
+          result.turn is :due(sequence) and sequence == now - new_lag and @next == sequence + 1
+        }
     }
   }
 

@@ -26,6 +26,9 @@ pub spec fn Shelf.ends_by(self, highest: Int) -> Bool {
 
 // The number of the payload that has this one's slot, or -1 if it's empty.
 pub fn Shelf.occupant(self, sequence: Sequence) -> Newest {
+  claim result < 0 or result == sequence or (result - sequence).abs() > @reach()
+  claim not @ends_by(result - 1) and (result < 0 or @get(result) is not none)
+
   @slots[sequence % @slots.size].sequence
 }
 
@@ -49,6 +52,15 @@ pub fn Shelf.put(edit self, sequence: Sequence, payload: [u8], was_repaired: Boo
   claim @reach() == (old self).reach() and @max_payload == old @max_payload
   claim every highest: Int {
     if (old self).ends_by(highest) and sequence <= highest { @ends_by(highest) }
+  }
+
+  claim every n: Sequence {
+    @occupant(n)
+      == if n % @slots.size == sequence % @slots.size {
+        max((old self).occupant(n), sequence)
+      } else {
+        (old self).occupant(n)
+      }
   }
 
   // A new payload is kept, unless one that's out of its reach has come before it.
