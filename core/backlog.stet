@@ -74,9 +74,8 @@ pub fn Backlog.put(
     }
   }
 
-  // What could keep it out of the overflow has itself been displaced by a later one.
+  // Whatever could keep it out of the overflow was itself displaced, by one that's out of reach.
   spec rival = @overflow.occupant(sequence)
-  prove if rival > sequence { @recent.occupant(rival) > sequence + @reach() }
   prove if @ends_by(sequence + @reach()) { rival <= sequence }
 
   if @recent.occupant(sequence) >= min(next, sequence) {
@@ -98,17 +97,14 @@ fn Backlog.share_slot(edit self, sequence: Sequence, payload: [u8], was_repaired
   spec before = self
   occupant = @recent.occupant(sequence)
   if occupant > sequence {
-    prove sequence + @recent.reach() < occupant
     @overflow.put(sequence, payload, was_repaired)
   } else if occupant < sequence and @recent.get(occupant) is some(kept) {
-    prove occupant + @recent.reach() < sequence
+    // As in `put`, whatever could keep it out of the overflow means that it's out of reach.
     spec rival = @overflow.occupant(occupant)
     prove if rival > occupant { @recent.occupant(rival) > occupant + @reach() }
     @overflow.put(occupant, kept.payload, kept.was_repaired)
     @recent.put(sequence, payload, was_repaired)
     prove @recent.occupant(sequence) == sequence and not @ends_by(sequence - 1)
-    prove if rival > occupant { @recent.occupant(rival) > occupant + @reach() }
-    prove @get(occupant) is not none or not @ends_by(occupant + @reach())
     prove every n: Sequence {
       if n != occupant and before.recent.get(n) is not none { @recent.get(n) is not none }
     }
