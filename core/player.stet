@@ -259,7 +259,7 @@ pub fn Player.last_played(self) -> Held? {
   Held { sequence: try @hold.sequence, payload: @hold.bytes[..@hold.size], age: @hold.age }
 }
 
-fn Player.advance(edit self) -> Move {
+inline fn Player.advance(edit self) -> Move {
   highest = @receiver.highest_sequence() else return Move { turn: :waiting }
   move = @playhead.advance(highest, @receiver.length)
   if move.turn is :due(sequence) and @backlog.get(sequence) is some(kept) {
