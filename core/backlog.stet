@@ -4,8 +4,6 @@
 // one, and its memory mustn't grow. So a backlog has room for the longest lag from the start. One
 // ring of that size would keep leaving the processor's cache, so payloads go on a small shelf, and
 // only move to the large one if they lose their slots before their turns.
-import hint
-
 import ./code { Count, PayloadSize }
 import ./ledger { Boundary }
 import ./shelf { Kept, Shelf }
@@ -42,7 +40,7 @@ pub fn Backlog.new(usual_reach: Count, reach: Count, max_payload: PayloadSize) -
 }
 
 // `next` is the number whose turn it is. Payloads before it may be dropped.
-pub fn Backlog.put(
+pub inline fn Backlog.put(
   edit self,
   sequence: Sequence,
   payload: [u8],
@@ -93,7 +91,6 @@ fn Backlog.share_slot(edit self, sequence: Sequence, payload: [u8], was_repaired
     if (old self).get(n) is not none and @get(n) is none { not @ends_by(n + @reach()) }
   }
 
-  hint.no_inline()
   spec before = self
   occupant = @recent.occupant(sequence)
   if occupant > sequence {
@@ -111,7 +108,7 @@ fn Backlog.share_slot(edit self, sequence: Sequence, payload: [u8], was_repaired
   }
 }
 
-pub fn Backlog.get(self, sequence: Sequence) -> Kept? {
+pub inline fn Backlog.get(self, sequence: Sequence) -> Kept? {
   claim never panics
   claim if result is some(kept) { kept.payload.size <= @max_payload() }
 

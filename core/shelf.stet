@@ -45,7 +45,7 @@ pub fn Shelf.new(reach: Count, max_payload: PayloadSize) -> Shelf {
   }
 }
 
-pub fn Shelf.put(edit self, sequence: Sequence, payload: [u8], was_repaired: Bool) {
+pub inline fn Shelf.put(edit self, sequence: Sequence, payload: [u8], was_repaired: Bool) {
   require payload.size <= @max_payload
 
   claim never panics
