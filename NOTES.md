@@ -1,10 +1,10 @@
 # Notes
 
 ## Open questions about the spec
-- How far should a player skip if I lower its lags while the link is silent? Its clock has run on, so
-  the clock minus the least lag can be a number that was never sent, which would break rule 12. For
-  now it skips no further than the highest accepted number, and then waits. If the stream has closed,
-  it skips no further than the last payload, and ends.
+- How far should a player skip if I lower its lags while the link is silent? Its clock has run on,
+  so the clock minus the least lag can be a number that was never sent, which would break rule 12.
+  For now it skips no further than the highest accepted number, and then waits. If the stream has
+  closed, it skips no further than the last payload, and ends.
 
 ## Rules that must always hold
 Rules 2 to 5 and 8 to 10 are about a receiver. A player has the payloads that a receiver with no
@@ -32,8 +32,8 @@ timer would hand over, and its lags say when they're played, which may be after 
 14. If one packet is sent for each tick, and each arrives just before its tick or is lost in a
     promised burst, then from the first payload to the last, every tick plays the next one. A
     change of lags costs only the waits that reach the new least lag, or one skip.
-15. A player's memory never grows, and no packets, ticks or changes of lags crash it. It refuses just
-    the packets that a receiver does, and a refusal changes nothing.
+15. A player's memory never grows, and no packets, ticks or changes of lags crash it. It refuses
+    just the packets that a receiver does, and a refusal changes nothing.
 16. A change of lags isn't a tick. Whose turn it is, the clock, the payloads that await their turns,
     repairs under way, and the last payload and its age all carry over. An ended player stays ended.
 17. A tick goes by the last lags that were accepted. A change is refused just when a new player
