@@ -10,7 +10,8 @@
 Rules 2 to 5 and 8 to 10 are about a receiver. A player has the payloads that a receiver with no
 timer would hand over, and its lags say when they're played, which may be after their deadlines.
 
-1. I'm never given wrong data: a payload is byte for byte what was sent under its number.
+1. I'm never given wrong data: a payload is byte for byte what was sent under its number, even if a
+   sender restarts with the same id, and whatever checksums of their own the payloads hold.
 2. If a burst is no longer than I chose, and the clean gap on either side arrives in order, I get
    every packet of it by that packet's deadline.
 3. A packet that arrives intact and in time is handed to me at once, whatever is lost around it.
@@ -53,9 +54,6 @@ timer would hand over, and its lags say when they're played, which may be after 
 - After an outage, or on joining a stream late, what's past its deadline is reported missing in one
   gap. The last `delay` packets before the one that arrived follow as their deadlines pass.
 - A packet that contradicts an earlier one about the stream's end is refused as `:conflicting`.
-- If a sender restarts with the same id, the receiver can't tell its packets from the old sender's,
-  and may hand over either's payload. One that's rebuilt as a mix of the two fails its check, and is
-  reported missing.
 - No payload that's handed over is larger than `max_payload`, even if the parity was forged. Its
   packet is reported missing.
 - Sequence numbers don't wrap. They stop at 2^62.

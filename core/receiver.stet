@@ -1,6 +1,4 @@
 // The end of a stream that hands over payloads, and reports those that miss their deadlines.
-import crc
-
 import ./burst { Burst }
 import ./code { Code, Count }
 import ./eager_window { EagerWindow }
@@ -42,7 +40,7 @@ spec fn is_news(event: Event, before: Ledger) -> Bool {
   }
 }
 
-// Whether the frame that was last read held this payload, with the right checksum for this number.
+// Whether the frame that was last read held this payload, with the right check for this number.
 spec fn passed_check(identity: u32, sequence: Sequence, payload: [u8]) -> Bool {
   last wire.read_frame(_, identity, sequence) returned some(found) and found == payload
 }
@@ -358,8 +356,9 @@ inline fn Receiver.accept_next(
     return none
   }
 
-  check = try short_wire.check_packet(bytes, size, parity_size, @identity)
-  window.add_next(sequence, bytes[header_size..header_size + size], check)
+  if not short_wire.matches_checksum(bytes, size, parity_size, @identity) { return none }
+  payload = bytes[header_size..header_size + size]
+  window.add_next(sequence, payload, wire.frame_check(@identity, sequence, payload))
   sequence
 }
 
@@ -432,7 +431,7 @@ fn Receiver.admit(edit self, bytes: [u8]) -> Packet fails Refusal {
 
   claim if succeeds {
     result.parity == wire.parity_of(bytes, @code) and match result.body {
-      :payload(payload, check) => check == crc.crc32c_of(@identity, bytes[..8 + payload.size])
+      :payload(payload, check) => check == wire.check_of(@identity, result.sequence, payload)
       :closing(length) => @length == length
     }
   }

@@ -136,7 +136,7 @@ fn Sender.encode_short(edit self, payload: [u8]) -> Size {
   proof still_holds(@frames, @stream(), payload)
   place = @frames.place(@next_sequence)
   edit frame = @frames.slot(place)
-  check = short_wire.write_start(edit @packet, edit frame, @identity, @next_sequence, payload)
+  start = short_wire.write_start(edit @packet, edit frame, @identity, @next_sequence, payload)
   proof {
     ring.rounded_slot_is_whole(@frames, @next_sequence)
     holds_payload(@frames, stream, @next_sequence)
@@ -150,7 +150,7 @@ fn Sender.encode_short(edit self, payload: [u8]) -> Size {
     == big_endian_bytes(@next_sequence, 8) + payload + stream.parity(@next_sequence)
   @next_sequence = sequence_after(@next_sequence, 1)
   @sent = proof_only(@sent + [payload])
-  wire.write_end(edit @packet, check, parity_at, @short.parity_size)
+  wire.write_end(edit @packet, start, parity_at, @short.parity_size)
 }
 
 fn Sender.encode_any(edit self, payload: [u8]) -> Size {
@@ -160,7 +160,7 @@ fn Sender.encode_any(edit self, payload: [u8]) -> Size {
 
   spec stream = @stream().followed_by(payload)
   proof still_holds(@frames, @stream(), payload)
-  (size, check) = write_packet(
+  size = write_packet(
     edit @packet,
     @frames,
     @parity,
@@ -170,6 +170,7 @@ fn Sender.encode_any(edit self, payload: [u8]) -> Size {
     payload,
     proof_only(stream),
   )
+  check = wire.frame_check(@identity, @next_sequence, payload)
   prove payload.size + 5 <= @code.frame_size() <= @frames.slot_size
   @frames.edit_slot(@next_sequence, frame => wire.write_frame(edit frame, check, payload))
   proof {
@@ -209,7 +210,7 @@ pub fn Sender.finish(take self) -> List<List<u8>> {
     sequence = sequence_after(@next_sequence, position)
     (header, body) = (wire.closing_header(sequence), u16(position).be_bytes())
     prove header == (1 << 63) + sequence and body == big_endian_bytes(position, 2)
-    (size, _) = write_packet(
+    size = write_packet(
       edit @packet,
       @frames,
       @parity,
@@ -231,7 +232,7 @@ pub fn Sender.finish(take self) -> List<List<u8>> {
   packets
 }
 
-// Returns the packet's size, and the checksum for its frame.
+// Returns the packet's size.
 fn write_packet(
   edit packet: [u8],
   frames: Ring,
@@ -241,18 +242,17 @@ fn write_packet(
   header: u64,
   body: [u8],
   stream: ProofOnly<Stream>,
-) -> (Size, u32) {
+) -> Size {
   proved require is_parity_mix(parity, stream.code, frames)
     and holds_frames(frames, stream, sequence)
   proved require header_size + body.size + parity.size + block_size <= packet.size
 
-  claim result.0 <= packet.size
-    and packet[..result.0] == wire.packet_of(identity, header, body, stream.parity(sequence))
-  claim result.1 == wire.check_of(identity, header, body)
+  claim result <= packet.size
+    and packet[..result] == wire.packet_of(identity, header, body, stream.parity(sequence))
 
   parity_at = header_size + body.size
-  check = wire.write_start(edit packet, identity, header, body)
+  start = wire.write_start(edit packet, identity, header, body)
   frames.mix_into(edit packet[parity_at..], parity, frames.place(sequence))
   proof mixes_parity(frames, parity, stream, sequence, packet[parity_at..])
-  (wire.write_end(edit packet, check, parity_at, parity.size), check)
+  wire.write_end(edit packet, start, parity_at, parity.size)
 }

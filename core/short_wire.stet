@@ -6,7 +6,7 @@ import ./checksum
 import ./code { Code, frame_overhead }
 import ./ring { block_size }
 import ./runs { ShortSize, load_tail, max_short, unrolled }
-import ./wire { Sequence, check_of, checksum_size, frame_byte, end_marker, header_size }
+import ./wire { Sequence, check_of, checksum_size, end_marker, frame_byte, header_size, start_sum }
 
 // A short frame is padded to this size, whatever the code's own is.
 pub const frame_room = max_short + frame_overhead
@@ -41,7 +41,7 @@ pub spec fn has_frame_from(
   }
 }
 
-// Writes a packet as far as the end of its payload, and its frame.
+// Writes a packet as far as the end of its payload, and its frame. Returns its CRC so far.
 pub inline fn write_start(
   edit packet: [u8],
   edit frame: [u8],
@@ -53,8 +53,8 @@ pub inline fn write_start(
   require packet.size >= header_size + max_short + 1 and frame.size >= frame_room
 
   claim packet[..8 + payload.size] == big_endian_bytes(sequence, 8) + payload
-  claim result == check_of(identity, sequence, payload)
-  claim has_frame_from(frame, old frame, result, payload, 0)
+  claim result == start_sum(identity, sequence, payload)
+  claim has_frame_from(frame, old frame, check_of(identity, sequence, payload), payload, 0)
 
   packet.store_be64(0, u64(sequence))
   unrolled(payload.size >> 3, words => {
@@ -67,32 +67,28 @@ pub inline fn write_start(
     write_tail(edit frame, payload)
   }
 
-  check = crc.crc32c(identity, packet[..header_size + payload.size])
-  frame.store_be32(0, check)
-  check
+  frame.store_be32(0, wire.frame_check(identity, sequence, payload))
+  crc.crc32c(identity, packet[..header_size + payload.size])
 }
 
-// Returns the checksum for its frame, unless the packet is damaged.
-pub inline fn check_packet(
+pub inline fn matches_checksum(
   bytes: [u8],
   size: ShortSize,
   parity_size: ShortSize,
   identity: u32,
-) -> u32? {
+) -> Bool {
   require bytes.size == header_size + size + parity_size + checksum_size
   proved require bytes.size == header_size + size + parity_size + checksum_size
 
   claim never panics
-  claim if result is some(check) { check == crc32c_of(identity, bytes[..8 + size]) }
-  claim (result is not none)
+  claim result
     == (bytes.load_be32(bytes.size - 4)
       == crc32c_of(crc32c_of(identity, bytes[..8 + size]), bytes[8 + size..bytes.size - 4]))
 
   parity_at = header_size + size
   checksum_at = parity_at + parity_size
-  check = crc.crc32c(identity, bytes[..parity_at])
-  whole = checksum.extend(check, bytes[parity_at..checksum_at])
-  if whole == bytes.load_be32(checksum_at) { check } else { none }
+  start = crc.crc32c(identity, bytes[..parity_at])
+  checksum.extend(start, bytes[parity_at..checksum_at]) == bytes.load_be32(checksum_at)
 }
 
 pub inline fn write_frame(edit frame: [u8], check: u32, payload: [u8]) {

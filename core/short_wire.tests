@@ -3,10 +3,11 @@ test "a short packet and its frame are the same as any other" {
   payload = List.filled_by(size, i => u8.wrap(i * 37 + 1))
   var packet = List.filled(100, u8(0xff)), frame = [u8(0xff); frame_room]
   var expected = copy packet, expected_frame = copy frame
-  check = wire.write_start(edit expected, 9, 258, payload)
+  start = wire.write_start(edit expected, 9, 258, payload)
+  check = wire.frame_check(9, 258, payload)
   wire.write_frame(edit expected_frame, check, payload)
 
-  expect write_start(edit packet, edit frame, 9, 258, payload) == check
+  expect write_start(edit packet, edit frame, 9, 258, payload) == start
   expect packet[..header_size + size] == expected[..header_size + size] and frame == expected_frame
 
   frame.fill(0xff)
@@ -18,12 +19,12 @@ test "a short packet with any bit flipped is refused" {
   (size, parity_size) = each((0, 1), (3, 7), (16, 8), (29, 20), (max_short, max_short))
   parity_at = header_size + size
   var bytes = List.filled_by(parity_at + parity_size + checksum_size, i => u8.wrap(i * 37 + 1))
-  check = wire.write_start(edit bytes, 9, 258, List.filled(size, u8(5)))
-  _ = wire.write_end(edit bytes, check, parity_at, parity_size)
-  expect check_packet(bytes, size, parity_size, 9) == check
+  start = wire.write_start(edit bytes, 9, 258, List.filled(size, u8(5)))
+  _ = wire.write_end(edit bytes, start, parity_at, parity_size)
+  expect matches_checksum(bytes, size, parity_size, 9)
   for bit in 0..bytes.size * 8 {
     var damaged = copy bytes
     damaged[bit / 8] ^= u8(1) << (bit % 8)
-    expect check_packet(damaged, size, parity_size, 9) is none
+    expect not matches_checksum(damaged, size, parity_size, 9)
   }
 }

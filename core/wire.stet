@@ -17,15 +17,16 @@
 //
 // A frame isn't sent, since each end makes it from the packet:
 //
-//   4 bytes   the packet's CRC as it stood at the end of the payload
+//   4 bytes   its check, which is the fingerprint of the identity, the number and the payload
 //   any size  the payload
 //   1 byte    0x80, and then zeros to fill the frame
 //
 // So a rebuilt frame gives its payload's size, and can be checked before it's handed over.
 import crc { crc32c_of }
 
-import ./checksum { crc32c_goes_on, crc32c_keeps_apart, crc32c_shows_word }
+import ./checksum { crc32c_keeps_apart, crc32c_shows_word }
 import ./code { Code, frame_overhead }
+import ./fingerprint
 
 part proofs/wire
 
@@ -60,8 +61,23 @@ spec fn identity_bytes(code: Code, stream_id: u32) -> [u8] {
     + big_endian_bytes(code.max_payload, 2)
 }
 
-// The checksum that goes in a packet's frame.
-pub spec fn check_of(identity: u32, header: Int, body: [u8]) -> u32 {
+// The check that goes in a packet's frame. The proofs only need both ends to work out the same one.
+pub spec fn check_of(identity: u32, sequence: Int, payload: [u8]) -> u32 {
+  opaque
+
+  if not (0 <= sequence < 1 << 62 and payload.size <= 1 << 48) { return 0 }
+  fingerprint.of(identity, u64(sequence), payload)
+}
+
+pub inline fn frame_check(identity: u32, sequence: Sequence, payload: [u8]) -> u32 {
+  claim never panics
+  claim result == check_of(identity, sequence, payload)
+
+  fingerprint.of(identity, u64(sequence), payload)
+}
+
+// A packet's CRC as it stands at the end of its body.
+pub spec fn start_sum(identity: u32, header: Int, body: [u8]) -> u32 {
   require 0 <= header
 
   crc32c_of(identity, big_endian_bytes(header, 8) + body)
@@ -71,7 +87,7 @@ pub spec fn check_of(identity: u32, header: Int, body: [u8]) -> u32 {
 pub spec fn packet_of(identity: u32, header: Int, body: [u8], parity: [u8]) -> [u8] {
   require 0 <= header
 
-  sum = crc32c_of(check_of(identity, header, body), parity)
+  sum = crc32c_of(start_sum(identity, header, body), parity)
   big_endian_bytes(header, 8) + body + parity + big_endian_bytes(Int(sum), 4)
 }
 
@@ -99,15 +115,15 @@ pub spec fn Packet.fits(self, code: Code) -> Bool {
   }
 }
 
-// A payload comes with the checksum that goes in its frame, and a closing packet with the number of
+// A payload comes with the check that goes in its frame, and a closing packet with the number of
 // payloads in the stream.
 pub type Body = payload([u8], u32) | closing(Sequence)
 
 // A packet is written in three steps, so that its parity can be worked out in its place. This is
-// the first, and returns the checksum that goes in the packet's frame.
+// the first, and returns the packet's CRC so far.
 pub inline fn write_start(edit packet: [u8], identity: u32, header: u64, body: [u8]) -> u32 {
   claim packet[..8 + body.size] == big_endian_bytes(header, 8) + body
-  claim result == check_of(identity, header, body)
+  claim result == start_sum(identity, header, body)
 
   packet.store_be64(0, header)
   packet[header_size..header_size + body.size].copy_from(body)
@@ -117,15 +133,15 @@ pub inline fn write_start(edit packet: [u8], identity: u32, header: u64, body: [
 pub fn closing_header(sequence: Sequence) -> u64 { closing_flag | u64(sequence) }
 
 // Ends a packet whose parity has been written, and returns its size.
-pub inline fn write_end(edit packet: [u8], check: u32, parity_at: Size, parity_size: Size) -> Size {
+pub inline fn write_end(edit packet: [u8], start: u32, parity_at: Size, parity_size: Size) -> Size {
   spec end = parity_at + parity_size
-  spec sum = crc32c_of(check, (old packet)[parity_at..end])
+  spec sum = crc32c_of(start, (old packet)[parity_at..end])
 
   claim result == end + 4
     and packet[..result] == (old packet)[..end] + big_endian_bytes(Int(sum), 4)
 
   checksum_at = parity_at + parity_size
-  packet.store_be32(checksum_at, checksum.extend(check, packet[parity_at..checksum_at]))
+  packet.store_be32(checksum_at, checksum.extend(start, packet[parity_at..checksum_at]))
   checksum_at + checksum_size
 }
 
@@ -192,7 +208,7 @@ pub fn read_packet(bytes: [u8], code: Code, identity: u32) -> Packet? {
       and match packet.body {
         :payload(payload, check) => has_payload(bytes, code, identity)
           and payload == body_of(bytes, code)
-          and check == crc32c_of(identity, bytes[..8 + payload.size])
+          and check == check_of(identity, packet.sequence, payload)
         :closing(length) => length_in(bytes, code, identity) is some(stated) and length == stated
       }
   }
@@ -201,15 +217,15 @@ pub fn read_packet(bytes: [u8], code: Code, identity: u32) -> Packet? {
   checksum_at = bytes.size - checksum_size
   parity_at = checksum_at - code.parity_size()
   parity = bytes[parity_at..checksum_at]
-  check = crc.crc32c(identity, bytes[..parity_at])
-  if checksum.extend(check, parity) != bytes.load_be32(checksum_at) { return none }
+  start = crc.crc32c(identity, bytes[..parity_at])
+  if checksum.extend(start, parity) != bytes.load_be32(checksum_at) { return none }
 
   header = bytes.load_be64(0)
   sequence = try Sequence.of(header & ~closing_flag)
   body = bytes[header_size..parity_at]
   if header & closing_flag == 0 {
     if body.size > code.max_payload { return none }
-    return Packet { sequence, body: :payload(body, check), parity }
+    return Packet { sequence, body: :payload(body, frame_check(identity, sequence, body)), parity }
   }
 
   if body.size != position_size or body.load_be16(0) >= code.closing_count() { return none }
@@ -257,14 +273,8 @@ pub fn read_frame(frame: [u8], identity: u32, sequence: Sequence) -> [u8]? {
   marker_at = try find_marker(frame)
   if marker_at < checksum_size or frame[marker_at] != end_marker { return none }
   payload = frame[checksum_size..marker_at]
-  check = crc.crc32c(checksum.extend(identity, u64(sequence).be_bytes()), payload)
-  proof {
-    // Summing the number and then the payload is the same as summing both at once.
-    crc32c_goes_on(identity, u64(sequence).be_bytes(), payload)
-    prove check == check_of(identity, sequence, payload)
-    loads_as_written(frame, check)
-  }
-
+  check = frame_check(identity, sequence, payload)
+  proof loads_as_written(frame, check)
   if check == frame.load_be32(0) { payload } else { none }
 }
 

@@ -5,10 +5,10 @@ fn small_code() -> Code { Code.new(2, 6, 7) }
 
 fn packet_of(stream: u32, header: u64, body: [u8], parity: [u8]) -> List<u8> {
   var bytes = List.filled(body.size + parity.size + 12, u8(0))
-  check = write_start(edit bytes, stream, header, body)
+  start = write_start(edit bytes, stream, header, body)
   parity_at = header_size + body.size
   bytes[parity_at..parity_at + parity.size].copy_from(parity)
-  expect write_end(edit bytes, check, parity_at, parity.size) == bytes.size
+  expect write_end(edit bytes, start, parity_at, parity.size) == bytes.size
   bytes
 }
 
@@ -21,9 +21,8 @@ fn closing_packet(stream: u32, sequence: Sequence, position: u16, parity: [u8]) 
 }
 
 fn framed(stream: u32, sequence: Sequence, payload: [u8]) -> [u8; 12] {
-  var bytes = List.filled(payload.size + 16, u8(0)), frame = [u8(0xff); 12]
-  check = write_start(edit bytes, stream, u64(sequence), payload)
-  write_frame(edit frame, check, payload)
+  var frame = [u8(0xff); 12]
+  write_frame(edit frame, frame_check(stream, sequence, payload), payload)
   frame
 }
 

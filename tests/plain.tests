@@ -1,6 +1,7 @@
 // A slow and obvious version of the code, a symbol at a time. It calls nothing in the package, and
 // knows nothing of taps or rings.
 import crc
+import splitmix
 
 pub data Settings { burst: Int, delay: Int, max_payload: Int, stream_id: u32 = 7 }
 
@@ -30,9 +31,41 @@ pub fn checksum(settings: Settings, bytes: [u8]) -> [u8; 4] {
   crc.crc32c(0, all + bytes).be_bytes()
 }
 
+const salts: [u64; 4] = [
+  0x2413_95b4_c76a_6239,
+  0xbfe0_b949_0abb_b539,
+  0x6452_f8c5_0df7_e041,
+  0x6978_0afe_da01_1c89,
+]
+
+fn fold(a: u64, b: u64) -> u64 { (a *% b) ^ a.mul_high(b) }
+
+fn fingerprint(settings: Settings, sequence: Int, payload: [u8]) -> [u8; 4] {
+  identity = u64(checksum(settings, []).load_be32(0))
+  var seed = u64(sequence) +% (identity << 32)
+  key = splitmix.next(edit seed)
+
+  // The payload is read as pairs of words, and the last pair ends where the payload does.
+  var pairs = List<(u64, u64)>()
+  for at in 0..payload.size - 16 by 16 {
+    pairs.push((payload.load_le64(at), payload.load_le64(at + 8)))
+  }
+
+  tail = payload.last_items(16)
+  last_word = if tail.size < 8 { 0 } else { tail.load_le64(tail.size - 8) }
+  pairs.push((tail.first_items(8).load_le64_padded(), last_word))
+
+  // Before the last pair, whole groups of four are dealt out among four states.
+  dealt = (pairs.size - 1).round_down(4)
+  var states = salts.map(salt => key ^ salt)
+  for i, (a, b) in pairs[..dealt] { states[i % 4] = fold(a ^ key, b ^ states[i % 4]) }
+  var state = if dealt == 0 { states[0] } else { states[0] ^ states[1] ^ states[2] ^ states[3] }
+  for (a, b) in pairs[dealt..] { state = fold(a ^ key, b ^ state) }
+  u32.wrap(fold(state ^ u64(payload.size), salts[1])).be_bytes()
+}
+
 fn frame(settings: Settings, sequence: Int, payload: [u8]) -> List<u8> {
-  check = checksum(settings, concat([u64(sequence).be_bytes(), payload]))
-  var bytes = concat([check, payload, [0x80]])
+  var bytes = concat([fingerprint(settings, sequence, payload), payload, [0x80]])
   bytes.grow_to(settings.rows() * settings.symbol_size(), 0)
   bytes
 }

@@ -172,10 +172,6 @@ proof fn looks_up_word(register: u32, bytes: [u8]) {
   sums_split(register, bytes, 4, bytes.size)
 }
 
-pub proof fn crc32c_goes_on(earlier: u32, first: [u8], second: [u8]) {
-  claim crc32c_of(crc32c_of(earlier, first), second) == crc32c_of(earlier, first + second)
-}
-
 // Why a CRC tells streams apart. Shifting the register loses nothing, so a difference stays.
 
 proof fn shifting_keeps_apart(a: u32, b: u32, bits: Int) {

@@ -157,9 +157,6 @@ spec fn Receiver.is_honest(self, burst: Burst, bytes: [u8]) -> Bool {
     and has_payload(bytes, @code, @identity) == (n < payloads.size)
     and if n < payloads.size {
       body_of(bytes, @code) == payloads[n]
-        and 8 + payloads[n].size <= bytes.size
-        and crc.crc32c_of(@identity, bytes[..8 + payloads[n].size])
-          == wire.check_of(@identity, n, payloads[n])
     } else {
       length_in(bytes, @code, @identity) is some(length) and length == payloads.size
     }

@@ -216,10 +216,6 @@ pub proof fn packet_reads_back(stream: Stream, n: Int) {
     wire.length_in(bytes, code, stream.identity) is some(stated) and stated == length
   }
 
-  claim if n < length {
-    bytes[..8 + stream.payloads[n].size] == big_endian_bytes(n, 8) + stream.payloads[n]
-  }
-
   if n < length {
     wire.payload_reads_back(code, stream.identity, n, stream.payloads[n], stream.parity(n))
   } else {

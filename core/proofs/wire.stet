@@ -47,7 +47,7 @@ proof fn parts_read_back(code: Code, identity: u32, header: u64, body: [u8], par
   claim is_undamaged(bytes, code, identity) and header_of(bytes) == header
   claim body_of(bytes, code) == body and parity_of(bytes, code) == parity
 
-  spec sum = crc32c_of(check_of(identity, header, body), parity)
+  spec sum = crc32c_of(start_sum(identity, header, body), parity)
   prove bytes[0..8] == big_endian_bytes(header, 8)
   prove bytes[..8 + body.size] == big_endian_bytes(header, 8) + body
   prove bytes[bytes.size - 4..bytes.size] == big_endian_bytes(Int(sum), 4)
