@@ -54,7 +54,15 @@ fn Hold.replace(edit self, sequence: Sequence, kept: Kept) {
 }
 
 // It's unique because a copy would play the same payloads again.
-pub unique type Player { receiver: Receiver, backlog: Backlog, playhead: Playhead, hold: Hold }
+pub unique type Player {
+  receiver: Receiver,
+  backlog: Backlog,
+  playhead: Playhead,
+  hold: Hold,
+
+  // The number of every packet that it has accepted.
+  accepted: ProofOnly<SpecSet<Int>> = proof_only(SpecSet<Int>()),
+}
   claim @backlog.max_payload() == @hold.bytes.size == @receiver.code.max_payload
   claim @backlog.reach() >= longest_lag(@receiver.code)
   claim @playhead.least_lag >= @receiver.code.clean_gap()
@@ -67,7 +75,17 @@ pub unique type Player { receiver: Receiver, backlog: Backlog, playhead: Playhea
     @playhead.next <= length <= @highest() < length + @receiver.code.closing_count()
   }
 
+  // It has the payload of each packet that it has accepted, for as long as that could be played.
+  claim every n: Sequence {
+    if @accepted.has(n) and @may_be_due(n) { @backlog.get(n) is not none }
+  }
+
 spec fn Player.highest(self) -> Int { @receiver.highest_sequence() else -1 }
+
+// Whether a number's turn could still come, with any lags.
+spec fn Player.may_be_due(self, n: Int) -> Bool {
+  max(@playhead.next, @highest() - longest_lag(@receiver.code)) <= n < (@receiver.length else n + 1)
+}
 
 // The largest most lag that's allowed with a code.
 fn longest_lag(code: Code) -> Count {
@@ -160,6 +178,7 @@ pub inline fn Player.receive(edit self, bytes: [u8]) fails Refusal {
   claim if fails { identical(self, old self) } else { @highest() == highest }
   claim identical(@playhead, old @playhead) and identical(@hold, old @hold)
   claim keeps_up(@backlog, old @backlog, oldest, number, body)
+  claim if succeeds { @accepted == (old @accepted).with_key(number) }
 
   spec (before, is_accepted) = (@backlog, @receiver.should_accept(bytes))
   next = @playhead.next
@@ -174,6 +193,8 @@ pub inline fn Player.receive(edit self, bytes: [u8]) fails Refusal {
       :missing(_) => {}  // Its turn will find nothing in the backlog.
     }
   })
+
+  @accepted = proof_only(@accepted.with_key(number))
 }
 
 // A claim can't name the listener, so every answer goes through here.
@@ -216,7 +237,7 @@ spec fn Player.has_aged(self, before: Player) -> Bool {
 
 // Call this once for each reading that you need. It calls the listener once, with the answer.
 pub fn Player.tick(edit self, listener: fn(Tick)) {
-  claim identical(@receiver, old @receiver) and identical(@backlog, old @backlog)
+  claim identical(self, Player { ..old self, playhead: @playhead, hold: @hold })
   claim show.calls.size == 1 except [listener]
   claim every show(tick, _) returned _ { @has_moved(old self, tick.move()) } except [listener]
 
@@ -228,6 +249,11 @@ pub fn Player.tick(edit self, listener: fn(Tick)) {
       } else {
         true
       }
+  } except [listener]
+
+  // A number whose packet has been accepted is never missing.
+  claim every show(tick, _) returned _ {
+    if tick.answer is :missing(sequence) { not @accepted.has(sequence) }
   } except [listener]
 
   // Unless the most lag has just been lowered, a jump goes all the way to the least lag.

@@ -31,7 +31,8 @@ fn rough_arrivals(edit rng: random.Rng, settings: Settings, count: Int) -> List<
     }
 
     for _ in 0..(if rng.chance(0.05) { 2 } else { 1 }) {
-      time = now + (if rng.chance(disorder) { rng.below(settings.delay + 3) } else { 0 })
+      latest = if rng.chance(0.2) { longest } else { settings.delay + 3 }
+      time = now + (if rng.chance(disorder) { rng.below(latest) } else { 0 })
       arrive_at(edit arrivals, time, n)
     }
   }
@@ -220,6 +221,30 @@ test "if the lags differ by the jitter, nothing is skipped" (seed: u32) {
   }
 
   expect play_out(cab, arrivals) == List.filled_by(count, n => "{n}") + ["ended"]
+}
+
+// The link loses nothing, but delays each packet by up to `jitter` ticks, and so reorders them.
+fn expect_all_played(edit rng: random.Rng, settings: Settings, jitter: Int, count: Size) {
+  least = settings.span() + jitter
+  cab = Cab.new(settings, count, least, least + jitter)
+  var arrivals = List<List<Int>>()
+  for n in 0..cab.packets.size { arrive_at(edit arrivals, n + rng.below(jitter + 1), n) }
+
+  // A packet that's overtaken may be rebuilt before it comes.
+  answers = play_out(cab, arrivals).map(answer => copy answer.trim_suffix(" repaired"))
+  expect answers == List.filled_by(count, n => "{n}") + ["ended"]
+}
+
+test "lags of 12 and 20 play all of 10,000 readings that are delayed by up to 8 ticks" {
+  var rng = random.new(1)
+  expect_all_played(edit rng, Settings { burst: 2, delay: 4, max_payload: 11 }, 8, 10_000)
+}
+
+test "the advised lags play every payload of a link that only reorders them" (seed: u32) {
+  var rng = random.new(seed)
+  settings = any_settings(edit rng)
+  jitter = rng.below(4 * settings.delay)
+  expect_all_played(edit rng, settings, jitter, 200)
 }
 
 test "if the least lag has the jitter to spare too, promised bursts are still repaired" (

@@ -218,8 +218,8 @@ fn toggle(edit rows: Set<Int>, others: Set<Int>) {
   }
 }
 
-// What a player should answer, in the words of `Cab.tick`. It keeps all that an ideal receiver
-// hands over.
+// What a player should answer, in the words of `Cab.tick`. It keeps every payload that arrives, and
+// all that an ideal receiver repairs.
 pub type IdealPlayer {
   receiver: Ideal,
   least_lag: Int,
@@ -241,8 +241,12 @@ pub fn IdealPlayer.new(settings: Settings, length: Int, least: Int, most: Int) -
 
 pub fn IdealPlayer.receive(edit self, sequence: Int) {
   if sequence > @receiver.highest { @has_new_highest = true }
+  if sequence < @receiver.length and not @was_repaired.has(sequence) {
+    @was_repaired[sequence] = false
+  }
+
   for (n, outcome) in @receiver.receive(sequence) {
-    if outcome is not :missing { @was_repaired[n] = outcome is :repaired }
+    if outcome is :repaired { @was_repaired[n] = true }
   }
 }
 
