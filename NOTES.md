@@ -7,8 +7,9 @@
   closed, it skips no further than the last payload, and ends.
 
 ## Rules that must always hold
-Rules 2 to 5 and 8 to 10 are about a receiver. A player has the payloads that a receiver with no
-timer would hand over, and its lags say when they're played, which may be after their deadlines.
+Rules 2 to 5 and 8 to 10 are about a receiver. A player has the payload of every packet that it
+accepts, and the repairs that a receiver with no timer would hand over. Its lags say when they're
+played, which may be after their deadlines.
 
 1. I'm never given wrong data: a payload is byte for byte what was sent under its number, even if a
    sender restarts with the same id, and whatever checksums of their own the payloads hold.
@@ -39,6 +40,7 @@ timer would hand over, and its lags say when they're played, which may be after 
     repairs under way, and the last payload and its age all carry over. An ended player stays ended.
 17. A tick goes by the last lags that were accepted. A change is refused just when a new player
     would be, for the same reason, and a refusal changes nothing.
+18. A player never answers missing for a number whose packet it had accepted before that tick.
 
 ## Other rules that a user would notice
 - Deadlines count packets. Packet n's passes once n + `delay` or later has been accepted, or given

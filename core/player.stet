@@ -1,4 +1,4 @@
-// A receiver that keeps what it hands over, and plays it in order, one payload on each tick.
+// A receiver that keeps what arrives or is repaired, and plays it in order, a payload on each tick.
 import ./backlog { Backlog }
 import ./code { Code, Count, PayloadSize, frame_overhead, max_setting }
 import ./ledger { Gap }
@@ -187,12 +187,16 @@ pub inline fn Player.receive(edit self, bytes: [u8]) fails Refusal {
     invariant backlog.ends_by(highest) and (is_accepted or identical(backlog, before))
     invariant keeps_up(backlog, before, oldest, number, body)
 
-    match event {
-      :intact(sequence, payload) => backlog.put(sequence, payload, was_repaired: false, next)
-      :repaired(sequence, payload) => backlog.put(sequence, payload, was_repaired: true, next)
-      :missing(_) => {}  // Its turn will find nothing in the backlog.
+    if event is :repaired(sequence, payload) {
+      backlog.put(sequence, payload, was_repaired: true, next)
     }
   })
+
+  // This doesn't go by the receiver's events, since a packet that's too old for it may still be in
+  // time for its turn. If the backlog has the payload already, it keeps that one.
+  if wire.accepted_payload(bytes, @receiver.code) is some((sequence, payload)) {
+    backlog.put(sequence, payload, was_repaired: false, next)
+  }
 
   @accepted = proof_only(@accepted.with_key(number))
 }

@@ -232,6 +232,22 @@ pub fn read_packet(bytes: [u8], code: Code, identity: u32) -> Packet? {
   Packet { sequence, body: :closing(try Sequence.of(sequence - body.load_be16(0))), parity }
 }
 
+// The number and the payload of a packet that has already been accepted, unless it's a closing one.
+pub inline fn accepted_payload(bytes: [u8], code: Code) -> (Sequence, [u8])? {
+  from bytes
+
+  require bytes.size >= overhead(code)
+
+  claim if result is some((sequence, payload)) {
+    header_of(bytes) < 1 << 62 and sequence == number_of(bytes) and payload == body_of(bytes, code)
+  } else {
+    header_of(bytes) >= 1 << 62
+  }
+
+  parity_at = bytes.size - checksum_size - code.parity_size()
+  (try Sequence.of(bytes.load_be64(0)), bytes[header_size..parity_at])
+}
+
 pub fn write_frame(edit frame: [u8], check: u32, payload: [u8]) {
   require payload.size + frame_overhead <= frame.size
 

@@ -110,7 +110,7 @@ test "a payload that's over the limit isn't handed over by way of a repair" {
 }
 
 // Expects a tick's numbers to start at `next`, and moves that past them.
-fn follow(tick: Tick, edit next: Int, oldest: Int, handed_over: Map<Int, List<u8>>) {
+fn follow(tick: Tick, edit next: Int, oldest: Int, accepted: Map<Int, List<u8>>) {
   if tick.skipped is some(gap) {
     expect gap.first == next and gap.count > 0
     next += gap.count
@@ -118,11 +118,11 @@ fn follow(tick: Tick, edit next: Int, oldest: Int, handed_over: Map<Int, List<u8
 
   match tick.answer {
     :played(played) => {
-      expect played.sequence == next >= oldest and handed_over.get(next) == played.payload
+      expect played.sequence == next >= oldest and accepted.get(next) == played.payload
       next += 1
     }
     :missing(sequence) => {
-      expect sequence == next and not handed_over.has(next)
+      expect sequence == next and not accepted.has(next)
       next += 1
     }
     :waiting | :ended => {}
@@ -137,7 +137,7 @@ test "a player takes forged packets as a receiver does, and leaves out no number
     least = code.clean_gap() + rng.below(3)
     var most = least + rng.below(2 * delay)
     var player = Player.new(code, settings.stream_id, least, most), next = 0
-    var receiver = Receiver.new(code, settings.stream_id), handed_over = Map<Int, List<u8>>()
+    var receiver = Receiver.new(code, settings.stream_id), accepted = Map<Int, List<u8>>()
     var start = 0
     changes_lags = rng.chance(0.5)
     for step in 0..count {
@@ -147,14 +147,14 @@ test "a player takes forged packets as a receiver does, and leaves out no number
       sequence = min(start + max(step - rng.below(4), 0), last_sequence)
       packet = any_packet(edit rng, settings, sequence, closing: 0.005)
       var expected: Refusal? = none, found: Refusal? = none
-      receiver.receive(packet, event => {
-        if event is :intact(n, payload) { handed_over[n] = copy payload }
-      }) catch refusal {
-        expected = refusal
-      }
-
+      receiver.receive(packet, _ => {}) catch refusal { expected = refusal }
       player.receive(packet) catch refusal { found = refusal }
       expect found == expected
+
+      // The first payload to be accepted under a number is the one to play.
+      if found is none and packet.load_be64(0) == u64(sequence) and not accepted.has(sequence) {
+        accepted[sequence] = copy packet[8..packet.size - 4 - code.parity_size()]
+      }
 
       for _ in 0..rng.below(4) {
         if changes_lags and rng.chance(0.1) {
@@ -164,7 +164,7 @@ test "a player takes forged packets as a receiver does, and leaves out no number
         }
 
         oldest = (receiver.highest_sequence() else 0) - most
-        player.tick(tick => follow(tick, edit next, oldest, handed_over))
+        player.tick(tick => follow(tick, edit next, oldest, accepted))
       }
 
       expect next <= (receiver.length else (1 << 62))
