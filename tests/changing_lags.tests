@@ -122,3 +122,22 @@ test "lowering the lags after the closing packets skips nothing beyond the end" 
   cab.player.set_lags(4, 6)
   expect cab.tick() == "skipped 4 from 26 and ended"
 }
+
+test "lowering the lags in an outage plays the newest reading" {
+  var cab = Cab.new(settings, 60, 24, 30)
+  _ = cab.run(0, 40)
+  for now in 40..50 { expect cab.tick() == "{now - 24}" }
+  cab.player.set_lags(4, 6)
+  expect cab.tick() == "skipped 13 from 26 and 39"
+  expect cab.run(51, 52) == "skipped 7 from 40 and missing 47"
+  expect cab.held() == "39, from 1 ticks ago"
+}
+
+test "if it's already the newest reading's turn, nothing is skipped" {
+  var cab = Cab.new(settings, 30, 12, 20)
+  _ = cab.run(0, 10)
+  expect cab.waits_for(2)
+  for now in 12..=20 { expect cab.tick() == "{now - 12}" }
+  cab.player.set_lags(4, 6)
+  expect cab.tick() == "9" and cab.tick() == "waiting"
+}
