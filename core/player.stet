@@ -260,6 +260,13 @@ pub fn Player.tick(edit self, listener: fn(Tick)) {
     if tick.answer is :missing(sequence) { not @accepted.has(sequence) }
   } except [listener]
 
+  // Until the stream has closed, no skip throws away the newest payload.
+  claim every show(tick, _) returned _ {
+    if @receiver.length is none and tick.skipped is some(gap) {
+      gap.first + gap.count <= @highest()
+    }
+  } except [listener]
+
   // Unless the most lag has just been lowered, a jump goes all the way to the least lag.
   claim @playhead.is_settled()
   claim every show(tick, _) returned _ {

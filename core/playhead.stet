@@ -112,6 +112,11 @@ pub fn Playhead.advance(edit self, highest: Sequence, length: Sequence?) -> Move
   claim result.covers(old @next, @next)
   claim if result.turn is :due(sequence) { highest - @most_lag <= sequence <= highest }
 
+  // Until the stream has closed, the newest payload is never skipped, and no skip ends in a wait.
+  claim if length is none and result.skipped is some(gap) {
+    gap.first + gap.count <= highest and result.turn is :due(_)
+  }
+
   // If each packet comes just before its tick, or is lost in a run of up to the least lag, then no
   // tick from the first turn to the last waits or skips.
   claim every now: Sequence {
