@@ -1,10 +1,7 @@
 # Notes
 
 ## Open questions about the spec
-- How far should a player skip if I lower its lags while the link is silent? Its clock has run on,
-  so the clock minus the least lag can be a number that was never sent, which would break rule 12.
-  For now it skips no further than the highest accepted number, and then waits. If the stream has
-  closed, it skips no further than the last payload, and ends.
+None.
 
 ## Rules that must always hold
 Rules 2 to 5 and 8 to 10 are about a receiver. A player has the payload of every packet that it

@@ -54,19 +54,16 @@ spec fn is_past_end(next: Int, length: Sequence?) -> Bool { length is some(end) 
 pub spec fn Playhead.has_moved(self, before: Playhead, length: Sequence?, move: Move) -> Bool {
   clock = if @highest == before.highest { before.clock + 1 } else { @highest }
   lag = clock - before.next
-  sent = length else (@highest + 1)
-  due = if lag > @most_lag { min(clock - @least_lag, sent) } else { before.next }
+  due = if lag > @most_lag { min(clock - @least_lag, length else @highest) } else { before.next }
   @clock == min(clock, Int.max_value())
     and if before.has_ended or is_past_end(before.next, length) {
       move.turn is :ended and move.skipped is none
     } else if before.next > @highest or lag < @least_lag {
       move.turn is :waiting and move.skipped is none
     } else {
-      (move.skipped is not none) == (lag > @most_lag)
+      (move.skipped is not none) == (due > before.next)
         and if is_past_end(due, length) {
           move.turn is :ended and @next == due
-        } else if due > @highest {
-          move.turn is :waiting and @next == due
         } else {
           move.turn is :due(sequence) and sequence == due
         }
@@ -154,15 +151,14 @@ pub fn Playhead.advance(edit self, highest: Sequence, length: Sequence?) -> Move
   if @has_ended { return Move { turn: :ended } }
   if @next > highest or @clock - @next < @least_lag { return Move { turn: :waiting } }
 
+  // If the lags are lowered while the link is silent, the clock can be far past what was sent.
+  target = min(@clock - @least_lag, length else highest)
   var skipped: Gap? = none
-  if @clock - @next > @most_lag {
-    // If the lags are lowered while the link is silent, the clock can be far past what was sent.
-    target = min(@clock - @least_lag, length else (highest + 1))
+  if @clock - @next > @most_lag and target > @next {
     skipped = Gap { first: @next, count: target - @next }
     @next = target
     @has_ended = reaches_end(@next, length)
     if @has_ended { return Move { skipped, turn: :ended } }
-    if @next > highest { return Move { skipped, turn: :waiting } }
   }
 
   @next += 1

@@ -61,8 +61,7 @@ test "in a silence, lower lags skip no further than the highest number" (silence
   playhead.set_lags(2, 2)
   expect playhead.run([300]) == match silence {
     0 => "(1+298) 299"
-    1 => "(2+298) 300"
-    else => "({Int(silence) + 1}+{300 - Int(silence)}) wait"
+    else => "({Int(silence) + 1}+{299 - Int(silence)}) 300"
   }
 }
 
@@ -78,5 +77,5 @@ test "lowering the lags at the last number overflows nothing" {
   var playhead = Playhead.new(4, 4)
   expect playhead.run([last, last]) == "(0+{last - 4}) {last - 4} {last - 3}"
   playhead.set_lags(1, 1)
-  expect playhead.run([last, last]) == "({last - 2}+3) wait wait"
+  expect playhead.run([last, last]) == "({last - 2}+2) {last} wait"
 }

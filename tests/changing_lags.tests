@@ -112,7 +112,7 @@ test "lowering the lags in a pause skips nothing that's still to be sent" {
   var cab = playing(12, 12, count: 1)
   for n in 1..=8 { expect cab.tick() == "{n}" }
   cab.player.set_lags(4, 6)
-  expect cab.tick() == "skipped 4 from 9 and waiting" and cab.waits_for(3)
+  expect cab.tick() == "skipped 3 from 9 and 12" and cab.waits_for(3)
   expect cab.run(13, 19) == "waiting, waiting, waiting, waiting, 13, 14"
 }
 

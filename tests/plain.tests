@@ -268,14 +268,12 @@ pub fn IdealPlayer.tick(edit self) -> Text {
   first = @next
   @next = @clock - @least_lag
 
-  // New lags skip only what's known to have been sent.
-  while has_new_lags and not @was_sent(@next - 1) { @next -= 1 }
-  skipped = "skipped {@next - first} from {first}"
-  if @has_ended() { return "{skipped} and ended" }
-  "{skipped} and {if has_new_lags and not @was_sent(@next) { "waiting" } else { @take_turn() }}"
+  // After new lags, a jump stops at the stream's length, or until it has closed, at the highest.
+  last_stop = if @receiver.has_closed() { @receiver.length } else { @receiver.highest }
+  if has_new_lags and @next > last_stop { @next = last_stop }
+  skipped = if @next == first { "" } else { "skipped {@next - first} from {first} and " }
+  skipped + (if @has_ended() { "ended" } else { @take_turn() })
 }
-
-fn IdealPlayer.was_sent(self, n: Int) -> Bool { n <= @receiver.highest and n < @receiver.length }
 
 fn IdealPlayer.has_ended(self) -> Bool { @receiver.has_closed() and @next >= @receiver.length }
 
