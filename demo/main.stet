@@ -5,6 +5,7 @@ import packetrepair { Code, Event, Receiver, Sender }
 import ./cab { Trouble }
 import ./digging { Reading, reading_size }
 import ./radio { Radio }
+import ./timer { Timer }
 
 const duration_ms = 60_000
 const chart_ms = 64
@@ -17,15 +18,14 @@ fn transmit(code: Code, readings: [Reading]) -> List<Fate> {
   // A real sender picks a new id whenever it starts, and tells the receiver as they connect.
   stream_id = u32(Random.below(1 << 32))
   var sender = Sender.new(code, stream_id), receiver = Receiver.new(code, stream_id)
-  var radio = Radio.new(), fates = List.filled(readings.size, Fate.missing)
+  var radio = Radio.new(), timer = Timer.new(), fates = List.filled(readings.size, Fate.missing)
   for now, reading in readings {
     packet = sender.send(reading.bytes())
     if radio.carries_next() {
       receiver.receive(packet, event => record(event, now, edit fates))
     }
 
-    // The cab's own clock keeps the deadlines while the radio is silent.
-    receiver.expire(now, event => record(event, now, edit fates))
+    timer.tick(edit receiver, event => record(event, now, edit fates))
   }
 
   var now = readings.size
