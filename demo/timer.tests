@@ -1,4 +1,5 @@
 import packetrepair { Code, Sender }
+import random
 
 // How each payload fared, and the tick on which that was reported.
 data Report { was_intact: Bool, tick: Int }
@@ -41,4 +42,27 @@ fn listen(code: Code, times: [Int]) -> Outcome {
 test "a pause of 10 ticks costs 6 packets, and no more" {
   outcome = listen(Code.new(2, 4, 11), List.filled_by(1000, n => if n < 100 { n } else { n + 10 }))
   expect outcome.missing() == [100, 101, 102, 103, 104, 105] and outcome.too_old == 6
+}
+
+// Each pause is over before the next, and the first packet may be a long time coming.
+test "any pause costs only as many packets as it outlasts the delay by" (seed: u32) {
+  var rng = random.new(seed)
+  delay = 1 + rng.below(70)
+  var times: List<Int> = [rng.below(200)], overdue = List<(Int, Int)>()
+  for _ in 0..3 {
+    (pause, last_time) = (rng.below(3 * delay), times[times.size - 1])
+    for i in 0..pause - delay { overdue.push((times.size + i, last_time + 1 + i + delay)) }
+    for i in 0..=pause + rng.below(20) { times.push(last_time + 1 + pause + i) }
+  }
+
+  // Each of those is reported in the silence, as its deadline passes.
+  outcome = listen(Code.new(1 + rng.below(delay), delay, 11), times)
+  expect outcome.missing().map(n => (n, outcome.reports[n].tick)) == overdue
+  expect outcome.too_old == overdue.size
+}
+
+test "a cab whose clock runs fast or slow loses nothing" {
+  ticks_per_100 = each(50, 98, 100, 102, 200)
+  outcome = listen(Code.new(2, 4, 11), List.filled_by(1000, n => n * ticks_per_100 / 100))
+  expect outcome.missing().is_empty() and outcome.too_old == 0
 }
