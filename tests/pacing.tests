@@ -265,3 +265,46 @@ test "if the least lag has the jitter to spare too, promised bursts are still re
     List.filled_by(count, n => if n % round < settings.burst { "{n} repaired" } else { "{n}" })
   expect play_out(cab, arrivals) == expected + ["ended"]
 }
+
+// The cab takes `extra` more ticks than there are packets in each `period`, or fewer if that's
+// negative. The phase says when they come.
+data Drift { extra: Int, period: Int, phase: Int = 0 }
+
+// The tick that follows a time on the sender's clock.
+fn Drift.tick_at(self, time: Int) -> Int { (time * (@period + @extra) + @phase) / @period }
+
+// Plays a stream that has the worst promised loss. `delay_of` gives each packet's delay.
+fn play_drifting(
+  settings: Settings,
+  count: Size,
+  lags: (Int, Int),
+  drift: Drift,
+  delay_of: fn(Int) -> Int,
+) -> List<Text> {
+  cab = Cab.new(settings, count, lags.0, lags.1)
+  var arrivals = List<List<Int>>(), time = 0
+  for n in 0..cab.packets.size {
+    time = max(time, n + delay_of(n))
+    if n % (settings.burst + settings.span()) >= settings.burst {
+      arrive_at(edit arrivals, drift.tick_at(time), n)
+    }
+  }
+
+  play_out(cab, arrivals)
+}
+
+fn count_missing(answers: [Text]) -> Int { answers.count(answer => answer.contains("missing")) }
+
+// README.md's advice, for a cab that takes up to `extra` more ticks in `burst + jitter + 1`
+// packets.
+fn advised_least_lag(settings: Settings, jitter: Int, _extra: Int) -> Int {
+  settings.span() + jitter
+}
+
+test "the advised lags lose no repair if the cab has an extra tick for every 50 packets" {
+  settings = Settings { burst: 2, delay: 4, max_payload: 11 }
+  least = advised_least_lag(settings, 0, 1)
+  answers =
+    play_drifting(settings, 1000, (least, least + 2), Drift { extra: 1, period: 50 }, _ => 0)
+  expect count_missing(answers) == 0 and answers.size == 1001
+}
