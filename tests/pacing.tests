@@ -308,3 +308,32 @@ test "the advised lags lose no repair if the cab has an extra tick for every 50 
     play_drifting(settings, 1000, (least, least + 2), Drift { extra: 1, period: 50 }, _ => 0)
   expect count_missing(answers) == 0 and answers.size == 1001
 }
+
+test "the advised lags repair every promised burst, with any drift that they cover" (seed: u32) {
+  var rng = random.new(seed)
+  settings = any_settings(edit rng)
+  (jitter, extra) = (if rng.chance(0.5) { 0 } else { rng.below(12) }, 1 + rng.below(3))
+  least = advised_least_lag(settings, jitter, extra)
+
+  // Half of the cabs are as fast as the advice allows.
+  period = settings.burst + jitter + 1 + (if rng.chance(0.5) { 0 } else { rng.below(60) })
+  drift = Drift { extra, period, phase: rng.below(period) }
+  answers = play_drifting(settings, 200, (least, least + jitter), drift, _ => {
+    if rng.chance(0.2) { rng.below(2) * jitter } else { 0 }
+  })
+
+  round = settings.burst + settings.span()
+  expected =
+    List.filled_by(200, n => if n % round < settings.burst { "{n} repaired" } else { "{n}" })
+  expect answers == expected + ["ended"]
+}
+
+test "a cab that's slow has skips, but nothing missing" (seed: u32) {
+  var rng = random.new(seed)
+  settings = any_settings(edit rng)
+  (jitter, period) = (rng.below(4), 2 + rng.below(10))
+  least = advised_least_lag(settings, jitter, 0)
+  drift = Drift { extra: -1, period, phase: rng.below(period) }
+  answers = play_drifting(settings, 300, (least, least + jitter), drift, _ => rng.below(jitter + 1))
+  expect count_missing(answers) == 0 and answers.any(answer => answer.starts_with("skipped"))
+}
