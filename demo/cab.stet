@@ -28,6 +28,8 @@ fn arrival_times(count: Size, trouble: Trouble) -> List<Int> {
 
 pub fn ride(code: Code, readings: [Reading], trouble: Trouble) -> Ride {
   stream_id = u32(Random.below(1 << 32))
+
+  // This cab keeps time with the sender. One with a clock of its own needs one more, for drift.
   least_lag = code.clean_gap() + trouble.jitter_ms
   var sender = Sender.new(code, stream_id)
   var player = Player.new(code, stream_id, least_lag, most_lag: least_lag + trouble.jitter_ms)

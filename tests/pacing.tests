@@ -295,10 +295,9 @@ fn play_drifting(
 
 fn count_missing(answers: [Text]) -> Int { answers.count(answer => answer.contains("missing")) }
 
-// README.md's advice, for a cab that takes up to `extra` more ticks in `burst + jitter + 1`
-// packets.
-fn advised_least_lag(settings: Settings, jitter: Int, _extra: Int) -> Int {
-  settings.span() + jitter
+// README.md's advice, for a cab that takes up to `extra` more ticks in `jitter + 1` packets.
+fn advised_least_lag(settings: Settings, jitter: Int, extra: Int) -> Int {
+  settings.span() + jitter + extra
 }
 
 test "the advised lags lose no repair if the cab has an extra tick for every 50 packets" {
@@ -316,7 +315,7 @@ test "the advised lags repair every promised burst, with any drift that they cov
   least = advised_least_lag(settings, jitter, extra)
 
   // Half of the cabs are as fast as the advice allows.
-  period = settings.burst + jitter + 1 + (if rng.chance(0.5) { 0 } else { rng.below(60) })
+  period = jitter + 1 + (if rng.chance(0.5) { 0 } else { rng.below(60) })
   drift = Drift { extra, period, phase: rng.below(period) }
   answers = play_drifting(settings, 200, (least, least + jitter), drift, _ => {
     if rng.chance(0.2) { rng.below(2) * jitter } else { 0 }
@@ -326,6 +325,18 @@ test "the advised lags repair every promised burst, with any drift that they cov
   expected =
     List.filled_by(200, n => if n % round < settings.burst { "{n} repaired" } else { "{n}" })
   expect answers == expected + ["ended"]
+}
+
+test "a little more drift than they cover can cost a repair" {
+  settings = Settings { burst: 4, delay: 4, max_payload: 11 }
+  jitter = each(0, 3)
+  least = advised_least_lag(settings, jitter, 1)
+  drift = Drift { extra: 23, period: 21 * (jitter + 1) }
+  answers = play_drifting(settings, 1000, (least, least + jitter), drift, n => {
+    if n % 5 == 0 { jitter } else { 0 }
+  })
+
+  expect count_missing(answers) > 0
 }
 
 test "a cab that's slow has skips, but nothing missing" (seed: u32) {
