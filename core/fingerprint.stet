@@ -30,9 +30,9 @@ pub inline fn of(identity: u32, sequence: u64, payload: [u8]) -> u32 {
     state = absorb_stripes(key, payload[..at])
   }
 
-  while at + 16 < size {
-    state = absorb(state, key, payload, at)
-    at += 16
+  for pair in 0..3 {
+    if at + 16 * pair + 16 >= size { break }
+    state = absorb(state, key, payload, at + 16 * pair)
   }
 
   // The last two words may overlap each other, or those before them.
