@@ -301,6 +301,8 @@ pub inline fn Receiver.receive(edit self, bytes: [u8], listener: fn(Event)) fail
       }
     }
 
+    // The proof that no packet crashes a player needs this, to rule out the eager window's guards.
+    prove if (old @code).delay <= solver.max_delay { @window is :lazy(_) }
     tell(:repaired(sequence, wire.payload_in(@window.frame(sequence), payload_size)), listener)
   }
 
