@@ -171,10 +171,9 @@ fn Sender.encode_any(edit self, payload: [u8]) -> Size {
     proof_only(stream),
   )
   check = wire.frame_check(@identity, @next_sequence, payload)
-  prove payload.size + 5 <= @code.frame_size() <= @frames.slot_size
   @frames.edit_slot(@next_sequence, frame => wire.write_frame(edit frame, check, payload))
   proof {
-    prove wire.is_frame(@frames.held(@next_sequence), check, payload)
+    // The slot now has this payload's frame, and the others are as they were.
     holds_payload(@frames, stream, @next_sequence)
     takes_frame(old @frames, @frames, stream, @next_sequence, 0)
   }

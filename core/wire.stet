@@ -290,7 +290,6 @@ pub fn read_frame(frame: [u8], identity: u32, sequence: Sequence) -> [u8]? {
   if marker_at < checksum_size or frame[marker_at] != end_marker { return none }
   payload = frame[checksum_size..marker_at]
   check = frame_check(identity, sequence, payload)
-  proof loads_as_written(frame, check)
   if check == frame.load_be32(0) { payload } else { none }
 }
 

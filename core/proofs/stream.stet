@@ -230,13 +230,9 @@ proof fn same_packet(a: Stream, b: Stream, n: Int) {
   claim same_frame(a, b, n) and (n < 0 or a.parity(n) == b.parity(n))
 
   if n >= 0 {
+    // Both streams' payloads and parity can be read back from the one packet.
     packet_reads_back(a, n)
     packet_reads_back(b, n)
-  }
-
-  prove every at in 0..a.code.frame_size() { a.byte(n, at) == b.byte(n, at) } by {
-    unfold a.byte(n, at)
-    unfold b.byte(n, at)
   }
 }
 

@@ -55,12 +55,6 @@ proof fn parts_read_back(code: Code, identity: u32, header: u64, body: [u8], par
   loads_32(bytes, bytes.size - 4)
 }
 
-proof fn loads_as_written(frame: [u8], check: u32) {
-  require frame.size >= 4
-
-  claim (frame.load_be32(0) == check) == (frame[0..4] == big_endian_bytes(Int(check), 4))
-}
-
 proof fn last_byte_of_word(frame: [u8], start: Int) {
   require 0 <= start and start + 8 <= frame.size and frame.load_le64(start) != 0
 
