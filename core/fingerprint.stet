@@ -3,7 +3,7 @@
 // A repair XORs pieces of frames together, so this mustn't be a CRC or any other linear sum. To a
 // CRC, all fields that are followed by their own CRCs look alike, and so it would miss one being
 // XORed into another frame. This multiplies words together instead, in the manner of wyhash. It's
-// two or three times as fast as the xxh package, which matters since both ends sum every payload.
+// about twice as fast as the xxh package, which matters since both ends hash every payload.
 //
 // It's for accidents, and is no defense against an attacker.
 import arrays
@@ -17,7 +17,8 @@ const salts: [u64; 4] = [
   0x6978_0afe_da01_1c89,
 ]
 
-pub inline fn of(identity: u32, sequence: u64, payload: [u8]) -> u32 {
+// If this were inline, proofs that name it would have to assume that it returns.
+pub fn of(identity: u32, sequence: u64, payload: [u8]) -> u32 {
   claim never panics
   claim terminates
 
