@@ -6,7 +6,6 @@
 // about twice as fast as the xxh package, which matters since both ends hash every payload.
 //
 // It's for accidents, and is no defense against an attacker.
-import arrays
 import splitmix
 
 // These are arbitrary.
@@ -51,7 +50,7 @@ fn absorb_stripes(key: u64, stripes: [u8]) -> u64 {
   claim never panics
   claim terminates
 
-  var states = arrays.map(salts, salt => key ^ salt), at: Size = 0
+  var states = [key ^ salts[0], key ^ salts[1], key ^ salts[2], key ^ salts[3]], at: Size = 0
   while at + 64 <= stripes.size {
     for lane in 0..4 {
       states[lane] = absorb(states[lane], key, stripes, at + 16 * lane)
