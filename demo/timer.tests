@@ -66,3 +66,37 @@ test "a cab whose clock runs fast or slow loses nothing" {
   outcome = listen(Code.new(2, 4, 11), List.filled_by(1000, n => n * ticks_per_100 / 100))
   expect outcome.missing().is_empty() and outcome.too_old == 0
 }
+
+test "the timer reports an outage's losses as their deadlines pass, and costs no repair" {
+  code = Code.new(2, 4, 11)
+  var sender = Sender.new(code, 1), receiver = Receiver.new(code, 1), timer = Timer.new()
+  var intact = 0, log = List<Text>()
+  for now in 0..60 {
+    packet = sender.send("force")
+    if now is not 10 | 11 | 30..=39 {
+      receiver.receive(packet, event => {
+        if event is :intact(_, _) {
+          intact += 1
+        } else {
+          log.push("packet {now}: {describe(event)}")
+        }
+      })
+    }
+
+    timer.tick(edit receiver, event => log.push("tick {now}: {describe(event)}"))
+  }
+
+  expect log
+    == ["packet 14: repaired 10", "packet 15: repaired 11"]
+      + List.filled_by(6, i => "tick {34 + i}: 1 missing from {30 + i}")
+      + List.filled_by(4, i => "packet {40 + i}: 1 missing from {36 + i}")
+  expect intact == 48 and receiver.too_old == 0
+}
+
+fn describe(event: Event) -> Text {
+  match event {
+    :intact(n, _) => "intact {n}"
+    :repaired(n, _) => "repaired {n}"
+    :missing(gap) => "{gap.count} missing from {gap.first}"
+  }
+}

@@ -36,3 +36,12 @@ test "a payload that had already been repaired doesn't become intact" {
   cab.deliver([10])
   expect cab.run(34, 35) == "10 repaired"
 }
+
+test "with a long delay too, a late packet is played, and can complete the next one's repair" {
+  var cab = Cab.new(Settings { ..settings, delay: 64, stream_id: 1 }, 300, 200, 200)
+  _ = cab.run(0, 150, lost: [10, 11, 12])
+  cab.deliver([150, 10, 11, 12])
+  expect cab.tick() == "waiting"
+  _ = cab.run(151, 210)
+  expect cab.run(210, 213) == "10, 11 repaired, 12"
+}

@@ -1,10 +1,10 @@
 // A player, on streams whose every tick is written out.
-import packetrepair { BadLags, Code, Player }
+import packetrepair { BadLags, Code, Held, Player }
 
 import ./plain { Settings }
-import ./streams { Cab, Link }
+import ./streams { Cab, Link, text_payloads }
 
-const settings = Settings { burst: 2, delay: 4, max_payload: 11 }
+const settings = Settings { burst: 2, delay: 4, max_payload: 11, stream_id: 1 }
 
 const four_waits = "waiting, waiting, waiting, waiting"
 
@@ -18,6 +18,22 @@ test "a burst is repaired before its turn, and the stream then ends" {
   expect cab.held() == "7, from 0 ticks ago"
   expect cab.tick() == "ended" and cab.tick() == "ended"
   expect cab.held() == "7, from 2 ticks ago"
+}
+
+test "an empty payload is played and held like any other, even if it was repaired" {
+  var cab = Cab.of(settings, text_payloads(["force 0", "", "", "force 30"]), 5, 7)
+  expect cab.run(0, 6, lost: [2]) == "{four_waits}, waiting, 0"
+  expect cab.run(6, 8) == "1, 2 repaired"
+  expect cab.player.last_played() == Held { sequence: 2, payload: "", age: 0 }
+  expect cab.tick() == "3" and cab.tick() == "ended"
+}
+
+test "a player that joins late skips to the least lag, and holds nothing until it plays" {
+  var cab = Cab.new(settings, 1010, 5, 7)
+  expect cab.run(1000, 1001) == "skipped 995 from 0 and missing 995"
+  expect cab.run(1001, 1005) == "missing 996, missing 997, missing 998, missing 999"
+  expect cab.held() == "none"
+  expect cab.run(1005, 1006) == "1000"
 }
 
 test "nothing is missing or skipped when the sender pauses" {

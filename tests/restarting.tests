@@ -7,7 +7,7 @@ import random
 import xxh
 
 import ./plain { Settings }
-import ./streams { Link, code_for, send_all }
+import ./streams { Cab, Link, code_for, send_all, text_payloads }
 
 type Checksum =
   | crc32c
@@ -132,6 +132,23 @@ test "with one sender, such a reading is repaired" {
   }
 
   expect link.deliver(103) == "intact 103, repaired 100"
+}
+
+test "a player waits until the new sender's numbers have caught up with the old one's" {
+  settings = Settings { burst: 2, delay: 4, max_payload: 11, stream_id: 1 }
+  var cab = Cab.of(settings, text_payloads(List.filled_by(100, n => "old {n}")), 5, 7)
+  _ = cab.run(0, 100)
+
+  // Packet n now arrives just before tick 100 + n, and the old sender's last are still to be
+  // played.
+  restarted = text_payloads(List.filled_by(200, n => "new {n}"))
+  cab.packets = send_all(settings, restarted)
+  expect cab.run(0, 5) == "95, 96, 97, 98, 99"
+  for n in 5..105 { expect cab.run(n, n + 1) == "waiting" }
+  expect cab.held() == "99, from 100 ticks ago"
+
+  cab.payloads = restarted
+  for n in 105..200 { expect cab.run(n, n + 1) == "{n - 5}" }
 }
 
 // The receiver decodes in another way from a delay of 64 on.

@@ -8,6 +8,8 @@ pub fn code_for(settings: Settings) -> Code {
   Code.new(settings.burst, settings.delay, settings.max_payload)
 }
 
+pub fn text_payloads(texts: [Text]) -> List<List<u8>> { texts.map(text => copy text.bytes) }
+
 // Half of them are of the largest size, so that every symbol of a frame matters.
 pub fn random_payloads(settings: Settings, count: Size, seed: Int = 1) -> List<List<u8>> {
   var rng = random.new(seed)
@@ -62,7 +64,10 @@ pub fn describe(event: Event, payloads: [List<u8>]) -> Text {
 pub type Cab { pub payloads: List<List<u8>>, pub packets: List<List<u8>>, pub player: Player }
 
 pub fn Cab.new(settings: Settings, count: Size, least_lag: Int, most_lag: Int) -> Cab {
-  payloads = random_payloads(settings, count)
+  Cab.of(settings, random_payloads(settings, count), least_lag, most_lag)
+}
+
+pub fn Cab.of(settings: Settings, payloads: [List<u8>], least_lag: Int, most_lag: Int) -> Cab {
   player = Player.new(code_for(settings), settings.stream_id, least_lag, most_lag)
   Cab { payloads, packets: send_all(settings, payloads), player }
 }
