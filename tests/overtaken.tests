@@ -13,6 +13,13 @@ test "a packet that came before its turn is played, however many overtook it" {
   expect cab.run(34, 37) == "10, 11, 12"
 }
 
+test "a long lag gives a packet until its turn" {
+  // Packet 1 arrives intact before its turn, but after packet 5.
+  var cab = Cab.new(settings, 20, 10, 10)
+  cab.deliver([0, 4, 5, 6, 1, 2, 3, 10])
+  expect List.filled_by(5, _ => cab.tick()) == ["0", "1", "2 repaired", "3", "4"]
+}
+
 test "a receiver still reports that packet missing, and counts it" {
   var link = Link.new(settings, 60)
   for n in 0..10 { _ = link.deliver(n) }

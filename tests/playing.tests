@@ -128,13 +128,6 @@ test "a packet that disagrees about the stream's end is refused, and doesn't mov
   expect cab.run(4, 7) == "0, 1, 2" and cab.tick() == "ended"
 }
 
-test "a long lag gives a packet until its turn" {
-  // Packet 1 arrives intact before its turn, but after packet 5.
-  var cab = Cab.new(settings, 20, 10, 10)
-  cab.deliver([0, 4, 5, 6, 1, 2, 3, 10])
-  expect List.filled_by(5, _ => cab.tick()) == ["0", "1", "2 repaired", "3", "4"]
-}
-
 test "a packet that's in time, but long after its turn, doesn't displace a later one" {
   // Packets 0 and 6 share a slot of the backlog.
   var cab = Cab.new(Settings { burst: 1, delay: 40, max_payload: 0 }, 20, 5, 5)

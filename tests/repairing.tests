@@ -101,14 +101,3 @@ test "the same swap costs nothing with two packets to spare" {
   expect link.deliver(8) == "intact 8, repaired 4"
   expect link.deliver(7) == "intact 7, repaired 3"
 }
-
-test "a frame that's rebuilt from two streams with the same id isn't handed over" {
-  var link = Link.new(settings, 12)
-  restarted = send_all(settings, random_payloads(settings, 12, seed: 2))
-  for n in 0..4 {
-    link.receiver.receive(restarted[n], _ => {})
-  }
-
-  for n in 5..8 { expect link.deliver(n) == "intact {n}" }
-  expect link.deliver(8) == "intact 8, missing 4"
-}

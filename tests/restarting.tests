@@ -7,7 +7,7 @@ import random
 import xxh
 
 import ./plain { Settings }
-import ./streams { Cab, Link, code_for, send_all, text_payloads }
+import ./streams { Cab, Link, code_for, random_payloads, send_all, text_payloads }
 
 type Checksum =
   | crc32c
@@ -102,6 +102,18 @@ fn expect_only_sent(settings: Settings, before: [List<u8>], after: [List<u8>], l
   })
 
   expect reported == after.size
+}
+
+test "a frame that's rebuilt from two streams with the same id isn't handed over" {
+  settings = Settings { burst: 2, delay: 4, max_payload: 11 }
+  var link = Link.new(settings, 12)
+  restarted = send_all(settings, random_payloads(settings, 12, seed: 2))
+  for n in 0..4 {
+    link.receiver.receive(restarted[n], _ => {})
+  }
+
+  for n in 5..8 { expect link.deliver(n) == "intact {n}" }
+  expect link.deliver(8) == "intact 8, missing 4"
 }
 
 test "a reading that holds its own CRC-32C isn't repaired as a mix of two senders'" {
