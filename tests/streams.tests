@@ -8,6 +8,19 @@ pub fn code_for(settings: Settings) -> Code {
   Code.new(settings.burst, settings.delay, settings.max_payload)
 }
 
+// The receiver decodes in another way from a delay of 64 on.
+pub fn any_settings(edit rng: random.Rng) -> Settings {
+  delay = if rng.chance(0.85) { 1 + rng.below(16) } else { 60 + rng.below(10) }
+  max_payload = rng.below(if rng.chance(0.8) { 20 } else { 120 })
+  Settings { burst: 1 + rng.below(min(delay, 12)), delay, max_payload }
+}
+
+// Either lag may be shorter or longer than the delay.
+pub fn any_lags(edit rng: random.Rng, settings: Settings) -> (Int, Int) {
+  least = settings.span() + (if rng.chance(0.5) { 0 } else { rng.below(2 * settings.delay) })
+  (least, least + (if rng.chance(0.3) { 0 } else { rng.below(2 * settings.delay) }))
+}
+
 pub fn text_payloads(texts: [Text]) -> List<List<u8>> { texts.map(text => copy text.bytes) }
 
 // Half of them are of the largest size, so that every symbol of a frame matters.
