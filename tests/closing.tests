@@ -1,6 +1,7 @@
 import packetrepair { Receiver, Refusal }
 import random
 
+import ./links { Bursts, worst_promised }
 import ./plain { Settings }
 import ./streams { Link, code_for, describe }
 
@@ -89,14 +90,12 @@ test "a longer loss that takes every closing packet leaves the stream's end unkn
   expect link.receiver.length is none and not link.receiver.is_done()
 }
 
-// The link loses `length` packets and then carries `gap`, over and over. That's tried from each
-// place in the round, so a burst meets the stream's end in every way that it can.
-fn expect_done_after_bursts(code_settings: Settings, count: Size, length: Int, gap: Int) {
+fn expect_done_after_bursts(code_settings: Settings, count: Size, pattern: Bursts) {
   packets = Link.new(code_settings, count).packets
-  for phase in 0..length + gap {
+  for bursts in pattern.at_each_phase() {
     var receiver = Receiver.new(code_for(code_settings), code_settings.stream_id)
     for n, packet in packets {
-      if (n + phase) % (length + gap) < length { continue }
+      if bursts.loses(n) { continue }
       receiver.receive(packet, event => { expect event is not :missing(_) })
     }
 
@@ -112,8 +111,9 @@ test "if every loss is a promised burst, the receiver is done with no timer" (se
     burst = 1 + rng.below(delay)
     drawn = Settings { burst, delay, max_payload: rng.below(2 * delay) }
     count = if rng.chance(0.1) { 0 } else { rng.below(3 * delay) }
-    expect_done_after_bursts(drawn, count, burst, drawn.span())
-    expect_done_after_bursts(drawn, count, 1 + rng.below(burst), drawn.span() + rng.below(3))
+    expect_done_after_bursts(drawn, count, worst_promised(drawn))
+    milder = Bursts { length: 1 + rng.below(burst), gap: drawn.span() + rng.below(3) }
+    expect_done_after_bursts(drawn, count, milder)
   }
 }
 

@@ -1,27 +1,18 @@
 // A player on a steady link, whose every loss is a burst that the code promises to repair.
 import random
 
+import ./links { Bursts, worst_promised }
 import ./plain { Settings }
 import ./streams { Cab, any_lags, any_settings }
 
-// The link loses `length` packets and then carries `gap`, over and over. That's tried from each
-// place in the round, so a burst meets the stream's start and its end in every way that it can.
-fn expect_steady(settings: Settings, count: Size, least: Int, most: Int, length: Int, gap: Int) {
-  for phase in 0..length + gap {
+fn expect_steady(settings: Settings, count: Size, least: Int, most: Int, pattern: Bursts) {
+  for bursts in pattern.at_each_phase() {
     var cab = Cab.new(settings, count, least, most)
     for now in 0..=least + count {
-      if now < cab.packets.size and (now + phase) % (length + gap) >= length { cab.deliver([now]) }
+      if now < cab.packets.size and not bursts.loses(now) { cab.deliver([now]) }
       n = now - least
       expect cab.tick()
-        == if n < 0 {
-          "waiting"
-        } else if n == count {
-          "ended"
-        } else if (n + phase) % (length + gap) < length {
-          "{n} repaired"
-        } else {
-          "{n}"
-        }
+        == if n < 0 { "waiting" } else if n == count { "ended" } else { bursts.answer(n) }
     }
   }
 }
@@ -33,11 +24,12 @@ test "if every loss is a promised burst, every tick plays the next payload" (see
     burst = 1 + rng.below(delay)
     settings = Settings { burst, delay, max_payload: rng.below(2 * delay) }
     (count, gap) = (1 + rng.below(2 * delay), settings.span())
-    expect_steady(settings, count, gap, gap, burst, gap)
+    expect_steady(settings, count, gap, gap, worst_promised(settings))
 
     least = gap + rng.below(delay)
     most = least + rng.below(delay)
-    expect_steady(settings, count, least, most, 1 + rng.below(burst), gap + rng.below(3))
+    milder = Bursts { length: 1 + rng.below(burst), gap: gap + rng.below(3) }
+    expect_steady(settings, count, least, most, milder)
   }
 }
 
@@ -46,15 +38,15 @@ test "if every loss is a promised burst, a change costs only its waits or one sk
   var rng = random.new(seed)
   for restlessness in [0.02, 0.1, 0.9] {
     settings = any_settings(edit rng)
-    (count, round) = (1 + rng.below(200), settings.burst + settings.span())
-    phase = rng.below(round)
+    (count, worst) = (1 + rng.below(200), worst_promised(settings))
+    bursts = Bursts { ..worst, phase: rng.below(worst.round()) }
     (least, most) = any_lags(edit rng, settings)
     var cab = Cab.new(settings, count, least, most)
 
     // Each payload is played `lag` ticks after it's sent, once `waits` ticks have passed.
     var lag = least, waits = least, next = 0, now = 0
     while next < count {
-      if now < cab.packets.size and (now + phase) % round >= settings.burst { cab.deliver([now]) }
+      if now < cab.packets.size and not bursts.loses(now) { cab.deliver([now]) }
       var expected = ""
       if rng.chance(restlessness) {
         (new_least, new_most) = any_lags(edit rng, settings)
@@ -76,12 +68,7 @@ test "if every loss is a promised burst, a change costs only its waits or one sk
         expected += "waiting"
         waits -= 1
       } else {
-        expected += if (next + phase) % round < settings.burst {
-          "{next} repaired"
-        } else {
-          "{next}"
-        }
-
+        expected += bursts.answer(next)
         next += 1
       }
 

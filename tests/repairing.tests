@@ -1,5 +1,6 @@
 import packetrepair { Receiver }
 
+import ./links { Bursts }
 import ./plain { Settings }
 import ./streams { Link, code_for, random_payloads, send_all }
 
@@ -15,13 +16,13 @@ test "a burst is rebuilt as parity arrives" {
 
 // Loses `length` packets out of every `length + clean_gap`, and expects each to be handed over in
 // time. The gap is the shortest that's promised, and the first burst has nothing before it.
-fn expect_bursts_repaired(code_settings: Settings, length: Int, bursts: Int) {
+fn expect_bursts_repaired(code_settings: Settings, length: Int, rounds: Int) {
   code = code_for(code_settings)
-  period = length + code.clean_gap()
-  payloads = random_payloads(code_settings, bursts * period)
+  bursts = Bursts { length, gap: code.clean_gap() }
+  payloads = random_payloads(code_settings, rounds * bursts.round())
   var receiver = Receiver.new(code, code_settings.stream_id), handed_over = Set<Int>()
   for now, packet in send_all(code_settings, payloads) {
-    if now % period < length { continue }
+    if bursts.loses(now) { continue }
     receiver.receive(packet, event => {
       :intact(sequence, payload) | :repaired(sequence, payload) = event else panic("it's missing")
       expect payload == payloads[sequence] and not handed_over.has(sequence)
