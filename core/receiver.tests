@@ -3,6 +3,8 @@
 import codec
 import random
 
+import ../tests/links { Roughness, rough_link, steady_pace }
+import ../tests/plain { Settings }
 import ./sender { Sender }
 
 fn describe(event: Event) -> Text {
@@ -19,26 +21,15 @@ fn random_stream(edit rng: random.Rng, code: Code, count: Int) -> List<List<u8>>
   packets + sender.finish()
 }
 
-// The numbers of the packets that arrive, in order. Some are late, and some come twice.
-fn random_arrivals(edit rng: random.Rng, code: Code, count: Int) -> List<Int> {
+// The numbers of the packets that arrive, in order. The windows could differ in the order of their
+// repairs, so there's less loss with a longer delay, to leave plenty that can be repaired. Whatever
+// the delay, an outage or a late packet may outlast the 128 numbers that a History remembers.
+fn random_arrivals(edit rng: random.Rng, code: Code, count: Size) -> List<Int> {
+  settings = Settings { burst: code.burst, delay: code.delay, max_payload: code.max_payload }
   loss = 2.0 * rng.float() / F64(code.delay + 2)
   disorder = if rng.chance(0.5) { 0.2 * rng.float() } else { 0.0 }
-  var timed = List<(Int, Int)>(), n = 0
-  while n < count {
-    if rng.chance(loss) {
-      n += 1 + rng.below(if rng.chance(0.03) { 200 } else { code.burst + 1 })
-      continue
-    }
-
-    for _ in 0..(if rng.chance(0.03) { 2 } else { 1 }) {
-      longest = if rng.chance(0.1) { 200 } else { code.delay + 2 }
-      timed.push((n + (if rng.chance(disorder) { rng.below(longest) } else { 0 }), n))
-    }
-
-    n += 1
-  }
-
-  timed.sorted_by(item => item.0).map(item => item.1)
+  roughness = Roughness { loss, outages: 0.03, disorder, longest: 200 }
+  rough_link(edit rng, settings, steady_pace(count), roughness).join([])
 }
 
 fn expect_same_events(edit rng: random.Rng, code: Code) {

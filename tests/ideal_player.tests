@@ -1,37 +1,17 @@
 // Compares a player with an ideal one, on links that are worse than the code promises to survive.
 import random
 
-import ./links { arrive_at }
+import ./links { Arrivals, Roughness, rough_link, uneven_pace }
 import ./plain { IdealPlayer, Settings }
 import ./streams { Cab, any_lags, any_settings }
 
-// For each tick, the packets that arrive before it. The link loses, delays and repeats packets, and
-// the sender pauses and hurries.
-fn rough_arrivals(edit rng: random.Rng, settings: Settings, count: Int) -> List<List<Int>> {
+// A player's answers depend on when packets come, and not just on their order, so here the sender
+// pauses and hurries.
+fn rough_arrivals(edit rng: random.Rng, settings: Settings, count: Size) -> Arrivals {
   (loss, disorder) = (0.2 * rng.float(), 0.3 * rng.float())
-  longest = 4 * settings.delay
-  var arrivals = List<List<Int>>(), now = rng.below(3), hurried = 0, lost = 0
-  for n in 0..count {
-    if rng.chance(0.02) { now += rng.below(longest) }
-    if rng.chance(0.03) { hurried = rng.below(longest) }
-    if hurried > 0 { hurried -= 1 } else { now += 1 }
-    if lost == 0 and rng.chance(loss) {
-      lost = 1 + rng.below(if rng.chance(0.1) { longest } else { settings.burst })
-    }
-
-    if lost > 0 {
-      lost -= 1
-      continue
-    }
-
-    for _ in 0..(if rng.chance(0.05) { 2 } else { 1 }) {
-      latest = if rng.chance(0.2) { longest } else { settings.delay + 3 }
-      time = now + (if rng.chance(disorder) { rng.below(latest) } else { 0 })
-      arrive_at(edit arrivals, time, n)
-    }
-  }
-
-  arrivals
+  roughness = Roughness { loss, outages: 0.1, disorder, longest: 4 * settings.delay }
+  sent_at = uneven_pace(edit rng, count, roughness.longest)
+  rough_link(edit rng, settings, sent_at, roughness)
 }
 
 // There may be several changes in a row, and some are refused.

@@ -3,6 +3,7 @@
 import packetrepair { Event }
 import random
 
+import ./links { Roughness, rough_link, steady_pace }
 import ./plain { Ideal, Outcome, Settings }
 import ./streams { Link }
 
@@ -71,29 +72,22 @@ test "every pattern of loss in a short stream ends as well as it could" {
 }
 
 // Some links lose little and some lose most, and some have outages longer than the receiver's
-// window.
-fn random_steps(edit rng: random.Rng, settings: Settings, packet_count: Int) -> List<Step> {
+// window. A few packets are damaged, and a timer sometimes runs ahead.
+fn random_steps(edit rng: random.Rng, settings: Settings, packet_count: Size) -> List<Step> {
   loss = 0.3 * rng.float()
   disorder = if rng.chance(0.5) { 0.3 * rng.float() } else { 0.0 }
-  var timed = List<(Int, Step)>(), n = 0
-  while n < packet_count {
-    if rng.chance(loss) {
-      longest = if rng.chance(0.05) { 5 * settings.delay } else { settings.burst + 1 }
-      n += 1 + rng.below(longest)
-      continue
+  roughness = Roughness { loss, outages: 0.05, disorder, longest: 5 * settings.delay }
+  arrivals = rough_link(edit rng, settings, steady_pace(packet_count), roughness)
+  var steps = List<Step>()
+  for now, arrived in arrivals {
+    for n in arrived {
+      steps.push(if rng.chance(0.03) { :arrive_damaged(n) } else { :arrive(n) })
     }
 
-    for _ in 0..(if rng.chance(0.05) { 2 } else { 1 }) {
-      longest = if rng.chance(0.2) { 5 * settings.delay } else { settings.delay }
-      lateness = if rng.chance(disorder) { rng.below(longest + 2) } else { 0 }
-      timed.push((n + lateness, if rng.chance(0.03) { :arrive_damaged(n) } else { :arrive(n) }))
-    }
-
-    if rng.chance(0.05) { timed.push((n, :timer(n + rng.below(settings.delay + 2)))) }
-    n += 1
+    if rng.chance(0.05) { steps.push(:timer(now + rng.below(settings.delay + 2))) }
   }
 
-  timed.sorted_by(item => item.0).map(item => item.1)
+  steps
 }
 
 test "loss, disorder, duplicates, damage and timers end as well as they could" (seed: u32) {
