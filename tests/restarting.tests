@@ -7,7 +7,7 @@ import random
 import xxh
 
 import ./plain { Settings }
-import ./streams { Cab, Link, code_for, random_payloads, send_all, text_payloads }
+import ./streams { Cab, Link, any_settings, code_for, random_payloads, send_all, text_payloads }
 
 type Checksum =
   | crc32c
@@ -163,14 +163,6 @@ test "a player waits until the new sender's numbers have caught up with the old 
   for n in 105..200 { expect cab.run(n, n + 1) == "{n - 5}" }
 }
 
-// The receiver decodes in another way from a delay of 64 on.
-fn any_settings(edit rng: random.Rng) -> Settings {
-  delay = if rng.chance(0.95) { 1 + rng.below(10) } else { 60 + rng.below(10) }
-  max_payload = 8 + rng.below(if rng.chance(0.8) { 40 } else { 200 })
-  stream_id = u32(rng.below(1 << 32))
-  Settings { burst: 1 + rng.below(delay), delay, max_payload, stream_id }
-}
-
 fn any_layout(edit rng: random.Rng, checksum: Checksum) -> Layout {
   Layout {
     checksum,
@@ -196,7 +188,8 @@ test "whatever checksums the readings hold, a restart brings only bytes that wer
   set_time_limit(120s)
   var rng = random.new(seed)
   for checksum in Checksum.all {
-    settings = any_settings(edit rng)
+    // A reading has room for a force and a CRC-32.
+    settings = any_settings(edit rng, least_payload: 8)
     layout = any_layout(edit rng, checksum)
     stop = 1 + rng.below(2 * settings.delay)
     count = stop + 2 * settings.delay

@@ -8,11 +8,13 @@ pub fn code_for(settings: Settings) -> Code {
   Code.new(settings.burst, settings.delay, settings.max_payload)
 }
 
-// The receiver decodes in another way from a delay of 64 on.
-pub fn any_settings(edit rng: random.Rng) -> Settings {
+// Most codes are small. Some have delays around 64, from which the receiver decodes in another way,
+// and some have payloads that are too long for the quick paths.
+pub fn any_settings(edit rng: random.Rng, least_payload: Size = 0) -> Settings {
   delay = if rng.chance(0.85) { 1 + rng.below(16) } else { 60 + rng.below(10) }
-  max_payload = rng.below(if rng.chance(0.8) { 20 } else { 120 })
-  Settings { burst: 1 + rng.below(min(delay, 12)), delay, max_payload }
+  burst = 1 + rng.below(if rng.chance(0.5) { min(delay, 12) } else { delay })
+  max_payload = least_payload + rng.below([20, 20, 40, 40, 200][rng.below(5)])
+  Settings { burst, delay, max_payload, stream_id: u32(rng.below(1 << 32)) }
 }
 
 // Either lag may be shorter or longer than the delay.
