@@ -1,10 +1,10 @@
 // Times both ends on a few million packets, and checks every payload that's handed over.
 import packetrepair { Code, Event, Receiver, Sender }
-import random
+
+import ./noise { Noise }
 
 // The ends take turns by batches, so that each can be timed without keeping the whole stream.
 const batch_size = 1000
-const payload_variants = 1021
 
 data Usage {}
 
@@ -15,19 +15,11 @@ Usage is Shown {
 // The link loses `lost` packets, and then keeps `kept`, over and over.
 data Pattern { name: Str, lost: Int, kept: Int }
 
-// Each payload is a piece of this noise, so that making and checking one takes little of the time.
-type Payloads { noise: List<u8>, size: Size }
-
-fn Payloads.get(self, sequence: Int) -> [u8] {
-  start = sequence % payload_variants
-  @noise[start..start + @size]
-}
-
 type Tally { intact: Int = 0, repaired: Int = 0, missing: Int = 0 }
 
-fn Tally.add(edit self, event: Event, payloads: Payloads) {
+fn Tally.add(edit self, event: Event, noise: Noise) {
   if event is :intact(sequence, payload) | :repaired(sequence, payload) {
-    if payload != payloads.get(sequence) { panic("wrong data was handed over") }
+    if payload != noise.payload(sequence) { panic("wrong data was handed over") }
   }
 
   match event {
@@ -38,33 +30,29 @@ fn Tally.add(edit self, event: Event, payloads: Payloads) {
 }
 
 fn run(code: Code, count: Int, pattern: Pattern) {
-  var rng = random.new(1)
-  size = code.max_payload
-  payloads = Payloads { noise: rng.bytes(size + payload_variants), size }
+  noise = Noise.new(code.max_payload)
   var sender = Sender.new(code, 1), receiver = Receiver.new(code, 1)
   var batch = List<u8>(), tally = Tally {}, sending = 0s, receiving = 0s
   for first in 0..count by batch_size {
     end = min(first + batch_size, count)
     batch.clear()
     started = Clock.monotonic()
-    for n in first..end { batch.extend(sender.send(payloads.get(n))) }
+    for n in first..end { batch.extend(sender.send(noise.payload(n))) }
 
     sent = Clock.monotonic()
     packet_size = batch.size / (end - first)
     for n in first..end {
       if n % (pattern.lost + pattern.kept) < pattern.lost { continue }
-      receiver.receive(batch.chunk(n - first, packet_size), event => tally.add(event, payloads))
+      receiver.receive(batch.chunk(n - first, packet_size), event => tally.add(event, noise))
     }
 
     sending += sent - started
     receiving += Clock.monotonic() - sent
   }
 
-  for packet in sender.finish() {
-    receiver.receive(packet, event => tally.add(event, payloads))
-  }
+  for packet in sender.finish() { receiver.receive(packet, event => tally.add(event, noise)) }
 
-  receiver.finish(event => tally.add(event, payloads))
+  receiver.finish(event => tally.add(event, noise))
   if tally.intact + tally.repaired + tally.missing != count { panic("a packet had no event") }
 
   times = "send {time_each(sending, count)}, receive {time_each(receiving, count)}"

@@ -1,9 +1,8 @@
 // Times a sender and a player together, on the worst link that's promised. It panics unless every
 // tick from the least lag on plays the next payload, byte for byte.
 import packetrepair { Code, Player, Sender, Tick }
-import random
 
-const payload_variants = 1021
+import ./noise { Noise }
 
 data Usage {}
 
@@ -13,19 +12,16 @@ Usage is Shown {
   }
 }
 
-// Each payload is a piece of the noise, so that making and checking one takes little of the time.
-type Cab { noise: List<u8>, size: Size, played: Int = 0, repaired: Int = 0 }
-
-fn Cab.payload(self, sequence: Int) -> [u8] {
-  start = sequence % payload_variants
-  @noise[start..start + @size]
-}
+type Cab { noise: Noise, played: Int = 0, repaired: Int = 0 }
 
 fn Cab.check(edit self, tick: Tick, due: Int) {
   if tick.skipped is not none { panic("a payload was skipped") }
   if due < 0 and tick.answer is :waiting { return }
   :played(played) = tick.answer else panic("a tick played nothing")
-  if played.sequence != due or played.payload != @payload(due) { panic("wrong data was played") }
+  if played.sequence != due or played.payload != @noise.payload(due) {
+    panic("wrong data was played")
+  }
+
   @played += 1
   if played.was_repaired { @repaired += 1 }
 }
@@ -41,11 +37,10 @@ fn main() {
   round = code.burst + code.clean_gap()
 
   var sender = Sender.new(code, 1), player = Player.new(code, 1, least_lag, numbers[5])
-  var rng = random.new(1)
-  var cab = Cab { noise: rng.bytes(code.max_payload + payload_variants), size: code.max_payload }
+  var cab = Cab { noise: Noise.new(code.max_payload) }
   started = Clock.monotonic()
   for now in 0..count {
-    packet = sender.send(cab.payload(now))
+    packet = sender.send(cab.noise.payload(now))
     if now % round >= code.burst { player.receive(packet) }
     player.tick(tick => cab.check(tick, now - least_lag))
   }

@@ -1,16 +1,15 @@
 // Tries the main promise on every burst and delay that the lazy decoder serves, and on the first
 // few that the eager one does. That takes millions of packets, so test/bursts.sh builds this.
 import packetrepair { Code, Receiver, Sender }
-import random
+
+import ../bench/noise { Noise }
 
 const longest_delay = 66
-const payload_variants = 1021
 
 // Every third payload may be shorter. The rest are full, so that every symbol of a frame matters.
-fn payload_for(noise: [u8], code: Code, sequence: Int) -> [u8] {
-  start = sequence % payload_variants
+fn payload_for(noise: Noise, code: Code, sequence: Int) -> [u8] {
   size = if sequence % 3 == 0 { 7 * sequence % (code.max_payload + 1) } else { code.max_payload }
-  noise[start..start + size]
+  noise.payload(sequence)[..size]
 }
 
 // Whether each packet is lost. There's a burst of each length, with the least gap that's promised
@@ -26,7 +25,7 @@ fn losses_for(code: Code) -> List<Bool> {
   is_lost
 }
 
-fn check_bursts(noise: [u8], code: Code) {
+fn check_bursts(noise: Noise, code: Code) {
   settings = "burst {code.burst}, delay {code.delay}, max_payload {code.max_payload}"
   is_lost = losses_for(code)
   var sender = Sender.new(code, 1), receiver = Receiver.new(code, 1)
@@ -48,8 +47,7 @@ fn check_bursts(noise: [u8], code: Code) {
 }
 
 fn main() {
-  var rng = random.new(1)
-  noise = rng.bytes(payload_variants + 5 * longest_delay)
+  noise = Noise.new(5 * longest_delay)
   for delay in 1..=longest_delay {
     for burst in 1..=delay {
       // The fewest symbols, a symbol of 1 or of 5 bytes for each packet of the delay, and a frame

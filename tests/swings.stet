@@ -1,29 +1,22 @@
 // Swings a player between the shortest and the longest lags of the largest codes, on the worst link
 // that's promised. That takes millions of packets, so test/swings.sh builds this.
 import packetrepair { Code, Player, Sender }
-import random
 
-const payload_variants = 1021
+import ../bench/noise { Noise }
 
-type Rig { code: Code, sender: Sender, player: Player, noise: List<u8>, sent: Int = 0 }
+type Rig { code: Code, sender: Sender, player: Player, noise: Noise, sent: Int = 0 }
 
 fn Rig.new(code: Code, most_lag: Int) -> Rig {
-  var rng = random.new(1)
   Rig {
     code,
     sender: Sender.new(code, 1),
     player: Player.new(code, 1, code.clean_gap(), most_lag),
-    noise: rng.bytes(code.max_payload + payload_variants),
+    noise: Noise.new(code.max_payload),
   }
 }
 
-fn payload_for(noise: [u8], sequence: Int) -> [u8] {
-  start = sequence % payload_variants
-  noise[start..start + noise.size - payload_variants]
-}
-
 fn Rig.send(edit self) {
-  packet = @sender.send(payload_for(@noise, @sent))
+  packet = @sender.send(@noise.payload(@sent))
   if @sent % (@code.burst + @code.clean_gap()) >= @code.burst { @player.receive(packet) }
   @sent += 1
 }
@@ -43,7 +36,7 @@ fn Rig.play(edit self, lag: Int, skipped: Int = 0) {
   @player.tick(tick => {
     if (tick.skipped?.count else 0) != skipped { panic("the wrong count was skipped") }
     :played(played) = tick.answer else panic("a tick played nothing")
-    if played.sequence != due or played.payload != payload_for(@noise, due) {
+    if played.sequence != due or played.payload != @noise.payload(due) {
       panic("wrong data was played")
     }
   })
