@@ -1,6 +1,6 @@
 // A burst that the code promises to repair. It's only for claims and proofs.
 import ./stream { Stream }
-import ./wire { Packet, check_of }
+import ./wire { Packet, fingerprint_of }
 
 // The link loses the packets in `first..end` of a stream, and carries the clean gap on each side.
 pub spec data Burst { stream: Stream, first: Int, end: Int }
@@ -28,9 +28,9 @@ pub spec fn Burst.is_next(self, newest: Int, n: Int) -> Bool {
 pub spec fn Burst.has_packet(self, packet: Packet) -> Bool {
   (n, payloads) = (packet.sequence, @stream.payloads)
   packet.parity == @stream.parity(n) and match packet.body {
-    :payload(payload, check) => n < payloads.size
+    :payload(payload, fingerprint) => n < payloads.size
       and payload == payloads[n]
-      and check == check_of(@stream.identity, n, payload)
+      and fingerprint == fingerprint_of(@stream.identity, n, payload)
     :closing(length) => length == payloads.size and length <= n
   }
 }

@@ -1,4 +1,5 @@
-// CRC-32C, for bytes that may be so few that a call to std's would cost more than the sum does.
+// A packet's checksum, which is a CRC-32C. Its bytes may be so few that a call to std's would cost
+// more than the work does.
 import crc { Crc, crc32c_of }
 
 part proofs/checksum

@@ -21,7 +21,7 @@
 // The format has 16 bits for each setting.
 pub const max_setting = 65_535
 
-// What a frame adds to its payload: a check, and a byte that marks the payload's end.
+// What a frame adds to its payload: a fingerprint, and a byte that marks the payload's end.
 pub const frame_overhead = 5
 
 // The limit on `delay * (max_payload + frame_overhead)`, which each end's memory follows. Settings

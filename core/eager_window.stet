@@ -115,8 +115,8 @@ pub fn EagerWindow.add(edit self, packet: Packet) {
 
   sequence = packet.sequence
   if sequence > @newest { @advance_to(packet) }
-  if packet.body is :payload(payload, check) and sequence >= @oldest() {
-    @add_frame(sequence, payload, check)
+  if packet.body is :payload(payload, fingerprint) and sequence >= @oldest() {
+    @add_frame(sequence, payload, fingerprint)
   }
 
   // Parity only helps earlier packets, and those before an old packet are past their deadlines.
@@ -155,9 +155,9 @@ fn EagerWindow.clear(edit self, sequence: Sequence, unknowns: u16) {
   @frames.chunk(slot, @code.frame_size()).fill(0)
 }
 
-fn EagerWindow.add_frame(edit self, sequence: Sequence, payload: [u8], check: u32) {
+fn EagerWindow.add_frame(edit self, sequence: Sequence, payload: [u8], fingerprint: u32) {
   slot = @slot_of(sequence)
-  wire.write_frame(edit @frames.chunk(slot, @code.frame_size()), check, payload)
+  wire.write_frame(edit @frames.chunk(slot, @code.frame_size()), fingerprint, payload)
   if @slots[slot].unknowns == 0 { return }
 
   // The packet was overtaken, so equations may be waiting for its symbols.

@@ -1,4 +1,4 @@
-// The check that goes in a frame, which tells a rebuilt payload from a mix of several.
+// A frame's fingerprint, which tells a rebuilt payload from a mix of several.
 //
 // A repair XORs pieces of frames together, so this mustn't be a CRC or any other linear sum. To a
 // CRC, all fields that are followed by their own CRCs look alike, and so it would miss one being

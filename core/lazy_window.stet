@@ -137,31 +137,33 @@ inline fn LazyWindow.store(edit self, packet: Packet, first_open: Boundary) {
       slot[frame_size..frame_size + packet.parity.size].copy_from(packet.parity)
     }
 
-    if packet.body is :payload(payload, check) {
-      wire.write_frame(edit slot[..frame_size], check, payload)
+    if packet.body is :payload(payload, fingerprint) {
+      wire.write_frame(edit slot[..frame_size], fingerprint, payload)
     }
   })
 }
 
 // Stores the payload of a short packet that's next in order.
-pub inline fn LazyWindow.add_next(edit self, sequence: Sequence, payload: [u8], check: u32) {
+pub inline fn LazyWindow.add_next(edit self, sequence: Sequence, payload: [u8], fingerprint: u32) {
   require payload.size <= max_short
   proved require sequence == @newest + 1 and short_wire.has_short_packets(@code)
 
   claim never panics
   claim @newest == sequence and @is_idle() == (old self).is_idle()
   claim every burst: Burst {
-    if (old self).expects(burst, sequence, 0) and is_payload_of(burst, sequence, payload, check) {
+    if (old self).expects(burst, sequence, 0)
+        and is_payload_of(burst, sequence, payload, fingerprint) {
       @only_lacks_parity(burst)
     }
   }
 
   @newest = sequence
-  short_wire.write_frame(edit @slots.slot(@slots.place(sequence)), check, payload)
+  short_wire.write_frame(edit @slots.slot(@slots.place(sequence)), fingerprint, payload)
   proof ring.rounded_slot_is_whole(@slots, sequence)
 
   prove every burst: Burst {
-    if (old self).expects(burst, sequence, 0) and is_payload_of(burst, sequence, payload, check) {
+    if (old self).expects(burst, sequence, 0)
+        and is_payload_of(burst, sequence, payload, fingerprint) {
       @only_lacks_parity(burst)
     }
   } by {

@@ -40,8 +40,8 @@ spec fn is_news(event: Event, before: Ledger) -> Bool {
   }
 }
 
-// Whether the frame that was last read held this payload, with the right check for this number.
-spec fn passed_check(identity: u32, sequence: Sequence, payload: [u8]) -> Bool {
+// Whether the frame that was last read held this payload, with this number's fingerprint.
+spec fn matched_fingerprint(identity: u32, sequence: Sequence, payload: [u8]) -> Bool {
   last wire.read_frame(_, identity, sequence) returned some(found) and found == payload
 }
 
@@ -233,7 +233,7 @@ pub inline fn Receiver.receive(edit self, bytes: [u8], listener: fn(Event)) fail
     match event {
       :intact(n, payload) => is_payload and n == number and payload == body_of(bytes, old @code)
       :repaired(n, payload) =>
-        payload.size <= (old @code).max_payload and passed_check(old @identity, n, payload)
+        payload.size <= (old @code).max_payload and matched_fingerprint(old @identity, n, payload)
       :missing(gap) => gap.count > 0 and gap.first + gap.count - 1 + (old @code).delay <= number
     }
   } except [listener]
@@ -360,7 +360,7 @@ inline fn Receiver.accept_next(
 
   if not short_wire.matches_checksum(bytes, size, parity_size, @identity) { return none }
   payload = bytes[header_size..header_size + size]
-  window.add_next(sequence, payload, wire.frame_check(@identity, sequence, payload))
+  window.add_next(sequence, payload, wire.frame_fingerprint(@identity, sequence, payload))
   sequence
 }
 
@@ -433,7 +433,8 @@ fn Receiver.admit(edit self, bytes: [u8]) -> Packet fails Refusal {
 
   claim if succeeds {
     result.parity == wire.parity_of(bytes, @code) and match result.body {
-      :payload(payload, check) => check == wire.check_of(@identity, result.sequence, payload)
+      :payload(payload, fingerprint) =>
+        fingerprint == wire.fingerprint_of(@identity, result.sequence, payload)
       :closing(length) => @length == length
     }
   }
@@ -474,8 +475,8 @@ fn Receiver.take_in(edit self, packet: Packet) -> Bool {
   is_wanted
 }
 
-// The number and size of the next rebuilt payload, which is now to be handed over. A frame that
-// fails its check is still awaited, so it's reported missing when it's due.
+// The number and size of the next rebuilt payload, which is now to be handed over. A frame with
+// the wrong fingerprint is still awaited, so it's reported missing when it's due.
 fn Receiver.next_repaired(edit self) -> (Sequence, Size)? {
   claim @window.newest() == (old @window).newest() and @length == old @length
   claim if result is some((sequence, size)) {
@@ -484,7 +485,7 @@ fn Receiver.next_repaired(edit self) -> (Sequence, Size)? {
       and handed_over(old @ledger, @ledger, sequence)
       and size <= @code.max_payload
       and size + 4 <= @window.frame(sequence).size
-      and passed_check(@identity, sequence, @window.frame(sequence)[4..4 + size])
+      and matched_fingerprint(@identity, sequence, @window.frame(sequence)[4..4 + size])
   } else {
     identical(@ledger, old @ledger) and @is_idle()
   }

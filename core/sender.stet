@@ -136,7 +136,8 @@ fn Sender.encode_short(edit self, payload: [u8]) -> Size {
   proof still_holds(@frames, @stream(), payload)
   place = @frames.place(@next_sequence)
   edit frame = @frames.slot(place)
-  start = short_wire.write_start(edit @packet, edit frame, @identity, @next_sequence, payload)
+  checksum_so_far =
+    short_wire.write_start_and_frame(edit @packet, edit frame, @identity, @next_sequence, payload)
   proof {
     ring.rounded_slot_is_whole(@frames, @next_sequence)
     holds_payload(@frames, stream, @next_sequence)
@@ -150,7 +151,7 @@ fn Sender.encode_short(edit self, payload: [u8]) -> Size {
     == big_endian_bytes(@next_sequence, 8) + payload + stream.parity(@next_sequence)
   @next_sequence = sequence_after(@next_sequence, 1)
   @sent = proof_only(@sent + [payload])
-  wire.write_end(edit @packet, start, parity_at, @short.parity_size)
+  wire.write_end(edit @packet, checksum_so_far, parity_at, @short.parity_size)
 }
 
 fn Sender.encode_any(edit self, payload: [u8]) -> Size {
@@ -170,8 +171,8 @@ fn Sender.encode_any(edit self, payload: [u8]) -> Size {
     payload,
     proof_only(stream),
   )
-  check = wire.frame_check(@identity, @next_sequence, payload)
-  @frames.edit_slot(@next_sequence, frame => wire.write_frame(edit frame, check, payload))
+  fingerprint = wire.frame_fingerprint(@identity, @next_sequence, payload)
+  @frames.edit_slot(@next_sequence, frame => wire.write_frame(edit frame, fingerprint, payload))
   proof {
     // The slot now has this payload's frame, and the others are as they were.
     holds_payload(@frames, stream, @next_sequence)
@@ -250,8 +251,8 @@ fn write_packet(
     and packet[..result] == wire.packet_of(identity, header, body, stream.parity(sequence))
 
   parity_at = header_size + body.size
-  start = wire.write_start(edit packet, identity, header, body)
+  checksum_so_far = wire.write_start(edit packet, identity, header, body)
   frames.mix_into(edit packet[parity_at..], parity, frames.place(sequence))
   proof mixes_parity(frames, parity, stream, sequence, packet[parity_at..])
-  wire.write_end(edit packet, start, parity_at, parity.size)
+  wire.write_end(edit packet, checksum_so_far, parity_at, parity.size)
 }

@@ -6,7 +6,10 @@ import ./checksum
 import ./code { Code, frame_overhead }
 import ./ring { block_size }
 import ./runs { ShortSize, load_tail, max_short, unrolled }
-import ./wire { Sequence, check_of, checksum_size, end_marker, frame_byte, header_size, start_sum }
+import ./wire {
+  Sequence, checksum_after_body, checksum_size, end_marker, fingerprint_of, fingerprint_size,
+  frame_byte, header_size,
+}
 
 // A short frame is padded to this size, whatever the code's own is.
 pub const frame_room = max_short + frame_overhead
@@ -32,17 +35,18 @@ pub fn Short.new(code: Code) -> Short {
 pub spec fn has_frame_from(
   frame: [u8],
   before: [u8],
-  check: u32,
+  fingerprint: u32,
   payload: [u8],
   first: Int,
 ) -> Bool {
   frame.size == before.size and every at in 0..frame.size {
-    frame[at] == if first <= at < frame_room { frame_byte(check, payload, at) } else { before[at] }
+    frame[at]
+      == if first <= at < frame_room { frame_byte(fingerprint, payload, at) } else { before[at] }
   }
 }
 
-// Writes a packet as far as the end of its payload, and its frame. Returns its CRC so far.
-pub inline fn write_start(
+// Writes a packet as far as the end of its payload, and its frame. Returns its checksum so far.
+pub inline fn write_start_and_frame(
   edit packet: [u8],
   edit frame: [u8],
   identity: u32,
@@ -53,8 +57,8 @@ pub inline fn write_start(
   require packet.size >= header_size + max_short + 1 and frame.size >= frame_room
 
   claim packet[..8 + payload.size] == big_endian_bytes(sequence, 8) + payload
-  claim result == start_sum(identity, sequence, payload)
-  claim has_frame_from(frame, old frame, check_of(identity, sequence, payload), payload, 0)
+  claim result == checksum_after_body(identity, sequence, payload)
+  claim has_frame_from(frame, old frame, fingerprint_of(identity, sequence, payload), payload, 0)
 
   packet.store_be64(0, u64(sequence))
   unrolled(payload.size >> 3, words => {
@@ -67,7 +71,7 @@ pub inline fn write_start(
     write_tail(edit frame, payload)
   }
 
-  frame.store_be32(0, wire.frame_check(identity, sequence, payload))
+  frame.store_be32(0, wire.frame_fingerprint(identity, sequence, payload))
   crc.crc32c(identity, packet[..header_size + payload.size])
 }
 
@@ -87,16 +91,16 @@ pub inline fn matches_checksum(
 
   parity_at = header_size + size
   checksum_at = parity_at + parity_size
-  start = crc.crc32c(identity, bytes[..parity_at])
-  checksum.extend(start, bytes[parity_at..checksum_at]) == bytes.load_be32(checksum_at)
+  checksum_so_far = crc.crc32c(identity, bytes[..parity_at])
+  checksum.extend(checksum_so_far, bytes[parity_at..checksum_at]) == bytes.load_be32(checksum_at)
 }
 
-pub inline fn write_frame(edit frame: [u8], check: u32, payload: [u8]) {
+pub inline fn write_frame(edit frame: [u8], fingerprint: u32, payload: [u8]) {
   require payload.size <= max_short and frame.size >= frame_room
 
-  claim has_frame_from(frame, old frame, check, payload, 0)
+  claim has_frame_from(frame, old frame, fingerprint, payload, 0)
 
-  frame.store_be32(0, check)
+  frame.store_be32(0, fingerprint)
   unrolled(payload.size >> 3, words => write_words(edit frame, payload, words))
   if payload.size & 7 != 0 { write_tail(edit frame, payload) }
 }
@@ -107,8 +111,8 @@ inline fn write_words(edit frame: [u8], payload: [u8], words: Size) {
 
   claim has_frame_from(frame, old frame, 0, payload[..8 * words], 4)
 
-  end = checksum_size + 8 * words
-  frame[checksum_size..end].copy_from(payload[..8 * words])
+  end = fingerprint_size + 8 * words
+  frame[fingerprint_size..end].copy_from(payload[..8 * words])
   frame.store_le64(end, end_marker)
   frame[end + 8..frame_room].fill(0)
 }
@@ -127,5 +131,5 @@ inline fn write_tail(edit frame: [u8], payload: [u8]) {
     prove byte_of(word, k) == byte_of(load_tail(payload), k) | byte_of(marker, k)
   }
 
-  frame.store_le64(checksum_size + (payload.size & ~7), word)
+  frame.store_le64(fingerprint_size + (payload.size & ~7), word)
 }

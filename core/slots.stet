@@ -33,7 +33,7 @@ pub proof fn holds_payload(frames: Ring, stream: Stream, n: Int) {
     and 0 <= n < stream.payloads.size
   require every at in 0..stream.code.frame_size() {
     frames.held(n)[at] == wire.frame_byte(
-      wire.check_of(stream.identity, n, stream.payloads[n]),
+      wire.fingerprint_of(stream.identity, n, stream.payloads[n]),
       stream.payloads[n],
       at,
     )

@@ -2,7 +2,7 @@
 // is compiled, and it knows nothing of taps, rings or short packets.
 import ./code { Code, Tap }
 import ./ring { xor_regroups }
-import ./wire { check_of, frame_byte, packet_of }
+import ./wire { fingerprint_of, frame_byte, packet_of }
 
 part proofs/stream
 
@@ -27,7 +27,7 @@ pub spec fn Stream.byte(self, n: Int, at: Int) -> u8 {
   opaque
 
   if not (0 <= n < @payloads.size) { return 0 }
-  frame_byte(check_of(@identity, n, @payloads[n]), @payloads[n], at)
+  frame_byte(fingerprint_of(@identity, n, @payloads[n]), @payloads[n], at)
 }
 
 // Byte i of each symbol in the codeword that starts in packet `first`.

@@ -5,7 +5,7 @@
 //   8 bytes   its sequence number, which starts at 0
 //   any size  its payload, up to max_payload bytes
 //   fixed     its parity, which is code.parity_size() bytes
-//   4 bytes   the CRC-32C of the stream's identity, and then of all the bytes above
+//   4 bytes   its checksum, which is the CRC-32C of the stream's identity and all the bytes above
 //
 // The identity is the stream's id in 4 bytes, and then burst, delay and max_payload in 2 each. It
 // isn't sent, but a receiver with a different one finds the checksum wrong.
@@ -17,11 +17,13 @@
 //
 // A frame isn't sent, since each end makes it from the packet:
 //
-//   4 bytes   its check, which is the fingerprint of the identity, the number and the payload
+//   4 bytes   its fingerprint, which is a hash of the identity, the number and the payload
 //   any size  the payload
 //   1 byte    0x80, and then zeros to fill the frame
 //
-// So a rebuilt frame gives its payload's size, and can be checked before it's handed over.
+// So a rebuilt frame gives its payload's size, and can be checked before it's handed over. The
+// checksum is only ever a packet's, and catches damage. The fingerprint is only ever a frame's, and
+// catches a wrong repair.
 import crc { crc32c_of }
 
 import ./checksum { crc32c_keeps_apart, crc32c_shows_word }
@@ -33,6 +35,7 @@ part proofs/wire
 pub const header_size = 8
 const position_size = 2
 pub const checksum_size = 4
+pub const fingerprint_size = 4
 const closing_flag = u64(1) << 63
 pub const end_marker: u8 = 0x80
 
@@ -61,23 +64,23 @@ spec fn identity_bytes(code: Code, stream_id: u32) -> [u8] {
     + big_endian_bytes(code.max_payload, 2)
 }
 
-// The check that goes in a packet's frame. The proofs only need both ends to work out the same one.
-pub spec fn check_of(identity: u32, sequence: Int, payload: [u8]) -> u32 {
+// The fingerprint in a packet's frame. The proofs only need both ends to work out the same one.
+pub spec fn fingerprint_of(identity: u32, sequence: Int, payload: [u8]) -> u32 {
   opaque
 
   if not (0 <= sequence < 1 << 62 and payload.size <= 1 << 48) { return 0 }
   fingerprint.of(identity, u64(sequence), payload)
 }
 
-pub inline fn frame_check(identity: u32, sequence: Sequence, payload: [u8]) -> u32 {
+pub inline fn frame_fingerprint(identity: u32, sequence: Sequence, payload: [u8]) -> u32 {
   claim never panics
-  claim result == check_of(identity, sequence, payload)
+  claim result == fingerprint_of(identity, sequence, payload)
 
   fingerprint.of(identity, u64(sequence), payload)
 }
 
-// A packet's CRC as it stands at the end of its body.
-pub spec fn start_sum(identity: u32, header: Int, body: [u8]) -> u32 {
+// A packet's checksum as it stands at the end of its body.
+pub spec fn checksum_after_body(identity: u32, header: Int, body: [u8]) -> u32 {
   require 0 <= header
 
   crc32c_of(identity, big_endian_bytes(header, 8) + body)
@@ -87,19 +90,19 @@ pub spec fn start_sum(identity: u32, header: Int, body: [u8]) -> u32 {
 pub spec fn packet_of(identity: u32, header: Int, body: [u8], parity: [u8]) -> [u8] {
   require 0 <= header
 
-  sum = crc32c_of(start_sum(identity, header, body), parity)
-  big_endian_bytes(header, 8) + body + parity + big_endian_bytes(Int(sum), 4)
+  checksum = crc32c_of(checksum_after_body(identity, header, body), parity)
+  big_endian_bytes(header, 8) + body + parity + big_endian_bytes(Int(checksum), 4)
 }
 
 // A frame's byte at any place, however many zeros follow the marker.
-pub spec fn frame_byte(check: u32, payload: [u8], at: Int) -> u8 {
-  if 0 <= at < 4 { return big_endian_bytes(Int(check), 4)[at] }
+pub spec fn frame_byte(fingerprint: u32, payload: [u8], at: Int) -> u8 {
+  if 0 <= at < 4 { return big_endian_bytes(Int(fingerprint), 4)[at] }
   if at == 4 + payload.size { 0x80 } else { payload.get(at - 4) else 0 }
 }
 
-pub spec fn is_frame(frame: [u8], check: u32, payload: [u8]) -> Bool {
+pub spec fn is_frame(frame: [u8], fingerprint: u32, payload: [u8]) -> Bool {
   payload.size + 5 <= frame.size
-    and every at in 0..frame.size { frame[at] == frame_byte(check, payload, at) }
+    and every at in 0..frame.size { frame[at] == frame_byte(fingerprint, payload, at) }
 }
 
 // How many bytes longer a packet is than its payload.
@@ -115,15 +118,15 @@ pub spec fn Packet.fits(self, code: Code) -> Bool {
   }
 }
 
-// A payload comes with the check that goes in its frame, and a closing packet with the number of
+// A payload comes with its frame's fingerprint, and a closing packet with the number of
 // payloads in the stream.
 pub type Body = payload([u8], u32) | closing(Sequence)
 
 // A packet is written in three steps, so that its parity can be worked out in its place. This is
-// the first, and returns the packet's CRC so far.
+// the first, and returns the packet's checksum so far.
 pub inline fn write_start(edit packet: [u8], identity: u32, header: u64, body: [u8]) -> u32 {
   claim packet[..8 + body.size] == big_endian_bytes(header, 8) + body
-  claim result == start_sum(identity, header, body)
+  claim result == checksum_after_body(identity, header, body)
 
   packet.store_be64(0, header)
   packet[header_size..header_size + body.size].copy_from(body)
@@ -133,15 +136,20 @@ pub inline fn write_start(edit packet: [u8], identity: u32, header: u64, body: [
 pub fn closing_header(sequence: Sequence) -> u64 { closing_flag | u64(sequence) }
 
 // Ends a packet whose parity has been written, and returns its size.
-pub inline fn write_end(edit packet: [u8], start: u32, parity_at: Size, parity_size: Size) -> Size {
+pub inline fn write_end(
+  edit packet: [u8],
+  checksum_so_far: u32,
+  parity_at: Size,
+  parity_size: Size,
+) -> Size {
   spec end = parity_at + parity_size
-  spec sum = crc32c_of(start, (old packet)[parity_at..end])
+  spec final_checksum = crc32c_of(checksum_so_far, (old packet)[parity_at..end])
 
   claim result == end + 4
-    and packet[..result] == (old packet)[..end] + big_endian_bytes(Int(sum), 4)
+    and packet[..result] == (old packet)[..end] + big_endian_bytes(Int(final_checksum), 4)
 
   checksum_at = parity_at + parity_size
-  packet.store_be32(checksum_at, checksum.extend(start, packet[parity_at..checksum_at]))
+  packet.store_be32(checksum_at, checksum.extend(checksum_so_far, packet[parity_at..checksum_at]))
   checksum_at + checksum_size
 }
 
@@ -206,9 +214,9 @@ pub fn read_packet(bytes: [u8], code: Code, identity: u32) -> Packet? {
     some(packet) => packet.sequence == number_of(bytes)
       and packet.parity == parity_of(bytes, code)
       and match packet.body {
-        :payload(payload, check) => has_payload(bytes, code, identity)
+        :payload(payload, fingerprint) => has_payload(bytes, code, identity)
           and payload == body_of(bytes, code)
-          and check == check_of(identity, packet.sequence, payload)
+          and fingerprint == fingerprint_of(identity, packet.sequence, payload)
         :closing(length) => length_in(bytes, code, identity) is some(stated) and length == stated
       }
   }
@@ -217,15 +225,16 @@ pub fn read_packet(bytes: [u8], code: Code, identity: u32) -> Packet? {
   checksum_at = bytes.size - checksum_size
   parity_at = checksum_at - code.parity_size()
   parity = bytes[parity_at..checksum_at]
-  start = crc.crc32c(identity, bytes[..parity_at])
-  if checksum.extend(start, parity) != bytes.load_be32(checksum_at) { return none }
+  checksum_so_far = crc.crc32c(identity, bytes[..parity_at])
+  if checksum.extend(checksum_so_far, parity) != bytes.load_be32(checksum_at) { return none }
 
   header = bytes.load_be64(0)
   sequence = try Sequence.of(header & ~closing_flag)
   body = bytes[header_size..parity_at]
   if header & closing_flag == 0 {
     if body.size > code.max_payload { return none }
-    return Packet { sequence, body: :payload(body, frame_check(identity, sequence, body)), parity }
+    fingerprint = frame_fingerprint(identity, sequence, body)
+    return Packet { sequence, body: :payload(body, fingerprint), parity }
   }
 
   if body.size != position_size or body.load_be16(0) >= code.closing_count() { return none }
@@ -248,49 +257,55 @@ pub inline fn accepted_payload(bytes: [u8], code: Code) -> (Sequence, [u8])? {
   (try Sequence.of(bytes.load_be64(0)), bytes[header_size..parity_at])
 }
 
-pub fn write_frame(edit frame: [u8], check: u32, payload: [u8]) {
+pub fn write_frame(edit frame: [u8], fingerprint: u32, payload: [u8]) {
   require payload.size + frame_overhead <= frame.size
 
-  claim is_frame(frame, check, payload)
+  claim is_frame(frame, fingerprint, payload)
 
-  marker_at = checksum_size + payload.size
-  frame.store_be32(0, check)
-  frame[checksum_size..marker_at].copy_from(payload)
+  marker_at = fingerprint_size + payload.size
+  frame.store_be32(0, fingerprint)
+  frame[fingerprint_size..marker_at].copy_from(payload)
   frame[marker_at] = end_marker
   frame[marker_at + 1..].fill(0)
 }
 
 // The payload of a frame that `read_frame` has accepted.
-pub fn payload_in(frame: [u8], size: Size) -> [u8] { frame[checksum_size..checksum_size + size] }
+pub fn payload_in(frame: [u8], size: Size) -> [u8] {
+  frame[fingerprint_size..fingerprint_size + size]
+}
 
 // Returns the payload in a rebuilt frame, or none if the frame isn't this packet's.
 pub fn read_frame(frame: [u8], identity: u32, sequence: Sequence) -> [u8]? {
   claim never panics
   claim if result is some(payload) {
-    is_frame(frame, check_of(identity, sequence, payload), payload)
+    is_frame(frame, fingerprint_of(identity, sequence, payload), payload)
       and payload == frame[4..4 + payload.size]
   }
 
   // A frame that was rebuilt rightly is never turned down, and keeps its payload's size.
   claim every size in 0..frame.size - 4 {
-    if is_frame(frame, check_of(identity, sequence, frame[4..4 + size]), frame[4..4 + size]) {
+    if is_frame(frame, fingerprint_of(identity, sequence, frame[4..4 + size]), frame[4..4 + size]) {
       result is some(payload) and payload.size == size
     }
   }
 
   prove every size in 0..frame.size - 4 {
-    if is_frame(frame, check_of(identity, sequence, frame[4..4 + size]), frame[4..4 + size]) {
+    if is_frame(frame, fingerprint_of(identity, sequence, frame[4..4 + size]), frame[4..4 + size]) {
       find_marker(frame) is some(at) and at == 4 + size and frame[at] == end_marker
     }
   } by {
-    marker_is_last(frame, check_of(identity, sequence, frame[4..4 + size]), frame[4..4 + size])
+    marker_is_last(
+      frame,
+      fingerprint_of(identity, sequence, frame[4..4 + size]),
+      frame[4..4 + size],
+    )
   }
 
   marker_at = try find_marker(frame)
-  if marker_at < checksum_size or frame[marker_at] != end_marker { return none }
-  payload = frame[checksum_size..marker_at]
-  check = frame_check(identity, sequence, payload)
-  if check == frame.load_be32(0) { payload } else { none }
+  if marker_at < fingerprint_size or frame[marker_at] != end_marker { return none }
+  payload = frame[fingerprint_size..marker_at]
+  fingerprint = frame_fingerprint(identity, sequence, payload)
+  if fingerprint == frame.load_be32(0) { payload } else { none }
 }
 
 // Where the last byte that isn't zero is.

@@ -5,10 +5,10 @@ fn small_code() -> Code { Code.new(2, 6, 7) }
 
 fn packet_of(stream: u32, header: u64, body: [u8], parity: [u8]) -> List<u8> {
   var bytes = List.filled(body.size + parity.size + 12, u8(0))
-  start = write_start(edit bytes, stream, header, body)
+  checksum_so_far = write_start(edit bytes, stream, header, body)
   parity_at = header_size + body.size
   bytes[parity_at..parity_at + parity.size].copy_from(parity)
-  expect write_end(edit bytes, start, parity_at, parity.size) == bytes.size
+  expect write_end(edit bytes, checksum_so_far, parity_at, parity.size) == bytes.size
   bytes
 }
 
@@ -22,7 +22,7 @@ fn closing_packet(stream: u32, sequence: Sequence, position: u16, parity: [u8]) 
 
 fn framed(stream: u32, sequence: Sequence, payload: [u8]) -> [u8; 12] {
   var frame = [u8(0xff); 12]
-  write_frame(edit frame, frame_check(stream, sequence, payload), payload)
+  write_frame(edit frame, frame_fingerprint(stream, sequence, payload), payload)
   frame
 }
 

@@ -1,5 +1,5 @@
-// Measures README.md's chance that a wrong payload passes a frame's check. Payloads that differ
-// only in some forces and their CRCs should share a fingerprint as seldom as random ones do. That
+// Measures README.md's chance that a wrong payload has the right fingerprint. Payloads that differ
+// only in some forces and their CRCs should share one as seldom as random payloads do. That
 // takes millions of them, so test/collisions.sh builds this.
 import crc
 
@@ -12,7 +12,7 @@ const most_collisions = 620
 
 // Each payload is zeros, but for a force and its CRC-32C at each of the places.
 fn collisions(size: Size, places: [Size]) -> Int {
-  var payload = List.filled(size, u8(0)), prints = List<Int>()
+  var payload = List.filled(size, u8(0)), fingerprints = List<Int>()
   for force in 0..count {
     field = u32(force).le_bytes()
     for at in places {
@@ -20,12 +20,12 @@ fn collisions(size: Size, places: [Size]) -> Int {
       if at + 8 <= size { payload.store_le32(at + 4, crc.crc32c(0, field)) }
     }
 
-    prints.push(Int(fingerprint.of(1, 100, payload)))
+    fingerprints.push(Int(fingerprint.of(1, 100, payload)))
   }
 
-  prints.sort_by_int(print => print)
-  prints.dedup()
-  count - prints.size
+  fingerprints.sort_by_int(value => value)
+  fingerprints.dedup()
+  count - fingerprints.size
 }
 
 fn main() {

@@ -97,10 +97,10 @@ pub spec fn LazyWindow.has_found(self, burst: Burst) -> Bool {
   @follows(burst) and (not burst.takes_payload(@due()) or @is_lost(@due()))
 }
 
-pub spec fn is_payload_of(burst: Burst, n: Int, payload: [u8], check: u32) -> Bool {
+pub spec fn is_payload_of(burst: Burst, n: Int, payload: [u8], fingerprint: u32) -> Bool {
   0 <= n < burst.stream.payloads.size
     and payload == burst.stream.payloads[n]
-    and check == wire.check_of(burst.stream.identity, n, payload)
+    and fingerprint == wire.fingerprint_of(burst.stream.identity, n, payload)
 }
 
 pub spec fn is_frame_of(bytes: [u8], stream: Stream, n: Int) -> Bool {
@@ -168,8 +168,8 @@ spec fn LazyWindow.has_stored(self, before: LazyWindow, packet: Packet, first_op
     and (first_open >= n or @slots.held(n)[size..size + @code.parity_size()] == packet.parity)
     and every at in 0..size {
       @slots.held(n)[at]
-        == if packet.body is :payload(payload, check) {
-          frame_byte(check, payload, at)
+        == if packet.body is :payload(payload, fingerprint) {
+          frame_byte(fingerprint, payload, at)
         } else {
           before.slots.held(n)[at]
         }
@@ -298,8 +298,11 @@ proof fn takes_next(now: LazyWindow, before: LazyWindow, burst: Burst) {
   require identical(now, LazyWindow { ..before, newest: n, slots: now.slots })
   require now.slots.only_changed(before.slots, n, ring.spill) and now.slots.is_whole(n)
   require every at in 0..now.code.frame_size() {
-    now.slots.held(n)[at]
-      == frame_byte(wire.check_of(stream.identity, n, stream.payloads[n]), stream.payloads[n], at)
+    now.slots.held(n)[at] == frame_byte(
+      wire.fingerprint_of(stream.identity, n, stream.payloads[n]),
+      stream.payloads[n],
+      at,
+    )
   }
 
   claim now.only_lacks_parity(burst)

@@ -189,7 +189,7 @@ spec fn holds_payload(frame: [u8], stream: Stream, n: Int) -> Bool {
     and frame[4..4 + payload.size] == payload
     and wire.is_frame(
       frame,
-      wire.check_of(stream.identity, n, frame[4..4 + payload.size]),
+      wire.fingerprint_of(stream.identity, n, frame[4..4 + payload.size]),
       frame[4..4 + payload.size],
     )
 }

@@ -47,10 +47,10 @@ proof fn parts_read_back(code: Code, identity: u32, header: u64, body: [u8], par
   claim is_undamaged(bytes, code, identity) and header_of(bytes) == header
   claim body_of(bytes, code) == body and parity_of(bytes, code) == parity
 
-  spec sum = crc32c_of(start_sum(identity, header, body), parity)
+  spec checksum = crc32c_of(checksum_after_body(identity, header, body), parity)
   prove bytes[0..8] == big_endian_bytes(header, 8)
   prove bytes[..8 + body.size] == big_endian_bytes(header, 8) + body
-  prove bytes[bytes.size - 4..bytes.size] == big_endian_bytes(Int(sum), 4)
+  prove bytes[bytes.size - 4..bytes.size] == big_endian_bytes(Int(checksum), 4)
   loads_64(bytes, 0)
   loads_32(bytes, bytes.size - 4)
 }
@@ -65,8 +65,8 @@ proof fn last_byte_of_word(frame: [u8], start: Int) {
   claim every i in start + last + 1..start + 8 { frame[i] == 0 }
 }
 
-proof fn marker_is_last(frame: [u8], check: u32, payload: [u8]) {
-  require is_frame(frame, check, payload)
+proof fn marker_is_last(frame: [u8], fingerprint: u32, payload: [u8]) {
+  require is_frame(frame, fingerprint, payload)
 
   claim frame[4 + payload.size] == end_marker
   claim every i in 5 + payload.size..frame.size { frame[i] == 0 }
@@ -108,6 +108,6 @@ pub proof fn strangers_are_refused(
     }
   }
 
-  // Both sum the same bytes, wherever each takes the parity to start.
+  // Both checksums cover the same bytes, wherever each takes the parity to start.
   crc32c_keeps_apart(identity(ours, our_id), identity(theirs, their_id), bytes[..bytes.size - 4])
 }
