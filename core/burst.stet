@@ -19,7 +19,7 @@ pub spec fn Burst.takes_payload(self, n: Int) -> Bool { @first <= n < @payloads_
 // Whether packet n is the next of the clean gaps to come, after `newest`. The first gap may be cut
 // short by the stream's start.
 pub spec fn Burst.is_next(self, newest: Int, n: Int) -> Bool {
-  gap = @stream.code.span()
+  gap = @stream.code.clean_gap()
   n < @payloads_end() + gap
     and n == if newest + 1 == @first { @end } else { max(newest + 1, @first - gap) }
 }

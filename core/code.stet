@@ -2,7 +2,8 @@
 //
 // A payload is padded into a frame, and the frame is cut into `rows` symbols. A codeword runs along
 // a diagonal. It takes symbol 0 of packet d, symbol 1 of packet d + 1 and so on, and its parity
-// symbol j travels in packet d + span + j. So a lost packet costs each codeword at most one symbol.
+// symbol j travels in packet d + clean_gap + j. So a lost packet costs each codeword at most one
+// symbol.
 //
 // Parity symbol j is the XOR of the rows that have a 1 in column j of a binary matrix. That matrix
 // is a rectangle that's cut into squares as in Euclid's algorithm, with 1s down each square's
@@ -91,19 +92,17 @@ pub fn Code.new(burst: Int, delay: Int, max_payload: Int) -> Code fails BadSetti
   Code { burst, delay, max_payload, symbol_size, rows: needed.ceil_div(symbol_size) }
 }
 
-// How many packets have to arrive between one burst and the next.
+// How many packets have to arrive between one burst and the next. That's how far back the parity
+// reaches, and so also how long after its loss a packet is repaired.
 pub fn Code.clean_gap(self) -> Count {
   claim @burst <= result <= @delay
 
-  @span()
+  max(@burst, @rows)
 }
 
-// How many packets back the parity reaches.
-internal fn Code.span(self) -> Count { max(@burst, @rows) }
-
-// How many packets close a stream. The last payload's parity needs `span` of them, and one has to
-// be left after any promised burst, to say where the stream ended.
-internal fn Code.closing_count(self) -> Size { max(@span(), @burst + 1) }
+// How many packets close a stream. The last payload's parity needs a clean gap of them, and one
+// has to be left after any promised burst, to say where the stream ended.
+internal fn Code.closing_count(self) -> Size { max(@clean_gap(), @burst + 1) }
 
 // How many parity symbols a packet has.
 internal fn Code.columns(self) -> Count { min(@burst, @rows) }
@@ -132,7 +131,7 @@ internal spec fn Code.is_cut_into(self, taps: [Tap]) -> Bool {
       and tap.column == @corner(taps, i).1
       and tap.column <= tap.row
       and tap.size == min(@rows - tap.row, @columns() - tap.column)
-      and tap.lag == @span() + tap.column - tap.row
+      and tap.lag == @clean_gap() + tap.column - tap.row
   }
 }
 
@@ -148,7 +147,7 @@ internal fn Code.taps(self) -> List<Tap> {
 
   // No parity reaches back further than the clean gap, or outside a frame.
   claim every tap in result {
-    tap.lag <= @span() and tap.row + tap.size <= @rows and tap.column + tap.size <= @columns()
+    tap.lag <= @clean_gap() and tap.row + tap.size <= @rows and tap.column + tap.size <= @columns()
   }
 
   var taps = List<Tap>(), row = 0, column = 0
@@ -163,7 +162,7 @@ internal fn Code.taps(self) -> List<Tap> {
     height = @rows - row
     width = @columns() - column
     size = min(height, width)
-    taps.push(Tap { lag: @span() + column - row, row: u16(row), column: u16(column), size })
+    taps.push(Tap { lag: @clean_gap() + column - row, row: u16(row), column: u16(column), size })
     if height >= width { row += size } else { column += size }
   }
 

@@ -78,8 +78,8 @@ pub type EagerWindow {
 }
 
 pub fn EagerWindow.new(code: Code) -> EagerWindow {
-  // Parity is useful for `delay` packets, and reaches back another `span`.
-  slots = ring_size(code.delay + code.span())
+  // Parity is useful for `delay` packets, and reaches back another clean gap.
+  slots = ring_size(code.delay + code.clean_gap())
   taps = code.taps()
   var columns_of_row = List.filled(code.rows, List<u16>())
   for tap in taps {
@@ -171,7 +171,7 @@ fn EagerWindow.add_frame(edit self, sequence: Sequence, payload: [u8], fingerpri
 // On a clean link, the first test is all that the decoder does with a packet's parity.
 fn EagerWindow.covers_unknowns(self, sequence: Sequence) -> Bool {
   @newest_skipped is some(skipped)
-    and skipped >= sequence - @code.span()
+    and skipped >= sequence - @code.clean_gap()
     and @taps.any(tap => @slots[@slot_of(sequence - tap.lag)].unknowns > 0)
 }
 
@@ -202,7 +202,7 @@ fn EagerWindow.add_parity(edit self, sequence: Sequence, parity: [u8]) {
   for column in 0..@code.columns() {
     if @equations[first_equation + column].unknowns != 1 { continue }
     @solvable.push(u16(column))
-    @solve(sequence - @code.span() - column)
+    @solve(sequence - @code.clean_gap() - column)
   }
 }
 
@@ -211,7 +211,7 @@ fn EagerWindow.add_parity(edit self, sequence: Sequence, parity: [u8]) {
 fn EagerWindow.solve(edit self, diagonal: Int) {
   symbol_size = @code.symbol_size
   while @solvable.pop() is some(column) {
-    index = @slot_of(diagonal + @code.span() + column) * @code.columns() + column
+    index = @slot_of(diagonal + @code.clean_gap() + column) * @code.columns() + column
     equation = @equations[index]
     sequence = diagonal + equation.row_xor
 
@@ -235,7 +235,7 @@ fn EagerWindow.substitute(edit self, sequence: Sequence, row: Size) {
   @is_known[symbol] = true
   @slots[slot].unknowns -= 1
   for column in @columns_of_row[row] {
-    carrier = sequence - row + @code.span() + column
+    carrier = sequence - row + @code.clean_gap() + column
     if carrier > @newest or not @slots[@slot_of(carrier)].has_equations { continue }
 
     index = @slot_of(carrier) * @code.columns() + column

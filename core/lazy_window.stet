@@ -1,6 +1,6 @@
 // The receiver's memory of the latest packets, for a code whose delay is short enough for a Solver.
 //
-// A frame's first symbol is in just one parity symbol, which comes `span` packets later, so nothing
+// A frame's first symbol is in just one parity symbol, which comes a clean gap later, so nothing
 // can be rebuilt before then. Until that time this only keeps what arrives. It then rebuilds the
 // frame in one go, or tries again whenever a packet comes that could help.
 import ./burst { Burst }
@@ -49,7 +49,7 @@ pub type LazyWindow {
   // A frame is rebuilt here, since a mix fills whole blocks.
   rebuilt: List<u8>,
 }
-  claim @solver.code == @code and @peeler.span == @code.span()
+  claim @solver.code == @code and @peeler.clean_gap == @code.clean_gap()
   claim @slots.can_mix(@rebuilt.size, @plan.mix, 0) and @plan.code == @code
   claim @slots.fits(@code.delay + @code.rows)
     and @slots.slot_size >= @code.frame_size() + @code.parity_size()
@@ -60,7 +60,7 @@ pub type LazyWindow {
     if has_bit(@ready, k) { @first_ready + k <= @newest }
   }
 
-  claim @first_hopeful <= max(@newest - @code.span() + 1, 0)
+  claim @first_hopeful <= max(@newest - @code.clean_gap() + 1, 0)
 
 pub fn LazyWindow.new(code: Code) -> LazyWindow {
   claim result.code == code and result.newest == -1 and result.is_idle()
@@ -211,7 +211,7 @@ inline fn LazyWindow.find_due(edit self, first_open: Boundary) {
   claim @has_searched(old self, @newest, first_open)
   claim if first_open > @due() { identical(self, old self) }
 
-  due = @newest - @code.span()
+  due = @newest - @code.clean_gap()
   if first_open > due { return }
 
   // Usually just one frame's time has come, and it's from an ordinary burst.
@@ -273,11 +273,11 @@ fn LazyWindow.find_ready(edit self, sequence: Sequence, was_lost: Bool, first_op
   claim @has_searched(old self, sequence, first_open)
 
   // Earlier frames are past their deadlines, or share no codeword with the packet.
-  oldest = max(@newest - @code.delay, sequence - @code.span() - @code.columns() + 1)
+  oldest = max(@newest - @code.delay, sequence - @code.clean_gap() - @code.columns() + 1)
   first = max(max(first_open, @first_hopeful), oldest)
-  if first + @code.span() > @newest { return }
+  if first + @code.clean_gap() > @newest { return }
 
-  candidates = @lost.bits_from(first) & @arrived_from(first + @code.span())
+  candidates = @lost.bits_from(first) & @arrived_from(first + @code.clean_gap())
   var complete = u64(0), is_hopeless = true, rest = candidates
   while rest != 0 {
     invariant is_subset(rest, candidates) and is_subset(complete, candidates)
@@ -291,7 +291,7 @@ fn LazyWindow.find_ready(edit self, sequence: Sequence, was_lost: Bool, first_op
     if unfound == 0 { complete = with_bit(complete, k) }
 
     // Packets that are yet to be sent only share codewords with the frame's lowest rows.
-    rows_to_come = first + k + @code.span() + @code.columns() - 1 - @newest
+    rows_to_come = first + k + @code.clean_gap() + @code.columns() - 1 - @newest
     is_hopeless = is_hopeless and unfound.bit_width() > max(rows_to_come, 0)
     if is_hopeless { @first_hopeful = first + k + 1 }
   }
@@ -306,14 +306,15 @@ fn LazyWindow.count_turns(self, sequence: Sequence, was_lost: Bool, first: Near)
   claim never panics except ["deep recursion"]
 
   var turns = [u16(0); 64]
-  for place in 0..u8(@code.span() + @code.columns()) {
+  for place in 0..u8(@code.clean_gap() + @code.columns()) {
     diagonal: Near = sequence - place
     codeword = Codeword {
       unknown: @lost.bits_from(diagonal) & low_bits(@code.rows),
-      arrived: @arrived_from(diagonal + @code.span()) & low_bits(@code.columns()),
+      arrived: @arrived_from(diagonal + @code.clean_gap()) & low_bits(@code.columns()),
     }
 
-    if codeword.unknown == 0 or (place < @code.span() and not (was_lost and place < @code.rows)) {
+    if codeword.unknown == 0
+        or (place < @code.clean_gap() and not (was_lost and place < @code.rows)) {
       continue
     }
 

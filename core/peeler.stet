@@ -7,12 +7,16 @@ import ./solver { Bit, max_delay, pop_bit }
 pub data Codeword { unknown: u64, arrived: u64 }
 
 // The matrix, read both ways.
-pub type Peeler { pub readonly span: Count, rows_of_column: [u64; 64], columns_of_row: [u64; 64] }
+pub type Peeler {
+  pub readonly clean_gap: Count,
+  rows_of_column: [u64; 64],
+  columns_of_row: [u64; 64],
+}
 
 pub fn Peeler.new(code: Code) -> Peeler {
   require code.delay <= max_delay
 
-  claim result.span == code.span()
+  claim result.clean_gap == code.clean_gap()
 
   var rows_of_column = [u64(0); 64], columns_of_row = [u64(0); 64]
   for tap in code.taps() {
@@ -22,22 +26,22 @@ pub fn Peeler.new(code: Code) -> Peeler {
     }
   }
 
-  Peeler { span: code.span(), rows_of_column, columns_of_row }
+  Peeler { clean_gap: code.clean_gap(), rows_of_column, columns_of_row }
 }
 
 // Calls `found` with each row that follows from the symbol that has just come, which `codeword` has
 // already, and with how many were unknown until then. The symbol's place is its row, or for parity,
-// `span` more than its column.
+// the clean gap more than its column.
 pub fn Peeler.add(self, codeword: Codeword, place: Size, found: fn(Bit, u8)) {
-  require @span <= max_delay and place <= @span + max_delay
+  require @clean_gap <= max_delay and place <= @clean_gap + max_delay
 
   claim terminates
 
-  if place < @span {
+  if place < @clean_gap {
     var before = @settled(Codeword { ..codeword, unknown: codeword.unknown | (u64(1) << place) })
     @learn(edit before, place, found)
   } else {
-    column = place - @span
+    column = place - @clean_gap
     var before = @settled(Codeword { ..codeword, arrived: codeword.arrived & ~(u64(1) << column) })
     @peel(edit before, column, found)
   }

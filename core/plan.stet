@@ -52,7 +52,7 @@ fn runs_for_longest_burst(code: Code, solver: Solver) -> List<Run> {
   worst = Losses {
     lost_before: 0,
     lost_after: burst,
-    arrived: (low_bits(code.span()) << 1) & ~burst,
+    arrived: (low_bits(code.clean_gap()) << 1) & ~burst,
   }
 
   var runs = List<Run>()
@@ -72,7 +72,7 @@ pub inline fn Plan.suits(self, losses: Losses) -> Bool {
 pub spec fn is_ordinary(losses: Losses, code: Code) -> Bool {
   every k in 0..64 {
     (k <= 64 - code.rows or not has_bit(losses.lost_before, k))
-      and if code.burst <= k <= code.span() {
+      and if code.burst <= k <= code.clean_gap() {
         has_bit(losses.arrived, k) and not has_bit(losses.lost_after, k)
       }
   }
@@ -128,8 +128,8 @@ fn is_in_codewords(run: Run, code: Code) -> Bool {
   } else {
     column = symbol - code.rows
     column + count <= code.columns()
-      and run.lag == row - column - code.span()
-      and -code.span() <= run.lag <= -code.burst
+      and run.lag == row - column - code.clean_gap()
+      and -code.clean_gap() <= run.lag <= -code.burst
   }
 }
 
@@ -153,7 +153,7 @@ fn rows_covered(taps: [Tap], column: Int) -> u64 {
 pub spec fn holds_clean_gaps(slots: Ring, stream: Stream, lost: Int) -> Bool {
   code = stream.code
   (every n in lost - code.rows + 1..lost { holds_frame(slots, stream, n) })
-    and every n in lost + code.burst..lost + code.span() + 1 {
+    and every n in lost + code.burst..lost + code.clean_gap() + 1 {
       holds_frame(slots, stream, n) and holds_parity(slots, stream, n)
     }
 }

@@ -7,7 +7,7 @@ test "a plan suits any burst within the limit, but not a longer one" {
   plan = plan_for(code)
   for length in 1..=code.burst + 1 {
     lost_after = low_bits(length)
-    arrived = (low_bits(code.span()) << 1) & ~lost_after
+    arrived = (low_bits(code.clean_gap()) << 1) & ~lost_after
     expect plan.suits(Losses { lost_before: 0, lost_after, arrived }) == (length <= code.burst)
   }
 }

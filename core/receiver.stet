@@ -110,7 +110,9 @@ fn Window.frame(self, sequence: Sequence) -> [u8] {
 // It's unique because a copy would hand over the same payloads again.
 pub unique type Receiver {
   internal readonly code: Code,
-  span: Count,
+
+  // The code's own, which the quick path would otherwise work out for each packet.
+  clean_gap: Count,
 
   // Which packets may take the quick path. None may once the stream has closed.
   short: Short,
@@ -128,7 +130,7 @@ pub unique type Receiver {
   pub readonly too_old: Int = 0,
 }
   claim if @window is :lazy(window) { window.code == @code } else { @code.delay > solver.max_delay }
-  claim @span == @code.span() and @ledger.reach() >= @code.delay
+  claim @clean_gap == @code.clean_gap() and @ledger.reach() >= @code.delay
   claim if @short.limit > 0 {
     @length is none
       and @short.limit <= @code.max_payload + 1
@@ -186,7 +188,7 @@ pub fn Receiver.new(code: Code, stream_id: u32) -> Receiver {
 
   Receiver {
     code,
-    span: code.span(),
+    clean_gap: code.clean_gap(),
     short: Short.new(code),
     identity,
     ledger: Ledger.new(code.delay),
@@ -243,7 +245,7 @@ pub inline fn Receiver.receive(edit self, bytes: [u8], listener: fn(Event)) fail
   claim if (old self).is_idle() { @is_idle() }
   claim every burst: Burst {
     if (old self).is_next(burst, bytes) {
-      succeeds and @follows(burst) and was_repaired(burst, number - @span)
+      succeeds and @follows(burst) and was_repaired(burst, number - @clean_gap)
     }
   } except [listener]
 
@@ -264,7 +266,7 @@ pub inline fn Receiver.receive(edit self, bytes: [u8], listener: fn(Event)) fail
       if (old self).is_next(burst, bytes) { @has_found(burst) }
     }
 
-    if @ledger.first_open > sequence - @span { return }
+    if @ledger.first_open > sequence - @clean_gap { return }
     sequence
   } else {
     packet = @admit(bytes)
@@ -297,7 +299,7 @@ pub inline fn Receiver.receive(edit self, bytes: [u8], listener: fn(Event)) fail
     invariant @window.newest() == max((old @window).newest(), number)
     invariant every burst: Burst {
       if (old self).is_next(burst, bytes) {
-        @follows(burst) and (@window.is_owed(burst) or was_repaired(burst, number - @span))
+        @follows(burst) and (@window.is_owed(burst) or was_repaired(burst, number - @clean_gap))
       }
     }
 
@@ -390,7 +392,7 @@ fn Receiver.hand_over_and_keep(edit self, sequence: Sequence, parity: [u8]) {
 
   claim @window.newest() == (old @window).newest() and @length == old @length
   claim handed_over(old @ledger, @ledger, sequence)
-  claim if @ledger.first_open > @window.newest() - @span { @is_idle() == (old self).is_idle() }
+  claim if @ledger.first_open > @window.newest() - @clean_gap { @is_idle() == (old self).is_idle() }
   claim every burst: Burst {
     if (old self).only_lacks_parity(burst)
         and sequence == @window.newest()
@@ -402,8 +404,8 @@ fn Receiver.hand_over_and_keep(edit self, sequence: Sequence, parity: [u8]) {
   @ledger.hand_over(sequence)
   prove every burst: Burst {
     if (old self).only_lacks_parity(burst) and sequence == @window.newest() {
-      awaits_from(@ledger, burst, sequence - @span)
-        and @ledger.is_awaited(max(burst.first, sequence - @span))
+      awaits_from(@ledger, burst, sequence - @clean_gap)
+        and @ledger.is_awaited(max(burst.first, sequence - @clean_gap))
     }
   }
 
@@ -466,8 +468,8 @@ fn Receiver.take_in(edit self, packet: Packet) -> Bool {
   if is_wanted { @ledger.hand_over(packet.sequence) }
   prove every burst: Burst {
     if (old self).expects(burst, packet.sequence) {
-      awaits_from(@ledger, burst, packet.sequence - @span)
-        and @ledger.is_awaited(max(burst.first, packet.sequence - @span))
+      awaits_from(@ledger, burst, packet.sequence - @clean_gap)
+        and @ledger.is_awaited(max(burst.first, packet.sequence - @clean_gap))
     }
   }
 
@@ -495,7 +497,7 @@ fn Receiver.next_repaired(edit self) -> (Sequence, Size)? {
       @follows(burst)
         and if (old @window).is_owed(burst) and not @window.is_owed(burst) {
           result is some((sequence, size))
-            and sequence == @window.newest() - @span
+            and sequence == @window.newest() - @clean_gap
             and @window.frame(sequence)[4..4 + size] == burst.stream.payloads[sequence]
         } else {
           true
@@ -514,7 +516,7 @@ fn Receiver.next_repaired(edit self) -> (Sequence, Size)? {
 
     prove every burst: Burst {
       if (old self).follows(burst)
-          and sequence == @window.newest() - @span
+          and sequence == @window.newest() - @clean_gap
           and burst.takes_payload(sequence) {
         @may_be_lost(sequence) and holds_payload(@window.frame(sequence), burst.stream, sequence)
       }
@@ -549,7 +551,7 @@ pub inline fn Receiver.expire(edit self, now: Sequence, listener: fn(Event)) {
   claim every burst: Burst {
     if (old self).follows(burst)
         and @is_idle()
-        and now < max(burst.first, @window.newest() - @span + 1) + @code.delay {
+        and now < max(burst.first, @window.newest() - @clean_gap + 1) + @code.delay {
       @follows(burst)
     }
   }

@@ -55,7 +55,7 @@ pub fn Sender.new(code: Code, stream_id: u32) -> Sender {
   claim result.stream() == Stream { code, identity: wire.identity(code, stream_id), payloads: [] }
 
   // A short packet's frame is written before its parity is worked out, so it needs its own slot.
-  frames = Ring.new(code.span() + 1, code.frame_size())
+  frames = Ring.new(code.clean_gap() + 1, code.frame_size())
   parity = parity_mix(code, frames)
   proof starts_empty(frames, Stream {
     code,
@@ -77,7 +77,7 @@ pub fn Sender.new(code: Code, stream_id: u32) -> Sender {
 }
 
 fn parity_mix(code: Code, frames: Ring) -> Mix {
-  proved require frames.fits(code.span() + 1) and frames.slot_size >= code.frame_size()
+  proved require frames.fits(code.clean_gap() + 1) and frames.slot_size >= code.frame_size()
 
   claim is_parity_mix(result, code, frames)
 

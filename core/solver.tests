@@ -28,7 +28,7 @@ fn can_find(code: Code, losses: Losses, row: Int) -> Bool {
   while not is_stuck {
     is_stuck = true
     for column, rows in columns {
-      if not losses.has_arrived(code.span() + column - row) { continue }
+      if not losses.has_arrived(code.clean_gap() + column - row) { continue }
       if rows.filter(other => not known[other]) is [only] {
         known[only] = true
         is_stuck = false
@@ -48,7 +48,7 @@ fn expect_runs_rebuild(code: Code, losses: Losses) {
       (row, symbol) = (run.target / code.symbol_size + i, run.source / code.symbol_size + i)
       if symbol >= code.rows {
         column = symbol - code.rows
-        expect losses.has_arrived(-run.lag) and -run.lag == code.span() + column - row
+        expect losses.has_arrived(-run.lag) and -run.lag == code.clean_gap() + column - row
         for covered in columns[column] { sums[row] ^= u64(1) << covered }
       } else {
         expect not losses.is_lost(-run.lag) and symbol == row - run.lag
@@ -92,7 +92,7 @@ test "the first frame of the longest burst can be rebuilt by the end of the clea
 }
 
 fn expect_first_frame_rebuilt(code: Code) {
-  arrived = (low_bits(code.span()) << 1) & ~low_bits(code.burst)
+  arrived = (low_bits(code.clean_gap()) << 1) & ~low_bits(code.burst)
   losses = Losses { lost_before: 0, lost_after: low_bits(code.burst), arrived }
   expect Solver.new(code).unfound_rows(losses) == 0
   expect_runs_rebuild(code, losses)

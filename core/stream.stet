@@ -44,7 +44,7 @@ pub spec fn Stream.diagonal(self, first: Int, i: Int) -> [u8] {
 
 // Byte i of one of packet n's parity symbols.
 pub spec fn Stream.parity_byte(self, n: Int, column: Int, i: Int) -> u8 {
-  column_sum(@diagonal(n - @code.span() - column, i), @code.columns(), column)
+  column_sum(@diagonal(n - @code.clean_gap() - column, i), @code.columns(), column)
 }
 
 pub spec fn Stream.parity(self, n: Int) -> [u8] {
@@ -119,6 +119,6 @@ pub proof fn packet_stays(stream: Stream, payload: [u8], n: Int) {
   prove every at in 0..stream.code.parity_size() {
     longer.parity(n)[at] == stream.parity(n)[at]
   } by {
-    diagonal_stays(stream, payload, n - stream.code.span() - at / size, at % size)
+    diagonal_stays(stream, payload, n - stream.code.clean_gap() - at / size, at % size)
   }
 }

@@ -43,7 +43,7 @@ fn count_missing(answers: [Text]) -> Int { answers.count(answer => answer.contai
 
 // README.md's advice, for a cab that takes up to `extra` more ticks in `jitter + 1` packets.
 fn advised_lags(settings: Settings, jitter: Int, extra: Int) -> (Int, Int) {
-  least = settings.span() + jitter + extra
+  least = settings.clean_gap() + jitter + extra
   (least, least + jitter)
 }
 
@@ -54,7 +54,7 @@ fn occasional_delay(edit rng: random.Rng, jitter: Int) -> Int {
 test "if the lags differ by the jitter, nothing is skipped" (seed: u32) {
   var rng = random.new(seed)
   settings = any_settings(edit rng)
-  (jitter, least) = (rng.below(30), settings.span() + rng.below(3))
+  (jitter, least) = (rng.below(30), settings.clean_gap() + rng.below(3))
   answers = play_in_order(settings, 200, (least, least + jitter), no_loss, no_drift, _ => {
     occasional_delay(edit rng, jitter)
   })

@@ -112,7 +112,7 @@ test "if every loss is a promised burst, the receiver is done with no timer" (se
     drawn = Settings { burst, delay, max_payload: rng.below(2 * delay) }
     count = if rng.chance(0.1) { 0 } else { rng.below(3 * delay) }
     expect_done_after_bursts(drawn, count, worst_promised(drawn))
-    milder = Bursts { length: 1 + rng.below(burst), gap: drawn.span() + rng.below(3) }
+    milder = Bursts { length: 1 + rng.below(burst), gap: drawn.clean_gap() + rng.below(3) }
     expect_done_after_bursts(drawn, count, milder)
   }
 }

@@ -18,7 +18,7 @@ pub data Bursts { length: Int, gap: Int, phase: Int = 0 }
 pub const no_loss = Bursts { length: 0, gap: 1 }
 
 pub fn worst_promised(settings: Settings) -> Bursts {
-  Bursts { length: settings.burst, gap: settings.span() }
+  Bursts { length: settings.burst, gap: settings.clean_gap() }
 }
 
 pub fn Bursts.round(self) -> Int { @length + @gap }

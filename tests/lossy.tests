@@ -58,7 +58,7 @@ test "every pattern of loss in a short stream ends as well as it could" {
   set_time_limit(120s)
   (burst, delay) = each((1, 1), (1, 3), (2, 3), (3, 3), (2, 5), (3, 5))
   settings = Settings { burst, delay, max_payload: 2 * delay - min(2 * delay, 5) }
-  payload_count = 11 - settings.span()
+  payload_count = 11 - settings.clean_gap()
   packet_count = payload_count + settings.closing_count()
   for lost in 0..1 << packet_count {
     link = Link.new(settings, payload_count)
@@ -152,7 +152,7 @@ fn patchy_steps(edit rng: random.Rng, settings: Settings, packet_count: Int) -> 
 
   for _ in 0..rng.below(12) {
     first = rng.below(packet_count)
-    end = min(first + any_size(edit rng, 2 * settings.span()), packet_count)
+    end = min(first + any_size(edit rng, 2 * settings.clean_gap()), packet_count)
     longest = if rng.chance(0.2) { 5 * settings.delay } else { settings.delay }
     late = any_size(edit rng, longest)
     is_shuffled = rng.chance(0.5)
@@ -208,7 +208,7 @@ fn straggling_steps(
   for first in starts {
     last_time = first + (if first == starts.last() { 2 * settings.delay } else { settings.delay })
     for _ in 0..100 {
-      n = first + rng.below(settings.span())
+      n = first + rng.below(settings.clean_gap())
       times[n] = n + rng.below(last_time - n)
     }
 

@@ -8,10 +8,10 @@ pub data Settings { burst: Int, delay: Int, max_payload: Int, stream_id: u32 = 7
 pub fn Settings.symbol_size(self) -> Int { (@max_payload + 5).ceil_div(@delay) }
 pub fn Settings.rows(self) -> Int { (@max_payload + 5).ceil_div(@symbol_size()) }
 pub fn Settings.columns(self) -> Int { min(@burst, @rows()) }
-pub fn Settings.span(self) -> Int { max(@burst, @rows()) }
+pub fn Settings.clean_gap(self) -> Int { max(@burst, @rows()) }
 
 pub fn Settings.closing_count(self) -> Int {
-  if @span() == @burst { @span() + 1 } else { @span() }
+  if @clean_gap() == @burst { @clean_gap() + 1 } else { @clean_gap() }
 }
 
 // Hollmann and Tolhuizen's matrix: an identity matrix above, or to the left of, a smaller one of
@@ -74,7 +74,7 @@ fn parity(settings: Settings, frames: [List<u8>], sequence: Int) -> List<u8> {
   size = settings.symbol_size()
   var bytes = List.filled(settings.columns() * size, u8(0))
   for column in 0..settings.columns() {
-    diagonal = sequence - settings.span() - column
+    diagonal = sequence - settings.clean_gap() - column
     for row in 0..settings.rows() {
       if not has_one(settings.rows(), settings.columns(), row, column) { continue }
       source = frames.get(diagonal + row) else continue
@@ -171,7 +171,7 @@ fn Ideal.take_in(edit self, sequence: Int) -> List<Int> {
     for row in @unknown[sequence].keys() { @learn(sequence - row, [row], edit completed) }
   }
 
-  first_diagonal = sequence - @settings.span()
+  first_diagonal = sequence - @settings.clean_gap()
   for column in 0..@rows_of_column.size {
     diagonal = first_diagonal - column
     rows = @rows_of_column[column].filter(row => @is_unknown(diagonal + row, row))

@@ -23,7 +23,7 @@ test "if every loss is a promised burst, every tick plays the next payload" (see
   for delay in [1 + rng.below(8), 9 + rng.below(55), 64 + rng.below(20)] {
     burst = 1 + rng.below(delay)
     settings = Settings { burst, delay, max_payload: rng.below(2 * delay) }
-    (count, gap) = (1 + rng.below(2 * delay), settings.span())
+    (count, gap) = (1 + rng.below(2 * delay), settings.clean_gap())
     expect_steady(settings, count, gap, gap, worst_promised(settings))
 
     least = gap + rng.below(delay)

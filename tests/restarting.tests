@@ -76,7 +76,7 @@ fn expect_only_sent(settings: Settings, before: [List<u8>], after: [List<u8>], l
     if not lost.has(n) { packets.push(packet) }
   }
 
-  (code, lag) = (code_for(settings), settings.span())
+  (code, lag) = (code_for(settings), settings.clean_gap())
   var receiver = Receiver.new(code, settings.stream_id), reported = 0
   var player = Player.new(code, settings.stream_id, lag, lag + 2)
   for packet in packets {
@@ -197,7 +197,7 @@ test "whatever checksums the readings hold, a restart brings only bytes that wer
     after = any_forces(edit rng, count).map(force => layout.reading(force, settings.max_payload))
 
     // A burst comes soon after the new sender has caught up, and there may be other losses.
-    first = stop + (if rng.chance(0.5) { 0 } else { rng.below(settings.span()) })
+    first = stop + (if rng.chance(0.5) { 0 } else { rng.below(settings.clean_gap()) })
     var lost = List.filled_by(1 + rng.below(settings.burst), i => first + i)
     for _ in 0..rng.below(3) { lost.push(rng.below(count)) }
     expect_only_sent(settings, before, after, lost)

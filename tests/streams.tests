@@ -19,7 +19,7 @@ pub fn any_settings(edit rng: random.Rng, least_payload: Size = 0) -> Settings {
 
 // Either lag may be shorter or longer than the delay.
 pub fn any_lags(edit rng: random.Rng, settings: Settings) -> (Int, Int) {
-  least = settings.span() + (if rng.chance(0.5) { 0 } else { rng.below(2 * settings.delay) })
+  least = settings.clean_gap() + (if rng.chance(0.5) { 0 } else { rng.below(2 * settings.delay) })
   (least, least + (if rng.chance(0.3) { 0 } else { rng.below(2 * settings.delay) }))
 }
 

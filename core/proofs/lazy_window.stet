@@ -4,7 +4,7 @@ part of lazy_window
 spec fn LazyWindow.slot_count(self) -> Int { @code.delay + @code.rows }
 
 // The newest frame that parity could have completed.
-pub spec fn LazyWindow.due(self) -> Int { @newest - @code.span() }
+pub spec fn LazyWindow.due(self) -> Int { @newest - @code.clean_gap() }
 
 pub spec fn LazyWindow.is_lost(self, n: Int) -> Bool { @lost.holds(n) }
 
@@ -16,7 +16,7 @@ spec fn LazyWindow.is_ready(self, n: Int) -> Bool { has_bit(@ready, n - @first_r
 
 // The oldest packet that the rest of the burst's repair depends on.
 spec fn LazyWindow.first_needed(self, burst: Burst) -> Int {
-  max(burst.first - @code.span(), @due() - @code.rows + 1)
+  max(burst.first - @code.clean_gap(), @due() - @code.rows + 1)
 }
 
 spec fn LazyWindow.is_right_about(self, burst: Burst, n: Int, parity_end: Int) -> Bool {
@@ -37,7 +37,7 @@ spec fn LazyWindow.tracks(self, burst: Burst, parity_end: Int) -> Bool {
   burst.is_promised()
     and burst.stream.code == @code
     and not (burst.first <= @newest < burst.end)
-    and @newest < burst.payloads_end() + @code.span()
+    and @newest < burst.payloads_end() + @code.clean_gap()
     and every n in @first_needed(burst)..@newest + 1 { @is_right_about(burst, n, parity_end) }
 }
 
@@ -68,7 +68,7 @@ pub spec fn LazyWindow.expects(self, burst: Burst, n: Int, first_open: Int) -> B
   @follows(burst)
     and @is_idle()
     and burst.is_next(@newest, n)
-    and first_open <= max(burst.first, n - @code.span())
+    and first_open <= max(burst.first, n - @code.clean_gap())
 }
 
 // The newest packet has just been stored, as far as `parity_end`, and nothing has been rebuilt.
@@ -86,7 +86,7 @@ pub spec fn LazyWindow.only_lacks_parity(self, burst: Burst) -> Bool {
     burst.is_promised()
       and burst.stream.code == @code
       and @is_idle()
-      and @newest < burst.payloads_end() + @code.span()
+      and @newest < burst.payloads_end() + @code.clean_gap()
       and not (burst.first <= @newest < burst.end)
   }
 
@@ -121,7 +121,7 @@ pub spec fn LazyWindow.has_rebuilt(self, before: LazyWindow, burst: Burst, n: In
 spec fn LazyWindow.is_ordinary_at(self, lost: Int) -> Bool {
   lost <= @due()
     and (every n in lost - @code.rows + 1..lost { not @lost.holds(n) })
-    and every n in lost + @code.burst..lost + @code.span() + 1 {
+    and every n in lost + @code.burst..lost + @code.clean_gap() + 1 {
       not @lost.holds(n) and not @absent.holds(n)
     }
 }
@@ -218,7 +218,7 @@ spec fn LazyWindow.has_replaced(self, before: LazyWindow, sequence: Int) -> Bool
 // A window follows any burst whose first gap is yet to begin.
 pub proof fn follows_later_burst(window: LazyWindow, burst: Burst) {
   require burst.is_promised() and burst.stream.code == window.code and window.is_idle()
-  require window.newest < burst.first - window.code.span()
+  require window.newest < burst.first - window.code.clean_gap()
 
   claim window.follows(burst)
 }

@@ -46,7 +46,7 @@ spec fn gives_frame(runs: [Run], code: Code) -> Bool {
 spec fn are_ordinary(reads: Reads, code: Code) -> Bool {
   every k in 0..64 {
     (k > 64 - code.rows or not has_bit(reads.frames_before, k))
-      and (code.burst <= k <= code.span()
+      and (code.burst <= k <= code.clean_gap()
         or not (has_bit(reads.frames_after, k) or has_bit(reads.parity, k)))
   }
 }

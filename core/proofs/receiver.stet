@@ -39,7 +39,7 @@ pub fn repairs_burst(
     if n + gap <= last { was_repaired(burst, n) }
   }
 
-  start = max(first - receiver.span, 0)
+  start = max(first - receiver.clean_gap, 0)
   for now in start..last + 1 {
     invariant receiver.follows(burst) and receiver.is_idle()
     invariant if now == start {
@@ -137,7 +137,7 @@ spec fn Receiver.is_next(self, burst: Burst, bytes: [u8]) -> Bool {
 spec fn Receiver.expects(self, burst: Burst, n: Int) -> Bool {
   @window is :lazy(window)
     and window.expects(burst, n, 0)
-    and @awaits(burst, n - @span)
+    and @awaits(burst, n - @clean_gap)
     and (n < burst.stream.payloads.size or @length is not none)
 }
 
@@ -146,7 +146,7 @@ spec fn Receiver.only_lacks_parity(self, burst: Burst) -> Bool {
 }
 
 spec fn Receiver.has_found(self, burst: Burst) -> Bool {
-  @window.has_found(burst) and @awaits(burst, @window.newest() - @span)
+  @window.has_found(burst) and @awaits(burst, @window.newest() - @clean_gap)
 }
 
 // What the parsers find in one of the stream's own packets.

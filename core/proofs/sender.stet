@@ -11,7 +11,7 @@ spec fn are_runs_of(runs: [Run], taps: [Tap], size: Int) -> Bool {
 }
 
 spec fn is_parity_mix(mix: Mix, code: Code, frames: Ring) -> Bool {
-  frames.fits(code.span() + 1)
+  frames.fits(code.clean_gap() + 1)
     and frames.slot_size >= code.frame_size()
     and mix.size == code.parity_size()
     and mix.slot_size == frames.slot_size
@@ -20,7 +20,7 @@ spec fn is_parity_mix(mix: Mix, code: Code, frames: Ring) -> Bool {
 
 // Whether the ring has each frame that packet `next`'s parity covers.
 spec fn holds_frames(frames: Ring, stream: Stream, next: Int) -> Bool {
-  every n in next - stream.code.span()..next { holds_frame(frames, stream, n) }
+  every n in next - stream.code.clean_gap()..next { holds_frame(frames, stream, n) }
 }
 
 proof fn starts_empty(frames: Ring, stream: Stream) {
@@ -41,15 +41,15 @@ proof fn still_holds(frames: Ring, stream: Stream, payload: [u8]) {
 }
 
 proof fn takes_frame(before: Ring, now: Ring, stream: Stream, next: Int, spilled: Int) {
-  require before.fits(stream.code.span() + 1) and holds_frames(before, stream, next)
+  require before.fits(stream.code.clean_gap() + 1) and holds_frames(before, stream, next)
   require 0 <= spilled <= ring.spill
     and now.only_changed(before, next, spilled)
     and holds_frame(now, stream, next)
 
   claim holds_frames(now, stream, next) and holds_frames(now, stream, next + 1)
 
-  prove every n in next - stream.code.span()..next { holds_frame(now, stream, n) } by {
-    ring.keeps_other_slot(before, now, next, spilled, n, stream.code.span() + 1)
+  prove every n in next - stream.code.clean_gap()..next { holds_frame(now, stream, n) } by {
+    ring.keeps_other_slot(before, now, next, spilled, n, stream.code.clean_gap() + 1)
   }
 }
 
@@ -63,7 +63,7 @@ proof fn runs_follow_taps(
   count: Int,
 ) {
   spec (code, size) = (stream.code, stream.code.symbol_size)
-  spec symbols = stream.diagonal(next - code.span() - at / size, at % size)
+  spec symbols = stream.diagonal(next - code.clean_gap() - at / size, at % size)
 
   require code.has_taps(taps)
     and are_runs_of(runs, taps, size)
@@ -104,7 +104,7 @@ proof fn mixes_parity(frames: Ring, mix: Mix, stream: Stream, next: Sequence, ou
     taps_make_column(
       code,
       taps,
-      stream.diagonal(next - code.span() - at / size, at % size),
+      stream.diagonal(next - code.clean_gap() - at / size, at % size),
       at / size,
     )
   }

@@ -109,8 +109,8 @@ proof fn gets_nearer(solver: Solver, tap: Int, other: Int) {
   claim other < solver.squares.size
   claim solver.has_taps(solver.squares[other].beside)
   claim solver.steps_by(solver.squares[other].beside, 64) < solver.steps_from_row(tap)
-  claim solver.squares[tap].lag + solver.squares[tap].shift == solver.code.span()
-  claim solver.squares[other].lag + solver.squares[other].shift == solver.code.span()
+  claim solver.squares[tap].lag + solver.squares[tap].shift == solver.code.clean_gap()
+  claim solver.squares[other].lag + solver.squares[other].shift == solver.code.clean_gap()
 
   prove is_square_of(solver.squares[tap], solver.code.taps(), tap, solver.code)
   prove is_square_of(solver.squares[other], solver.code.taps(), other, solver.code)

@@ -153,8 +153,8 @@ proof fn first_frame_agrees(a: Stream, b: Stream, lost: Int, at: Int) {
   spec code = a.code
 
   require b.code == code and 0 <= at < code.frame_size()
-  require every n in lost - code.span()..lost { same_frame(a, b, n) }
-  require every n in lost + code.burst..lost + code.span() + 1 {
+  require every n in lost - code.clean_gap()..lost { same_frame(a, b, n) }
+  require every n in lost + code.burst..lost + code.clean_gap() + 1 {
     same_frame(a, b, n) and a.parity(n) == b.parity(n)
   }
 
@@ -171,7 +171,7 @@ proof fn first_frame_agrees(a: Stream, b: Stream, lost: Int, at: Int) {
       column_sum(x, code.columns(), column) == column_sum(y, code.columns(), column)
     }
   } by {
-    spec carrier = lost - own + code.span() + column
+    spec carrier = lost - own + code.clean_gap() + column
     symbol_byte(column, i, size, code.columns())
     prove a.parity(carrier) == b.parity(carrier)
     prove a.parity(carrier)[column * size + i] == a.parity_byte(carrier, column, i)
@@ -182,16 +182,16 @@ proof fn first_frame_agrees(a: Stream, b: Stream, lost: Int, at: Int) {
 
 // Once a burst's first frame is known, the next is the first of what's left.
 proof fn burst_has_same_frames(a: Stream, b: Stream, first: Int, end: Int, done: Int, now: Int) {
-  spec span = a.code.span()
+  spec clean_gap = a.code.clean_gap()
 
   require b.code == a.code
     and first <= done <= end <= first + a.code.burst
-    and done + span <= now + 1
-  require every n in first - span..first { same_frame(a, b, n) }
+    and done + clean_gap <= now + 1
+  require every n in first - clean_gap..first { same_frame(a, b, n) }
   require every n in end..now + 1 { same_frame(a, b, n) and a.parity(n) == b.parity(n) }
   decreases done - first
 
-  claim every n in first - span..done { same_frame(a, b, n) }
+  claim every n in first - clean_gap..done { same_frame(a, b, n) }
 
   if first < done {
     burst_has_same_frames(a, b, first, end, done - 1, now)
@@ -225,7 +225,8 @@ pub proof fn packet_reads_back(stream: Stream, n: Int) {
 
 proof fn same_packet(a: Stream, b: Stream, n: Int) {
   require a.is_valid() and b.is_valid() and b.code == a.code and b.identity == a.identity
-  require n < min(a.payloads.size, b.payloads.size) + a.code.span() and a.packet(n) == b.packet(n)
+  require n < min(a.payloads.size, b.payloads.size) + a.code.clean_gap()
+    and a.packet(n) == b.packet(n)
 
   claim same_frame(a, b, n) and (n < 0 or a.parity(n) == b.parity(n))
 
