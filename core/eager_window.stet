@@ -6,7 +6,8 @@
 // symbol is XORed out of its other equations in turn. The matrix's rows and columns form a graph
 // with no cycles, so this finds every symbol that the equations determine, whatever was lost.
 import ./code { Code, Tap }
-import ./runs { ring_size, xor_into }
+import ./ring { ring_size }
+import ./runs { xor_into }
 import ./wire { Newest, Packet, Sequence }
 
 data Slot {

@@ -1,6 +1,6 @@
 // A set of recent packets' numbers, which costs nothing to keep while none is added.
 import ./ledger { Boundary }
-import ./solver { low_bits }
+import ./masks { high_bits }
 
 // The bits are for the 128 numbers before `end`, from the lowest of `older` to the highest of
 // `newer`. Earlier numbers are forgotten.
@@ -64,11 +64,4 @@ pub inline fn History.remove(edit self, sequence: Near) {
   } else if 64 < age <= 128 {
     @older &= ~(u64(1) << (128 - age))
   }
-}
-
-// A word whose top `count` bits are set, as far as it has them.
-inline fn high_bits(count: Int) -> u64 {
-  claim every k in 0..64 { has_bit(result, k) == (k >= 64 - count) }
-
-  if count <= 0 { 0 } else if count >= 64 { ~u64(0) } else { ~low_bits(64 - count) }
 }

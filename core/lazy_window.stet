@@ -7,6 +7,7 @@ import ./burst { Burst }
 import ./code { Code }
 import ./history { History, Near }
 import ./ledger { Boundary }
+import ./masks { is_subset, low_bits, pop_bit, with_bit, without_bit }
 import ./peeler { Codeword, Peeler }
 import ./plan { Plan, holds_clean_gaps, is_ordinary, plan_rebuilds }
 import ./ring { Ring, block_size }
@@ -15,7 +16,7 @@ import ./short_wire
 import ./slots {
   holds_frame, holds_parity, holds_payload, holds_zeros, keeps_others, keeps_slot, kept_slot_holds,
 }
-import ./solver { Losses, Solver, is_subset, low_bits, max_delay, pop_bit, with_bit, without_bit }
+import ./solver { Losses, Solver, max_delay }
 import ./stream { Stream }
 import ./wire { Newest, Packet, Sequence, frame_byte }
 

@@ -1,6 +1,6 @@
 // Keeps track of which packets have had their event, so that each has exactly one.
 import ./code { Count }
-import ./runs { ring_size }
+import ./ring { ring_size }
 import ./wire { Sequence }
 
 // The packets from `first` on, of which there are `count`. An outage of any length takes one event.

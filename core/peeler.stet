@@ -1,7 +1,8 @@
 // Says in what order an EagerWindow would find a codeword's symbols, without touching their bytes.
 // When one packet completes several frames, that's the order of their events.
 import ./code { Code, Count }
-import ./solver { Bit, max_delay, pop_bit }
+import ./masks { Bit, pop_bit }
+import ./solver { max_delay }
 
 // A bit for each of a codeword's rows that's unknown, and for each column whose parity has arrived.
 pub data Codeword { unknown: u64, arrived: u64 }

@@ -5,9 +5,11 @@
 // packets that such a burst would take, so it suits a shorter one too, and a later frame is the
 // first of what's left once those before it are rebuilt.
 import ./code { Code, Tap }
-import ./ring { Mix, Ring, Run, xor_regroups }
+import ./masks { low_bits, with_bit }
+import ./ring { Mix, Ring, xor_regroups }
+import ./runs { Run }
 import ./slots { holds_frame, holds_parity }
-import ./solver { Losses, Solver, low_bits, max_delay, with_bit }
+import ./solver { Losses, Solver, max_delay }
 import ./stream { Stream, byte_symbol, in_symbols, symbol_byte, tap_sum, taps_make_column }
 import ./wire { Sequence }
 

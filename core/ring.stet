@@ -3,7 +3,7 @@
 // Runs of bytes are short and start anywhere, so they're moved a whole block at a time, which is
 // one or two vectors. A load may take in bytes that aren't wanted, and a mask then clears them.
 import ./code { frame_overhead }
-import ./runs { max_short, max_unrolled, ring_size, unrolled, xor_into }
+import ./runs { Run, max_short, max_unrolled, unrolled, xor_into }
 
 part proofs/mix, proofs/ring
 
@@ -19,6 +19,16 @@ pub type SlotSize = Int where frame_overhead <= it <= 1 << 19
 
 // A slot of up to this size is rounded up to a power of two, so that it never crosses the end.
 pub const max_rounded = 256
+
+// The size of a ring that holds at least `count` items. It's a power of two, so that a mask finds a
+// sequence number's place, with no division.
+pub fn ring_size(count: Int) -> Size {
+  require 1 <= count <= 1 << 40
+
+  claim count <= result < 2 * count and result.is_power_of_two()
+
+  1 << u64(count - 1).bit_width()
+}
 
 // The slots follow one another around a circle of `mask + 1` bytes. What runs past its end is kept
 // both there and at its start, so a slot is never in two parts.
@@ -114,16 +124,6 @@ pub inline fn Ring.join_ends(edit self) {
   @bytes.copy32(0, @mask + 1)
   @bytes.copy32(half_block, @mask + 1 + half_block)
 }
-
-// `size` bytes from `source` on, in the slot that's `lag` packets back, go into the XOR from
-// `target` on.
-pub data Run { lag: Int, source: Size, target: Size, size: Size }
-
-pub fn Run.fits(self, slot_size: Int, mix_size: Int) -> Bool {
-  -65_535 <= @lag <= 65_535 and @source + @size <= slot_size and @target + @size <= mix_size
-}
-
-pub spec fn Run.covers(self, at: Int) -> Bool { @target <= at < @target + @size }
 
 // One byte of the XOR of some runs, for a packet. This is what a mix has to give.
 pub spec fn Ring.run_sum(self, runs: [Run], sequence: Int, at: Int) -> u8 {

@@ -1,5 +1,13 @@
 import random
 
+test ring_size {
+  1  => 1
+  2  => 2
+  3  => 4
+  16 => 16
+  17 => 32
+}
+
 test "a mix over a ring agrees with one over the whole stream" (seed: u32) {
   var rng = random.new(seed)
   largest = [100, 400, 3 * max_cut][rng.below(3)]

@@ -1,14 +1,14 @@
-// Helpers for the short runs of bytes that both ends keep in rings.
+// The runs of bytes that both ends keep in rings, and quick ways to XOR and copy short ones.
 
-// The size of a ring that holds at least `count` items. It's a power of two, so that a mask finds a
-// sequence number's place, with no division.
-pub fn ring_size(count: Int) -> Size {
-  require 1 <= count <= 1 << 40
+// `size` bytes from `source` on, in the slot that's `lag` packets back, go into an XOR from
+// `target` on.
+pub data Run { lag: Int, source: Size, target: Size, size: Size }
 
-  claim count <= result < 2 * count and result.is_power_of_two()
-
-  1 << u64(count - 1).bit_width()
+pub fn Run.fits(self, slot_size: Int, mix_size: Int) -> Bool {
+  -65_535 <= @lag <= 65_535 and @source + @size <= slot_size and @target + @size <= mix_size
 }
+
+pub spec fn Run.covers(self, at: Int) -> Bool { @target <= at < @target + @size }
 
 // Runs are usually too short for a vector loop to pay, so this goes a word at a time.
 pub inline fn xor_into(edit target: [u8], source: [u8]) {

@@ -1,11 +1,3 @@
-test ring_size {
-  1  => 1
-  2  => 2
-  3  => 4
-  16 => 16
-  17 => 32
-}
-
 test "xor_into agrees with a byte at a time, at every small size" {
   size = each(0..70)
   source = List.filled_by(size, i => u8.wrap(i * 37 + 1))

@@ -1,7 +1,7 @@
 // The end of a stream that adds parity.
 import ./code { Code, Tap }
-import ./ring { Mix, Ring, Run, block_size }
-import ./runs { max_short }
+import ./ring { Mix, Ring, block_size }
+import ./runs { Run, max_short }
 import ./short_wire { Short }
 import ./slots { holds_frame, holds_payload, holds_zeros }
 import ./stream { Stream, byte_symbol, in_symbols, symbol_byte, tap_sum, taps_make_column }

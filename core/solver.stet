@@ -5,14 +5,14 @@
 // that can be found, and never comes back to where it was. A tap takes a whole run of symbols from
 // one packet, so the search goes a tap at a time, with a bit for each row.
 import ./code { Code, Tap }
-import ./ring { Run }
+import ./masks { Bit, is_subset, low_bits, pop_bit, with_bit }
+import ./runs { Run }
 
 part proofs/solver
 
 // A word has a bit for each row, each tap, and each packet from a frame to its deadline.
 pub const max_delay = 63
 pub type Offset = Int where -max_delay <= it <= max_delay
-pub type Bit = Int where 0 <= it <= max_delay
 
 // What's known of the packets around a lost frame. Bit k of each word is for the packet that's k
 // after it, except that `lost_before` starts 64 earlier.
@@ -93,41 +93,6 @@ fn Square.rows_in(self, columns: u64) -> u64 {
   }
 
   (columns & @columns()) << @shift
-}
-
-pub fn low_bits(count: Bit) -> u64 {
-  claim every k in 0..64 { has_bit(result, k) == (k < count) }
-
-  (u64(1) << count) - 1
-}
-
-pub inline fn with_bit(bits: u64, place: Bit) -> u64 {
-  claim every k in 0..64 { has_bit(result, k) == (k == place or has_bit(bits, k)) }
-
-  bits | (u64(1) << place)
-}
-
-pub inline fn without_bit(bits: u64, place: Bit) -> u64 {
-  claim every k in 0..64 { has_bit(result, k) == (k != place and has_bit(bits, k)) }
-
-  bits & ~(u64(1) << place)
-}
-
-// Clears the lowest bit that's set, and returns its place.
-pub inline fn pop_bit(edit bits: u64) -> Bit {
-  proved require bits != 0
-
-  claim has_bit(old bits, result) and bits < old bits
-  claim every k in 0..64 { has_bit(bits, k) == (k > result and has_bit(old bits, k)) }
-  claim every k in 0..result { not has_bit(old bits, k) }
-
-  place = bits.trailing_zeros()
-  bits &= bits - 1
-  place
-}
-
-pub spec fn is_subset(some_bits: u64, all_bits: u64) -> Bool {
-  every k in 0..64 { not has_bit(some_bits, k) or has_bit(all_bits, k) }
 }
 
 // Some of the lost frame's rows that can't be found. It's 0 only if all of them can.
