@@ -92,6 +92,20 @@ fn longest_lag(code: Code) -> Count {
   min(max_setting, max_backlog / (code.max_payload + frame_overhead))
 }
 
+// Why some lags are refused, or none if they're allowed. This is README.md's rule, kept apart from
+// `check_lags` so that one slip can't change both.
+spec fn refusal_of(code: Code, least_lag: Int, most_lag: Int) -> BadLags? {
+  if least_lag < code.clean_gap() {
+    :least_lag_out_of_range
+  } else if most_lag < least_lag or most_lag > 65_535 {
+    :most_lag_out_of_range
+  } else if most_lag * (code.max_payload + 5) > 16_777_216 {
+    :backlog_too_large
+  } else {
+    none
+  }
+}
+
 fn check_lags(code: Code, least_lag: Int, most_lag: Int) fails BadLags {
   if least_lag < code.clean_gap() { fail :least_lag_out_of_range }
   if not (least_lag <= most_lag <= max_setting) { fail :most_lag_out_of_range }
@@ -101,12 +115,8 @@ fn check_lags(code: Code, least_lag: Int, most_lag: Int) fails BadLags {
 // The code and the id have to be the ones that the sender was given. The lags count packets.
 pub fn Player.new(code: Code, stream_id: u32, least_lag: Int, most_lag: Int) -> Player
     fails BadLags {
-  claim if least_lag < code.clean_gap() {
-    fails :least_lag_out_of_range
-  } else if most_lag < least_lag or most_lag > 65_535 {
-    fails :most_lag_out_of_range
-  } else if most_lag * (code.max_payload + 5) > 16_777_216 {
-    fails :backlog_too_large
+  claim if refusal_of(code, least_lag, most_lag) is some(reason) {
+    fails reason
   } else {
     succeeds and result.playhead == Playhead.new(least_lag, most_lag)
   }
@@ -134,12 +144,8 @@ pub fn Player.new(code: Code, stream_id: u32, least_lag: Int, most_lag: Int) -> 
 pub fn Player.set_lags(edit self, least_lag: Int, most_lag: Int) fails BadLags {
   claim never panics
   claim never allocates
-  claim if least_lag < (old @receiver).code.clean_gap() {
-    fails :least_lag_out_of_range
-  } else if most_lag < least_lag or most_lag > 65_535 {
-    fails :most_lag_out_of_range
-  } else if most_lag * ((old @receiver).code.max_payload + 5) > 16_777_216 {
-    fails :backlog_too_large
+  claim if refusal_of((old @receiver).code, least_lag, most_lag) is some(reason) {
+    fails reason
   } else {
     succeeds and @playhead.least_lag == least_lag and @playhead.most_lag == most_lag
   }

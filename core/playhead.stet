@@ -3,6 +3,8 @@ import ./code { Count }
 import ./ledger { Boundary, Gap }
 import ./wire { Newest, Sequence }
 
+part proofs/playhead
+
 pub type Turn = waiting | due(Sequence) | ended
 
 // The numbers that a tick passes over, and what it then comes to.
@@ -33,7 +35,7 @@ pub fn Playhead.new(least_lag: Count, most_lag: Count) -> Playhead {
 
   claim result.least_lag == least_lag and result.most_lag == most_lag
   claim result.next == 0 and result.highest == -1 and not result.has_ended and result.is_settled()
-  claim every now in 0..=least_lag { result.is_in_step(now) }
+  claim every now: Sequence { result.keeps_time(now) }
 
   Playhead { least_lag, most_lag }
 }
@@ -81,14 +83,6 @@ pub spec fn Move.covers(self, first: Int, end: Int) -> Bool {
     }
 }
 
-// Whether every tick before tick `now` has taken its turn, if packet t is sent for tick t.
-spec fn Playhead.is_in_step(self, now: Int) -> Bool {
-  not @has_ended
-    and @next == max(now - @least_lag, 0)
-    and @highest < now
-    and (@highest < 0 or @clock == now - 1)
-}
-
 // Whether the clock has kept time up to tick `now`, if packet t is sent for tick t.
 spec fn Playhead.keeps_time(self, now: Int) -> Bool {
   not @has_ended and @next <= now and @highest < now and (@highest < 0 or @clock == now - 1)
@@ -114,20 +108,9 @@ pub fn Playhead.advance(edit self, highest: Sequence, length: Sequence?) -> Move
     gap.first + gap.count <= highest and result.turn is :due(_)
   }
 
-  // If each packet comes just before its tick, or is lost in a run of up to the least lag, then no
-  // tick from the first turn to the last waits or skips.
-  claim every now: Sequence {
-    if (old self).is_in_step(now)
-        and (highest == now or now - @least_lag <= highest == old @highest)
-        and not is_past_end(max(now - @least_lag, 0), length) {
-      @is_in_step(now + 1)
-        and result.skipped is none
-        and if now < @least_lag { result.turn is :waiting } else { result.turn is :due(_) }
-    }
-  }
-
-  // On such a link, whatever the lags were, it waits until the lag reaches the least, or skips to
-  // the least from over the most. From then on the lag stays as it is, so every tick takes a turn.
+  // Say that each packet comes just before its tick, or is lost in a run of up to the least lag.
+  // Whatever the lags were, it waits until the lag reaches the least, or skips to the least from
+  // over the most. From then on the lag stays as it is, so every tick takes a turn.
   claim every now: Sequence {
     lag = now - old @next
     new_lag = if lag > @most_lag { @least_lag } else { lag }

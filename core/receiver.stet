@@ -518,7 +518,7 @@ fn Receiver.next_repaired(edit self) -> (Sequence, Size)? {
       if (old self).follows(burst)
           and sequence == @window.newest() - @clean_gap
           and burst.takes_payload(sequence) {
-        @may_be_lost(sequence) and holds_payload(@window.frame(sequence), burst.stream, sequence)
+        @may_be_lost(sequence) and reads_as_payload(@window.frame(sequence), burst.stream, sequence)
       }
     } by {
       frame_reads_back(@window.frame(sequence), burst.stream, sequence)

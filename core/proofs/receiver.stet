@@ -182,7 +182,7 @@ proof fn is_before_burst(receiver: Receiver, burst: Burst) {
 }
 
 // Whether `read_frame` is bound to find payload n in a frame.
-spec fn holds_payload(frame: [u8], stream: Stream, n: Int) -> Bool {
+spec fn reads_as_payload(frame: [u8], stream: Stream, n: Int) -> Bool {
   payload = stream.payloads.get(n) else return false
   payload.size <= stream.code.max_payload
     and payload.size + 5 <= frame.size
@@ -198,5 +198,5 @@ proof fn frame_reads_back(frame: [u8], stream: Stream, n: Int) {
   require stream.is_valid() and 0 <= n < stream.payloads.size
   require frame.size == stream.code.frame_size() and is_frame_of(frame, stream, n)
 
-  claim holds_payload(frame, stream, n)
+  claim reads_as_payload(frame, stream, n)
 }
