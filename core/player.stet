@@ -5,7 +5,6 @@ import ./ledger { Gap }
 import ./playhead { Move, Playhead, Turn }
 import ./receiver { Receiver, Refusal }
 import ./ring { Ring }
-import ./shelf { Kept }
 import ./wire { Sequence }
 
 part proofs/player
@@ -39,19 +38,16 @@ pub data Tick { skipped: Gap?, answer: Answer }
 pub data Held { sequence: Sequence, payload: [u8], age: Int }
 
 // That payload has a copy of its own, since later packets can take its slot in the backlog.
-type Hold {
-  sequence: Sequence? = none,
-  bytes: List<u8>,
-  size: PayloadSize = 0,
-  was_repaired: Bool = false,
-  age: Int = 0,
-}
+type Hold { sequence: Sequence? = none, bytes: List<u8>, size: PayloadSize = 0, age: Int = 0 }
   claim @size <= @bytes.size and @age >= 0
 
-fn Hold.replace(edit self, sequence: Sequence, kept: Kept) {
-  @bytes[..kept.payload.size].copy_from(kept.payload)
-  (@sequence, @size, @was_repaired, @age) = (sequence, kept.payload.size, kept.was_repaired, 0)
+fn Hold.replace(edit self, sequence: Sequence, payload: [u8]) {
+  @bytes[..payload.size].copy_from(payload)
+  (@sequence, @size, @age) = (sequence, payload.size, 0)
 }
+
+// As with the clock, it would take centuries to fill the age.
+fn Hold.grow_older(edit self) { @age = @age.saturating_add(1) }
 
 // It's unique because a copy would play the same payloads again.
 pub unique type Player {
@@ -294,7 +290,15 @@ pub fn Player.tick(edit self, listener: fn(Tick)) {
   } except [listener]
 
   move = @advance()
-  show(Tick { skipped: move.skipped, answer: @answer(move.turn) }, listener)
+  answer: Answer = if move.turn is :due(sequence) and @backlog.get(sequence) is some(kept) {
+    @hold.replace(sequence, kept.payload)
+    :played(Played { sequence, payload: kept.payload, was_repaired: kept.was_repaired })
+  } else {
+    @hold.grow_older()
+    empty_answer(move.turn)
+  }
+
+  show(Tick { skipped: move.skipped, answer }, listener)
 }
 
 // The payload to hold through a gap, or none before the first has been played.
@@ -304,26 +308,14 @@ pub fn Player.last_played(self) -> Held? {
 
 inline fn Player.advance(edit self) -> Move {
   highest = @receiver.highest_sequence() else return Move { turn: :waiting }
-  move = @playhead.advance(highest, @receiver.length)
-  if move.turn is :due(sequence) and @backlog.get(sequence) is some(kept) {
-    @hold.replace(sequence, kept)
-  } else {
-    // As with the clock, it would take centuries to fill this.
-    @hold.age = @hold.age.saturating_add(1)
-  }
-
-  move
+  @playhead.advance(highest, @receiver.length)
 }
 
-// A payload that was due has just become the held one, which saves looking it up again.
-fn Player.answer(self, turn: Turn) -> Answer {
+// The answer of a tick that has no payload to play.
+fn empty_answer(turn: Turn) -> Answer {
   match turn {
     :waiting => :waiting
-    :due(sequence) => {
-      if @hold.age > 0 { return :missing(sequence) }
-      payload = @hold.bytes[..@hold.size]
-      :played(Played { sequence, payload, was_repaired: @hold.was_repaired })
-    }
+    :due(sequence) => :missing(sequence)
     :ended => :ended
   }
 }

@@ -79,7 +79,9 @@ pub inline fn Shelf.put(edit self, sequence: Sequence, payload: [u8], was_repair
     }
   }
 
-  // If the delay is longer than the reach, a repair can come after a later payload took its slot.
+  // A slot never goes back to an earlier number, so a packet or a repair is dropped if it comes
+  // after a later payload has taken its slot. So is a second payload for the same number, such as a
+  // repeat, or a late packet that has already been repaired.
   index = sequence % @slots.size
   if @slots[index].sequence >= sequence { return }
 
