@@ -196,8 +196,9 @@ pub inline fn Player.receive(edit self, bytes: [u8]) fails Refusal {
 
   // This doesn't go by the receiver's events, since a packet that's too old for it may still be in
   // time for its turn. If the backlog has the payload already, it keeps that one.
-  if wire.accepted_payload(bytes, @receiver.code) is some((sequence, payload)) {
-    backlog.put(sequence, payload, was_repaired: false, next)
+  parts = wire.split(bytes, @receiver.code.parity_size())
+  if not parts.is_closing() {
+    backlog.put(Sequence(parts.number()), parts.body, was_repaired: false, next)
   }
 
   @accepted = proof_only(@accepted.with_key(number))

@@ -259,9 +259,10 @@ pub inline fn Receiver.receive(edit self, bytes: [u8], listener: fn(Event)) fail
   size = bytes.size - (header_size + @short.parity_size + checksum_size)
   now = if 0 <= size < @short.limit
       and @accept_next(bytes, size, @short.parity_size) is some(sequence) {
-    tell(:intact(sequence, bytes[header_size..header_size + size]), listener)
+    parts = wire.split(bytes, @short.parity_size)
+    tell(:intact(sequence, parts.body), listener)
     if sequence == @ledger.first_open { return @hand_over_oldest(sequence) }
-    @hand_over_and_keep(sequence, bytes[header_size + size..bytes.size - checksum_size])
+    @hand_over_and_keep(sequence, parts.parity)
     prove every burst: Burst {
       if (old self).is_next(burst, bytes) { @has_found(burst) }
     }
@@ -353,16 +354,14 @@ inline fn Receiver.accept_next(
   }
 
   :lazy(window) = edit @window else return none
-  header = bytes.load_be64(0)
-  if header >= 1 << 62 { return none }
-  sequence = Int(header)
-  if sequence - 1 != window.newest or not (0 <= sequence - @ledger.first_open <= @code.delay) {
-    return none
-  }
+  sequence = try Sequence.of(window.newest + 1)
+  if not (0 <= sequence - @ledger.first_open <= @code.delay) { return none }
 
+  // A closing packet's header isn't just its number, so this also turns those away.
+  parts = wire.split(bytes, parity_size)
+  if parts.header != u64(sequence) { return none }
   if not short_wire.matches_checksum(bytes, size, parity_size, @identity) { return none }
-  payload = bytes[header_size..header_size + size]
-  window.add_next(sequence, payload, wire.frame_fingerprint(@identity, sequence, payload))
+  window.add_next(sequence, parts.body, wire.frame_fingerprint(@identity, sequence, parts.body))
   sequence
 }
 

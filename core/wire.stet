@@ -203,6 +203,26 @@ pub spec fn length_in(bytes: [u8], code: Code, identity: u32) -> Int? {
   }
 }
 
+// A packet's bytes, cut up as they're drawn above. Nothing in them has been checked.
+pub data Parts { header: u64, body: [u8], parity: [u8] }
+
+pub inline fn split(bytes: [u8], parity_size: Size) -> Parts {
+  require bytes.size >= header_size + parity_size + checksum_size
+
+  checksum_at = bytes.size - checksum_size
+  parity_at = checksum_at - parity_size
+  Parts {
+    header: bytes.load_be64(0),
+    body: bytes[header_size..parity_at],
+    parity: bytes[parity_at..checksum_at],
+  }
+}
+
+pub inline fn Parts.is_closing(self) -> Bool { @header & closing_flag != 0 }
+
+// The packet's number, which may be too large for a Sequence unless the packet has been accepted.
+pub inline fn Parts.number(self) -> u64 { @header & ~closing_flag }
+
 // Returns none unless the bytes are an undamaged packet of the stream that has this identity.
 pub fn read_packet(bytes: [u8], code: Code, identity: u32) -> Packet? {
   from bytes
@@ -222,16 +242,15 @@ pub fn read_packet(bytes: [u8], code: Code, identity: u32) -> Packet? {
   }
 
   if bytes.size < overhead(code) { return none }
-  checksum_at = bytes.size - checksum_size
-  parity_at = checksum_at - code.parity_size()
-  parity = bytes[parity_at..checksum_at]
-  checksum_so_far = crc.crc32c(identity, bytes[..parity_at])
-  if checksum.extend(checksum_so_far, parity) != bytes.load_be32(checksum_at) { return none }
+  parts = split(bytes, code.parity_size())
+  (body, parity) = (parts.body, parts.parity)
+  checksum_so_far = crc.crc32c(identity, bytes[..header_size + body.size])
+  if checksum.extend(checksum_so_far, parity) != bytes.load_be32(bytes.size - checksum_size) {
+    return none
+  }
 
-  header = bytes.load_be64(0)
-  sequence = try Sequence.of(header & ~closing_flag)
-  body = bytes[header_size..parity_at]
-  if header & closing_flag == 0 {
+  sequence = try Sequence.of(parts.number())
+  if not parts.is_closing() {
     if body.size > code.max_payload { return none }
     fingerprint = frame_fingerprint(identity, sequence, body)
     return Packet { sequence, body: :payload(body, fingerprint), parity }
@@ -239,22 +258,6 @@ pub fn read_packet(bytes: [u8], code: Code, identity: u32) -> Packet? {
 
   if body.size != position_size or body.load_be16(0) >= code.closing_count() { return none }
   Packet { sequence, body: :closing(try Sequence.of(sequence - body.load_be16(0))), parity }
-}
-
-// The number and the payload of a packet that has already been accepted, unless it's a closing one.
-pub inline fn accepted_payload(bytes: [u8], code: Code) -> (Sequence, [u8])? {
-  from bytes
-
-  require bytes.size >= overhead(code)
-
-  claim if result is some((sequence, payload)) {
-    header_of(bytes) < 1 << 62 and sequence == number_of(bytes) and payload == body_of(bytes, code)
-  } else {
-    header_of(bytes) >= 1 << 62
-  }
-
-  parity_at = bytes.size - checksum_size - code.parity_size()
-  (try Sequence.of(bytes.load_be64(0)), bytes[header_size..parity_at])
 }
 
 pub fn write_frame(edit frame: [u8], fingerprint: u32, payload: [u8]) {
