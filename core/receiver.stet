@@ -5,12 +5,12 @@ import ./eager_window { EagerWindow }
 import ./lazy_window { LazyWindow, follows_later_burst, is_frame_of, needs_no_parity }
 import ./ledger { Boundary, Gap, Ledger }
 import ./ring { Ring }
-import ./runs { ShortSize }
 import ./short_wire { Short }
 import ./solver
 import ./stream { Stream, packet_reads_back }
 import ./wire {
-  Newest, Packet, Sequence, body_of, checksum_size, has_payload, header_size, length_in, number_of,
+  Newest, Packet, Parts, Sequence, body_of, checksum_size, has_payload, header_size, length_in,
+  number_of,
 }
 
 part proofs/receiver
@@ -167,6 +167,18 @@ internal spec fn Receiver.should_accept(self, bytes: [u8]) -> Bool {
   }
 }
 
+// Whether the arrival of some bytes justifies an event.
+spec fn Receiver.may_tell(self, event: Event, bytes: [u8]) -> Bool {
+  match event {
+    :intact(n, payload) => has_payload(bytes, @code, @identity)
+      and n == number_of(bytes)
+      and payload == body_of(bytes, @code)
+    :repaired(n, payload) =>
+      payload.size <= @code.max_payload and matched_fingerprint(@identity, n, payload)
+    :missing(gap) => gap.count > 0 and gap.first + gap.count - 1 + @code.delay <= number_of(bytes)
+  }
+}
+
 // The code and the id have to be the ones that the sender was given.
 pub fn Receiver.new(code: Code, stream_id: u32) -> Receiver {
   claim every n: Sequence { result.ledger.is_awaited(n) }
@@ -231,14 +243,7 @@ pub inline fn Receiver.receive(edit self, bytes: [u8], listener: fn(Event)) fail
   }
 
   // No payload is handed over unchecked, and none is given up on before its deadline.
-  claim before tell(event, _) {
-    match event {
-      :intact(n, payload) => is_payload and n == number and payload == body_of(bytes, old @code)
-      :repaired(n, payload) =>
-        payload.size <= (old @code).max_payload and matched_fingerprint(old @identity, n, payload)
-      :missing(gap) => gap.count > 0 and gap.first + gap.count - 1 + (old @code).delay <= number
-    }
-  } except [listener]
+  claim before tell(event, _) { (old self).may_tell(event, bytes) } except [listener]
 
   // A promised burst's payload is repaired as the packet a clean gap after it arrives. See
   // `repairs_burst`, which puts these calls together.
@@ -249,67 +254,146 @@ pub inline fn Receiver.receive(edit self, bytes: [u8], listener: fn(Event)) fail
     }
   } except [listener]
 
+  // Each step has claims of its own, since together they're too long for the prover to follow.
+  sequence = match @receive_if_next(bytes, listener) {
+    :nothing_due => return
+    :more_due(next) => next
+    :declined => @receive_any(bytes, listener)
+  }
+
+  // The two paths share these calls for speed. Each listener gets its own copy of what's inline
+  // here, and one that's called from more places is less likely to be inlined itself.
+  @hand_over_repairs(listener)
+  @expire(sequence, listener)
+}
+
+// The quick path either changes nothing, or hands the packet over. It then says whether an earlier
+// one could be due for a repair or at its deadline, and if so gives this one's number. If none is,
+// `expire` could only move the timer up to that number, which `Receiver.now` already counts.
+type QuickOutcome = declined | nothing_due | more_due(Sequence)
+
+// The quick path, which is only here for speed. Most packets are short, intact, in time and next in
+// order, and it declines any other. So it never has one to refuse, or to count as too old.
+inline fn Receiver.receive_if_next(edit self, bytes: [u8], listener: fn(Event)) -> QuickOutcome {
+  claim if result is :declined {
+    identical(self, old self) and tell never called
+  } else {
+    @has_accepted(old self, bytes)
+  } except [listener]
+
+  claim before tell(event, _) {
+    is_news(event, old @ledger) and (old self).may_tell(event, bytes)
+  } except [listener]
+
+  claim match result {
+    :declined => true
+    :nothing_due => @has_nothing_due(old self, bytes)
+    :more_due(sequence) => sequence == number_of(bytes) and @has_found_due(old self, bytes)
+  }
+
   prove every burst: Burst {
     if @is_next(burst, bytes) { @is_honest(burst, bytes) }
   } by {
     honest_packet(self, burst, bytes)
   }
 
-  // Each listener gets its own copy of this function, so the rare work is left to others.
   size = bytes.size - (header_size + @short.parity_size + checksum_size)
-  now = if 0 <= size < @short.limit
-      and @accept_next(bytes, size, @short.parity_size) is some(sequence) {
-    parts = wire.split(bytes, @short.parity_size)
-    tell(:intact(sequence, parts.body), listener)
-    if sequence == @ledger.first_open { return @hand_over_oldest(sequence) }
-    @hand_over_and_keep(sequence, parts.parity)
-    prove every burst: Burst {
-      if (old self).is_next(burst, bytes) { @has_found(burst) }
-    }
+  if not (0 <= size < @short.limit) { return :declined }
+  parts = wire.split(bytes, @short.parity_size)
+  sequence = @store_if_next(bytes, parts) else return :declined
+  tell(:intact(sequence, parts.body), listener)
 
-    if @ledger.first_open > sequence - @clean_gap { return }
-    sequence
-  } else {
-    packet = @admit(bytes)
-    if packet.body is :payload(_, _) and packet.sequence + @code.delay <= @now() {
-      // It would take centuries to fill the count, but no traffic may crash the receiver.
-      @too_old = @too_old.saturating_add(1)
-    }
-
-    // The packet that's due now stays open until this one's parity has been tried.
-    @expire_before(packet.sequence - @code.delay, listener)
-    prove every burst: Burst {
-      if (old self).is_next(burst, bytes) {
-        @expects(burst, packet.sequence) and burst.has_packet(packet)
-      }
-    }
-
-    if @take_in(packet) and packet.body is :payload(payload, _) {
-      tell(:intact(packet.sequence, payload), listener)
-    }
-
-    packet.sequence
+  // Only an earlier packet that's still awaited can be repaired or given up on, and there's none.
+  if sequence == @ledger.first_open {
+    @hand_over_oldest(sequence)
+    return :nothing_due
   }
+
+  // No repair comes until a clean gap after its loss. Nor does a deadline, since that gap is at
+  // most the delay.
+  @hand_over_and_keep(sequence, parts.parity)
+  if @ledger.first_open > sequence - @clean_gap { :nothing_due } else { :more_due(sequence) }
+}
+
+// The general path, which would do for every packet. It returns the packet's number.
+inline fn Receiver.receive_any(edit self, bytes: [u8], listener: fn(Event)) -> Sequence
+    fails Refusal {
+  claim if fails {
+    not (old self).should_accept(bytes) and identical(self, old self) and tell never called
+  } else {
+    result == number_of(bytes)
+      and @has_accepted(old self, bytes)
+      and @has_found_due(old self, bytes)
+  } except [listener]
+
+  claim before tell(event, _) {
+    is_news(event, old @ledger) and (old self).may_tell(event, bytes)
+  } except [listener]
 
   prove every burst: Burst {
-    if (old self).is_next(burst, bytes) { @has_found(burst) }
+    if @is_next(burst, bytes) { @is_honest(burst, bytes) }
+  } by {
+    honest_packet(self, burst, bytes)
   }
 
-  while @next_repaired() is some((sequence, payload_size)) {
-    invariant events_follow(old @ledger, @ledger)
-    invariant @window.newest() == max((old @window).newest(), number)
+  packet = @read_or_refuse(bytes)
+  @count_if_too_old(packet)
+
+  // The packet that's due now stays open until this one's parity has been tried.
+  @give_up_before(packet.sequence - @code.delay, listener)
+  prove every burst: Burst {
+    if (old self).is_next(burst, bytes) {
+      @expects(burst, packet.sequence) and burst.has_packet(packet)
+    }
+  }
+
+  if @store_any(packet) and packet.body is :payload(payload, _) {
+    tell(:intact(packet.sequence, payload), listener)
+  }
+
+  packet.sequence
+}
+
+inline fn Receiver.count_if_too_old(edit self, packet: Packet) {
+  if packet.body is :payload(_, _) and packet.sequence + @code.delay <= @now() {
+    // It would take centuries to fill the count, but no traffic may crash the receiver.
+    @too_old = @too_old.saturating_add(1)
+  }
+}
+
+// Hands over each payload that the last packet has completed.
+inline fn Receiver.hand_over_repairs(edit self, listener: fn(Event)) {
+  claim @window.newest() == (old @window).newest() and @is_idle()
+  claim identical(self, Receiver { ..old self, ledger: @ledger, window: @window })
+  claim events_follow(old @ledger, @ledger)
+    and @ledger.first_open >= old @ledger.first_open except [listener]
+  claim before tell(event, _) {
+    is_news(event, old @ledger)
+      and event is :repaired(n, payload)
+      and payload.size <= (old @code).max_payload
+      and matched_fingerprint(old @identity, n, payload)
+  } except [listener]
+
+  claim every burst: Burst {
+    if (old self).has_found(burst) {
+      @follows(burst) and was_repaired(burst, @window.newest() - @clean_gap)
+    }
+  } except [listener]
+
+  while @next_repaired() is some((sequence, size)) {
+    invariant events_follow(old @ledger, @ledger) and @ledger.first_open >= old @ledger.first_open
+    invariant @window.newest() == (old @window).newest()
     invariant every burst: Burst {
-      if (old self).is_next(burst, bytes) {
-        @follows(burst) and (@window.is_owed(burst) or was_repaired(burst, number - @clean_gap))
+      if (old self).has_found(burst) {
+        @follows(burst)
+          and (@window.is_owed(burst) or was_repaired(burst, @window.newest() - @clean_gap))
       }
     }
 
     // The proof that no packet crashes a player needs this, to rule out the eager window's guards.
     prove if (old @code).delay <= solver.max_delay { @window is :lazy(_) }
-    tell(:repaired(sequence, wire.payload_in(@window.frame(sequence), payload_size)), listener)
+    tell(:repaired(sequence, wire.payload_in(@window.frame(sequence), size)), listener)
   }
-
-  @expire(now, listener)
 }
 
 spec fn handed_over(before: Ledger, now: Ledger, sequence: Sequence) -> Bool {
@@ -318,23 +402,18 @@ spec fn handed_over(before: Ledger, now: Ledger, sequence: Sequence) -> Bool {
   }
 }
 
-// Most packets are intact, in time and next in order. If this is one, its frame is stored, and
-// its number is returned. Otherwise nothing changes.
-inline fn Receiver.accept_next(
-  edit self,
-  bytes: [u8],
-  size: ShortSize,
-  parity_size: ShortSize,
-) -> Sequence? {
-  proved require bytes.size == header_size + size + parity_size + checksum_size
-  proved require size < @short.limit and parity_size == @short.parity_size
+// If a short packet is intact, in time and next in order, this stores its frame and returns its
+// number. Otherwise nothing changes.
+inline fn Receiver.store_if_next(edit self, bytes: [u8], parts: Parts) -> Sequence? {
+  proved require bytes.size == header_size + parts.body.size + @short.parity_size + checksum_size
+  proved require parts.body.size < @short.limit and parts == wire.split(bytes, @short.parity_size)
 
   claim identical(self, Receiver { ..old self, window: @window })
   claim if result is some(sequence) {
     has_payload(bytes, @code, @identity)
       and (old self).should_accept(bytes)
       and sequence == number_of(bytes)
-      and body_of(bytes, @code) == bytes[8..8 + size]
+      and body_of(bytes, @code) == parts.body
       and sequence == @window.newest() == (old @window).newest() + 1
       and @ledger.is_awaited(sequence)
       and sequence - @ledger.first_open <= @code.delay
@@ -358,9 +437,11 @@ inline fn Receiver.accept_next(
   if not (0 <= sequence - @ledger.first_open <= @code.delay) { return none }
 
   // A closing packet's header isn't just its number, so this also turns those away.
-  parts = wire.split(bytes, parity_size)
   if parts.header != u64(sequence) { return none }
-  if not short_wire.matches_checksum(bytes, size, parity_size, @identity) { return none }
+  if not short_wire.matches_checksum(bytes, parts.body.size, @short.parity_size, @identity) {
+    return none
+  }
+
   window.add_next(sequence, parts.body, wire.frame_fingerprint(@identity, sequence, parts.body))
   sequence
 }
@@ -412,7 +493,7 @@ fn Receiver.hand_over_and_keep(edit self, sequence: Sequence, parity: [u8]) {
 }
 
 // Reads any packet, and notes what it says about the stream's end.
-fn Receiver.admit(edit self, bytes: [u8]) -> Packet fails Refusal {
+fn Receiver.read_or_refuse(edit self, bytes: [u8]) -> Packet fails Refusal {
   from bytes
 
   claim succeeds == (old self).should_accept(bytes)
@@ -447,7 +528,7 @@ fn Receiver.admit(edit self, bytes: [u8]) -> Packet fails Refusal {
 }
 
 // Adds a packet to the window. Returns true if it has a payload that's now to be handed over.
-fn Receiver.take_in(edit self, packet: Packet) -> Bool {
+fn Receiver.store_any(edit self, packet: Packet) -> Bool {
   proved require @ledger.first_open >= end_before(packet.sequence - @code.delay, @length)
   proved require @agrees_on_length(packet) and packet.fits(@code)
 
@@ -563,7 +644,7 @@ pub inline fn Receiver.expire(edit self, now: Sequence, listener: fn(Event)) {
       and gap.first + gap.count - 1 + (old @code).delay <= now
   } except [listener]
 
-  @expire_before(now - @code.delay + 1, listener)
+  @give_up_before(now - @code.delay + 1, listener)
   @timer = max(@timer, now)
 }
 
@@ -595,7 +676,7 @@ pub fn Receiver.finish(take self, listener: fn(Event)) {
     listener,
   ]
 
-  @expire_before(@length else @window.newest() + 1, listener)
+  @give_up_before(@length else @window.newest() + 1, listener)
 }
 
 // Only two senders with the same id could disagree.
@@ -617,11 +698,14 @@ spec fn gave_up(before: Ledger, now: Ledger, end: Int) -> Bool {
     and every n: Sequence { now.is_awaited(n) == (before.is_awaited(n) and n >= end) }
 }
 
-inline fn Receiver.expire_before(edit self, limit: Int, listener: fn(Event)) {
-  if limit > @ledger.first_open { @give_up_before(limit, listener) }
+// Reports what's awaited before `limit` as missing. Usually there's nothing, so only this test is
+// inline.
+inline fn Receiver.give_up_before(edit self, limit: Int, listener: fn(Event)) {
+  if limit > @ledger.first_open { @report_gaps(limit, listener) }
 }
 
-fn Receiver.give_up_before(edit self, limit: Boundary, listener: fn(Event)) {
+// Tells the listener of each run of awaited packets before `limit`, as far as the stream's end.
+fn Receiver.report_gaps(edit self, limit: Boundary, listener: fn(Event)) {
   claim identical(self, Receiver { ..old self, ledger: @ledger })
   claim gave_up(old @ledger, @ledger, end_before(limit, @length)) except [listener]
   claim before tell(event, _) { is_news(event, old @ledger) } except [listener]

@@ -149,6 +149,39 @@ spec fn Receiver.has_found(self, burst: Burst) -> Bool {
   @window.has_found(burst) and @awaits(burst, @window.newest() - @clean_gap)
 }
 
+// What either path of `receive` has done with a packet, before any repairs.
+spec fn Receiver.has_accepted(self, before: Receiver, bytes: [u8]) -> Bool {
+  (number, is_payload) = (number_of(bytes), has_payload(bytes, @code, @identity))
+  is_too_old = is_payload and before.now() >= number + @code.delay
+  before.should_accept(bytes)
+    and @window.newest() == max(before.window.newest(), number)
+    and @length == (if is_payload { before.length } else { length_in(bytes, @code, @identity) })
+    and @timer == before.timer
+    and @too_old
+      == (if is_too_old { min(before.too_old + 1, Int.max_value()) } else { before.too_old })
+    and events_follow(before.ledger, @ledger)
+    and if is_payload and before.ledger.is_awaited(number) {
+      any tell(event, _) returned _ { event is :intact(n, _) and n == number }
+    } else {
+      true
+    }
+}
+
+// Whether the frame that this packet makes due is ready to be rebuilt, if a burst took it.
+spec fn Receiver.has_found_due(self, before: Receiver, bytes: [u8]) -> Bool {
+  every burst: Burst {
+    if before.is_next(burst, bytes) { @has_found(burst) }
+  }
+}
+
+// Whether this packet leaves no repair to hand over, and no deadline to report.
+spec fn Receiver.has_nothing_due(self, before: Receiver, bytes: [u8]) -> Bool {
+  due = number_of(bytes) - @clean_gap
+  @ledger.first_open > due and @is_idle() == before.is_idle() and every burst: Burst {
+    if before.is_next(burst, bytes) { @follows(burst) and not burst.takes_payload(due) }
+  }
+}
+
 // What the parsers find in one of the stream's own packets.
 spec fn Receiver.is_honest(self, burst: Burst, bytes: [u8]) -> Bool {
   (n, payloads) = (number_of(bytes), burst.stream.payloads)
