@@ -197,6 +197,9 @@ pub inline fn Player.receive(edit self, bytes: [u8]) fails Refusal {
   // This doesn't go by the receiver's events, since a packet that's too old for it may still be in
   // time for its turn. If the backlog has the payload already, it keeps that one.
   parts = wire.split(bytes, @receiver.code.parity_size())
+  prove parts.number() == number and parts.body == body
+  prove parts.is_closing() or parts.body.size <= backlog.max_payload()
+  prove if parts.is_closing() { @receiver.length is some(length) and length <= number }
   if not parts.is_closing() {
     backlog.put(Sequence(parts.number()), parts.body, was_repaired: false, next)
   }

@@ -254,6 +254,12 @@ pub inline fn Receiver.receive(edit self, bytes: [u8], listener: fn(Event)) fail
     }
   } except [listener]
 
+  prove every burst: Burst {
+    if @is_next(burst, bytes) { @is_honest(burst, bytes) }
+  } by {
+    honest_packet(self, burst, bytes)
+  }
+
   // Each step has claims of its own, since together they're too long for the prover to follow.
   sequence = match @receive_if_next(bytes, listener) {
     :nothing_due => return

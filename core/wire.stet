@@ -209,6 +209,10 @@ pub data Parts { header: u64, body: [u8], parity: [u8] }
 pub inline fn split(bytes: [u8], parity_size: Size) -> Parts {
   require bytes.size >= header_size + parity_size + checksum_size
 
+  claim result.header == header_of(bytes)
+  claim result.body == bytes[8..bytes.size - 4 - parity_size]
+  claim result.parity == bytes[bytes.size - 4 - parity_size..bytes.size - 4]
+
   checksum_at = bytes.size - checksum_size
   parity_at = checksum_at - parity_size
   Parts {
@@ -218,10 +222,18 @@ pub inline fn split(bytes: [u8], parity_size: Size) -> Parts {
   }
 }
 
-pub inline fn Parts.is_closing(self) -> Bool { @header & closing_flag != 0 }
+pub inline fn Parts.is_closing(self) -> Bool {
+  claim result == (@header >= 1 << 63)
+
+  @header & closing_flag != 0
+}
 
 // The packet's number, which may be too large for a Sequence unless the packet has been accepted.
-pub inline fn Parts.number(self) -> u64 { @header & ~closing_flag }
+pub inline fn Parts.number(self) -> u64 {
+  claim result == Int(@header) % (1 << 63)
+
+  @header & ~closing_flag
+}
 
 // Returns none unless the bytes are an undamaged packet of the stream that has this identity.
 pub fn read_packet(bytes: [u8], code: Code, identity: u32) -> Packet? {
