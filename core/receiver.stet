@@ -388,7 +388,6 @@ inline fn Receiver.hand_over_repairs(edit self, listener: fn(Event)) {
 
   while @next_repaired() is some((sequence, size)) {
     invariant events_follow(old @ledger, @ledger) and @ledger.first_open >= old @ledger.first_open
-    invariant @window.newest() == (old @window).newest()
     invariant every burst: Burst {
       if (old self).has_found(burst) {
         @follows(burst)

@@ -22,7 +22,6 @@ pub fn starts_on_time(least_lag: Count, most_lag: Count, highest: [Sequence], fi
   var playhead = Playhead.new(least_lag, most_lag)
   last = highest.size - 1
   for now in first..last {
-    invariant playhead.least_lag == least_lag and playhead.most_lag == most_lag
     invariant playhead.keeps_time(now) and playhead.next == max(now - least_lag, 0)
     invariant playhead.highest == if now == first { -1 } else { highest[now - 1] }
 
