@@ -213,12 +213,12 @@ pub inline fn split(bytes: [u8], parity_size: Size) -> Parts {
   claim result.body == bytes[8..bytes.size - 4 - parity_size]
   claim result.parity == bytes[bytes.size - 4 - parity_size..bytes.size - 4]
 
-  checksum_at = bytes.size - checksum_size
-  parity_at = checksum_at - parity_size
+  body_size = bytes.size - (header_size + parity_size + checksum_size)
+  parity_at = header_size + body_size
   Parts {
     header: bytes.load_be64(0),
     body: bytes[header_size..parity_at],
-    parity: bytes[parity_at..checksum_at],
+    parity: bytes[parity_at..parity_at + parity_size],
   }
 }
 
